@@ -1,0 +1,88 @@
+// What counts as a word, and when two pieces of text have the same words.
+import unicode
+import ./span { Span }
+
+pub fn char_at(text: Str, at: Size) -> Char? {
+  var rest = text[at..]
+  rest.next_char()
+}
+
+pub fn char_before(text: Str, at: Size) -> Char? {
+  var rest = text[..at]
+  rest.next_back()
+}
+
+// Returns where the run of characters that starts at `from` and passes the test ends.
+pub fn skip_while(text: Str, from: Size, passes: fn(Char) -> Bool) -> Size {
+  var at = from
+  while char_at(text, at) is some(char) and passes(char) { at += char.utf8_size() }
+  at
+}
+
+pub fn is_word_char(char: Char) -> Bool {
+  if Int(char) < 128 { return char is 'a'..='z' | 'A'..='Z' | '0'..='9' }
+  unicode.is_letter(char) or unicode.is_digit(char) or unicode.category(char) is :nonspacing_mark
+}
+
+// Says whether a mark between two letters or digits leaves them in one word.
+fn joins(before: Char, mark: Char, after: Char) -> Bool {
+  match mark {
+    '\'' | '’' | '-' | '.' | '@' | '&' | '_' => is_word_char(after)
+    ',' | ':' | '/' => before.is_digit() and after.is_digit()
+    else => false
+  }
+}
+
+fn word_end(text: Str, start: Size) -> Size {
+  var end = skip_while(text, start, is_word_char)
+  while char_before(text, end) is some(before)
+      and char_at(text, end) is some(mark)
+      and char_at(text, end + mark.utf8_size()) is some(after)
+      and joins(before, mark, after) {
+    end = skip_while(text, end + mark.utf8_size(), is_word_char)
+  }
+
+  is_web_address = text[end..].starts_with("://") or text[start..end].starts_with("www.")
+  if is_web_address { address_end(text, end) } else { end }
+}
+
+fn address_end(text: Str, from: Size) -> Size {
+  skip_while(text, from, char => not char.is_space() and char != ')')
+}
+
+// "GOV.UK", "don't", "1,250.50" and a web address are each one word. The target of a Markdown link
+// isn't shown to readers, so it has none.
+pub fn find(text: Str) -> List<Span> {
+  var found = List<Span>(), at = 0
+  while char_at(text, at) is some(char) {
+    if is_word_char(char) {
+      end = word_end(text, at)
+      (word, _) = unicode.split_suffix_where(text[at..end], last => not is_word_char(last))
+      found.push(Span { start: at, end: at + word.size })
+      at = end
+    } else if text[at..].starts_with("](") {
+      at = address_end(text, at)
+    } else {
+      at += char.utf8_size()
+    }
+  }
+
+  found
+}
+
+pub fn fold_char(char: Char) -> Char {
+  if char == '’' { '\'' } else { unicode.lower_char(char) }
+}
+
+// Returns the text in lower case, with straight apostrophes.
+pub fn fold(text: Str) -> Text {
+  var folded = ""
+  for char in text.chars { folded.push_char(fold_char(char)) }
+  folded
+}
+
+// Returns the text with one space in place of each run of spaces or line breaks.
+pub fn on_one_line(text: Str) -> Text { unicode.words(text).join(" ") }
+
+// Two texts have the same key if they differ only in capitals, spacing and punctuation.
+pub fn key(text: Str) -> Text { find(text).map(word => fold(word.of(text))).join(" ") }
