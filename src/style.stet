@@ -1,0 +1,135 @@
+// The house style, and the file that it's read from. house-style.txt shows the format.
+import unicode
+import ./words
+
+pub type WordLimit = Int where it >= 1
+
+const usual_limit = 25
+const built_in_file: [u8] = embed "../house-style.txt"
+
+pub type Style {
+  pub readonly max_words: WordLimit = usual_limit,
+  // Each ends in a full stop.
+  pub readonly abbreviations: List<Text> = [],
+  pub readonly participles: Set<Text> = Set(),
+  pub readonly not_passive: Set<Text> = Set(),
+  // These hold each phrase as `phrase_key` spells it.
+  simpler_by_phrase: Map<Text, List<Text>> = Map(),
+  phrases_by_first_word: Map<Text, List<Text>> = Map(),
+}
+
+table Section   | heading: Str {
+  sentences     | "[sentences]"
+  abbreviations | "[abbreviations]"
+  phrases       | "[phrases]"
+  participles   | "[participles]"
+  not_passive   | "[not passive]"
+}
+
+pub table Problem  | message: Str {
+  no_section       | "expected a heading such as [phrases] before this line"
+  unknown_section  | "expected [sentences], [abbreviations], [phrases], [participles] or [not passive]"
+  bad_limit        | "expected `max words = N`, where N is 1 or more"
+  bad_abbreviation | "expected one abbreviation, such as e.g."
+  bad_phrase       | "a phrase has to start with a letter or a digit"
+  repeated_phrase  | "this phrase is already listed"
+  blank_suggestion | "a suggestion can't be blank"
+  not_one_word     | "expected one word"
+}
+
+pub data BadLine { number: Int, problem: Problem }
+
+pub fn parse(text: Str) -> Style {
+  var style = Style {}, section: Section? = none
+  for index, whole_line in text.trim_prefix("\u{feff}").lines() {
+    line = unicode.trim(whole_line)
+    if line.is_empty() or line.starts_with("#") { continue }
+    {
+      if line.starts_with("[") {
+        section = section_headed(line)
+      } else {
+        style.add(section else fail Problem.no_section, line)
+      }
+    } catch problem {
+      fail BadLine { number: index + 1, problem }
+    }
+  }
+
+  style
+}
+
+pub fn built_in() -> Style {
+  parse(built_in_file.utf8_lossy()) catch _ { panic("house-style.txt has a mistake") }
+}
+
+fn section_headed(line: Str) -> Section {
+  Section.all.first_where(each => each.heading == line.lower_ascii())
+    else fail Problem.unknown_section
+}
+
+fn Style.add(edit self, section: Section, line: Str) {
+  match section {
+    :sentences => @max_words = parse_limit(line) else fail Problem.bad_limit
+    :abbreviations => @add_abbreviation(line)
+    :phrases => @add_phrase(line)
+    :participles => _ = @participles.add(one_word(line))
+    :not_passive => _ = @not_passive.add(one_word(line))
+  }
+}
+
+fn parse_limit(line: Str) -> WordLimit? {
+  (name, value) = line.cut('=')
+  if phrase_key(name) != "max words" { return none }
+  WordLimit.of(try (try value).trim().to_int())
+}
+
+fn one_word(line: Str) -> Text {
+  word = words.fold(line)
+  if word.has(' ') or words.key(line) != word { fail Problem.not_one_word }
+  word
+}
+
+fn Style.add_abbreviation(edit self, line: Str) {
+  if line.has(',') or not starts_with_word(line) { fail Problem.bad_abbreviation }
+
+  // Every stop in "op. cit." is protected, so "op." is listed too.
+  var listed = ""
+  for part in words.on_one_line(line).trim_suffix(".").split_text(". ") {
+    listed.add("{part}.")
+    @abbreviations.push(listed)
+    listed.add(" ")
+  }
+}
+
+fn Style.add_phrase(edit self, line: Str) {
+  (wording, suggestions) = line.cut('=')
+  phrase = phrase_key(wording)
+  if not starts_with_word(phrase) { fail Problem.bad_phrase }
+  if @simpler_by_phrase.has(phrase) { fail Problem.repeated_phrase }
+
+  simpler = if suggestions is some(listed) {
+    listed.split('|').map(each => words.on_one_line(each))
+  } else {
+    List<Text>()
+  }
+
+  if simpler.any(each => each.is_empty()) { fail Problem.blank_suggestion }
+
+  @simpler_by_phrase[phrase] = simpler
+  @phrases_by_first_word.get_or_insert(words.find(phrase)[0].of(phrase), []).push(phrase)
+}
+
+fn starts_with_word(text: Str) -> Bool {
+  words.char_at(text, 0) is some(first) and words.is_word_char(first)
+}
+
+fn phrase_key(wording: Str) -> Text { words.fold(words.on_one_line(wording)) }
+
+// The word and the phrases are in lower case, and the phrases have single spaces.
+pub fn Style.phrases_starting_with(self, word: Str) -> [Text] {
+  @phrases_by_first_word.get(word) else []
+}
+
+pub fn Style.simpler_than(self, wording: Str) -> List<Text> {
+  @simpler_by_phrase.get(phrase_key(wording)) else []
+}
