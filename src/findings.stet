@@ -1,0 +1,76 @@
+// Checks a text against the house style.
+import ./paragraphs
+import ./phrases
+import ./quotes
+import ./sentences
+import ./span { Span }
+import ./style { Style }
+import ./words
+
+pub table Kind | title: Str {
+  long         | "Long sentence"
+  jargon       | "Jargon"
+}
+
+// `span` covers the flagged words, which for a long sentence are all of them.
+pub data Warning { kind: Kind, span: Span }
+
+// `length` counts the words that aren't quoted.
+pub data Sentence { span: Span, length: Size }
+
+// Both lists are in the order of the text.
+pub data Findings { sentences: List<Sentence> = [], warnings: List<Warning> = [] }
+
+pub fn check(text: Str, house: Style) -> Findings {
+  var found = Findings {}
+  for place in paragraphs.find(text) {
+    paragraph = place.of(text)
+    quoted = quotes.quoted_bytes(paragraph)
+    for sentence in sentences.find(paragraph, quoted, house.abbreviations) {
+      flags = quoted[sentence.start..sentence.end]
+      found.add(check_sentence(sentence.of(paragraph), flags, house), place.start + sentence.start)
+    }
+  }
+
+  found
+}
+
+fn Findings.add(edit self, later: Findings, offset: Int) {
+  for each in later.sentences {
+    @sentences.push(Sentence { ..each, span: each.span.shifted(offset) })
+  }
+
+  for each in later.warnings {
+    @warnings.push(Warning { ..each, span: each.span.shifted(offset) })
+  }
+}
+
+fn check_sentence(text: Str, quoted: [Bool], house: Style) -> Findings {
+  word_spans = words.find(text)
+  if word_spans.is_empty() { return Findings {} }
+
+  length = word_spans.count(word => not quoted[word.start])
+  var warnings = List<Warning>()
+  if length > house.max_words {
+    warnings.push(Warning {
+      kind: :long,
+      span: Span { start: word_spans[0].start, end: text.size },
+    })
+  }
+
+  warnings.append(wording_warnings(text, word_spans, quoted, house))
+  warnings.sort_by(warning => warning.span.start)
+  Findings { sentences: [Sentence { span: Span { start: 0, end: text.size }, length }], warnings }
+}
+
+fn wording_warnings(text: Str, word_spans: [Span], quoted: [Bool], house: Style) -> List<Warning> {
+  // Nothing that's quoted is flagged.
+  claim every warning in result {
+    every at in warning.span.start..warning.span.end { not quoted[at] }
+  }
+
+  matches = phrases.find_all(text, word_spans, house).filter(each => is_unquoted(each.span, quoted))
+  phrases.keep_longest(matches).map(each => Warning { kind: :jargon, span: each.span })
+}
+
+fn is_unquoted(place: Span, quoted: [Bool]) -> Bool { not quoted[place.start..place.end].has(true) }

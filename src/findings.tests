@@ -1,0 +1,71 @@
+const style_file = """
+  [sentences]
+  max words = 8
+  [abbreviations]
+  e.g.
+  [phrases]
+  purchase = buy
+  purchase price = price
+  price point analysis = pricing
+  in order to = to
+  order to pay = bill
+  to pay off = to clear
+  e.g. = for example
+  shan't = will not
+  """
+
+// Lists each warning's kind and words.
+fn flagged(text: Str) -> Text {
+  check(text, style.parse(style_file)).warnings
+    .map(each => "{each.kind.name}:{each.span.of(text)}")
+    .join("|")
+}
+
+fn lengths(text: Str) -> List<Size> {
+  check(text, style.parse(style_file)).sentences.map(each => each.length)
+}
+
+test "a sentence is long only if it passes the limit" {
+  expect flagged("One two three four five six seven eight. Nine.") == ""
+  expect flagged("Go. One two three four\nfive six seven eight nine.")
+    == "long:One two three four\nfive six seven eight nine."
+}
+
+test "headings and list items are measured apart, and marks aren't words" {
+  expect lengths("# How to apply\nBring:\n- a bill - any kind\n1. Sign it.\n\n---") == [3, 1, 4, 2]
+}
+
+test "a phrase matches whole words, whatever their case and spacing" {
+  expect flagged("PURCHASE it In  order\nto win.") == "jargon:PURCHASE|jargon:In  order\nto"
+  expect flagged("You shan’t, e.g. here.") == "jargon:shan’t|jargon:e.g."
+  expect flagged("Repurchase purchases in order today.") == ""
+  expect flagged("Put them in order, to win. In order. To win.") == ""
+  expect flagged("See https://example.org/purchase now.") == ""
+}
+
+test "the longest of overlapping phrases wins, wherever it starts" {
+  expect flagged("The purchase price rose.") == "jargon:purchase price"
+  expect flagged("Work in order to pay.") == "jargon:order to pay"
+  expect flagged("Work in      order to pay.") == "jargon:order to pay"
+}
+
+test "a phrase that only overlaps a loser is still marked" {
+  expect flagged("A purchase price point analysis.")
+    == "jargon:purchase|jargon:price point analysis"
+}
+
+test "of two that are as long, the first wins" {
+  house = style.parse("[phrases]\nbb cc\naa bb")
+  expect check("aa bb cc", house).warnings.map(each => each.span) == [Span { start: 0, end: 5 }]
+}
+
+test "quoted words aren't flagged or counted" {
+  expect flagged(`Select "purchase" to purchase it.`) == "jargon:purchase"
+  expect flagged("> Purchase one two three four five six seven eight.") == ""
+  expect flagged("It says ‘one two three four five six seven. Purchase it’ here.") == ""
+  expect lengths(`It says "one two" here. "All quoted."`) == [3, 0]
+}
+
+test "a quotation doesn't run into the next paragraph" {
+  expect flagged("Say \"purchase.\n\nPurchase it\" now.") == "jargon:purchase|jargon:Purchase"
+}
