@@ -1,5 +1,6 @@
 // Checks a text against the house style.
 import ./paragraphs
+import ./passives
 import ./phrases
 import ./quotes
 import ./sentences
@@ -10,6 +11,7 @@ import ./words
 pub table Kind | title: Str {
   long         | "Long sentence"
   jargon       | "Jargon"
+  passive      | "Likely passive"
 }
 
 // `span` covers the flagged words, which for a long sentence are all of them.
@@ -70,7 +72,9 @@ fn wording_warnings(text: Str, word_spans: [Span], quoted: [Bool], house: Style)
   }
 
   matches = phrases.find_all(text, word_spans, house).filter(each => is_unquoted(each.span, quoted))
+  verbs = passives.find(text, word_spans, house).filter(verb => is_unquoted(verb, quoted))
   phrases.keep_longest(matches).map(each => Warning { kind: :jargon, span: each.span })
+    + verbs.map(verb => Warning { kind: :passive, span: verb })
 }
 
 fn is_unquoted(place: Span, quoted: [Bool]) -> Bool { not quoted[place.start..place.end].has(true) }

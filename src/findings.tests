@@ -69,3 +69,8 @@ test "quoted words aren't flagged or counted" {
 test "a quotation doesn't run into the next paragraph" {
   expect flagged("Say \"purchase.\n\nPurchase it\" now.") == "jargon:purchase|jargon:Purchase"
 }
+
+test "a passive is marked unless it's quoted, and warnings are in the text's order" {
+  expect flagged("It is sent if you purchase it.") == "passive:is sent|jargon:purchase"
+  expect flagged("It says ‘you were told’ and is ‘signed’.") == ""
+}
