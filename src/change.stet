@@ -1,0 +1,33 @@
+import ./span { Span }
+
+// Every edit replaces one span of the text. The span or the replacement may be empty.
+pub data Change { removed: Span, inserted: Text }
+
+pub fn Change.apply(self, edit text: Text) {
+  text.replace_range(@removed.start, @removed.end, @inserted)
+}
+
+// Where the inserted text is afterwards.
+pub fn Change.inserted_span(self) -> Span {
+  Span { start: @removed.start, end: @removed.start + @inserted.size }
+}
+
+// Returns where the byte at this offset ends up, or none if the change removes it.
+pub fn Change.destination(self, at: Size) -> Size? {
+  if at < @removed.start { return at }
+  if at < @removed.end { return none }
+  at - @removed.end + @inserted_span().end
+}
+
+// A byte that a change doesn't remove is found again at its destination.
+pub proof fn destination_has_the_same_byte(change: Change, before: Text, at: Size) {
+  require change.removed.start <= change.removed.end <= before.size and at < before.size
+
+  spec after = before.bytes[..change.removed.start]
+    + change.inserted.bytes
+    + before.bytes[change.removed.end..]
+  claim (change.destination(at) is none) == (change.removed.start <= at < change.removed.end)
+  claim if change.destination(at) is some(moved) {
+    moved < after.size and after[moved] == before[at]
+  }
+}

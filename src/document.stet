@@ -1,0 +1,33 @@
+// A text, with its warnings and dismissals kept up to date as it changes.
+import ./change { Change }
+import ./dismissals { Dismissals, Reason }
+import ./findings { Findings, Warning }
+import ./style { Style }
+
+pub type Document {
+  pub readonly text: Text,
+  pub readonly house: Frozen<Style>,
+  pub readonly found: Findings,
+  pub readonly dismissals: Dismissals,
+}
+
+pub fn Document.new(text: Str, house: Frozen<Style>) -> Document {
+  Document { text, house, found: findings.check(text, house.value), dismissals: Dismissals.new() }
+}
+
+pub fn Document.apply(edit self, change: Change) {
+  @dismissals.follow(change)
+  change.apply(edit @text)
+  @found = findings.check(@text, @house.value)
+}
+
+// Returns none unless the warning is dismissed.
+pub fn Document.reason(self, warning: Warning) -> Reason? { @dismissals.reason(warning, @text) }
+
+pub fn Document.is_open(self, warning: Warning) -> Bool { @reason(warning) is none }
+
+pub fn Document.dismiss(edit self, warning: Warning, reason: Reason) {
+  @dismissals.dismiss(warning, @text, reason)
+}
+
+pub fn Document.restore(edit self, warning: Warning) { @dismissals.restore(warning) }

@@ -1,0 +1,49 @@
+// What the tests of several modules share.
+import ./change { Change }
+import ./document { Document }
+import ./span { Span }
+import ./style { Style }
+
+pub fn test_style() -> Frozen<Style> {
+  Frozen.of(style.parse("""
+    [sentences]
+    max words = 8
+    [abbreviations]
+    e.g.
+    [phrases]
+    purchase = buy
+    purchase price = price
+    commence = start | begin
+    in order to = to
+    stakeholders
+    """))
+}
+
+// Returns a document in which the warning at that index is dismissed because it's "legal".
+pub fn with_dismissed(text: Str, index: Size) -> Document {
+  var draft = Document.new(text, test_style())
+  draft.dismiss(draft.found.warnings[index], "legal")
+  draft
+}
+
+// Lists each warning's words, with the reason in brackets if it's dismissed.
+pub fn marks(draft: Document) -> Text {
+  draft.found.warnings
+    .map(warning => {
+      flagged = warning.span.of(draft.text)
+      if draft.reason(warning) is some(reason) { "{flagged} ({reason})" } else { "{flagged}" }
+    })
+    .join("|")
+}
+
+// Changes the first occurrence of `part`.
+pub fn rewrite(edit draft: Document, part: Str, inserted: Str) {
+  start = draft.text.find_bytes(part) else panic("the text has no {part}")
+  draft.apply(Change { removed: Span { start, end: start + part.size }, inserted })
+}
+
+// Inserts text in front of the first occurrence of `part`.
+pub fn insert_before(edit draft: Document, part: Str, inserted: Str) {
+  start = draft.text.find_bytes(part) else panic("the text has no {part}")
+  draft.apply(Change { removed: Span { start, end: start }, inserted })
+}
