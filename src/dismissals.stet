@@ -3,9 +3,12 @@
 // A dismissal is anchored to the first byte of its flagged words, and follows that byte through
 // every change. It hides a warning only while the same words are flagged there. So it outlasts a
 // half-typed edit nearby, and never reaches the same words in another sentence.
+//
+// When a whole sentence is removed, its dismissals are set aside until it's put back somewhere.
 import unicode
 import ./change { Change }
 import ./findings { Kind, Warning }
+import ./passages { Identity, Passage }
 import ./words
 
 pub type Reason = Text where not unicode.trim(it).is_empty()
@@ -15,7 +18,12 @@ data Anchor { kind: Kind, at: Size }
 // `flagged` is the key of the flagged words.
 data Dismissal { flagged: Text, reason: Reason }
 
-pub type Dismissals { by_anchor: Map<Anchor, Dismissal> = Map() }
+// A dismissal that's out of the text. `word` counts from the start of its sentence.
+data Lifted { kind: Kind, word: Size, dismissal: Dismissal }
+
+data SetAside { sentence: Identity, lifted: List<Lifted> }
+
+pub type Dismissals { by_anchor: Map<Anchor, Dismissal> = Map(), set_aside: List<SetAside> = [] }
 
 pub fn Dismissals.new() -> Dismissals { Dismissals {} }
 
@@ -50,7 +58,37 @@ pub fn Dismissals.restore(edit self, warning: Warning) {
   _ = @by_anchor.swap_remove(anchor_of(warning))
 }
 
-pub fn Dismissals.follow(edit self, change: Change) { @by_anchor = shifted(@by_anchor, change) }
+// `removed` has the whole sentences that the change takes out, and `inserted` those that it adds.
+pub fn Dismissals.follow(edit self, change: Change, removed: [Passage], inserted: [Passage]) {
+  for index, sentence in passages.identify(removed) {
+    lifted = @lift(removed[index])
+    if not lifted.is_empty() { @set_aside.push(SetAside { sentence, lifted }) }
+  }
+
+  @by_anchor = shifted(@by_anchor, change)
+
+  for index, sentence in passages.identify(inserted) {
+    latest = @set_aside.find_last_where(each => each.sentence == sentence) else continue
+    for each in @set_aside.remove(latest).lifted { @place(each, inserted[index], each.word) }
+  }
+}
+
+fn Dismissals.lift(self, sentence: Passage) -> List<Lifted> {
+  var lifted = List<Lifted>()
+  for word, at in sentence.word_starts {
+    for kind in Kind.all {
+      if @by_anchor.get(Anchor { kind, at }) is some(dismissal) {
+        lifted.push(Lifted { kind, word, dismissal })
+      }
+    }
+  }
+
+  lifted
+}
+
+fn Dismissals.place(edit self, lifted: Lifted, sentence: Passage, word: Size) {
+  @by_anchor[Anchor { kind: lifted.kind, at: sentence.word_starts[word] }] = lifted.dismissal
+}
 
 fn shifted(before: Map<Anchor, Dismissal>, change: Change) -> Map<Anchor, Dismissal> {
   // Each dismissal goes where its first byte does.

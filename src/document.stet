@@ -2,6 +2,7 @@
 import ./change { Change }
 import ./dismissals { Dismissals, Reason }
 import ./findings { Findings, Warning }
+import ./passages
 import ./style { Style }
 
 pub type Document {
@@ -16,7 +17,9 @@ pub fn Document.new(text: Str, house: Frozen<Style>) -> Document {
 }
 
 pub fn Document.apply(edit self, change: Change) {
-  @dismissals.follow(change)
+  removed = passages.within(@text, @found.sentences, change.removed)
+  inserted = passages.inserted_by(change, @house.value)
+  @dismissals.follow(change, removed, inserted)
   change.apply(edit @text)
   @found = findings.check(@text, @house.value)
 }

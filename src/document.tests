@@ -1,4 +1,5 @@
 import ./helpers { insert_before, marks, rewrite, with_dismissed }
+import ./span { Span }
 
 const long_sentence = "One two three four five six seven eight nine."
 
@@ -57,4 +58,91 @@ test "deleting the flagged words doesn't pass their dismissal to the next ones" 
   var draft = with_dismissed("Now purchase it or purchase more.", 0)
   rewrite(edit draft, "purchase it or ", "")
   expect marks(draft) == "purchase"
+}
+
+test "a dismissal moves with a sentence that's cut and pasted, and only once" {
+  var draft = with_dismissed("Go. You purchase it, or purchase two. Stop. End.", 1)
+  rewrite(edit draft, "You purchase it, or purchase two. ", "")
+  rewrite(edit draft, "Go", "Go on")
+  insert_before(edit draft, "End", "You purchase it,\nor  purchase two. ")
+  expect marks(draft) == "purchase|purchase (legal)"
+  insert_before(edit draft, "Go", "You purchase it, or purchase two. ")
+  expect marks(draft) == "purchase|purchase|purchase|purchase (legal)"
+}
+
+test "a sentence that has been edited still moves with its dismissal" {
+  var draft = with_dismissed("Stop. Purchase it.", 0)
+  rewrite(edit draft, " it", " a licence")
+  rewrite(edit draft, "Purchase a licence.", "")
+  insert_before(edit draft, "Stop", "Purchase a licence.")
+  insert_before(edit draft, "Stop", " ")
+  expect marks(draft) == "Purchase (legal)"
+}
+
+test "identical sentences keep their own warnings as they move" {
+  var draft = with_dismissed("Go. Purchase it. Purchase it. End.", 1)
+  rewrite(edit draft, "Purchase it. Purchase it. ", "")
+  insert_before(edit draft, "Go", "Purchase it. Purchase it. ")
+  expect marks(draft) == "Purchase|Purchase (legal)"
+
+  rewrite(edit draft, "Purchase it. Go", "Go")
+  expect marks(draft) == "Purchase"
+  insert_before(edit draft, "Purchase", "Purchase it. ")
+  expect marks(draft) == "Purchase (legal)|Purchase"
+}
+
+test "a dismissal doesn't go to another sentence with the flagged words" {
+  var whole = with_dismissed("Purchase it. End.", 0)
+  rewrite(edit whole, "Purchase it. ", "")
+  insert_before(edit whole, "End", "Purchase it now. ")
+  expect marks(whole) == "Purchase"
+
+  var part = with_dismissed("Now purchase it. You can go.", 0)
+  rewrite(edit part, "purchase ", "")
+  insert_before(edit part, "go", "purchase ")
+  expect marks(part) == "purchase"
+}
+
+type Few = Int where 0 <= it < 8
+
+const pool: List<Text> = [
+  "Purchase it. ",
+  "Purchase a café’s lease. ",
+  "It is sent, e.g. by post, in order to commence.\n\n",
+  "Say \"purchase\" to stakeholders. ",
+]
+
+// The model is a list of sentences, each with the reasons that were given for its warnings.
+test "reasons stay with their sentences through any moves" (
+  picks: List<Few>,
+  moves: List<(Few, Few)>,
+) {
+  var model: List<(Text, Text)> = picks.first_items(8).map(pick => (pool[pick % pool.size], ""))
+  var draft = Document.new(model.map(each => each.0).join(""), helpers.test_style())
+  if model.is_empty() { return }
+
+  // Two sentences in three have every warning dismissed, for a reason of their own.
+  for index, sentence in copy draft.found.sentences {
+    if index % 3 == 1 { continue }
+    model[index].1 = "reason {index}"
+    for warning in draft.found.warnings.filter(each => sentence.span.has(each.span.start)) {
+      draft.dismiss(warning, "reason {index}")
+    }
+  }
+
+  for (from, to) in moves.first_items(8) {
+    start = model[..from % model.size].sum(each => each.0.size)
+    target = to % model.size
+    moving = model.remove(from % model.size)
+    draft.apply(Change { removed: Span { start, end: start + moving.0.size }, inserted: "" })
+    at = model[..target].sum(each => each.0.size)
+    draft.apply(Change { removed: Span { start: at, end: at }, inserted: moving.0 })
+    model.insert(target, moving)
+  }
+
+  for index, sentence in draft.found.sentences {
+    warnings = draft.found.warnings.filter(each => sentence.span.has(each.span.start))
+    expect not warnings.is_empty()
+    expect warnings.all(each => (draft.reason(each) else "") == model[index].1)
+  }
 }
