@@ -8,6 +8,7 @@
 import unicode
 import ./change { Change }
 import ./findings { Kind, Warning }
+import ./pairing
 import ./passages { Identity, Passage }
 import ./words
 
@@ -60,14 +61,24 @@ pub fn Dismissals.restore(edit self, warning: Warning) {
 
 // `removed` has the whole sentences that the change takes out, and `inserted` those that it adds.
 pub fn Dismissals.follow(edit self, change: Change, removed: [Passage], inserted: [Passage]) {
-  for index, sentence in passages.identify(removed) {
-    lifted = @lift(removed[index])
-    if not lifted.is_empty() { @set_aside.push(SetAside { sentence, lifted }) }
-  }
-
+  lifted = removed.map(sentence => @lift(sentence))
   @by_anchor = shifted(@by_anchor, change)
 
-  for index, sentence in passages.identify(inserted) {
+  pairs = pairing.pair(removed, inserted, index => not lifted[index].is_empty())
+  for from, to in pairs {
+    for each in lifted[from] {
+      word = pairing.word_after(each.word, removed[from], inserted[to]) else continue
+      @place(each, inserted[to], word)
+    }
+  }
+
+  for (index, sentence) in passages.identify(removed, Set.of(pairs.keys())) {
+    if not lifted[index].is_empty() {
+      @set_aside.push(SetAside { sentence, lifted: lifted[index] })
+    }
+  }
+
+  for (index, sentence) in passages.identify(inserted, Set.of(pairs.values())) {
     latest = @set_aside.find_last_where(each => each.sentence == sentence) else continue
     for each in @set_aside.remove(latest).lifted { @place(each, inserted[index], each.word) }
   }

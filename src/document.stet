@@ -3,6 +3,7 @@ import ./change { Change }
 import ./dismissals { Dismissals, Reason }
 import ./findings { Findings, Warning }
 import ./passages
+import ./span { Span }
 import ./style { Style }
 
 pub type Document {
@@ -22,6 +23,10 @@ pub fn Document.apply(edit self, change: Change) {
   @dismissals.follow(change, removed, inserted)
   change.apply(edit @text)
   @found = findings.check(@text, @house.value)
+}
+
+pub fn Document.replace_all(edit self, text: Str) {
+  @apply(Change { removed: Span { start: 0, end: @text.size }, inserted: text })
 }
 
 // Returns none unless the warning is dismissed.

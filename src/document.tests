@@ -1,5 +1,4 @@
 import ./helpers { insert_before, marks, rewrite, with_dismissed }
-import ./span { Span }
 
 const long_sentence = "One two three four five six seven eight nine."
 

@@ -8,6 +8,8 @@ import ./words
 // A sentence's words, as `words.key` spells them, and where each starts in the document.
 pub data Passage { key: Text, word_starts: List<Size> }
 
+pub fn Passage.words(self) -> List<Str> { @key.split(' ').list() }
+
 // `repeat` tells identical sentences apart if they're moved together. It's 0 for the first.
 pub data Identity { key: Text, repeat: Size }
 
@@ -41,11 +43,13 @@ pub fn inserted_by(change: Change, house: Style) -> List<Passage> {
   })
 }
 
-pub fn identify(sentences: [Passage]) -> List<Identity> {
-  var seen = Map<Text, Size>(), identities = List<Identity>()
-  for sentence in sentences {
+// Returns the index and the identity of each sentence that isn't in `paired`.
+pub fn identify(sentences: [Passage], paired: Set<Size>) -> List<(Size, Identity)> {
+  var seen = Map<Text, Size>(), identities = List<(Size, Identity)>()
+  for index, sentence in sentences {
+    if paired.has(index) { continue }
     edit count = seen.get_or_insert(sentence.key, 0)
-    identities.push(Identity { key: sentence.key, repeat: count })
+    identities.push((index, Identity { key: sentence.key, repeat: count }))
     count += 1
   }
 

@@ -1,0 +1,51 @@
+import ./helpers { marks, with_dismissed }
+
+fn after_rewriting(before: Str, dismissed: Size, after: Str) -> Text {
+  var draft = with_dismissed(before, dismissed)
+  draft.replace_all(after)
+  marks(draft)
+}
+
+test "a dismissal follows its sentence when all of the text is reordered" {
+  expect after_rewriting(
+    "Purchase it. One. Two. Purchase more.",
+    0,
+    "One. Purchase more. Two. Purchase it.",
+  ) == "Purchase|Purchase (legal)"
+}
+
+test "identical sentences are told apart by their neighbours" {
+  before = "One. Purchase it. Two. Three. Purchase it. Four."
+  expect after_rewriting(before, 1, "Two. Three. Purchase it. Four.") == "Purchase (legal)"
+  expect after_rewriting(before, 1, "One. Purchase it. Two. Three. Four.") == "Purchase"
+}
+
+test "a dismissal survives rewording, unless that's of the flagged words" {
+  before = "Go. Your form is sent by post."
+  expect after_rewriting(before, 0, "Then your form is sent by email. Go.") == "is sent (legal)"
+  expect after_rewriting(before, 0, "Go. Your form is returned by post.") == "is returned"
+  expect after_rewriting(before, 0, "Go. Your form was sent by post.") == "was sent"
+}
+
+test "a dismissal doesn't go to a different sentence" {
+  expect after_rewriting("You must purchase a licence.", 0, "Traders can purchase stock.")
+    == "purchase"
+
+  // The first was deleted, and the second reworded.
+  before = "You must purchase a licence. You must purchase a ticket."
+  expect after_rewriting(before, 0, "You must purchase a new ticket.") == "purchase"
+
+  // Either could be the one that was dismissed.
+  expect after_rewriting(
+    "You must purchase a licence.",
+    0,
+    "You must purchase a map. You must purchase a pen.",
+  ) == "purchase|purchase"
+}
+
+test "a sentence that one rewrite drops has its dismissal when another brings it back" {
+  var draft = with_dismissed("Go. Purchase it.", 0)
+  draft.replace_all("Go.")
+  draft.replace_all("Purchase it. Go.")
+  expect marks(draft) == "Purchase (legal)"
+}
