@@ -12,6 +12,11 @@ pub fn Change.inserted_span(self) -> Span {
   Span { start: @removed.start, end: @removed.start + @inserted.size }
 }
 
+// Returns the change that undoes this one.
+pub fn Change.inverse(self, before: Str) -> Change {
+  Change { removed: @inserted_span(), inserted: @removed.of(before) }
+}
+
 // Returns where the byte at this offset ends up, or none if the change removes it.
 pub fn Change.destination(self, at: Size) -> Size? {
   if at < @removed.start { return at }

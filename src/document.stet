@@ -1,7 +1,7 @@
 // A text, with its warnings and dismissals kept up to date as it changes.
 import ./change { Change }
 import ./dismissals { Dismissals, Reason }
-import ./findings { Findings, Warning }
+import ./findings { Findings, Sentence, Warning }
 import ./passages
 import ./span { Span }
 import ./style { Style }
@@ -21,6 +21,16 @@ pub fn Document.apply(edit self, change: Change) {
   removed = passages.within(@text, @found.sentences, change.removed)
   inserted = passages.inserted_by(change, @house.value)
   @dismissals.follow(change, removed, inserted)
+  @change_text(change)
+}
+
+// Makes a change that leads back to another version, whose dismissals are known.
+pub fn Document.revert(edit self, change: Change, take known: Dismissals) {
+  @dismissals = known
+  @change_text(change)
+}
+
+fn Document.change_text(edit self, change: Change) {
   change.apply(edit @text)
   @found = findings.check(@text, @house.value)
 }
@@ -39,3 +49,14 @@ pub fn Document.dismiss(edit self, warning: Warning, reason: Reason) {
 }
 
 pub fn Document.restore(edit self, warning: Warning) { @dismissals.restore(warning) }
+
+// Returns the sentence at this offset, or the one that ends just before it on the same line.
+pub fn Document.sentence_at(self, at: Size) -> Sentence? {
+  started = @found.sentences.partition_point(each => each.span.start <= at)
+  sentence = try @found.sentences.get(started - 1)
+  if at <= sentence.span.end or @text[sentence.span.end..at].bytes.all(byte => byte == ' ') {
+    sentence
+  } else {
+    none
+  }
+}

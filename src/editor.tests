@@ -1,0 +1,111 @@
+import ./findings
+import ./helpers { marks, test_style, with_dismissed }
+
+fn typed(text: Str) -> Editor {
+  var pad = Editor.new(Document.new("", test_style()))
+  for char in text.chars { pad.type_char(char) }
+  pad
+}
+
+test "warnings appear as the words are typed" {
+  expect marks(typed("It is sent in order t").draft) == "is sent"
+  expect marks(typed("It is sent in order to").draft) == "is sent|in order to"
+}
+
+test "deleting takes a whole character, or the selection" {
+  var pad = typed("a cafe\u{301}🇬🇧")
+  pad.delete_to(pad.previous_char())
+  pad.delete_to(pad.previous_char())
+  expect pad.draft.text == "a caf"
+
+  pad.move_to(pad.previous_word(), selects: true)
+  pad.delete_to(pad.previous_char())
+  pad.delete_to(pad.next_char())
+  expect pad.draft.text == "a " and pad.cursor == 2
+}
+
+test "undo takes back a word at a time, and redo lasts until the next edit" {
+  var pad = typed("Pay the café")
+  pad.undo()
+  expect pad.draft.text == "Pay the "
+  pad.undo()
+  pad.redo()
+  expect pad.draft.text == "Pay the " and pad.cursor == 8
+  pad.type_char('x')
+  pad.redo()
+  expect pad.draft.text == "Pay the x"
+}
+
+test "cutting and pasting a sentence moves its dismissal, and a copy has its own warning" {
+  var pad = Editor.new(with_dismissed("Purchase it. Go. End.", 0))
+  pad.cut()
+  pad.move_to(4)
+  pad.paste()
+  expect pad.draft.text == "Go. Purchase it. End." and marks(pad.draft) == "Purchase (legal)"
+
+  pad.move_to(4, selects: true)
+  pad.copy_selection()
+  pad.move_to(0)
+  pad.paste()
+  expect marks(pad.draft) == "Purchase|Purchase (legal)"
+}
+
+test "there's nothing to cut on a blank line" {
+  var pad = typed("Go.\n\n")
+  pad.cut()
+  expect pad.draft.text == "Go.\n\n"
+}
+
+test "undo brings back a dismissal that an edit ended" {
+  var pad = Editor.new(with_dismissed("Purchase it.", 0))
+  pad.delete_to(pad.next_word())
+  pad.undo()
+  expect marks(pad.draft) == "Purchase (legal)"
+}
+
+type Action =
+  | type_char(Char)
+  | insert(Text)
+  | left(selects: Bool)
+  | word_left(selects: Bool)
+  | word_right(selects: Bool)
+  | backspace
+  | delete
+  | cut
+  | paste
+  | undo
+  | redo
+
+fn Editor.perform(edit self, action: Action) {
+  match action {
+    :type_char(char) => @type_char(char)
+    :insert(text) => @insert(text)
+    :left(selects) => @move_to(@previous_char(), selects)
+    :word_left(selects) => @move_to(@previous_word(), selects)
+    :word_right(selects) => @move_to(@next_word(), selects)
+    :backspace => @delete_to(@previous_char())
+    :delete => @delete_to(@next_char())
+    :cut => @cut()
+    :paste => @paste()
+    :undo => @undo()
+    :redo => @redo()
+  }
+}
+
+test "any edits keep the warnings current, and can all be undone and redone" (
+  actions: List<Action>,
+) {
+  first = with_dismissed("Purchase it. It is sent.\n\n- Say \"go\", e.g. now.\n\nCommence.", 0)
+  var pad = Editor.new(first)
+  for action in actions.first_items(40) {
+    pad.perform(action)
+    expect pad.draft.found == findings.check(pad.draft.text, first.house.value)
+  }
+
+  last = pad.draft
+  steps = pad.undo_steps.size
+  for _ in 0..steps { pad.undo() }
+  expect pad.draft.text == first.text and pad.draft.dismissals == first.dismissals
+  for _ in 0..steps { pad.redo() }
+  expect pad.draft.text == last.text and pad.draft.dismissals == last.dismissals
+}
