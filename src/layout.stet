@@ -16,6 +16,9 @@ pub fn glyph_width(grapheme: Str) -> Size {
   if grapheme.size == 1 and grapheme != "\t" { 1 } else { tui.display_width(glyph(grapheme)) }
 }
 
+// If this is false the line wraps, and the offset at the row's end belongs to the next row.
+pub fn ends_line(text: Str, row: Span) -> Bool { row.end == text.size or text[row.end] == '\n' }
+
 pub fn column_of(text: Str, row: Span, at: Size) -> Size {
   unicode.graphemes(text[row.start..at]).map(glyph_width).sum()
 }
@@ -26,8 +29,7 @@ pub fn offset_at(text: Str, row: Span, column: Int) -> Size {
   for grapheme in unicode.graphemes(row.of(text)) {
     used += glyph_width(grapheme)
 
-    // Where a line wraps, the end of one row is the start of the next.
-    is_last = at + grapheme.size == row.end and text.get(row.end) is some(next) and next != '\n'
+    is_last = at + grapheme.size == row.end and not ends_line(text, row)
     if used > column or is_last { break }
     at += grapheme.size
   }
