@@ -1,8 +1,9 @@
 // The cursor, the selection, the clipboard and undo, around a document.
 import unicode
 import ./change { Change }
-import ./dismissals { Dismissals }
+import ./dismissals { Dismissals, Reason }
 import ./document { Document }
+import ./findings { Warning }
 import ./span { Span }
 import ./words { is_word_char, skip_while }
 
@@ -14,6 +15,8 @@ pub type Editor {
   pub readonly cursor: Size = 0,
   // The other end of the selection.
   anchor: Size = 0,
+  // The warning that the cursor last jumped to, since several can start in one place.
+  chosen: Warning? = none,
   clipboard: Text = "",
   // The screen's loop copies the editor at each key, so the steps are shared.
   undo_steps: List<Frozen<Step>> = [],
@@ -36,6 +39,7 @@ pub fn Editor.move_to(edit self, at: Size, selects: Bool = false) {
 
   @cursor = at
   if not selects { @anchor = at }
+  @chosen = none
   @is_typing_word = false
 }
 
@@ -138,4 +142,50 @@ pub fn Editor.copy_selection(edit self) { @clipboard = @selection().of(@draft.te
 
 pub fn Editor.paste(edit self) {
   if not @clipboard.is_empty() { @insert(@clipboard) }
+}
+
+// Returns the warning that was jumped to, or else the innermost one at the cursor.
+pub fn Editor.current_warning(self) -> Warning? {
+  @chosen else @draft.found.warnings.last_where(each => each.span.start <= @cursor <= each.span.end)
+}
+
+// Jumps to the next open warning, or the next dismissed one, going round at the end of the text.
+// Returns false if there are none.
+pub fn Editor.jump(edit self, is_forward: Bool, to_dismissed: Bool) -> Bool {
+  warnings = @draft.found.warnings
+  current = @current_warning()
+
+  // The warnings before this index are behind the cursor.
+  split = if @chosen is some(chosen) and warnings.find(chosen) is some(index) {
+    index
+  } else {
+    warnings.partition_point(each => each.span.start < @cursor)
+  }
+
+  var in_turn = warnings[split..] + warnings[..split]
+  if not is_forward { in_turn.reverse() }
+  in_turn.retain(each => @draft.is_open(each) != to_dismissed)
+  target = in_turn.first_where(each => each != current) else in_turn.first() else return false
+  @move_to(target.span.start)
+  @chosen = target
+  true
+}
+
+pub fn Editor.use_phrase(edit self, warning: Warning, simpler: Str) {
+  @replace(warning.span, words.with_capitals_of(warning.span.of(@draft.text), simpler))
+}
+
+pub fn Editor.dismiss(edit self, warning: Warning, reason: Reason) {
+  @remember_dismissals()
+  @draft.dismiss(warning, reason)
+}
+
+pub fn Editor.restore(edit self, warning: Warning) {
+  @remember_dismissals()
+  @draft.restore(warning)
+}
+
+fn Editor.remember_dismissals(edit self) {
+  @remember(Change { removed: Span { start: @cursor, end: @cursor }, inserted: "" })
+  @is_typing_word = false
 }

@@ -63,6 +63,43 @@ test "undo brings back a dismissal that an edit ended" {
   expect marks(pad.draft) == "Purchase (legal)"
 }
 
+// Returns the words of the warning that the jump lands on.
+fn Editor.after_jump(edit self, is_forward: Bool = true, to_dismissed: Bool = false) -> Text {
+  if not @jump(is_forward, to_dismissed) { return "nowhere" }
+  (@current_warning() else panic("a jump lands on a warning")).span.of(@draft.text)
+}
+
+test "jumps visit every open warning in turn, and pass over dismissed ones" {
+  var pad = Editor.new(with_dismissed("Go. Commence a b c d e f g h. It is sent. Purchase it.", 2))
+  expect pad.after_jump() == "Commence a b c d e f g h."
+  expect pad.after_jump() == "Commence"
+  expect pad.after_jump() == "Purchase"
+  expect pad.after_jump() == "Commence a b c d e f g h."
+  expect pad.after_jump(is_forward: false) == "Purchase"
+  expect pad.after_jump(to_dismissed: true) == "is sent"
+  expect pad.after_jump(to_dismissed: true) == "is sent"
+  var clean = typed("Go.")
+  expect clean.after_jump() == "nowhere"
+}
+
+test "a simpler phrase takes the jargon's capital" {
+  var pad = typed("In order\nto go, purchase it.")
+  pad.use_phrase(pad.draft.found.warnings[1], "buy")
+  pad.use_phrase(pad.draft.found.warnings[0], "to")
+  expect pad.draft.text == "To go, buy it."
+}
+
+test "dismissing and restoring can be undone" {
+  var pad = typed("Purchase")
+  warning = pad.draft.found.warnings[0]
+  pad.dismiss(warning, "legal")
+  pad.restore(warning)
+  pad.undo()
+  expect marks(pad.draft) == "Purchase (legal)"
+  pad.undo()
+  expect marks(pad.draft) == "Purchase"
+}
+
 type Action =
   | type_char(Char)
   | insert(Text)
@@ -75,6 +112,9 @@ type Action =
   | paste
   | undo
   | redo
+  | jump(is_forward: Bool)
+  | dismiss
+  | use_phrase
 
 fn Editor.perform(edit self, action: Action) {
   match action {
@@ -89,6 +129,9 @@ fn Editor.perform(edit self, action: Action) {
     :paste => @paste()
     :undo => @undo()
     :redo => @redo()
+    :jump(is_forward) => _ = @jump(is_forward, to_dismissed: false)
+    :dismiss => if @current_warning() is some(warning) { @dismiss(warning, "needed") }
+    :use_phrase => if @current_warning() is some(warning) { @use_phrase(warning, "é") }
   }
 }
 

@@ -86,3 +86,12 @@ pub fn on_one_line(text: Str) -> Text { unicode.words(text).join(" ") }
 
 // Two texts have the same key if they differ only in capitals, spacing and punctuation.
 pub fn key(text: Str) -> Text { find(text).map(word => fold(word.of(text))).join(" ") }
+
+// Returns `replacement` with a first capital if `original` has one. Phrases such as "FAQ" are often
+// all capitals, so the rest aren't copied.
+pub fn with_capitals_of(original: Str, replacement: Str) -> Text {
+  var rest = replacement
+  first = rest.next_char() else return ""
+  starts_with_capital = char_at(original, 0) is some(char) and unicode.is_upper(char)
+  "{if starts_with_capital { unicode.title_char(first) } else { first }}{rest}"
+}
