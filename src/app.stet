@@ -1,11 +1,23 @@
 // The state of the interface. There are no ports here.
+import unicode
+import ./dismissals { Reason }
 import ./document { Document }
 import ./editor { Editor }
+import ./findings { Warning }
 import ./layout { Width }
 import ./span { Span }
 
+const no_warning_here = "There's no warning here. Tab goes to the next one."
+
+pub type Dialog = phrases(Warning) | reason(Warning)
+
 pub data App {
   pad: Editor,
+  dialog: Dialog? = none,
+  typed_reason: Text = "",
+  selected_phrase: Size = 0,
+  // A message that's shown until the next key.
+  notice: Text = "",
   // Where the top row of the screen starts.
   top: Size = 0,
   // The column that Up and Down aim for, which outlasts a shorter row.
@@ -23,4 +35,36 @@ pub fn App.move_by_rows(edit self, count: Int, column: Size?, width: Width, sele
   row = layout.row_away(@pad.draft.text, @pad.cursor, count, width)
   @pad.move_to(layout.offset_at(@pad.draft.text, row, goal), selects)
   @goal_column = goal
+}
+
+pub fn App.jump(edit self, is_forward: Bool, to_dismissed: Bool) {
+  if @pad.jump(is_forward, to_dismissed) { return }
+  @notice = if to_dismissed { "No warnings are dismissed." } else { "There are no open warnings." }
+}
+
+pub fn App.simplify(edit self) {
+  warning = @pad.current_warning() else return @notice.add(no_warning_here)
+  match @pad.draft.suggestions(warning) {
+    [] => @notice = "The house style has no simpler phrase for this."
+    [only] => @pad.use_phrase(warning, only)
+    else => (@dialog, @selected_phrase) = (:phrases(warning), 0)
+  }
+}
+
+pub fn App.dismiss_or_restore(edit self) {
+  warning = @pad.current_warning() else return @notice.add(no_warning_here)
+  if @pad.draft.is_open(warning) {
+    @typed_reason.clear()
+    @dialog = :reason(warning)
+  } else {
+    @pad.restore(warning)
+    @notice = "The warning is open again. Ctrl-Z brings its reason back."
+  }
+}
+
+pub fn App.confirm_reason(edit self, warning: Warning) {
+  reason =
+    Reason.of("{unicode.trim(@typed_reason)}") else return @notice.add("Give a reason first.")
+  @pad.dismiss(warning, reason)
+  @dialog = none
 }

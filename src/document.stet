@@ -1,7 +1,7 @@
 // A text, with its warnings and dismissals kept up to date as it changes.
 import ./change { Change }
 import ./dismissals { Dismissals, Reason }
-import ./findings { Findings, Sentence, Warning }
+import ./findings { Findings, Kind, Sentence, Warning }
 import ./passages
 import ./span { Span }
 import ./style { Style }
@@ -43,6 +43,18 @@ pub fn Document.replace_all(edit self, text: Str) {
 pub fn Document.reason(self, warning: Warning) -> Reason? { @dismissals.reason(warning, @text) }
 
 pub fn Document.is_open(self, warning: Warning) -> Bool { @reason(warning) is none }
+
+pub fn Document.open_count(self, kind: Kind) -> Size {
+  @found.warnings.count(warning => warning.kind == kind and @is_open(warning))
+}
+
+pub fn Document.dismissed_count(self) -> Size {
+  @found.warnings.count(warning => not @is_open(warning))
+}
+
+pub fn Document.suggestions(self, warning: Warning) -> List<Text> {
+  if warning.kind is :jargon { @house.value.simpler_than(warning.span.of(@text)) } else { [] }
+}
 
 pub fn Document.dismiss(edit self, warning: Warning, reason: Reason) {
   @dismissals.dismiss(warning, @text, reason)

@@ -13,7 +13,7 @@ pub fn handle(edit state: App, event: Event, width: Width, height: Size) -> Bool
     } else if destination(state, key, mods, width) is some(at) {
       state.pad.move_to(at, mods.has_shift)
     } else {
-      return change_text(edit state, key, mods)
+      return review(edit state, key, mods) or change_text(edit state, key, mods)
     }
     else => return false
   }
@@ -44,6 +44,18 @@ fn destination(state: App, key: Key, mods: Mods, width: Width) -> Size? {
     :end => layout.offset_at(pad.draft.text, state.cursor_row(width), Int.max_value())
     else => none
   }
+}
+
+fn review(edit state: App, key: Key, mods: Mods) -> Bool {
+  match (key, mods) {
+    (:tab, _) => state.jump(is_forward: not mods.has_shift, to_dismissed: false)
+    (:char('e'), :ctrl) => state.jump(is_forward: true, to_dismissed: true)
+    (:char('r'), :ctrl) => state.simplify()
+    (:char('d'), :ctrl) => state.dismiss_or_restore()
+    else => return false
+  }
+
+  true
 }
 
 fn change_text(edit state: App, key: Key, mods: Mods) -> Bool {

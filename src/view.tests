@@ -1,13 +1,12 @@
 // A Session runs the view with no terminal.
 import extra/tui { Frame }
-import ./document { Document }
-import ./findings
 import ./helpers { test_style }
 
 const up = "\x1b[A"
 const down = "\x1b[B"
 const home = "\x1b[H"
 const end = "\x1b[F"
+const escape = "\x1b"
 const select_word_left = "\x1b[1;6D"
 
 fn ctrl(letter: u8) -> Text { "{Char(letter - 96)}" }
@@ -31,7 +30,7 @@ fn Rig.text_after(edit self, typed: Str) -> Text {
 }
 
 // Returns the text that's drawn in the style of this kind of warning.
-fn marked(frame: Frame, kind: findings.Kind) -> Text {
+fn marked(frame: Frame, kind: Kind) -> Text {
   frame.runs()
     .flat_map(row => row.filter(run => run.style == page.style_of(kind)))
     .map(run => run.text)
@@ -77,4 +76,44 @@ test "a paste from the terminal keeps its line breaks" {
 test "any text can be drawn on a screen of any size" (text: Text, columns: u8, rows: u8) {
   var rig = Rig(text, size: (Int(columns % 40), Int(rows % 20)))
   _ = rig.press("{down}{end}x{up}\x1b[6~")
+}
+
+test "the panel measures the sentence at the cursor, and explains its warning" {
+  var rig = Rig("Go on. It is sent to stakeholders a b c d.")
+  first = rig.screen_after("")
+  expect first.contains("Sentence 1 of 2: 2 words") and first.contains("No warning here.")
+  expect first.contains("1 long, 1 jargon, 1 passive, 0 dismissed")
+  expect rig.screen_after("\t").contains("Long sentence: the limit is 8 words.")
+  expect rig.screen_after("\t").contains("Likely passive: “is sent”.")
+  expect rig.screen_after("\t").contains("Jargon: “stakeholders”.")
+  expect rig.screen_after(ctrl('r')).contains("no simpler phrase")
+  expect rig.screen_after("\x1b[Z").contains("Likely passive")
+}
+
+test "Ctrl-R uses the simpler phrase, and asks which if there are several" {
+  var rig = Rig("Now purchase it. Commence.")
+  expect rig.screen_after("\t").contains("Jargon: “purchase”. Try “buy”.")
+  expect rig.text_after("{ctrl('r')}\t{ctrl('r')}x{escape}") == "Now buy it. Commence."
+  expect rig.text_after("{ctrl('r')}{down}\r") == "Now buy it. Begin."
+  expect rig.screen_after("\t").contains("There are no open warnings.")
+}
+
+test "Ctrl-D dismisses a warning only with a reason, and then restores it" {
+  var rig = Rig("Go. Purchase it.")
+  expect rig.screen_after(ctrl('d')).contains("There's no warning here.")
+  expect rig.screen_after("\t{ctrl('d')}  \r").contains("Give a reason first.")
+
+  frame = rig.press("It's the law\r")
+  expect frame.text().contains("Dismissed because: It's the law") and marked(frame, :jargon) == ""
+  expect frame.text().contains(" j  Go. Purchase it.") and frame.text().contains("0 jargon")
+  expect rig.screen_after("{home}{ctrl('e')}{ctrl('d')}")
+    .contains("1 jargon, 0 passive, 0 dismissed")
+}
+
+test "a dismissed sentence can be moved, and its warning is back if the words change" {
+  var rig = Rig("It is sent. Go. ")
+  _ = rig.press("\t{ctrl('d')}Nobody knows who\r{ctrl('x')}{end}{ctrl('v')}")
+  expect rig.state.pad.draft.text == "Go. It is sent. "
+  expect rig.screen_after(ctrl('e')).contains("Dismissed because: Nobody knows who")
+  expect rig.screen_after("{end}\x7f\x7f\x7f\x7f\x7fet.").contains("1 passive, 0 dismissed")
 }
