@@ -5,6 +5,7 @@
 // half-typed edit nearby, and never reaches the same words in another sentence.
 //
 // When a whole sentence is removed, its dismissals are set aside until it's put back somewhere.
+import json { Json }
 import unicode
 import ./change { Change }
 import ./findings { Kind, Warning }
@@ -26,7 +27,17 @@ data SetAside { sentence: Identity, lifted: List<Lifted> }
 
 pub type Dismissals { by_anchor: Map<Anchor, Dismissal> = Map(), set_aside: List<SetAside> = [] }
 
+pub Dismissals is Json
+
 pub fn Dismissals.new() -> Dismissals { Dismissals {} }
+
+// For dismissals that were read from a file, which may have been edited by hand.
+pub fn Dismissals.are_inside(self, text: Str) -> Bool {
+  @by_anchor.all((anchor, _) => anchor.at < text.size)
+    and @set_aside.all(
+      each => each.lifted.all(lifted => lifted.word <= each.sentence.key.count(" "))
+    )
+}
 
 fn anchor_of(warning: Warning) -> Anchor { Anchor { kind: warning.kind, at: warning.span.start } }
 

@@ -13,8 +13,12 @@ pub type Document {
   pub readonly dismissals: Dismissals,
 }
 
-pub fn Document.new(text: Str, house: Frozen<Style>) -> Document {
-  Document { text, house, found: findings.check(text, house.value), dismissals: Dismissals.new() }
+pub fn Document.new(
+  text: Str,
+  house: Frozen<Style>,
+  take known: Dismissals = Dismissals.new(),
+) -> Document {
+  Document { text, house, found: findings.check(text, house.value), dismissals: known }
 }
 
 pub fn Document.apply(edit self, change: Change) {

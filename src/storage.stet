@@ -1,0 +1,144 @@
+// Loads and saves a document. FILE has only the text, so that it can be published as it is.
+// FILE.review.json has the first draft and the dismissals, and FILE.report.txt has the report.
+import file_changes { Snapshot }
+import file_details
+import io
+import json { Json }
+import unicode
+import ./dismissals { Dismissals }
+import ./document { Document }
+import ./report
+import ./style { Style }
+
+// `text` is the version that the dismissals are anchored in. If FILE has been edited since, they're
+// carried over from that.
+data Review { first_draft: Text, text: Text, dismissals: Dismissals }
+
+Review is Json { is_saved = true }
+
+const byte_order_mark = "\u{feff}"
+
+// Word processors on Windows save text this way, and a save keeps it so.
+type Encoding { has_byte_order_mark: Bool, has_crlf: Bool }
+
+pub type Store {
+  pub readonly path: Path,
+  // The review that was last loaded or saved.
+  review: Review,
+  encoding: Encoding,
+  // What each file held when it was last read or written, to notice other people's changes.
+  text_file: Snapshot,
+  review_file: Snapshot,
+}
+
+pub type Damaged = not_utf8 | review(detail: Text)
+
+fn review_path(path: Path) -> Path { "{path}.review.json" }
+
+pub fn report_path(path: Path) -> Path { "{path}.report.txt" }
+
+// A missing file is a new, empty document. Nothing is written until the first save.
+pub fn open(path: Path, house: Frozen<Style>) -> (Store, Document) {
+  text_file = file_changes.snapshot(path)
+  review_file = file_changes.snapshot(review_path(path))
+  (text, encoding) = decode(text_file.bytes else [])
+  saved = if review_file.bytes is some(bytes) {
+    read_review(bytes)
+  } else {
+    Review { first_draft: text, text, dismissals: Dismissals.new() }
+  }
+
+  var draft = Document.new(saved.text, house, saved.dismissals)
+  if text != saved.text { draft.replace_all(text) }
+  review = Review { first_draft: saved.first_draft, text, dismissals: draft.dismissals }
+  (Store { path, review, encoding, text_file, review_file }, draft)
+}
+
+fn read_review(bytes: [u8]) -> Review {
+  review = json.decode_saved<Review>(bytes) catch e { fail Damaged.review("{e}") }
+  if not review.dismissals.are_inside(review.text) {
+    fail Damaged.review("a dismissal is outside the text")
+  }
+
+  review
+}
+
+fn decode(bytes: [u8]) -> (Text, Encoding) {
+  text = bytes.utf8() else fail Damaged.not_utf8
+  encoding = Encoding {
+    has_byte_order_mark: text.starts_with(byte_order_mark),
+    has_crlf: text.contains("\r\n"),
+  }
+
+  (text.trim_prefix(byte_order_mark).replace("\r\n", "\n"), encoding)
+}
+
+fn encode(text: Str, encoding: Encoding) -> Text {
+  lines = text.replace("\n", if encoding.has_crlf { "\r\n" } else { "\n" })
+  if encoding.has_byte_order_mark { "{byte_order_mark}{lines}" } else { lines }
+}
+
+pub fn Store.has_unsaved(self, draft: Document) -> Bool {
+  draft.text != @review.text or draft.dismissals != @review.dismissals
+}
+
+// A document that began blank has no first draft until it's saved with some text.
+pub fn Store.first_draft(self, draft: Document) -> Text {
+  if is_blank(@review.first_draft) { draft.text } else { @review.first_draft }
+}
+
+fn is_blank(text: Str) -> Bool { unicode.trim(text).is_empty() }
+
+// Fails with `changed` if someone else has changed the text or the review since they were read.
+pub fn Store.save(edit self, draft: Document) {
+  // The text on disk is never replaced before the first draft is safe.
+  claim before Store.write_text(_, _, _) { Store.write_review returned _ }
+
+  // A first draft that has any text is always written back as it was.
+  claim before Store.write_review(_, written, _) {
+    is_blank(old @review.first_draft) or written.first_draft == old @review.first_draft
+  }
+
+  claim is_blank(old @review.first_draft) or @review.first_draft == old @review.first_draft
+
+  // Writing the text tests this again, but by then the review has been replaced.
+  if file_changes.snapshot(@path).bytes != @text_file.bytes { fail io.error(@path, :changed) }
+
+  review = Review {
+    first_draft: @first_draft(draft),
+    text: draft.text,
+    dismissals: draft.dismissals,
+  }
+
+  mode = mode_for_new_files(@path)
+  @write_review(review, mode)
+  @write_text(draft.text, mode)
+  @review = review
+
+  summary = report.write(review.first_draft, draft)
+  file_changes.snapshot(report_path(@path)).replace_if_unchanged(report_path(@path), summary, mode)
+}
+
+// Lets the next save replace whatever the files hold now.
+pub fn Store.accept_overwriting(edit self) {
+  @text_file = file_changes.snapshot(@path)
+  @review_file = file_changes.snapshot(review_path(@path))
+}
+
+fn Store.write_review(edit self, review: Review, mode: Int?) {
+  bytes = json.pretty(json.encode(review)).into_bytes()
+  @review_file.replace_if_unchanged(review_path(@path), bytes, mode)
+  @review_file.bytes = bytes
+}
+
+fn Store.write_text(edit self, text: Str, mode: Int?) {
+  bytes = encode(text, @encoding).into_bytes()
+  @text_file.replace_if_unchanged(@path, bytes, mode)
+  @text_file.bytes = bytes
+}
+
+// The review and the report quote the text, so only its readers may read them.
+fn mode_for_new_files(path: Path) -> Int? {
+  details = try file_details.metadata(path, follow: true)
+  (details.mode & 0o666) | 0o600
+}

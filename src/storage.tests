@@ -1,0 +1,147 @@
+import system { FakeDisk }
+import tasks
+import ./helpers { marks, rewrite, test_style }
+
+with Fs, Disk, FileInfo, FileControl = FakeDisk.new()
+
+const original = "Purchase it. It is sent."
+
+fn opened() -> (Store, Document) { open("guide.txt", test_style()) }
+
+// Opens the file, changes some words in it and saves it.
+fn revise(part: Str, inserted: Str) {
+  var (store, draft) = opened()
+  rewrite(edit draft, part, inserted)
+  store.save(draft)
+}
+
+fn dismiss_first() {
+  var (store, draft) = opened()
+  draft.dismiss(draft.found.warnings[0], "legal")
+  expect store.has_unsaved(draft)
+  store.save(draft)
+  expect not store.has_unsaved(draft)
+}
+
+fn first_draft() -> Text {
+  (store, draft) = opened()
+  store.first_draft(draft)
+}
+
+test "the text, the reasons and the first draft outlast any number of sessions" {
+  io.save("guide.txt", original)
+  dismiss_first()
+  revise("It is sent", "We send it")
+  revise("We", "Then we")
+  expect io.read_text("guide.txt") == "Purchase it. Then we send it."
+  expect marks(opened().1) == "Purchase (legal)" and first_draft() == original
+  expect io.read_text("guide.txt.report.txt").contains("First draft: 2, 3\nNow: 2, 4")
+}
+
+test "a new document's first draft is the first text that's saved" {
+  var (store, draft) = opened()
+  expect not store.has_unsaved(draft) and not io.exists("guide.txt")
+  for text in ["\n", "One.", "Two."] {
+    draft.replace_all(text)
+    store.save(draft)
+  }
+
+  expect first_draft() == "One."
+}
+
+test "a reason follows its sentence through edits in another program" {
+  io.save("guide.txt", original)
+  dismiss_first()
+  io.save("guide.txt", "Purchase more. It is sent.\n\nPurchase it.")
+  expect marks(opened().1) == "Purchase|is sent|Purchase (legal)" and first_draft() == original
+}
+
+test "a reason outlasts a session in which its sentence is cut and not yet pasted" {
+  io.save("guide.txt", original)
+  dismiss_first()
+  revise("Purchase it. ", "")
+  revise("sent.", "sent. Purchase it.")
+  expect marks(opened().1) == "is sent|Purchase (legal)"
+}
+
+test "a reason outlasts a session with a house style that doesn't flag its words" {
+  io.save("guide.txt", original)
+  dismiss_first()
+  var (store, draft) = open("guide.txt", Frozen.of(style.parse("")))
+  rewrite(edit draft, "sent", "free")
+  store.save(draft)
+  expect marks(opened().1) == "Purchase (legal)"
+}
+
+test "a file from Windows keeps its mark and its line endings" {
+  io.save("guide.txt", "\u{feff}One.\r\nTwo.\r\n")
+  revise("One.\n", "A.\nB.\n")
+  expect io.read_text("guide.txt") == "\u{feff}A.\r\nB.\r\nTwo.\r\n"
+}
+
+test "a private text gets a private review and report" {
+  io.save_private("guide.txt", original)
+  dismiss_first()
+  expect file_details.metadata("guide.txt.review.json", follow: true)?.mode == 0o600
+  expect file_details.metadata("guide.txt.report.txt", follow: true)?.mode == 0o600
+}
+
+test "a damaged file is refused" {
+  io.save("guide.txt", [0xff])
+  expect opened() fails Damaged.not_utf8
+
+  io.save("guide.txt", original)
+  dismiss_first()
+  (part, damage) = each(("first_draft", "draft"), (`"at": 0`, `"at": 99`), ("legal", " "))
+  io.save("guide.txt.review.json", io.read_text("guide.txt.review.json").replace(part, damage))
+  expect opened() fails Damaged.review(_)
+}
+
+test "someone else's changes are replaced only after that's accepted" {
+  io.save("guide.txt", original)
+  var (store, draft) = opened()
+  if each(true, false) { io.save("guide.txt", "Theirs.") } else { dismiss_first() }
+
+  files = Fs.files
+  expect store.save(draft) fails io.Error { reason: :changed, .. }
+  expect Fs.files == files
+
+  store.accept_overwriting()
+  store.save(draft)
+  expect io.read_text("guide.txt") == original
+}
+
+test "of two editors that save at once, only one succeeds, and its text is kept" {
+  io.save("guide.txt", original)
+  editors = [opened(), opened()]
+  succeeded = simulate(only: [], () => tasks.map_index(2, index => {
+    var (store, draft) = copy editors[index]
+    draft.replace_all("Editor {index}.")
+    store.save(draft) catch io.Error { reason: :changed, .. } { return false }
+    true
+  }))
+
+  expect succeeded.count(each => each) == 1
+  expect io.read_text("guide.txt") == "Editor {succeeded.find(true) else -1}."
+  expect first_draft() == original
+}
+
+test "a power cut during the first save loses neither the text nor the first draft" {
+  io.save("guide.txt", original)
+  var (store, draft) = opened()
+  draft.dismiss(draft.found.warnings[0], "legal")
+  rewrite(edit draft, "Purchase it. It is sent.", "We send it. Purchase it.")
+
+  Disk.power_loss_after = each(0..30)
+  var is_saved = true
+  store.save(draft) catch _ { is_saved = false }
+  Disk.restart(each(0..10))
+
+  after = opened().1
+  expect first_draft() == original
+  if after.text == draft.text {
+    expect marks(after) == "Purchase (legal)"
+  } else {
+    expect after.text == original and not is_saved
+  }
+}
