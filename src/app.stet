@@ -1,4 +1,4 @@
-// The state of the interface. There are no ports here.
+// The state of the interface, and what the user can do to it.
 import unicode
 import ./dismissals { Reason }
 import ./document { Document }
@@ -6,13 +6,16 @@ import ./editor { Editor }
 import ./findings { Warning }
 import ./layout { Width }
 import ./span { Span }
+import ./storage { Store }
 
 const no_warning_here = "There's no warning here. Tab goes to the next one."
 
-pub type Dialog = phrases(Warning) | reason(Warning)
+pub type Dialog = phrases(Warning) | reason(Warning) | unsaved | overwrite(then_quit: Bool)
 
 pub data App {
   pad: Editor,
+  store: Store,
+  is_done: Bool = false,
   dialog: Dialog? = none,
   typed_reason: Text = "",
   selected_phrase: Size = 0,
@@ -24,7 +27,9 @@ pub data App {
   goal_column: Size? = none,
 }
 
-pub fn App.new(take draft: Document) -> App { App { pad: Editor.new(draft) } }
+pub fn App.new(take store: Store, take draft: Document) -> App {
+  App { pad: Editor.new(draft), store }
+}
 
 pub fn App.cursor_row(self, width: Width) -> Span {
   layout.row_away(@pad.draft.text, @pad.cursor, 0, width)
@@ -67,4 +72,30 @@ pub fn App.confirm_reason(edit self, warning: Warning) {
     Reason.of("{unicode.trim(@typed_reason)}") else return @notice.add("Give a reason first.")
   @pad.dismiss(warning, reason)
   @dialog = none
+}
+
+pub fn App.has_unsaved(self) -> Bool { @store.has_unsaved(@pad.draft) }
+
+pub fn App.quit(edit self) {
+  if @has_unsaved() { @dialog = :unsaved } else { @is_done = true }
+}
+
+// After a failure the editor stays open, so that the user can put it right and try again.
+pub fn App.save(edit self, then_quit: Bool = false, overwrites: Bool = false) {
+  @dialog = none
+  {
+    if overwrites { @store.accept_overwriting() }
+    @store.save(@pad.draft)
+  } catch e {
+    if e.reason is :changed {
+      @dialog = :overwrite(then_quit)
+    } else {
+      @notice = "Can't save {e.unquoted()}"
+    }
+
+    return
+  }
+
+  @notice = "Saved. The report is in {storage.report_path(@store.path).display()}"
+  @is_done = then_quit
 }

@@ -8,6 +8,8 @@ pub fn show(edit state: App, open: Dialog) {
   match open {
     :phrases(warning) => phrases(edit state, warning)
     :reason(warning) => reason(edit state, warning)
+    :unsaved => unsaved(edit state)
+    :overwrite(then_quit) => overwrite(edit state, then_quit)
   }
 }
 
@@ -48,6 +50,28 @@ fn reason(edit state: App, warning: Warning) {
       closing_keys(edit state, "Enter dismiss   Esc cancel")
     },
   )
+}
+
+fn unsaved(edit state: App) {
+  ui.dialog("unsaved", "Save your changes before you go?", () => {
+    if is_letter_pressed('y') { state.save(then_quit: true) }
+    if is_letter_pressed('n') { state.is_done = true }
+    closing_keys(edit state, "Y save   N discard them   Esc keep editing")
+  })
+}
+
+fn overwrite(edit state: App, then_quit: Bool) {
+  ui.dialog("overwrite", "Someone else has changed this document", gap: 1, () => {
+    ui.text(
+      "It has been saved by another program since you opened it. If you save, those changes will be lost."
+    )
+    if is_letter_pressed('o') { state.save(then_quit, overwrites: true) }
+    closing_keys(edit state, "O overwrite them   Esc don't save")
+  })
+}
+
+fn is_letter_pressed(letter: Char) -> Bool {
+  ui.is_pressed(:char(letter)) or ui.is_pressed(:char(letter.upper_ascii()))
 }
 
 fn closing_keys(edit state: App, hint: Str) {

@@ -13,7 +13,7 @@ pub fn handle(edit state: App, event: Event, width: Width, height: Size) -> Bool
     } else if destination(state, key, mods, width) is some(at) {
       state.pad.move_to(at, mods.has_shift)
     } else {
-      return review(edit state, key, mods) or change_text(edit state, key, mods)
+      return change_text(edit state, key, mods) or run_command(edit state, key, mods)
     }
     else => return false
   }
@@ -46,12 +46,14 @@ fn destination(state: App, key: Key, mods: Mods, width: Width) -> Size? {
   }
 }
 
-fn review(edit state: App, key: Key, mods: Mods) -> Bool {
+fn run_command(edit state: App, key: Key, mods: Mods) -> Bool {
   match (key, mods) {
     (:tab, _) => state.jump(is_forward: not mods.has_shift, to_dismissed: false)
     (:char('e'), :ctrl) => state.jump(is_forward: true, to_dismissed: true)
     (:char('r'), :ctrl) => state.simplify()
     (:char('d'), :ctrl) => state.dismiss_or_restore()
+    (:char('s'), :ctrl) => state.save()
+    (:char('q'), :ctrl) | (:char('c'), :ctrl) => state.quit()
     else => return false
   }
 

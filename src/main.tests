@@ -1,6 +1,8 @@
 // These tests run the real main on a simulated machine.
 import extra/tui
-import server/scenarios { HostProcess, becomes_true, run_command, start_command, write_file }
+import server/scenarios {
+  HostProcess, becomes_true, read_file, run_command, start_command, write_file,
+}
 
 fn screen(app: HostProcess) -> Text {
   var pane = tui.Pane.new(80, 24, 0)
@@ -14,13 +16,56 @@ fn press(app: HostProcess, keys: Str, expected: Str) {
   expect becomes_true(1s, () => screen(app).contains(expected))
 }
 
-test "a file is shown until Ctrl-Q" with scenarios {
+const dismiss = "\x04"
+const next_dismissed = "\x05"
+const quit = "\x11"
+const simplify = "\x12"
+
+test "a session's text, report and reasons are saved, and the next one picks them up"
+    with scenarios {
   scenarios.run(main, autostart: false, () => {
-    write_file("guide.txt", "Apply online.")
-    app = start_command("guide.txt", has_terminal: true)
-    press(app, "", "Apply online.")
-    app.type_text("\x11")
-    expect app.wait_for_exit(1s) == 0
+    write_file("guide.txt", "Obtain a form. It is sent by post.")
+    first = start_command("guide.txt", has_terminal: true)
+    press(first, "", "Try “get”.")
+    press(first, "{simplify}\t{dismiss}Many offices send it\r", "1 dismissed")
+    first.type_text("{quit}y")
+    expect first.wait_for_exit(1s) == 0
+    expect read_file("guide.txt") == "Get a form. It is sent by post."
+    expect read_file("guide.txt.report.txt") is some(report)
+      and report.contains("Reason: Many offices send it")
+
+    second = start_command("guide.txt", has_terminal: true)
+    press(second, next_dismissed, "Dismissed because: Many offices send it")
+    second.type_text(quit)
+    expect second.wait_for_exit(1s) == 0
+  })
+}
+
+test "a house style file takes the place of the built-in one" with scenarios {
+  scenarios.run(main, autostart: false, () => {
+    write_file("ours.txt", "[sentences]\nmax words = 3\n[phrases]\nportal = website")
+    editor = start_command("--style ours.txt new.txt", has_terminal: true)
+    press(editor, "Obtain it by portal", "1 long, 1 jargon")
+    editor.type_text("{quit}n")
+    expect editor.wait_for_exit(1s) == 0 and read_file("new.txt") is none
+  })
+}
+
+test "a file that can't be used is named, and left alone" with scenarios {
+  scenarios.run(main, autostart: false, () => {
+    write_file("bad-style.txt", "[phrases]\n= buy")
+    write_file("picture.png", [0x89, 0x50])
+    write_file("guide.txt.review.json", "[")
+    (arguments, message) = each(
+      ("-s bad-style.txt a.txt", "bad-style.txt, line 2: a phrase has to start"),
+      ("-s missing.txt a.txt", "can't read the house style"),
+      ("picture.png", "picture.png isn't UTF-8 text"),
+      ("guide.txt", "beside guide.txt is damaged"),
+      ("missing/a.txt", "no such file or folder"),
+    )
+    result = run_command(arguments, has_terminal: true)
+    expect result.exit_code == 1 and (result.stdout + result.stderr).contains(message)
+    expect read_file("guide.txt.review.json") == "["
   })
 }
 

@@ -19,18 +19,22 @@ pub fn show(edit state: App) {
     false
   })
 
-  header(state.pad.draft)
+  header(state)
   text_area(edit state)
   advice_panel(state.pad)
   footer(state.notice)
-  if ui.is_pressed(:char('q'), mods: :ctrl) { ui.quit() }
   if state.dialog is some(open) { dialogs.show(edit state, open) }
+  if state.is_done { ui.quit() }
 }
 
-fn header(draft: Document) {
+fn header(state: App) {
+  draft = state.pad.draft
   counts = Kind.all.map(kind => "{draft.open_count(kind)} {kind.name}").join(", ")
   ui.row(gap: 2, padding: (1, 0), style: Style { reverse: true }, () => {
-    ui.spacer()
+    ui.label(
+      "{if state.has_unsaved() { "[unsaved] " } else { "" }}{state.store.path.display()}",
+      width: :fill,
+    )
     ui.label("{counts}, {draft.dismissed_count()} dismissed")
   })
 }
@@ -94,7 +98,7 @@ fn advice(draft: Document, warning: Warning) -> Text {
 
 fn footer(notice: Str) {
   if notice.is_empty() {
-    ui.label(" Tab next warning   Ctrl-Q quit", style: faint)
+    ui.label(" Tab next warning   Ctrl-S save   Ctrl-Q quit", style: faint)
   } else {
     ui.text(" {notice}", style: Style { bold: true })
   }

@@ -1,6 +1,11 @@
 // A Session runs the view with no terminal.
+import io
+import system { FakeDisk }
 import extra/tui { Frame }
 import ./helpers { test_style }
+import ./storage
+
+with Fs, Disk, FileInfo, FileControl = FakeDisk.new()
 
 const up = "\x1b[A"
 const down = "\x1b[B"
@@ -14,7 +19,9 @@ fn ctrl(letter: u8) -> Text { "{Char(letter - 96)}" }
 type Rig { state: App, session: ui.Session }
 
 fn Rig.new(text: Str, size: (Int, Int) = (80, 24)) -> Rig {
-  Rig { state: App.new(Document.new(text, test_style())), session: ui.Session.new(size) }
+  io.save("guide.txt", text)
+  (store, draft) = storage.open("guide.txt", test_style())
+  Rig { state: App.new(store, draft), session: ui.Session.new(size) }
 }
 
 fn Rig.press(edit self, typed: Str) -> Frame {
@@ -116,4 +123,38 @@ test "a dismissed sentence can be moved, and its warning is back if the words ch
   expect rig.state.pad.draft.text == "Go. It is sent. "
   expect rig.screen_after(ctrl('e')).contains("Dismissed because: Nobody knows who")
   expect rig.screen_after("{end}\x7f\x7f\x7f\x7f\x7fet.").contains("1 passive, 0 dismissed")
+}
+
+test "quitting asks about unsaved changes, which include a dismissal" {
+  var rig = Rig("Purchase it.")
+  expect rig.screen_after("{ctrl('d')}Legal\r").contains("[unsaved] guide.txt")
+  expect rig.screen_after(ctrl(each('q', 'c'))).contains("Save your changes")
+  expect not rig.screen_after(ctrl('c')).contains("Save your changes")
+    and not rig.session.has_quit()
+
+  answer = each("Y", "n")
+  _ = rig.press("{ctrl('q')}{answer}")
+  expect rig.session.has_quit() and io.exists("guide.txt.review.json") == (answer == "Y")
+}
+
+test "a save that fails says why, and doesn't quit" {
+  var rig = Rig("Go.")
+  Fs.free_bytes = 0
+  screen = rig.screen_after("Now {ctrl('q')}y")
+  expect screen.contains("Can't save guide.txt") and screen.contains("[unsaved]")
+  expect not rig.session.has_quit()
+
+  Fs.free_bytes = 1_000_000
+  expect rig.screen_after(ctrl('s')).contains("Saved. The report is in guide.txt.report.txt")
+  expect io.read_text("guide.txt") == "Now Go."
+}
+
+test "a save asks before it overwrites someone else's changes" {
+  var rig = Rig("Go.")
+  io.save("guide.txt", "Theirs.")
+  expect rig.screen_after("Now {ctrl('s')}").contains("Someone else has changed")
+  _ = rig.press(escape)
+  expect io.read_text("guide.txt") == "Theirs."
+  _ = rig.press("{ctrl('s')}o")
+  expect io.read_text("guide.txt") == "Now Go." and not rig.session.has_quit()
 }
