@@ -3,6 +3,7 @@
 // Edits a text on the terminal until the user quits.
 import cli
 import io
+import printf
 import screen_io { ScreenIo }
 import system
 import terminal
@@ -56,10 +57,16 @@ fn load_style(file: cli.File?) -> Style {
 fn load(options: Options) -> App {
   file = options.file
   house = Frozen.of(load_style(options.style))
-  (store, draft) = {
+  {
     // Otherwise a mistyped folder would only be noticed at the first save.
     if not io.exists("{file.setting().parent_folder()}") { fail io.error(file.path(), :missing) }
-    storage.open(file.path(), house)
+    (store, draft) = storage.open(file.path(), house)
+    var state = App.new(store, draft)
+    if state.store.rescued_copy() is some(path) {
+      state.notice = "An interrupted session left its unsaved work in {path.display()}"
+    }
+
+    state
   } catch e {
     message: LogLine = match e {
       io.Error(problem) => "can't open {problem}"
@@ -70,16 +77,26 @@ fn load(options: Options) -> App {
 
     fail Failure { message }
   }
+}
 
-  App.new(store, draft)
+fn rescue(state: App) {
+  path = state.store.rescue(state.pad.draft) catch e {
+    for line in state.pad.draft.text.lines() { Console.print(printf.replace_control_chars(line)) }
+    return Log.line("plain: can't save your work, so it's printed above: {e}")
+  }
+
+  Log.line("plain: your unsaved work is in {path.display()}")
 }
 
 fn main() -> u8 {
   options = cli.read<Options>("plain") catch e { return cli.report(e) }
   var state = load(options) catch failure { return io.report(1, "plain: {failure.message}") }
-  ending = run_on_screen(edit state) catch e {
-    return io.report(1, "plain: can't use the terminal: {e}")
+  ending: ui.Ending = run_on_screen(edit state) catch e {
+    Log.line("plain: can't use the terminal: {e}")
+    :interrupted
   }
 
-  if ending is :quit { 0 } else { 1 }
+  if ending is :quit { return 0 }
+  if state.has_unsaved() { rescue(state) }
+  1
 }

@@ -1,7 +1,7 @@
 // These tests run the real main on a simulated machine.
 import extra/tui
 import server/scenarios {
-  HostProcess, becomes_true, read_file, run_command, start_command, write_file,
+  HostProcess, becomes_true, read_file, run_command, set_disk_fault, start_command, write_file,
 }
 
 fn screen(app: HostProcess) -> Text {
@@ -74,5 +74,38 @@ test "it says so if there's no terminal" with scenarios {
     write_file("guide.txt", "Apply online.")
     result = run_command("guide.txt")
     expect result.exit_code == 1 and result.stderr.contains("can't use the terminal")
+  })
+}
+
+test "unsaved work is kept beside the file each time that the terminal closes" with scenarios {
+  scenarios.run(main, autostart: false, () => {
+    write_file("guide.txt", "Obtain a form.")
+    for number in 1..=2 {
+      editor = start_command("guide.txt", has_terminal: true)
+      if number == 2 { press(editor, "", "unsaved work in ./guide.txt.rescued-1") }
+      press(editor, "{dismiss}Legal\rTry {number}. ", "Try {number}. Obtain")
+      editor.signal(:hup)
+      expect editor.wait_for_exit(10s) is not none
+    }
+
+    expect read_file("guide.txt") == "Obtain a form."
+    expect read_file("guide.txt.rescued-1") == "Try 1. Obtain a form."
+    expect read_file("guide.txt.rescued-2") == "Try 2. Obtain a form."
+    press(
+      start_command("guide.txt.rescued-2", has_terminal: true),
+      next_dismissed,
+      "because: Legal",
+    )
+  })
+}
+
+test "work that can't even be rescued is printed" with scenarios {
+  scenarios.run(main, autostart: false, () => {
+    editor = start_command("guide.txt", has_terminal: true)
+    press(editor, "One.\rTwo.", "Two.")
+    set_disk_fault(:full)
+    editor.signal(:term)
+    expect editor.wait_for_exit(10s) is not none
+    expect screen(editor).contains("One.") and screen(editor).contains("printed above")
   })
 }

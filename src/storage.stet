@@ -26,6 +26,7 @@ pub type Store {
   // The review that was last loaded or saved.
   review: Review,
   encoding: Encoding,
+  new_file_mode: Int?,
   // What each file held when it was last read or written, to notice other people's changes.
   text_file: Snapshot,
   review_file: Snapshot,
@@ -51,7 +52,8 @@ pub fn open(path: Path, house: Frozen<Style>) -> (Store, Document) {
   var draft = Document.new(saved.text, house, saved.dismissals)
   if text != saved.text { draft.replace_all(text) }
   review = Review { first_draft: saved.first_draft, text, dismissals: draft.dismissals }
-  (Store { path, review, encoding, text_file, review_file }, draft)
+  new_file_mode = mode_for_new_files(path)
+  (Store { path, review, encoding, new_file_mode, text_file, review_file }, draft)
 }
 
 fn read_review(bytes: [u8]) -> Review {
@@ -92,10 +94,10 @@ fn is_blank(text: Str) -> Bool { unicode.trim(text).is_empty() }
 // Fails with `changed` if someone else has changed the text or the review since they were read.
 pub fn Store.save(edit self, draft: Document) {
   // The text on disk is never replaced before the first draft is safe.
-  claim before Store.write_text(_, _, _) { Store.write_review returned _ }
+  claim before Store.write_text(_, _) { Store.write_review returned _ }
 
   // A first draft that has any text is always written back as it was.
-  claim before Store.write_review(_, written, _) {
+  claim before Store.write_review(_, written) {
     is_blank(old @review.first_draft) or written.first_draft == old @review.first_draft
   }
 
@@ -110,13 +112,13 @@ pub fn Store.save(edit self, draft: Document) {
     dismissals: draft.dismissals,
   }
 
-  mode = mode_for_new_files(@path)
-  @write_review(review, mode)
-  @write_text(draft.text, mode)
+  @write_review(review)
+  @write_text(draft.text)
   @review = review
 
   summary = report.write(review.first_draft, draft)
-  file_changes.snapshot(report_path(@path)).replace_if_unchanged(report_path(@path), summary, mode)
+  file_changes.snapshot(report_path(@path))
+    .replace_if_unchanged(report_path(@path), summary, @new_file_mode)
 }
 
 // Lets the next save replace whatever the files hold now.
@@ -125,15 +127,45 @@ pub fn Store.accept_overwriting(edit self) {
   @review_file = file_changes.snapshot(review_path(@path))
 }
 
-fn Store.write_review(edit self, review: Review, mode: Int?) {
+// Saves the work as a document of its own, beside FILE, and returns where. FILE is left alone,
+// since the user may have been in the middle of a change that they'd never have saved.
+pub fn Store.rescue(self, draft: Document) -> Path {
+  var number = 1
+  while io.exists(rescue_path(@path, number))
+      or io.exists(review_path(rescue_path(@path, number))) {
+    number += 1
+  }
+
+  missing = Snapshot { bytes: none }
+  var spare = Store {
+    ..self,
+    path: rescue_path(@path, number),
+    text_file: missing,
+    review_file: missing,
+  }
+
+  spare.save(draft)
+  spare.path
+}
+
+fn rescue_path(path: Path, number: Int) -> Path { "{path}.rescued-{number}" }
+
+// Returns the latest rescued copy, if the user hasn't removed it.
+pub fn Store.rescued_copy(self) -> Path? {
+  var count = 0
+  while io.exists(rescue_path(@path, count + 1)) { count += 1 }
+  if count == 0 { none } else { rescue_path(@path, count) }
+}
+
+fn Store.write_review(edit self, review: Review) {
   bytes = json.pretty(json.encode(review)).into_bytes()
-  @review_file.replace_if_unchanged(review_path(@path), bytes, mode)
+  @review_file.replace_if_unchanged(review_path(@path), bytes, @new_file_mode)
   @review_file.bytes = bytes
 }
 
-fn Store.write_text(edit self, text: Str, mode: Int?) {
+fn Store.write_text(edit self, text: Str) {
   bytes = encode(text, @encoding).into_bytes()
-  @text_file.replace_if_unchanged(@path, bytes, mode)
+  @text_file.replace_if_unchanged(@path, bytes, @new_file_mode)
   @text_file.bytes = bytes
 }
 
