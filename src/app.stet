@@ -5,12 +5,19 @@ import ./document { Document }
 import ./editor { Editor }
 import ./findings { Warning }
 import ./layout { Width }
+import ./report
 import ./span { Span }
 import ./storage { Store }
 
 const no_warning_here = "There's no warning here. Tab goes to the next one."
 
-pub type Dialog = phrases(Warning) | reason(Warning) | unsaved | overwrite(then_quit: Bool)
+pub type Dialog =
+  | phrases(Warning)
+  | reason(Warning)
+  | unsaved
+  | overwrite(then_quit: Bool)
+  | report(lines: Frozen<List<Text>>)
+  | help
 
 pub data App {
   pad: Editor,
@@ -72,6 +79,11 @@ pub fn App.confirm_reason(edit self, warning: Warning) {
     Reason.of("{unicode.trim(@typed_reason)}") else return @notice.add("Give a reason first.")
   @pad.dismiss(warning, reason)
   @dialog = none
+}
+
+pub fn App.open_report(edit self) {
+  written = report.write(@store.first_draft(@pad.draft), @pad.draft)
+  @dialog = :report(Frozen.of(written.lines().map(line => "{line}")))
 }
 
 pub fn App.has_unsaved(self) -> Bool { @store.has_unsaved(@pad.draft) }

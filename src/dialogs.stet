@@ -1,8 +1,10 @@
 // The boxes that open over the text.
 import extra/term_ui as ui
-import extra/tui { Style }
+import extra/tui { Run, Style }
 import ./app { App, Dialog }
-import ./findings { Warning }
+import ./findings { Kind, Warning }
+import ./keys
+import ./page
 
 pub fn show(edit state: App, open: Dialog) {
   match open {
@@ -10,6 +12,8 @@ pub fn show(edit state: App, open: Dialog) {
     :reason(warning) => reason(edit state, warning)
     :unsaved => unsaved(edit state)
     :overwrite(then_quit) => overwrite(edit state, then_quit)
+    :report(lines) => report(edit state, lines.value)
+    :help => help(edit state)
   }
 }
 
@@ -67,6 +71,29 @@ fn overwrite(edit state: App, then_quit: Bool) {
     )
     if is_letter_pressed('o') { state.save(then_quit, overwrites: true) }
     closing_keys(edit state, "O overwrite them   Esc don't save")
+  })
+}
+
+fn report(edit state: App, lines: [Text]) {
+  ui.dialog("report", "Report", width: :percent(100), height: :percent(100), () => {
+    ui.scroll_list("lines", lines.size, index => ui.text(lines[index]))
+    closing_keys(edit state, "Up/Down scroll   Esc close")
+  })
+}
+
+fn help(edit state: App) {
+  ui.dialog("help", "Keys and marks", width: :fixed(72), gap: 1, () => {
+    ui.column(() => for (names, action) in keys.guide { ui.label("{names.pad_end(19)}{action}") })
+    ui.column(() => {
+      ui.styled_text(Kind.all.flat_map(kind => [
+        Run { text: "{page.letter(kind)} " },
+        Run { text: kind.title, style: page.style_of(kind) },
+        Run { text: "   " },
+      ]))
+      ui.label("A small letter in the margin is a dismissed warning.")
+    })
+
+    closing_keys(edit state, "Esc close")
   })
 }
 

@@ -3,6 +3,21 @@ import extra/tui { Event, Key, Mods }
 import ./app { App }
 import ./layout { Width }
 
+pub const guide = [
+  ("Tab, Shift-Tab", "go to the next or previous open warning"),
+  ("Ctrl-R", "replace jargon with a simpler phrase"),
+  ("Ctrl-D", "dismiss a warning with a reason, or restore it"),
+  ("Ctrl-E", "go to the next dismissed warning"),
+  ("Ctrl-P", "preview the report"),
+  ("Ctrl-S, Ctrl-Q", "save the text and the report, quit"),
+  ("Arrows, Home, End", "move: with Ctrl further, with Shift selecting"),
+  ("Ctrl-A", "select everything"),
+  ("Ctrl-X", "cut the selection, or else the whole sentence"),
+  ("Ctrl-C, Ctrl-V", "copy the selection, paste"),
+  ("Ctrl-W", "delete the word before the cursor"),
+  ("Ctrl-Z, Ctrl-Y", "undo, redo"),
+]
+
 // Returns false for an event that isn't for the text. `width` and `height` are the page's.
 pub fn handle(edit state: App, event: Event, width: Width, height: Size) -> Bool {
   goal_column = state.goal_column.take()
@@ -53,6 +68,8 @@ fn run_command(edit state: App, key: Key, mods: Mods) -> Bool {
     (:char('r'), :ctrl) => state.simplify()
     (:char('d'), :ctrl) => state.dismiss_or_restore()
     (:char('s'), :ctrl) => state.save()
+    (:char('p'), :ctrl) => state.open_report()
+    (:char('g'), :ctrl) | (:function(1), _) => state.dialog = :help
     (:char('q'), :ctrl) | (:char('c'), :ctrl) => state.quit()
     else => return false
   }

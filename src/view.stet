@@ -98,7 +98,10 @@ fn advice(draft: Document, warning: Warning) -> Text {
 
 fn footer(notice: Str) {
   if notice.is_empty() {
-    ui.label(" Tab next warning   Ctrl-S save   Ctrl-Q quit", style: faint)
+    ui.label(
+      " Tab next warning   Ctrl-S save   Ctrl-P report   Ctrl-G help   Ctrl-Q quit",
+      style: faint,
+    )
   } else {
     ui.text(" {notice}", style: Style { bold: true })
   }

@@ -158,3 +158,33 @@ test "a save asks before it overwrites someone else's changes" {
   _ = rig.press("{ctrl('s')}o")
   expect io.read_text("guide.txt") == "Now Go." and not rig.session.has_quit()
 }
+
+test "Ctrl-P shows the report for the text as it is now, and it scrolls" {
+  var rig = Rig("Purchase it.")
+  expect rig.screen_after("Go. {ctrl('p')}")
+    .contains("Sentences                     1    2      +1")
+  expect rig.screen_after("\x1b[6~").contains("Line 1: Jargon: “Purchase”")
+  expect rig.text_after("x{escape}") == "Go. Purchase it." and rig.state.dialog is none
+}
+
+test "Ctrl-G lists the keys" {
+  var rig = Rig("")
+  screen = rig.screen_after(ctrl('g'))
+  expect keys.guide.all(((_, action)) => screen.contains(action)) and screen.contains("J Jargon")
+}
+
+const any_keys: List<Text> = [
+  "\t", "\x1b[Z", "\r", "\x7f", "\x1b[3~", "\x1b", "\x1b[A", "\x1b[B", "\x1b[D", "\x1b[1;6C",
+  "\x1b[F", "\x01", "\x03", "\x04", "\x05", "\x07", "\x10", "\x12", "\x13", "\x16", "\x18", "\x19",
+  "\x1a", "é", " ", ".", "\"", "\x04why\r",
+]
+
+test "whatever keys are pressed, what's saved is what's opened next" (choices: List<u8>) {
+  var rig = Rig("Commence it. It is sent a b c d e f g.\n\n- Purchase “é”.", size: (30, 12))
+  for choice in choices.first_items(30) { _ = rig.press(any_keys[choice % any_keys.size]) }
+
+  rig.state.save()
+  (_, reopened) = storage.open("guide.txt", test_style())
+  draft = rig.state.pad.draft
+  expect reopened.text == draft.text and helpers.marks(reopened) == helpers.marks(draft)
+}
