@@ -1,0 +1,86 @@
+#!/usr/bin/env python3
+"""Types into the built program, $PROGRAM, on a pseudo-terminal, and checks what it saves."""
+import fcntl
+import os
+import pty
+import select
+import struct
+import subprocess
+import termios
+import time
+
+DISMISS, QUIT, SIMPLIFY, CUT, PASTE = "\x04", "\x11", "\x12", "\x18", "\x16"
+TEXT_END = "\x1b[1;5F"
+
+
+def run_session(name, keys):
+    """Opens the file, types the keys, saves and quits. Returns the seconds that it all took."""
+    began = time.monotonic()
+    keyboard, terminal = pty.openpty()
+    fcntl.ioctl(terminal, termios.TIOCSWINSZ, struct.pack("4H", 24, 80, 0, 0))
+    program = subprocess.Popen([os.environ["PROGRAM"], name], stdin=terminal, stdout=terminal)
+    os.close(terminal)
+
+    def read():
+        assert select.select([keyboard], [], [], 60)[0], "the program has stopped drawing"
+        try:
+            return os.read(keyboard, 65536)
+        except OSError:
+            return b""  # On Linux, this is how a read says that the program has ended.
+
+    try:
+        screen = b""
+        while b"Ctrl-Q" not in screen:
+            output = read()
+            assert output, "the program ended before it drew the screen"
+            screen += output
+        os.write(keyboard, (keys + QUIT + "y").encode())
+        while read():
+            pass
+        assert program.wait(60) == 0
+    finally:
+        program.kill()
+        os.close(keyboard)
+    return time.monotonic() - began
+
+
+def write(name, text):
+    with open(name, "w", encoding="utf-8") as file:
+        file.write(text)
+
+
+def contents(name):
+    with open(name, encoding="utf-8") as file:
+        return file.read()
+
+
+def check_a_rewrite():
+    write("guide.txt", "Your form is checked. Obtain a “purchase” code. ")
+    run_session("guide.txt", f"\t{DISMISS}By machine\r\t{SIMPLIFY}")
+    run_session("guide.txt", f"{CUT}{TEXT_END}{PASTE}")
+    assert contents("guide.txt") == "Get a “purchase” code. Your form is checked. "
+    report = contents("guide.txt.report.txt")
+    assert "Open warnings\nNone." in report and "Reason: By machine" in report, report
+
+
+def check_a_large_text(name, copies, separator):
+    paragraph = (
+        "In order to trade you must obtain a licence, which is issued by the council prior to the "
+        "date on which you plan to open your stall, e.g. Monday. It costs £72.50 a year. Dr. Jones "
+        "says “forms are checked”. We will write to you when we have news about your stall."
+    )
+    text = separator.join([paragraph] * copies)
+    typed = "You can apply online today. " * 2
+    write(name, text)
+    seconds = run_session(name, f"{TEXT_END}\x1b[Z{DISMISS}Legal\r{TEXT_END} {typed}")
+    print(f"{name}: {len(text.split()):,} words in {seconds:.2f} s")
+    assert contents(name) == f"{text} {typed}"
+    report = [line.split() for line in contents(f"{name}.report.txt").splitlines()]
+    assert ["Sentences", f"{copies * 4}", f"{copies * 4 + 2}", "+2"] in report
+    assert ["Likely", "passive", f"{copies}", f"{copies}", "0"] in report
+    assert ["Jargon", f"{copies * 3}", f"{copies * 3 - 1}", "-1"] in report
+
+
+check_a_rewrite()
+check_a_large_text("manual.txt", 4000, "\n\n")
+check_a_large_text("one-line.txt", 400, " ")
