@@ -36,7 +36,7 @@ pub fn Document.revert(edit self, change: Change, take known: Dismissals) {
 
 fn Document.change_text(edit self, change: Change) {
   change.apply(edit @text)
-  @found = findings.check(@text, @house.value)
+  @found = @found.after(change, @text, @house.value)
 }
 
 pub fn Document.replace_all(edit self, text: Str) {

@@ -1,4 +1,5 @@
 // Checks a text against the house style.
+import ./change { Change }
 import ./paragraphs
 import ./passives
 import ./phrases
@@ -35,6 +36,32 @@ pub fn check(text: Str, house: Style) -> Findings {
   }
 
   found
+}
+
+// Returns what `check` would for `text`, which has just had this change. Nothing reaches across an
+// empty line, so only the stretch between the nearest two is checked again.
+pub fn Findings.after(self, change: Change, text: Str, house: Style) -> Findings {
+  changed = change.inserted_span()
+  start = if text[..changed.start].cut_last_text("\n\n") is (before, some(_)) {
+    before.size
+  } else {
+    0
+  }
+
+  end = changed.end + text[changed.end..].cut_text("\n\n").0.size
+  growth = changed.end - change.removed.end
+
+  var found = @starting_in(0, start)
+  found.add(check(text[start..end], house), start)
+  found.add(@starting_in(end - growth, Int.max_value()), growth)
+  found
+}
+
+fn Findings.starting_in(self, from: Int, to: Int) -> Findings {
+  Findings {
+    sentences: @sentences.filter(each => from <= each.span.start < to),
+    warnings: @warnings.filter(each => from <= each.span.start < to),
+  }
 }
 
 fn Findings.add(edit self, later: Findings, offset: Int) {

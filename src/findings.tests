@@ -74,3 +74,31 @@ test "a passive is marked unless it's quoted, and warnings are in the text's ord
   expect flagged("It is sent if you purchase it.") == "passive:is sent|jargon:purchase"
   expect flagged("It says ‘you were told’ and is ‘signed’.") == ""
 }
+
+const pieces: List<Text> = [
+  "\n", "\n\n", "\n\n", " ", ". ", "\"", "- ", "> ", "# ", "purchase", "is sent", "e.g. ",
+  "a b c d e é ",
+]
+
+fn joined(picks: [u8]) -> Text {
+  picks.first_items(30).map(pick => pieces[pick % pieces.size]).join("")
+}
+
+test "checking only around a change gives the same as checking everything" (
+  head: List<u8>,
+  removed: List<u8>,
+  inserted: List<u8>,
+  tail: List<u8>,
+) {
+  house = style.parse(style_file)
+  var text = joined(head) + joined(removed) + joined(tail)
+  start = joined(head).size
+  change = Change {
+    removed: Span { start, end: start + joined(removed).size },
+    inserted: joined(inserted),
+  }
+
+  before = check(text, house)
+  change.apply(edit text)
+  expect before.after(change, text, house) == check(text, house)
+}
