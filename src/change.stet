@@ -4,6 +4,9 @@ import ./span { Span }
 pub data Change { removed: Span, inserted: Text }
 
 pub fn Change.apply(self, edit text: Text) {
+  claim text.bytes
+    == (old text).bytes[..@removed.start] + @inserted.bytes + (old text).bytes[@removed.end..]
+
   text.replace_range(@removed.start, @removed.end, @inserted)
 }
 
