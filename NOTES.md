@@ -4,8 +4,9 @@
 - **What does "longest match" measure?** We count the phrase's characters, and a tie goes to the phrase that starts first. Only phrases compete, so a passive or a long sentence is still marked where it overlaps one.
 - **Do quoted words count towards a sentence's length?** We assume not, since quoted material is exempt. A sentence that's all quotation is left out of the report's figures.
 - **What are the "flagged words" of a long sentence?** We take all of its words, so changing any of them brings that warning back.
-- **What is the "first draft"?** We take the text that the file held when it was first opened. If that was blank, it's the first text that was saved.
+- **What is the "first draft"?** We take the text that the file held before this editor first saved it. If that was blank, it's the first text that was saved.
 - **What if a listed abbreviation really is last in its sentence,** as "etc." can be? The spec says never, so the sentence runs on to the next stop or the end of the paragraph.
+- **Does a dismissal cover a copy of its sentence?** We assume not. So cutting and pasting a sentence keeps its reasons, but copying it and then deleting the original doesn't.
 
 ## Rules that must always hold
 1. A listed abbreviation or a decimal point never ends my sentence.
@@ -14,3 +15,21 @@
 4. A warning that I dismissed stays dismissed, with my reason, wherever its sentence moves, and no other sentence's warning is hidden by it.
 5. If I change the flagged words, the warning comes back.
 6. Saving never loses my first draft, my text or someone else's changes to the file.
+
+## Other rules
+- A blank line, a Markdown heading or a list item ends a sentence. A single line break doesn't.
+- A stop ends a sentence only before a space or the paragraph's end, and never in the middle of a quotation. After a closing mark or an ellipsis, a small letter carries the sentence on.
+- A quotation is in double or single marks, straight or curly, and has to close in its paragraph. Lines that start with `>` are quotations too.
+- A hyphenated word, a number and a web address are each one word. A list's marker and a link's target aren't words.
+- A phrase matches whole words, whatever their capitals and spacing. Other forms, such as a plural, have to be listed too. A replacement takes the phrase's first capital.
+- A house style file replaces the built-in one. If it sets no limit, that's 25 words. A mistake in it stops the editor from starting, and its line is named.
+- A reason can't be blank.
+- Changing only the capitals, spacing or punctuation of flagged words doesn't bring their warning back, and putting changed words right hides it again. But deleting their first letter ends the dismissal, unless the whole sentence goes with it, or that's undone.
+- A deleted sentence's reasons are kept, even between sessions, and return if the same sentence is pasted.
+- If another program rewords a sentence, or new text is pasted over it, it keeps its reasons only if one new sentence clearly matches it, with more than half of their words in common.
+- The report checks the first draft against today's house style, and counts dismissed warnings apart from open ones.
+- If another program has changed the text or the review file since it was opened, a save asks before it overwrites them.
+- A file that isn't UTF-8, or whose review file is damaged, is refused and left alone.
+- A save keeps a byte-order mark. If any line ended in CR LF, they all do afterwards.
+- A new review file, report or rescued copy is no more readable to others than the text is.
+- Ctrl-C copies if there's a selection, closes a dialog, and otherwise quits as Ctrl-Q does, asking first about unsaved work.
