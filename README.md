@@ -36,7 +36,7 @@ If the terminal closes while there's unsaved work, that goes in guide.txt.rescue
 
 ## What's proved
 
-- A decimal point is never taken for the end of a sentence. Nor is the last stop of a listed abbreviation that starts a paragraph or follows a space, a line break, an opening bracket, a `"`, a hyphen or a slash. Any other single stop that's followed by a space is, outside a quotation. Cutting the text at those stops is only tested.
+- A decimal point is never taken for the end of a sentence. Nor is the last stop of a listed abbreviation that starts a paragraph or follows a space, a line break, an opening bracket, a `"`, a hyphen or a slash. A single stop between a word and a space always is, unless it's quoted or the letters before it spell a listed abbreviation. Cutting the text at those stops is only tested.
 - No jargon or passive warning covers any part of a quotation that was found. Finding quotations, and leaving their words out of a sentence's length, are only tested.
 - Of the phrases that were found in a sentence, no two that overlap are both marked, and one is dropped only for a marked one that overlaps it and is at least as long. Finding them is only tested.
 - A dismissal hides just the warning that's of its kind, in its place and has the words that were dismissed, so changed words are flagged again. Dismissing one warning doesn't affect another. Deciding whether two texts have the same words is only tested.
