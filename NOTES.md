@@ -19,6 +19,7 @@
 ## Other rules
 - A blank line, a Markdown heading or a list item ends a sentence. A single line break doesn't.
 - A stop ends a sentence only before a space or the paragraph's end, and never in the middle of a quotation. After a closing mark or an ellipsis, a small letter carries the sentence on.
+- A space in an abbreviation stands for any spacing, such as a no-break space or an indented new line. Its apostrophe may be straight or curly.
 - A quotation is in double or single marks, straight or curly, and has to close in its paragraph. Lines that start with `>` are quotations too.
 - A hyphenated word, a number and a web address are each one word. A list's marker and a link's target aren't words.
 - A phrase matches whole words, whatever their capitals and spacing. Other forms, such as a plural, have to be listed too. A replacement takes the phrase's first capital.

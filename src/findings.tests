@@ -3,6 +3,7 @@ const style_file = """
   max words = 8
   [abbreviations]
   e.g.
+  et al.
   [phrases]
   purchase = buy
   purchase price = price
@@ -33,6 +34,10 @@ test "a sentence is long only if it passes the limit" {
 
 test "headings and list items are measured apart, and marks aren't words" {
   expect lengths("# How to apply\nBring:\n- a bill - any kind\n1. Sign it.\n\n---") == [3, 1, 4, 2]
+}
+
+test "an abbreviation doesn't end a sentence where a list item wraps" {
+  expect lengths("- Read Smith et\n  al. Then apply.") == [6]
 }
 
 test "a phrase matches whole words, whatever their case and spacing" {

@@ -1,7 +1,7 @@
 // Finds where the sentences of a paragraph begin and end.
 import unicode
 import ./span { Span }
-import ./words { char_at, char_before, is_word_char, skip_while }
+import ./words { char_at, char_before, chars, is_word_char, skip_while }
 
 // Each sentence includes its closing punctuation, and has no space at either end. `quoted` has a
 // flag for each byte.
@@ -28,18 +28,13 @@ fn find_stops(text: Str, quoted: [Bool], abbreviations: [Text]) -> List<Size> {
   claim every stop in result { not is_before_digit(text.bytes, stop) }
 
   // Nor does a listed abbreviation.
-  claim every stop in result {
-    every listed in abbreviations {
-      not (spells(text.bytes, stop + 1, listed.bytes)
-        and starts_word(text.bytes, stop + 1 - listed.size))
-    }
-  }
+  claim every stop in result { not is_abbreviation_stop(text, stop, abbreviations) }
 
   // Any other stop that's followed by a space does, outside a quotation.
   claim every at in 0..text.size {
     if is_plain_stop(text.bytes, at)
         and not quoted[at + 1]
-        and every listed in abbreviations { not spells(text.bytes, at + 1, listed.bytes) } {
+        and not is_abbreviation_stop(text, at, abbreviations) {
       result.has(at)
     }
   }
@@ -77,12 +72,24 @@ fn next_is_lower_case(text: Str, from: Size) -> Bool {
 }
 
 fn ends_in_abbreviation(text: Str, end: Size, listed: Str) -> Bool {
-  start = Size.of(end - listed.size) else return false
-  for index, wanted in listed.bytes {
-    typed = text[start + index]
-    if typed != wanted and typed.lower_ascii() != wanted and not (wanted == ' ' and typed == '\n') {
+  require text.is_boundary(end)
+  claim result == ends_in(chars(text[..end]), chars(listed))
+
+  var start = end, unmatched = listed.size
+  while char_before(listed, unmatched) is some(wanted) {
+    invariant text.is_boundary(start) and listed.is_boundary(unmatched)
+    invariant ends_in(chars(text[..start]), chars(listed[..unmatched]))
+      == ends_in(chars(text[..end]), chars(listed))
+
+    typed = char_before(text, start) else return false
+    start -= typed.utf8_size()
+    if wanted == ' ' and typed.is_space() {
+      if char_before(text, start) is some(earlier) and earlier.is_space() { continue }
+    } else if typed != wanted and words.fold_char(typed) != wanted {
       return false
     }
+
+    unmatched -= wanted.utf8_size()
   }
 
   not is_inside_word(text, start)
@@ -90,6 +97,9 @@ fn ends_in_abbreviation(text: Str, end: Size, listed: Str) -> Bool {
 
 // A digit doesn't count, so that "5p.m." ends in "p.m.".
 fn is_inside_word(text: Str, at: Size) -> Bool {
+  require text.is_boundary(at)
+  claim result == not word_can_follow(chars(text[..at]))
+
   previous = char_before(text, at) else return false
   if previous is '\'' | '’' {
     return char_before(text, at - previous.utf8_size()) is some(owner) and is_word_char(owner)
@@ -109,19 +119,37 @@ spec fn is_plain_stop(text: [u8], at: Int) -> Bool {
     and text[at + 1] == ' '
 }
 
-// The text up to `end` ends in the abbreviation, perhaps in capitals or across a line break.
-spec fn spells(text: [u8], end: Int, listed: [u8]) -> Bool {
-  listed.size <= end <= text.size
-    and every i in 0..listed.size { stands_for(text[end - listed.size + i], listed[i]) }
+spec fn is_abbreviation_stop(text: Str, stop: Int, abbreviations: [Text]) -> Bool {
+  text.is_boundary(stop + 1)
+    and any listed in abbreviations { ends_in(chars(text[..stop + 1]), chars(listed)) }
 }
 
-spec fn stands_for(typed: u8, listed: u8) -> Bool {
+// What's typed ends in the abbreviation, and that starts a word. A space in the abbreviation stands
+// for any run of spaces or line breaks.
+spec fn ends_in(typed: [Char], listed: [Char]) -> Bool {
+  decreases typed.size
+
+  wanted = listed.last() else return word_can_follow(typed)
+  last = typed.last() else return false
+  before = typed[..typed.size - 1]
+  if wanted == ' ' and last.is_space() and before.last() is some(earlier) and earlier.is_space() {
+    return ends_in(before, listed)
+  }
+
+  stands_for(last, wanted) and ends_in(before, listed[..listed.size - 1])
+}
+
+spec fn stands_for(typed: Char, listed: Char) -> Bool {
   typed == listed
-    or ('a' <= listed <= 'z' and typed + 32 == listed)
-    or (listed == ' ' and typed == '\n')
+    or (listed == ' ' and typed.is_space())
+    or (if typed == '’' { listed == '\'' } else { listed == unicode.lower_char(typed) })
 }
 
-spec fn starts_word(text: [u8], at: Int) -> Bool {
-  at == 0
-    or (0 < at <= text.size and text[at - 1] is ' ' | '\n' | '\t' | '(' | '[' | '"' | '-' | '/')
+// A word can start anywhere but after a letter, or after an apostrophe that's part of a word.
+spec fn word_can_follow(typed: [Char]) -> Bool {
+  match typed {
+    [] => true
+    [.., owner, '\'' | '’'] => not is_word_char(owner)
+    [.., last] => last.is_digit() or not is_word_char(last)
+  }
 }

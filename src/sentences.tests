@@ -1,6 +1,8 @@
 import ./quotes
 
-const abbreviations: List<Text> = ["e.g.", "etc.", "p.m.", "Dr.", "No.", "et al.", "s."]
+const abbreviations: List<Text> = [
+  "e.g.", "etc.", "p.m.", "Dr.", "No.", "et al.", "s.", "éd.", "gov't.",
+]
 
 fn listed(text: Str) -> Text {
   find(text, quotes.quoted_bytes(text), abbreviations).map(each => each.of(text)).join("|")
@@ -27,6 +29,19 @@ test "a listed abbreviation doesn't end a sentence, even before a capital" {
     "Ask ex-Dr. Jones—Dr. Ali is away.",
     "Read Smith et\nal. Then apply.",
   )
+  expect listed(text) == text
+}
+
+test "a space in an abbreviation stands for any spacing" {
+  gap = each("\n  ", " \n\t", "  ", "\u{a0}", "\u{202f}", "\t")
+  text = "Read Smith et{gap}al. Then apply."
+  expect listed(text) == text
+  expect listed("Meet{gap}Al. Then apply.") == "Meet{gap}Al.|Then apply."
+  expect listed("Read etal. Then apply.") == "Read etal.|Then apply."
+}
+
+test "an abbreviation matches an accented capital, and a curly apostrophe" {
+  text = each("See Éd. Two.", "Ask gov’t. Staff.")
   expect listed(text) == text
 }
 

@@ -94,7 +94,7 @@ fn Style.add_abbreviation(edit self, line: Str) {
 
   // Every stop in "op. cit." is protected, so "op." is listed too.
   var listed = ""
-  for part in words.on_one_line(line).trim_suffix(".").split_text(". ") {
+  for part in words.on_one_line(line).replace("’", "'").trim_suffix(".").split_text(". ") {
     listed.add("{part}.")
     @abbreviations.push(listed)
     listed.add(" ")

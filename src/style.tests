@@ -8,6 +8,7 @@ test "each section is read" {
     e.g.
     Dr
     op. cit.
+    gov’t.
     [phrases]
     In  Order To = to | so you can
     synergy
@@ -17,7 +18,7 @@ test "each section is read" {
     self-employed
     """)
   expect style.max_words == 12
-  expect style.abbreviations == ["e.g.", "Dr.", "op.", "op. cit."]
+  expect style.abbreviations == ["e.g.", "Dr.", "op.", "op. cit.", "gov't."]
   expect style.phrases_starting_with("in") == ["in order to"]
   expect style.simpler_than("IN order\nto") == ["to", "so you can"]
   expect style.phrases_starting_with("synergy") == ["synergy"]

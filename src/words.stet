@@ -2,14 +2,27 @@
 import unicode
 import ./span { Span }
 
+// A text's characters, for claims.
+pub spec fn chars(text: Str) -> [Char] { text.chars.remaining() }
+
 pub fn char_at(text: Str, at: Size) -> Char? {
   var rest = text[at..]
   rest.next_char()
 }
 
 pub fn char_before(text: Str, at: Size) -> Char? {
+  claim (result is none) == (at == 0)
+  claim if result is some(char) {
+    char.utf8_size() <= at
+      and text.is_boundary(at - char.utf8_size())
+      and chars(text[..at]) == chars(text[..at - char.utf8_size()]) + [char]
+  }
+
   var rest = text[..at]
-  rest.next_back()
+  last = try rest.next_back()
+  proof chars_split(text[..at], rest.size)
+  prove chars(text[..at][rest.size..]) == [last]
+  last
 }
 
 // Returns where the run of characters that starts at `from` and passes the test ends.
@@ -20,6 +33,12 @@ pub fn skip_while(text: Str, from: Size, passes: fn(Char) -> Bool) -> Size {
 }
 
 pub fn is_word_char(char: Char) -> Bool {
+  claim if Int(char) < 128 {
+    result == ('a' <= char.lower_ascii() <= 'z' or char.is_digit())
+  }
+
+  claim if char.is_space() { not result }
+
   if Int(char) < 128 { return char is 'a'..='z' | 'A'..='Z' | '0'..='9' }
   unicode.is_letter(char) or unicode.is_digit(char) or unicode.category(char) is :nonspacing_mark
 }
@@ -94,4 +113,18 @@ pub fn with_capitals_of(original: Str, replacement: Str) -> Text {
   first = rest.next_char() else return ""
   starts_with_capital = char_at(original, 0) is some(char) and unicode.is_upper(char)
   "{if starts_with_capital { unicode.title_char(first) } else { first }}{rest}"
+}
+
+proof fn chars_split(text: Str, at: Size) {
+  require text.is_boundary(at)
+  claim chars(text) == chars(text[..at]) + chars(text[at..])
+
+  utf8_chars_cut(text.bytes, at)
+  chars_are_code_points(text)
+  chars_are_code_points(text[..at])
+  chars_are_code_points(text[at..])
+}
+
+proof fn chars_are_code_points(text: Str) {
+  claim chars(text).map(char => Int(u32(char))) == utf8_chars(text)
 }
