@@ -1,28 +1,77 @@
 // Finds where the sentences of a paragraph begin and end.
 import unicode
 import ./span { Span }
-import ./words { char_at, char_before, chars, is_word_char, skip_while }
+import ./words { all_between, char_at, char_before, char_starting, chars, is_word_char, skip_while }
 
 // Each sentence includes its closing punctuation, and has no space at either end. `quoted` has a
 // flag for each byte.
 pub fn find(paragraph: Str, quoted: [Bool], abbreviations: [Text]) -> List<Span> {
   require quoted.size == paragraph.size
 
-  ends = find_stops(paragraph, quoted, abbreviations).map(stop => after_closers(paragraph, stop))
+  claim span.are_in_order(result, paragraph.size)
+
+  // Only spaces are left out.
+  claim every at in 0..paragraph.size {
+    if char_starting(paragraph, at) is some(char) and not char.is_space() {
+      any sentence in result { sentence.start <= at < sentence.end }
+    }
+  }
+
+  // A sentence that has more text after it ends at a stop, which is neither a decimal point nor the
+  // end of a listed abbreviation.
+  claim every sentence in result {
+    all_between(paragraph, sentence.end, paragraph.size, char => char.is_space())
+      or any stop in sentence.start..sentence.end {
+        is_last_stop(paragraph, stop, sentence.end)
+          and not is_before_digit(paragraph.bytes, stop)
+          and not is_abbreviation_stop(paragraph, stop, abbreviations)
+      }
+  }
+
+  // Any other stop that's followed by a space ends one, outside a quotation.
+  claim every at in 0..paragraph.size {
+    if is_plain_stop(paragraph.bytes, at)
+        and not quoted[at + 1]
+        and not is_abbreviation_stop(paragraph, at, abbreviations) {
+      any sentence in result { sentence.end == at + 1 }
+    }
+  }
+
   var found = List<Span>(), from = 0
-  for end in ends + [paragraph.size] {
-    start = skip_while(paragraph[..end], from, char => char.is_space())
-    sentence = unicode.trim(paragraph[start..end])
-    if not sentence.is_empty() { found.push(Span { start, end: start + sentence.size }) }
+  stops = find_stops(paragraph, quoted, abbreviations)
+  for done, stop in stops {
+    invariant span.are_in_order(found, from) and from <= paragraph.size
+    invariant every i in done..stops.size { from <= stops[i] }
+    invariant every at in 0..from {
+      if char_starting(paragraph, at) is some(char) and not char.is_space() {
+        any sentence in found { sentence.start <= at < sentence.end }
+      }
+    }
+
+    invariant found.size == done
+    invariant every i in 0..done {
+      found[i].start <= stops[i] < found[i].end and is_last_stop(paragraph, stops[i], found[i].end)
+    }
+
+    end = after_closers(paragraph, stop)
+    found.push(Span { start: after_spaces(paragraph, from), end })
     from = end
   }
 
+  // What follows the last stop is a sentence too.
+  (start, end) = (after_spaces(paragraph, from), words.trimmed_end(paragraph))
+  if start < end { found.push(Span { start, end }) }
   found
 }
 
 // Returns the offset of each full stop, question mark or exclamation mark that ends a sentence.
 fn find_stops(text: Str, quoted: [Bool], abbreviations: [Text]) -> List<Size> {
   require quoted.size == text.size
+
+  claim every stop in result { stop < text.size and text[stop] is '.' | '?' | '!' }
+  claim every i in 0..result.size {
+    every j in 0..i { result[j] < result[i] }
+  }
 
   // A decimal point never ends a sentence.
   claim every stop in result { not is_before_digit(text.bytes, stop) }
@@ -62,13 +111,14 @@ fn is_break_after(text: Str, quoted: [Bool], stop: Size) -> Bool {
 }
 
 // Returns the offset after a stop, and the quotation marks and brackets that follow it.
-fn after_closers(text: Str, stop: Size) -> Size {
-  skip_while(text, stop + 1, char => char is '"' | '\'' | '”' | '’' | ')' | ']' | '*' | '_')
-}
+fn after_closers(text: Str, stop: Size) -> Size { skip_while(text, stop + 1, is_closer) }
+
+fn is_closer(char: Char) -> Bool { char is '"' | '\'' | '”' | '’' | ')' | ']' | '*' | '_' }
+
+fn after_spaces(text: Str, from: Size) -> Size { skip_while(text, from, char => char.is_space()) }
 
 fn next_is_lower_case(text: Str, from: Size) -> Bool {
-  char_at(text, skip_while(text, from, char => char.is_space())) is some(next)
-    and unicode.is_lower(next)
+  char_at(text, after_spaces(text, from)) is some(next) and unicode.is_lower(next)
 }
 
 fn ends_in_abbreviation(text: Str, end: Size, listed: Str) -> Bool {
@@ -106,6 +156,18 @@ fn is_inside_word(text: Str, at: Size) -> Bool {
   }
 
   is_word_char(previous) and not previous.is_digit()
+}
+
+// Only closing marks come between this stop and `end`.
+spec fn is_last_stop(text: Str, stop: Int, end: Int) -> Bool {
+  0 <= stop < text.size
+    and text[stop] is '.' | '?' | '!'
+    and all_between(
+      text,
+      stop + 1,
+      end,
+      char => char is '"' | '\'' | '”' | '’' | ')' | ']' | '*' | '_',
+    )
 }
 
 spec fn is_before_digit(text: [u8], at: Int) -> Bool {

@@ -5,7 +5,33 @@ import ./span { Span }
 // A text's characters, for claims.
 pub spec fn chars(text: Str) -> [Char] { text.chars.remaining() }
 
+// The character that starts at this byte, if one does.
+pub spec fn char_starting(text: Str, at: Int) -> Char? {
+  opaque
+
+  claim (result is not none) == (0 <= at < text.size and text.is_boundary(at))
+  claim if result is some(char) {
+    if text[at] < 128 { Int(char) == text[at] } else { Int(char) >= 128 }
+  }
+
+  if 0 <= at < text.size and text.is_boundary(at) { chars(text[at..]).first() } else { none }
+}
+
+// Every character that starts in this range of bytes passes the test.
+pub spec fn all_between(text: Str, from: Int, to: Int, passes: fn(Char) -> Bool) -> Bool {
+  every at in from..to {
+    if char_starting(text, at) is some(char) { passes(char) }
+  }
+}
+
 pub fn char_at(text: Str, at: Size) -> Char? {
+  claim text.is_boundary(at) and result == char_starting(text, at)
+  claim (result is none) == (at == text.size)
+  claim if result is some(char) {
+    text.is_boundary(at + char.utf8_size())
+      and every inside in at + 1..at + char.utf8_size() { char_starting(text, inside) is none }
+  }
+
   var rest = text[at..]
   rest.next_char()
 }
@@ -18,6 +44,11 @@ pub fn char_before(text: Str, at: Size) -> Char? {
       and chars(text[..at]) == chars(text[..at - char.utf8_size()]) + [char]
   }
 
+  claim if result is some(char) {
+    char_starting(text, at - char.utf8_size()) == char
+      and every inside in at - char.utf8_size() + 1..at { char_starting(text, inside) is none }
+  }
+
   var rest = text[..at]
   last = try rest.next_back()
   proof chars_split(text[..at], rest.size)
@@ -27,9 +58,31 @@ pub fn char_before(text: Str, at: Size) -> Char? {
 
 // Returns where the run of characters that starts at `from` and passes the test ends.
 pub fn skip_while(text: Str, from: Size, passes: fn(Char) -> Bool) -> Size {
+  claim from <= result and text.is_boundary(result) and all_between(text, from, result, passes)
+  claim if char_starting(text, result) is some(next) { not passes(next) }
+
   var at = from
-  while char_at(text, at) is some(char) and passes(char) { at += char.utf8_size() }
+  while char_at(text, at) is some(char) and passes(char) {
+    invariant from <= at and all_between(text, from, at, passes)
+
+    at += char.utf8_size()
+  }
+
   at
+}
+
+// Returns where the spaces at the end of the text start.
+pub fn trimmed_end(text: Str) -> Size {
+  claim text.is_boundary(result) and all_between(text, result, text.size, char => char.is_space())
+
+  var end = text.size
+  while char_before(text, end) is some(char) and char.is_space() {
+    invariant text.is_boundary(end) and all_between(text, end, text.size, each => each.is_space())
+
+    end -= char.utf8_size()
+  }
+
+  end
 }
 
 pub fn is_word_char(char: Char) -> Bool {
