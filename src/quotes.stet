@@ -25,45 +25,91 @@ pub fn quoted_bytes(paragraph: Str) -> List<Bool> {
   quoted
 }
 
-fn quotations(text: Str, marks: Marks) -> List<Span> {
-  var found = List<Span>(), start: Size? = none
+// An opening mark that's waiting for its closing one. The mark in 'your parents' home' may close
+// it, but only if no clearer one follows, so that's kept as `possible_end`.
+type Opened { start: Size, possible_end: Size? = none }
 
-  // The mark in 'your parents' home' may close the quotation, but only if no clearer one follows.
-  var possible: Span? = none
+// The result has any quotations that are inside others too.
+fn quotations(text: Str, marks: Marks) -> List<Span> {
+  var found = List<Span>(), opened = List<Opened>()
+
+  // Where the latest sentence or quotation began.
+  var latest_start = 0
   for (at, char) in unicode.char_indices(text) {
+    if char is '.' | '?' | '!' and is_space_at(text, at + 1) { latest_start = at + 1 }
     if char != marks.straight and char != marks.opening and char != marks.closing { continue }
     end = at + char.utf8_size()
-    if char == marks.opening or (char == marks.straight and can_open(text[..at], text[end..])) {
-      if char is '\'' | '‘' and starts_with_decade(text[end..]) { continue }
-      if possible.take() is some(quotation) { found.push(quotation) }
-      start = at
-    } else if start is some(opened) and can_close(text[end..]) {
-      if char is '\'' | '’' and may_be_possessive(text[..at], text[end..]) {
-        if possible is none { possible = Span { start: opened, end } }
-      } else {
-        found.push(Span { start: opened, end })
-        (start, possible) = (none, none)
+    match role(
+      char,
+      text[..at],
+      text[end..],
+      is_inside: opened.any(each => each.possible_end is none),
+    ) {
+      :not_a_mark => {}
+      :opens => {
+        opened.push(Opened { start: at })
+        latest_start = at
+      }
+      // In 'my parents' names'. the last mark is the clearer one, unless the first one's sentence
+      // has ended.
+      :may_close if is_space_at(text, end) or may_have_closed_by(opened, latest_start) =>
+        offer_end(edit opened, end)
+      :closes | :may_close => if opened.pop() is some(innermost) {
+        found.push(Span { start: innermost.start, end })
+        if innermost.possible_end is some(spare) { offer_end(edit opened, spare) }
       }
     }
   }
 
-  if possible is some(quotation) { found.push(quotation) }
-  found
+  found + opened.filter_map(each => Span { start: each.start, end: try each.possible_end })
 }
 
-fn can_open(before: Str, after: Str) -> Bool {
+fn may_have_closed_by(opened: [Opened], at: Size) -> Bool {
+  opened.last()?.possible_end is some(end) and end <= at
+}
+
+// Gives a possible end to the innermost quotation that has none.
+fn offer_end(edit opened: List<Opened>, end: Size) {
+  index = opened.find_last_where(each => each.possible_end is none) else return
+  opened[index].possible_end = end
+}
+
+fn is_space_at(text: Str, at: Size) -> Bool { char_at(text, at) is some(char) and char.is_space() }
+
+type Role = opens | closes | may_close | not_a_mark
+
+fn role(mark: Char, before: Str, after: Str, is_inside: Bool) -> Role {
+  is_single = mark is '\'' | '‘' | '’'
+  if mark is '“' | '‘' or (mark is '"' | '\'' and can_open(before, after, is_inside)) {
+    return if is_single and starts_with_decade(after) { :not_a_mark } else { :opens }
+  }
+
+  if mark == '”' { return :closes }
+
+  // A mark with a letter after it is an apostrophe.
+  if is_word_char(char_at(after, 0) else ' ') { return :not_a_mark }
+
+  // It may be a plural's apostrophe, or stand for feet or inches.
   previous = char_before(before, before.size) else ' '
-  next = char_at(after, 0) else ' '
-  (previous.is_space() or previous is '(' | '[' | '—' | '–' | '/' | ':' | '*' | '_' | '"' | '“')
-    and not next.is_space()
-    and (next is not '.' | ',' | ';' | ':' | '!' | '?' | ')' or after.starts_with("..."))
+  is_possessive = is_single and previous is 's' | 'S'
+  if is_possessive or (previous.is_digit() and mark != '’') { :may_close } else { :closes }
 }
 
-// A mark with a letter after it is an apostrophe.
-fn can_close(after: Str) -> Bool { not is_word_char(char_at(after, 0) else ' ') }
+// Marks that touch this one, as in **"it's 'yes'"**, don't show which way it faces.
+const neutral_marks = ascii_set("\"'*_")
 
-fn may_be_possessive(before: Str, after: Str) -> Bool {
-  before.ends_with("s") and char_at(after, 0) is some(next) and next.is_space()
+// A straight mark opens a quotation if there's a gap before it, and text after it.
+fn can_open(before: Str, after: Str, is_inside: Bool) -> Bool {
+  (earlier, later) = (before.trim_end_chars(neutral_marks), after.trim_start_chars(neutral_marks))
+  previous = char_before(earlier, earlier.size) else ' '
+  next = char_at(later, 0) else ' '
+  has_gap = previous.is_space() or previous is '(' | '[' | '-' | '—' | '–' | '/' | ':' | '“' | '‘'
+  has_gap and match next {
+    '.' => later.starts_with("...")
+    ',' | ';' | ':' | '!' | '?' | ')' | ']' | '”' | '’' => false
+    '—' | '–' => not is_inside
+    else => not next.is_space()
+  }
 }
 
 // As in "the '90s".
