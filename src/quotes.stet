@@ -1,25 +1,42 @@
 // Finds what's between quotation marks in a paragraph.
-import unicode
 import ./span { Span }
-import ./words { char_at, char_before, is_word_char }
+import ./words { char_at, char_before, char_starting, is_word_char }
 
 type Marks { straight: Char, opening: Char, closing: Char }
 
-const all_marks = [
-  Marks { straight: '"', opening: '“', closing: '”' },
-  Marks { straight: '\'', opening: '‘', closing: '’' },
-]
+const double_marks = Marks { straight: '"', opening: '“', closing: '”' }
+const single_marks = Marks { straight: '\'', opening: '‘', closing: '’' }
 
 // Returns a flag for each byte, which is true in a quotation and on its marks. A quotation that
 // isn't closed doesn't count, so a stray mark can't hide the warnings after it.
 pub fn quoted_bytes(paragraph: Str) -> List<Bool> {
   claim result.size == paragraph.size
 
-  var quoted = List.filled(paragraph.size, false)
-  for marks in all_marks {
-    for quotation in quotations(paragraph, marks) {
-      for at in quotation.start..quotation.end { quoted[at] = true }
+  // All that's between “ and its own ” is quoted, whatever it holds in curly or single marks.
+  claim every start in 0..paragraph.size {
+    every last in start..paragraph.size {
+      if is_curly_pair(paragraph, start, last) {
+        every at in start..=last { result[at] }
+      }
     }
+  }
+
+  // Nothing is quoted unless it's between two marks of one kind.
+  claim every at in 0..paragraph.size {
+    if result[at] {
+      is_between(paragraph, at, double_marks) or is_between(paragraph, at, single_marks)
+    }
+  }
+
+  var quoted = List.filled(paragraph.size, false)
+  all = quotations(paragraph, double_marks) + quotations(paragraph, single_marks)
+  for done, quotation in all {
+    invariant quoted.size == paragraph.size
+    invariant every at in 0..paragraph.size {
+      quoted[at] == any each in all[..done] { each.start <= at < each.end }
+    }
+
+    quoted[quotation.start..quotation.end].fill(true)
   }
 
   quoted
@@ -31,11 +48,55 @@ type Opened { start: Size, possible_end: Size? = none }
 
 // The result has any quotations that are inside others too.
 fn quotations(text: Str, marks: Marks) -> List<Span> {
+  require marks == double_marks or marks == single_marks
+  claim every each in result {
+    opens_at(text, each.start, marks) and closes_by(text, each.end, marks)
+  }
+
+  claim if marks == double_marks {
+    every start in 0..text.size {
+      every last in start..text.size {
+        if is_curly_pair(text, start, last) {
+          any each in result { each.start == start and last < each.end }
+        }
+      }
+    }
+  }
+
   var found = List<Span>(), opened = List<Opened>()
 
   // Where the latest sentence or quotation began.
   var latest_start = 0
-  for (at, char) in unicode.char_indices(text) {
+  for at in 0..text.size {
+    invariant every each in found {
+      opens_at(text, each.start, marks) and closes_by(text, each.end, marks)
+    }
+
+    invariant every each in opened {
+      opens_at(text, each.start, marks)
+        and if each.possible_end is some(end) { closes_by(text, end, marks) }
+    }
+
+    invariant if marks == double_marks {
+      every start in 0..at {
+        depth(text, start, at) == 0
+          or (depth(text, start, at) <= opened.size
+            and opened[opened.size - depth(text, start, at)].start == start)
+      }
+    }
+
+    invariant if marks == double_marks {
+      every start in 0..at {
+        every last in start..at {
+          if is_curly_pair(text, start, last) {
+            any each in found { each.start == start and last < each.end }
+          }
+        }
+      }
+    }
+
+    if not text.is_boundary(at) { continue }
+    char = char_at(text, at) else break
     if char is '.' | '?' | '!' and is_space_at(text, at + 1) { latest_start = at + 1 }
     if char != marks.straight and char != marks.opening and char != marks.closing { continue }
     end = at + char.utf8_size()
@@ -114,3 +175,37 @@ fn can_open(before: Str, after: Str, is_inside: Bool) -> Bool {
 
 // As in "the '90s".
 fn starts_with_decade(text: Str) -> Bool { text.bytes is ['0'..='9', '0', 's', ..] }
+
+spec fn is_curly_pair(text: Str, start: Int, last: Int) -> Bool {
+  depth(text, start, last) == 1 and char_starting(text, last) == '”'
+}
+
+// Counts the “ marks from `start` that are still open at `at`. It's 0 unless there's one at
+// `start`, once that has closed, and after a straight " mark, which could face either way.
+spec fn depth(text: Str, start: Int, at: Int) -> Int {
+  decreases at - start
+  claim result >= 0
+
+  if at <= start { return 0 }
+  before = depth(text, start, at - 1)
+  if before == 0 and at - 1 != start { return 0 }
+  match char_starting(text, at - 1) {
+    some('“') => before + 1
+    some('”') => max(before - 1, 0)
+    some('"') => 0
+    else => before
+  }
+}
+
+spec fn is_between(text: Str, at: Int, marks: Marks) -> Bool {
+  (any start in 0..=at { opens_at(text, start, marks) })
+    and any end in at + 1..=text.size { closes_by(text, end, marks) }
+}
+
+spec fn opens_at(text: Str, at: Int, marks: Marks) -> Bool {
+  char_starting(text, at) is some(mark) and (mark == marks.straight or mark == marks.opening)
+}
+
+spec fn closes_by(text: Str, end: Int, marks: Marks) -> Bool {
+  char_starting(text, end - 1) == marks.straight or char_starting(text, end - 3) == marks.closing
+}
