@@ -6,7 +6,7 @@
 - **What are the "flagged words" of a long sentence?** We take all of its words, so changing any of them brings that warning back.
 - **What is the "first draft"?** We take the text that the file held before this editor first saved it. If that was blank, it's the first text that was saved.
 - **What if a listed abbreviation really is last in its sentence,** as "etc." can be? The spec says never, so the sentence runs on to the next stop or the end of the paragraph.
-- **Does a dismissal cover a copy of its sentence?** We assume not. So cutting and pasting a sentence keeps its reasons, but copying it and then deleting the original doesn't.
+- **Does a dismissal cover a copy of its sentence?** We assume not. So cutting and pasting a sentence keeps its reasons, but pasting a copy and then deleting the original doesn't.
 
 ## Rules that must always hold
 1. A listed abbreviation or a decimal point never ends my sentence.
@@ -27,8 +27,9 @@
 - A house style file replaces the built-in one. If it sets no limit, that's 25 words. A mistake in it stops the editor from starting, and its line is named.
 - A reason can't be blank.
 - Changing only the capitals, spacing or punctuation of flagged words doesn't bring their warning back, and putting changed words right hides it again. But deleting their first letter ends the dismissal, unless the whole sentence goes with it, or that's undone.
-- A deleted sentence's reasons are kept, even between sessions, and return if the same sentence is pasted.
-- If another program rewords a sentence, or new text is pasted over it, it keeps its reasons only if one new sentence clearly matches it, with more than half of their words in common.
+- Ctrl-V brings only the reasons that the sentence had when it was cut or copied, and only if the original has left the text. What it's pasted over is deleted, and passes no reasons on.
+- A deleted sentence's reasons are kept, even between sessions, and return if the same sentence is pasted from outside the editor, or put back by another program. Such text is known only by its words, so it's taken for the latest sentence with those words that was deleted.
+- If another program rewords a sentence, or text from outside the editor is pasted over it, it keeps its reasons only if one new sentence clearly matches it, with more than half of their words in common.
 - The report checks the first draft against today's house style, and counts dismissed warnings apart from open ones.
 - If another program has changed the text or the review file since it was opened, a save asks before it overwrites them.
 - A file that isn't UTF-8, or whose review file is damaged, is refused and left alone.

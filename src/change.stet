@@ -3,6 +3,12 @@ import ./span { Span }
 // Every edit replaces one span of the text. The span or the replacement may be empty.
 pub data Change { removed: Span, inserted: Text }
 
+pub fn Change.insertion(at: Size, text: Str) -> Change {
+  Change { removed: Span { start: at, end: at }, inserted: text }
+}
+
+pub fn Change.deletion(place: Span) -> Change { Change { removed: place, inserted: "" } }
+
 pub fn Change.apply(self, edit text: Text) {
   claim text.bytes
     == (old text).bytes[..@removed.start] + @inserted.bytes + (old text).bytes[@removed.end..]

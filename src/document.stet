@@ -1,6 +1,6 @@
 // A text, with its warnings and dismissals kept up to date as it changes.
 import ./change { Change }
-import ./dismissals { Dismissals, Reason }
+import ./dismissals { Clipping, Dismissals, Reason }
 import ./findings { Findings, Kind, Sentence, Warning }
 import ./passages
 import ./span { Span }
@@ -26,6 +26,21 @@ pub fn Document.apply(edit self, change: Change) {
   inserted = passages.inserted_by(change, @house.value)
   @dismissals.follow(change, removed, inserted)
   @change_text(change)
+}
+
+pub fn Document.clip(self, place: Span) -> Clipping {
+  @dismissals.clip(@text, place, passages.within(@text, @found.sentences, place))
+}
+
+pub fn Document.cut(edit self, place: Span) -> Clipping {
+  clipping = @dismissals.cut(@text, place, passages.within(@text, @found.sentences, place))
+  @change_text(Change.deletion(place))
+  clipping
+}
+
+pub fn Document.paste(edit self, at: Size, clipping: Clipping) {
+  @dismissals.paste(at, clipping)
+  @change_text(Change.insertion(at, clipping.text))
 }
 
 // Makes a change that leads back to another version, whose dismissals are known.

@@ -90,6 +90,16 @@ test "identical sentences keep their own warnings as they move" {
   expect marks(draft) == "Purchase (legal)|Purchase"
 }
 
+test "a deleted sentence's dismissal doesn't go to its twin, when that's put back by its words" {
+  var draft = with_dismissed("You purchase it. Mid. You purchase it. End.", 0)
+  rewrite(edit draft, "You purchase it. ", "")
+  rewrite(edit draft, "You purchase it. ", "")
+  insert_before(edit draft, "Mid", "You purchase it. ")
+  expect marks(draft) == "purchase"
+  insert_before(edit draft, "End", "You purchase it. ")
+  expect marks(draft) == "purchase|purchase (legal)"
+}
+
 test "a dismissal doesn't go to another sentence with the flagged words" {
   var whole = with_dismissed("Purchase it. End.", 0)
   rewrite(edit whole, "Purchase it. ", "")

@@ -1,7 +1,7 @@
 // The cursor, the selection, the clipboard and undo, around a document.
 import unicode
 import ./change { Change }
-import ./dismissals { Dismissals, Reason }
+import ./dismissals { Clipping, Dismissals, Reason }
 import ./document { Document }
 import ./findings { Warning }
 import ./span { Span }
@@ -17,15 +17,17 @@ pub type Editor {
   anchor: Size = 0,
   // The warning that the cursor last jumped to, since several can start in one place.
   chosen: Warning? = none,
-  clipboard: Text = "",
-  // The screen's loop copies the editor at each key, so the steps are shared.
+  // The screen's loop copies the editor at each key, so the clipboard and the steps are shared.
+  clipboard: Frozen<Clipping>,
   undo_steps: List<Frozen<Step>> = [],
   redo_steps: List<Frozen<Step>> = [],
   // While this is set, more letters join the last step, so that undo takes back a word at a time.
   is_typing_word: Bool = false,
 }
 
-pub fn Editor.new(take draft: Document) -> Editor { Editor { draft } }
+pub fn Editor.new(take draft: Document) -> Editor {
+  Editor { draft, clipboard: Frozen.of(Clipping.empty()) }
+}
 
 // It's empty if nothing is selected.
 pub fn Editor.selection(self) -> Span {
@@ -129,8 +131,9 @@ fn Editor.take_step(edit self, step: Step) {
 // With no selection, this cuts the sentence at the cursor and the spaces after it.
 pub fn Editor.cut(edit self) {
   place = if @has_selection() { @selection() } else { @sentence_with_spaces() else return }
-  @clipboard = place.of(@draft.text)
-  @replace(place, "")
+  @remember(Change.deletion(place))
+  @clipboard = Frozen.of(@draft.cut(place))
+  @move_to(place.start)
 }
 
 fn Editor.sentence_with_spaces(self) -> Span? {
@@ -138,10 +141,16 @@ fn Editor.sentence_with_spaces(self) -> Span? {
   Span { start: sentence.start, end: skip_while(@draft.text, sentence.end, char => char == ' ') }
 }
 
-pub fn Editor.copy_selection(edit self) { @clipboard = @selection().of(@draft.text) }
+pub fn Editor.copy_selection(edit self) { @clipboard = Frozen.of(@draft.clip(@selection())) }
 
+// What was selected is deleted, so its reasons don't pass to the sentences that replace it.
 pub fn Editor.paste(edit self) {
-  if not @clipboard.is_empty() { @insert(@clipboard) }
+  if @clipboard.text.is_empty() { return }
+  change = Change { removed: @selection(), inserted: @clipboard.text }
+  @remember(change)
+  if @has_selection() { @draft.apply(Change.deletion(change.removed)) }
+  @draft.paste(change.removed.start, @clipboard.value)
+  @move_to(change.inserted_span().end)
 }
 
 // Returns the warning that was jumped to, or else the innermost one at the cursor.
@@ -186,6 +195,6 @@ pub fn Editor.restore(edit self, warning: Warning) {
 }
 
 fn Editor.remember_dismissals(edit self) {
-  @remember(Change { removed: Span { start: @cursor, end: @cursor }, inserted: "" })
+  @remember(Change.insertion(@cursor, ""))
   @is_typing_word = false
 }

@@ -50,6 +50,51 @@ test "cutting and pasting a sentence moves its dismissal, and a copy has its own
   expect marks(pad.draft) == "Purchase|Purchase (legal)"
 }
 
+// The first of two identical sentences has its warning dismissed.
+fn with_twins() -> Editor {
+  Editor.new(with_dismissed("You purchase it. Mid. You purchase it. End.", 0))
+}
+
+fn Editor.select(edit self, start: Size, size: Size) {
+  @move_to(start)
+  @move_to(start + size, selects: true)
+}
+
+const twin_size = "You purchase it. ".size
+
+test "a sentence that's moved or copied doesn't take the dismissal of a twin that was cut" {
+  var pad = with_twins()
+  pad.cut()
+  pad.select("Mid. ".size, twin_size)
+  if each(true, false) { pad.cut() } else { pad.copy_selection() }
+  for _ in 0..2 {
+    pad.move_to(0)
+    pad.paste()
+    expect pad.draft.text.starts_with("You purchase it. ") and pad.draft.dismissed_count() == 0
+  }
+}
+
+test "a sentence keeps its own warning if its twin is deleted or replaced before it's pasted" {
+  var pad = with_twins()
+  (moved, twin, expected) =
+    each((0, "Mid. ".size, "purchase (legal)"), (twin_size + "Mid. ".size, 0, "purchase"))
+  pad.move_to(moved)
+  pad.cut()
+  pad.select(twin, twin_size)
+  if each(true, false) { pad.insert("") }
+  pad.paste()
+  expect marks(pad.draft) == expected
+}
+
+test "a copy has the reasons once its original has gone" {
+  var pad = with_twins()
+  pad.select(0, each(twin_size, pad.draft.text.size))
+  pad.copy_selection()
+  if each(true, false) { pad.insert("") }
+  pad.paste()
+  expect marks(pad.draft) == "purchase (legal)|purchase"
+}
+
 test "there's nothing to cut on a blank line" {
   var pad = typed("Go.\n\n")
   pad.cut()
@@ -151,4 +196,107 @@ test "any edits keep the warnings current, and can all be undone and redone" (
   expect pad.draft.text == first.text and pad.draft.dismissals == first.dismissals
   for _ in 0..steps { pad.redo() }
   expect pad.draft.text == last.text and pad.draft.dismissals == last.dismissals
+}
+
+// There are so few sentences that most texts have twins.
+table Wording | text: Str {
+  short       | "You purchase it. "
+  capitals    | "YOU PURCHASE IT! "
+  two         | "It is sent, e.g. to a café, in order to pay.\n\n"
+}
+
+type Few = Int where 0 <= it < 6
+
+// Some sentences in a row, perhaps none.
+data Run { first: Few, count: Few }
+
+type Move = dismiss(Few) | delete(Run) | cut(Run) | copy_run(Run) | paste_over(Run) | undo
+
+// In the model, a sentence simply holds its reason, which is "" if its warnings are open.
+data Written { text: Text, reason: Text = "" }
+
+// `removed` has the reasons that have left the text.
+data Version { sentences: List<Written>, removed: Set<Text> = Set() }
+
+type Model { now: Version, clipboard: List<Written> = [], past: List<Version> = [] }
+
+// Selects the run in the editor, and returns which of the model's sentences it has.
+fn Model.select(self, edit pad: Editor, run: Run) -> Span {
+  start = run.first % (@now.sentences.size + 1)
+  end = min(start + run.count % 3, @now.sentences.size)
+  pad.select(
+    @now.sentences[..start].sum(each => each.text.size),
+    @now.sentences[start..end].sum(each => each.text.size),
+  )
+  Span { start, end }
+}
+
+// A reason can only come back once, so any other paste of its sentence is a copy.
+fn Model.replace(edit self, place: Span, inserted: [Written]) {
+  @past.push(@now)
+  for each in @now.sentences[place.start..place.end] { _ = @now.removed.add(each.reason) }
+  @now.sentences.remove_range(place.start, place.end)
+  for index, each in inserted {
+    reason = if @now.removed.swap_remove(each.reason) { each.reason } else { "" }
+    @now.sentences.insert(place.start + index, Written { text: each.text, reason })
+  }
+}
+
+fn warnings_in(pad: Editor, place: Span) -> List<Warning> {
+  pad.draft.found.warnings.filter(each => place.has(each.span.start))
+}
+
+fn Model.perform(edit self, edit pad: Editor, move: Move, new_reason: Reason) {
+  match move {
+    :dismiss(first) => {
+      place = @select(edit pad, Run { first, count: 1 })
+      if place.start == place.end or @now.sentences[place.start].reason != "" { return }
+      pad.dismiss(warnings_in(pad, pad.selection()).last() else panic("it has one"), new_reason)
+      @past.push(@now)
+      @now.sentences[place.start].reason = new_reason
+    }
+    :delete(run) | :cut(run) | :copy_run(run) => {
+      place = @select(edit pad, run)
+      if place.start == place.end { return }
+      if move is not :delete(_) { @clipboard = @now.sentences[place.start..place.end] }
+      if move is :copy_run(_) { return pad.copy_selection() }
+      if move is :cut(_) { pad.cut() } else { pad.insert("") }
+      @replace(place, [])
+    }
+    :paste_over(run) => {
+      place = @select(edit pad, run)
+      if @clipboard.is_empty() { return }
+      pad.paste()
+      @replace(place, copy @clipboard)
+    }
+    :undo => if @past.pop() is some(earlier) {
+      pad.undo()
+      @now = earlier
+    }
+  }
+}
+
+test "each sentence has its own reason and no other, through any cuts, copies and deletions" (
+  wordings: [Wording; 4],
+  moves: List<Move>,
+) {
+  var model = Model {
+    now: Version { sentences: wordings.map(each => Written { text: each.text }) },
+  }
+
+  var pad = Editor.new(Document.new(wordings.map(each => each.text).join(""), test_style()))
+  first_moves: List<Move> = [:dismiss(0), :dismiss(2)]
+  for number, move in first_moves + moves.first_items(30) {
+    model.perform(edit pad, move, "reason {number}")
+    expect pad.draft.text == model.now.sentences.map(each => each.text).join("")
+
+    // Only a sentence's last warning is ever dismissed.
+    var start = 0
+    for sentence in model.now.sentences {
+      place = Span { start, end: start + sentence.text.size }
+      reasons = warnings_in(pad, place).map(each => pad.draft.reason(each) else "")
+      expect reasons.last() == sentence.reason and reasons.join("") == sentence.reason
+      start = place.end
+    }
+  }
 }

@@ -43,13 +43,20 @@ pub fn inserted_by(change: Change, house: Style) -> List<Passage> {
   })
 }
 
-// Returns the index and the identity of each sentence that isn't in `paired`.
-pub fn identify(sentences: [Passage], paired: Set<Size>) -> List<(Size, Identity)> {
-  var seen = Map<Text, Size>(), identities = List<(Size, Identity)>()
+pub fn except(sentences: [Passage], paired: Set<Size>) -> List<Passage> {
+  var others = List<Passage>()
   for index, sentence in sentences {
-    if paired.has(index) { continue }
+    if not paired.has(index) { others.push(sentence) }
+  }
+
+  others
+}
+
+pub fn identify(sentences: [Passage]) -> List<Identity> {
+  var seen = Map<Text, Size>(), identities = List<Identity>()
+  for sentence in sentences {
     edit count = seen.get_or_insert(sentence.key, 0)
-    identities.push((index, Identity { key: sentence.key, repeat: count }))
+    identities.push(Identity { key: sentence.key, repeat: count })
     count += 1
   }
 
