@@ -26,7 +26,7 @@
 - A phrase matches whole words, whatever their capitals and spacing. Other forms, such as a plural, have to be listed too. A replacement takes the phrase's first capital.
 - A house style file replaces the built-in one. If it sets no limit, that's 25 words. A mistake in it stops the editor from starting, and its line is named.
 - A reason can't be blank.
-- Changing only the capitals, spacing or punctuation of flagged words doesn't bring their warning back, and putting changed words right hides it again. But deleting their first letter ends the dismissal, unless the whole sentence goes with it, or that's undone.
+- Changing only the capitals, spacing, punctuation or symbols of flagged words doesn't bring their warning back, and putting changed words right hides it again. But deleting their first letter ends the dismissal, unless the whole sentence goes with it, or that's undone.
 - Ctrl-V brings only the reasons that the sentence had when it was cut or copied, and only if the original has left the text. What it's pasted over is deleted, and passes no reasons on.
 - A deleted sentence's reasons are kept, even between sessions, and return if the same sentence is pasted from outside the editor, or put back by another program. Such text is known only by its words, so it's taken for the latest sentence with those words that was deleted.
 - If another program rewords a sentence, or text from outside the editor is pasted over it, it keeps its reasons only if one new sentence clearly matches it, with more than half of their words in common.

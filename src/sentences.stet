@@ -59,7 +59,8 @@ pub fn find(paragraph: Str, quoted: [Bool], abbreviations: [Text]) -> List<Span>
   }
 
   // What follows the last stop is a sentence too.
-  (start, end) = (after_spaces(paragraph, from), words.trimmed_end(paragraph))
+  start = after_spaces(paragraph, from)
+  end = words.skip_back_while(paragraph, paragraph.size, char => char.is_space())
   if start < end { found.push(Span { start, end }) }
   found
 }

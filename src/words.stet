@@ -71,18 +71,20 @@ pub fn skip_while(text: Str, from: Size, passes: fn(Char) -> Bool) -> Size {
   at
 }
 
-// Returns where the spaces at the end of the text start.
-pub fn trimmed_end(text: Str) -> Size {
-  claim text.is_boundary(result) and all_between(text, result, text.size, char => char.is_space())
+// Returns where the run of characters that ends at `to` and passes the test starts.
+pub fn skip_back_while(text: Str, to: Size, passes: fn(Char) -> Bool) -> Size {
+  require text.is_boundary(to)
+  claim result <= to and text.is_boundary(result) and all_between(text, result, to, passes)
+  claim if char_before(text, result) is some(previous) { not passes(previous) }
 
-  var end = text.size
-  while char_before(text, end) is some(char) and char.is_space() {
-    invariant text.is_boundary(end) and all_between(text, end, text.size, each => each.is_space())
+  var at = to
+  while char_before(text, at) is some(char) and passes(char) {
+    invariant at <= to and text.is_boundary(at) and all_between(text, at, to, passes)
 
-    end -= char.utf8_size()
+    at -= char.utf8_size()
   }
 
-  end
+  at
 }
 
 pub fn is_word_char(char: Char) -> Bool {
@@ -93,7 +95,9 @@ pub fn is_word_char(char: Char) -> Bool {
   claim if char.is_space() { not result }
 
   if Int(char) < 128 { return char is 'a'..='z' | 'A'..='Z' | '0'..='9' }
-  unicode.is_letter(char) or unicode.is_digit(char) or unicode.category(char) is :nonspacing_mark
+  unicode.is_letter(char)
+    or unicode.is_digit(char)
+    or unicode.category(char) is :nonspacing_mark | :spacing_mark
 }
 
 // Says whether a mark between two letters or digits leaves them in one word.
@@ -106,11 +110,16 @@ fn joins(before: Char, mark: Char, after: Char) -> Bool {
 }
 
 fn word_end(text: Str, start: Size) -> Size {
+  claim start <= result and has_no_spaces(text, start, result) and not is_word_char_at(text, result)
+  claim text.is_boundary(result)
+
   var end = skip_while(text, start, is_word_char)
   while char_before(text, end) is some(before)
       and char_at(text, end) is some(mark)
       and char_at(text, end + mark.utf8_size()) is some(after)
       and joins(before, mark, after) {
+    invariant start <= end and has_no_spaces(text, start, end) and not is_word_char_at(text, end)
+
     end = skip_while(text, end + mark.utf8_size(), is_word_char)
   }
 
@@ -125,12 +134,37 @@ fn address_end(text: Str, from: Size) -> Size {
 // "GOV.UK", "don't", "1,250.50" and a web address are each one word. The target of a Markdown link
 // isn't shown to readers, so it has none.
 pub fn find(text: Str) -> List<Span> {
+  claim span.are_in_order(result, text.size)
+
+  // A word starts with a letter or a digit, has no spaces, and doesn't stop short of another
+  // letter.
+  claim every word in result {
+    is_word_char_at(text, word.start)
+      and has_no_spaces(text, word.start, word.end)
+      and not is_word_char_at(text, word.end)
+  }
+
+  // No letter or digit is left out, except in a link's target.
+  claim every at in 0..text.size { is_accounted_for(text, at, result) }
+
   var found = List<Span>(), at = 0
   while char_at(text, at) is some(char) {
+    invariant 0 <= at <= text.size and span.are_in_order(found, at)
+    invariant every word in found {
+      is_word_char_at(text, word.start)
+        and has_no_spaces(text, word.start, word.end)
+        and not is_word_char_at(text, word.end)
+    }
+
+    invariant every done in 0..at { is_accounted_for(text, done, found) }
+
     if is_word_char(char) {
       end = word_end(text, at)
-      (word, _) = unicode.split_suffix_where(text[at..end], last => not is_word_char(last))
-      found.push(Span { start: at, end: at + word.size })
+      found.push(Span {
+        start: at,
+        end: skip_back_while(text, end, last => not is_word_char(last)),
+      })
+
       at = end
     } else if text[at..].starts_with("](") {
       at = address_end(text, at)
@@ -142,14 +176,44 @@ pub fn find(text: Str) -> List<Span> {
   found
 }
 
+pub spec fn is_word_char_at(text: Str, at: Int) -> Bool {
+  char_starting(text, at) is some(char) and is_word_char(char)
+}
+
+pub spec fn has_no_spaces(text: Str, from: Int, to: Int) -> Bool {
+  all_between(text, from, to, char => not char.is_space())
+}
+
+spec fn is_accounted_for(text: Str, at: Int, found: [Span]) -> Bool {
+  not is_word_char_at(text, at)
+    or (any word in found { word.start <= at < word.end })
+    or any link in 0..at {
+      appears_at(text.bytes, "](", link)
+        and all_between(text, link, at, char => not char.is_space() and char != ')')
+    }
+}
+
 pub fn fold_char(char: Char) -> Char {
+  claim if Int(char) < 128 { result == char.lower_ascii() }
+  claim (result == ' ') == (char == ' ') by { only_a_space_lowers_to_one(char) }
+
   if char == '’' { '\'' } else { unicode.lower_char(char) }
 }
 
 // Returns the text in lower case, with straight apostrophes.
 pub fn fold(text: Str) -> Text {
+  claim chars(result) == chars(text).map(fold_char)
+
   var folded = ""
-  for char in text.chars { folded.push_char(fold_char(char)) }
+  for char in text.chars {
+    invariant chars(folded) + chars(_rest).map(fold_char) == chars(text).map(fold_char)
+
+    spec size = folded.size
+    folded.push_char(fold_char(char))
+    proof chars_split(folded, size)
+    prove chars(folded[size..]) == [fold_char(char)]
+  }
+
   folded
 }
 
@@ -157,7 +221,44 @@ pub fn fold(text: Str) -> Text {
 pub fn on_one_line(text: Str) -> Text { unicode.words(text).join(" ") }
 
 // Two texts have the same key if they differ only in capitals, spacing and punctuation.
-pub fn key(text: Str) -> Text { find(text).map(word => fold(word.of(text))).join(" ") }
+pub fn key(text: Str) -> Text { folded_words(text).join(" ") }
+
+pub fn folded_words(text: Str) -> List<Text> {
+  claim result.size == find(text).size
+  claim every index, word in find(text) {
+    chars(result[index]) == chars(word.of(text)).map(fold_char)
+  }
+
+  claim every word in result { word.size > 0 and not word.bytes.has(' ') }
+
+  var folded = List<Text>()
+  spans = find(text)
+  for done, word in spans {
+    invariant folded.size == done
+    invariant every i in 0..done { chars(folded[i]) == chars(spans[i].of(text)).map(fold_char) }
+    invariant every each in folded { each.size > 0 and not each.bytes.has(' ') }
+
+    next = fold(word.of(text))
+    prove every i in 0..word.end - word.start {
+      char_starting(text, word.start + i) != ' ' and word.of(text)[i] != ' '
+    }
+
+    proof space_is_one_byte(word.of(text))
+    proof space_is_one_byte(next)
+    folded.push(next)
+  }
+
+  folded
+}
+
+// Two texts have the same key just when they have the same words in the same order.
+pub proof fn key_tells_words_apart(one: Str, other: Str) {
+  claim if key(one) returns first and key(other) returns second {
+    (first == second) == (folded_words(one) == folded_words(other))
+  } by {
+    joins_differ(folded_words(one), folded_words(other))
+  }
+}
 
 // Returns `replacement` with a first capital if `original` has one. Phrases such as "FAQ" are often
 // all capitals, so the rest aren't copied.
@@ -180,4 +281,41 @@ proof fn chars_split(text: Str, at: Size) {
 
 proof fn chars_are_code_points(text: Str) {
   claim chars(text).map(char => Int(u32(char))) == utf8_chars(text)
+}
+
+proof fn only_a_space_lowers_to_one(char: Char) {
+  claim char == ' ' or unicode.lower_char(char) != ' '
+}
+
+proof fn space_is_one_byte(text: Str) {
+  decreases text.size
+  claim text.bytes.has(' ') == chars(text).has(' ')
+
+  if text.size > 0 {
+    utf8_rest(text.bytes)
+    space_is_one_byte(text[utf8_width(text[0])..])
+  }
+}
+
+proof fn joins_differ(one: [Text], other: [Text]) {
+  require every word in one { word.size > 0 and not word.has(' ') }
+  require every word in other { word.size > 0 and not word.has(' ') }
+  claim if one.join(" ") == other.join(" ") { one == other }
+
+  splits_back(one)
+  splits_back(other)
+}
+
+proof fn splits_back(parts: [Text]) {
+  require every word in parts { word.size > 0 and not word.has(' ') }
+  decreases parts.size
+  claim if parts.size > 0 {
+    parts.join(" ").size > 0 and parts.join(" ").parts(' ') == parts
+  }
+
+  if parts.size == 1 { parts_one(parts[0], ' ') }
+  if parts.size > 1 {
+    splits_back(parts[..parts.size - 1])
+    parts_join(parts[..parts.size - 1].join(" "), ' ', parts[parts.size - 1])
+  }
 }

@@ -20,6 +20,7 @@ test "a web address is one word, and a link's target is none" {
 test "a key ignores capitals, spacing and punctuation" {
   expect key("Don’t  WAIT,\nÉric!") == "don't wait éric"
   expect key("do not wait") != key("donot wait")
+  expect key("का") != key("की")
 }
 
 test "words are in order, and none is empty" (text: Text) {
@@ -28,4 +29,32 @@ test "words are in order, and none is empty" (text: Text) {
     expect end <= word.start < word.end <= text.size
     end = word.end
   }
+}
+
+const vocabulary: List<Text> = ["a", "b", "ab", "café", "cafe", "don't", "1.5", "15", "का", "की"]
+const gaps: List<Text> = [" ", "  ", ", ", "\n", "\u{a0}", "—", " (", "** "]
+
+type Picks = List<(u8, u8, Bool)> where it.size <= 3
+
+fn picked_words(picks: Picks) -> List<Text> {
+  picks.map(((word, _, _)) => vocabulary[word % vocabulary.size])
+}
+
+fn written(picks: Picks) -> Text {
+  var text = ""
+  for index, word in picked_words(picks) {
+    (_, gap, is_loud) = picks[index]
+    text.add(if is_loud { unicode.upper(word).replace("'", "’") } else { word })
+    text.add(gaps[gap % gaps.size])
+  }
+
+  text
+}
+
+test "texts have the same key just if they were built from the same words" (
+  one: Picks,
+  other: Picks,
+) {
+  expect folded_words(written(one)) == picked_words(one)
+  expect (key(written(one)) == key(written(other))) == (picked_words(one) == picked_words(other))
 }
