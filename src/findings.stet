@@ -93,6 +93,8 @@ fn check_sentence(text: Str, quoted: [Bool], house: Style) -> Findings {
 }
 
 fn wording_warnings(text: Str, word_spans: [Span], quoted: [Bool], house: Style) -> List<Warning> {
+  proved require span.are_in_order(word_spans, text.size)
+
   // Nothing that's quoted is flagged.
   claim every warning in result {
     every at in warning.span.start..warning.span.end { not quoted[at] }

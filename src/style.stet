@@ -17,6 +17,14 @@ pub type Style {
   simpler_by_phrase: Map<Text, List<Text>> = Map(),
   phrases_by_first_word: Map<Text, List<Text>> = Map(),
 }
+  // The index has every phrase under its first word, and nothing else.
+  claim every phrase, _ in @simpler_by_phrase {
+    @phrases_by_first_word.get(first_word(phrase)) is some(listed) and listed.has(phrase)
+  }
+
+  claim every _, listed in @phrases_by_first_word {
+    every phrase in listed { @simpler_by_phrase.has(phrase) }
+  }
 
 table Section   | heading: Str {
   sentences     | "[sentences]"
@@ -116,8 +124,10 @@ fn Style.add_phrase(edit self, line: Str) {
   if simpler.any(each => each.is_empty()) { fail Problem.blank_suggestion }
 
   @simpler_by_phrase[phrase] = simpler
-  @phrases_by_first_word.get_or_insert(words.find(phrase)[0].of(phrase), []).push(phrase)
+  @phrases_by_first_word.get_or_insert(first_word(phrase), []).push(phrase)
 }
+
+pub fn first_word(phrase: Str) -> Text { words.find(phrase)[0].of(phrase) }
 
 fn starts_with_word(text: Str) -> Bool {
   words.char_at(text, 0) is some(first) and words.is_word_char(first)
@@ -125,8 +135,13 @@ fn starts_with_word(text: Str) -> Bool {
 
 fn phrase_key(wording: Str) -> Text { words.fold(words.on_one_line(wording)) }
 
+pub spec fn Style.phrases(self) -> [Text] { @simpler_by_phrase.keys() }
+
 // The word and the phrases are in lower case, and the phrases have single spaces.
 pub fn Style.phrases_starting_with(self, word: Str) -> [Text] {
+  claim every phrase in result { @phrases().has(phrase) }
+  claim every phrase in @phrases() { first_word(phrase) != word or result.has(phrase) }
+
   @phrases_by_first_word.get(word) else []
 }
 

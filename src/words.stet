@@ -14,6 +14,8 @@ pub spec fn char_starting(text: Str, at: Int) -> Char? {
     if text[at] < 128 { Int(char) == text[at] } else { Int(char) >= 128 }
   }
 
+  claim if result is some(char) { at + char.utf8_size() <= text.size }
+
   if 0 <= at < text.size and text.is_boundary(at) { chars(text[at..]).first() } else { none }
 }
 
