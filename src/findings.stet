@@ -1,4 +1,6 @@
 // Checks a text against the house style.
+part proofs/findings
+
 import ./change { Change }
 import ./paragraphs
 import ./passives
@@ -25,14 +27,51 @@ pub data Sentence { span: Span, length: Size }
 pub data Findings { sentences: List<Sentence> = [], warnings: List<Warning> = [] }
 
 pub fn check(text: Str, house: Style) -> Findings {
+  spec places = paragraphs.find(text)
+
+  // A text's findings are just those of its paragraphs.
+  claim result.are_within(places)
+  claim every place in places {
+    result.has_just(check_paragraph(place.of(text), house), place)
+  }
+
   var found = Findings {}
-  for place in paragraphs.find(text) {
-    paragraph = place.of(text)
-    quoted = quotes.quoted_bytes(paragraph)
-    for sentence in sentences.find(paragraph, quoted, house.abbreviations) {
-      flags = quoted[sentence.start..sentence.end]
-      found.add(check_sentence(sentence.of(paragraph), flags, house), place.start + sentence.start)
+  all = paragraphs.find(text)
+  for done, place in all {
+    invariant found.are_within(all[..done])
+    invariant every earlier in all[..done] {
+      found.has_just(check_paragraph(earlier.of(text), house), earlier)
     }
+
+    found.add(check_paragraph(place.of(text), house), place.start)
+  }
+
+  found
+}
+
+fn check_paragraph(text: Str, house: Style) -> Findings {
+  spec flags = quotes.quoted_bytes(text)
+  spec places = sentences.find(text, flags, house.abbreviations)
+
+  // A paragraph's findings are just those of its sentences.
+  claim result.are_within(places) and result.fit_in(text.size)
+  claim every place in places {
+    result.has_just(check_sentence(place.of(text), flags[place.start..place.end], house), place)
+  }
+
+  var found = Findings {}
+  quoted = quotes.quoted_bytes(text)
+  all = sentences.find(text, quoted, house.abbreviations)
+  for done, place in all {
+    invariant found.are_within(all[..done])
+    invariant every earlier in all[..done] {
+      found.has_just(
+        check_sentence(earlier.of(text), quoted[earlier.start..earlier.end], house),
+        earlier,
+      )
+    }
+
+    found.add(check_sentence(place.of(text), quoted[place.start..place.end], house), place.start)
   }
 
   found
@@ -65,6 +104,18 @@ fn Findings.starting_in(self, from: Int, to: Int) -> Findings {
 }
 
 fn Findings.add(edit self, later: Findings, offset: Int) {
+  claim @sentences.size == old @sentences.size + later.sentences.size
+  claim @sentences[..old @sentences.size] == old @sentences
+  claim every index, each in later.sentences {
+    @sentences[old @sentences.size + index].is_moved(each, offset)
+  }
+
+  claim @warnings.size == old @warnings.size + later.warnings.size
+  claim @warnings[..old @warnings.size] == old @warnings
+  claim every index, each in later.warnings {
+    @warnings[old @warnings.size + index].is_moved(each, offset)
+  }
+
   for each in later.sentences {
     @sentences.push(Sentence { ..each, span: each.span.shifted(offset) })
   }
@@ -75,6 +126,35 @@ fn Findings.add(edit self, later: Findings, offset: Int) {
 }
 
 fn check_sentence(text: Str, quoted: [Bool], house: Style) -> Findings {
+  spec all_words = words.find(text)
+  spec unquoted_words = all_words.count(word => not quoted[word.start])
+  require quoted.size == text.size
+  claim result.fit_in(text.size)
+  claim result.sentences
+    == if all_words.is_empty() {
+      []
+    } else {
+      [Sentence { span: Span { start: 0, end: text.size }, length: unquoted_words }]
+    }
+
+  claim every warning in result.warnings {
+    any word in all_words { word.start == warning.span.start }
+  }
+
+  // It's marked long just when its unquoted words pass the limit.
+  claim result.warnings.any(each => each.kind is :long) == (unquoted_words > house.max_words)
+  claim every warning in result.warnings {
+    if warning.kind is :long {
+      warning.span.start == all_words[0].start and warning.span.end == text.size
+    } else {
+      wording_warnings(text, all_words, quoted, house).has(warning)
+    }
+  }
+
+  claim every warning in wording_warnings(text, all_words, quoted, house) {
+    result.warnings.has(warning)
+  }
+
   word_spans = words.find(text)
   if word_spans.is_empty() { return Findings {} }
 
@@ -94,6 +174,12 @@ fn check_sentence(text: Str, quoted: [Bool], house: Style) -> Findings {
 
 fn wording_warnings(text: Str, word_spans: [Span], quoted: [Bool], house: Style) -> List<Warning> {
   proved require span.are_in_order(word_spans, text.size)
+
+  claim every warning in result {
+    warning.kind is not :long
+      and warning.span.start < warning.span.end <= text.size
+      and any word in word_spans { word.start == warning.span.start }
+  }
 
   // Nothing that's quoted is flagged.
   claim every warning in result {

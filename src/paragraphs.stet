@@ -6,6 +6,9 @@ import ./span { Span }
 type Line = blank | block_quote | heading | list_item(marker_size: Size) | prose
 
 fn classify(line: Str) -> Line {
+  claim if result is :list_item(marker_size) { marker_size < line.size }
+  claim line.size > 0 or result is :blank
+
   if unicode.trim(line).is_empty() { return :blank }
   content = line.trim_start()
   if content.starts_with(">") { return :block_quote }
@@ -27,8 +30,13 @@ fn is_list_marker(marker: Str) -> Bool {
 
 // Leaves out lists' markers, and block quotes, which are exempt.
 pub fn find(text: Str) -> List<Span> {
+  claim span.are_in_order(result, text.size)
+
   var found = List<Span>(), start = 0, can_continue = false
   for line in text.split('\n') {
+    invariant span.are_in_order(found, min(start, text.size))
+    invariant start + _rest.remaining().sum(each => each.size + 1) == text.size + 1
+
     end = start + line.size
     kind = classify(line)
     match kind {

@@ -35,6 +35,11 @@ const lookalikes = word_set("""
 fn word_set(listed: Str) -> Set<Text> { Set.of(listed.words().map(word => "{word}")) }
 
 pub fn find(sentence: Str, word_spans: [Span], house: Style) -> List<Span> {
+  proved require span.are_in_order(word_spans, sentence.size)
+  claim every verb in result {
+    verb.start < verb.end <= sentence.size and any word in word_spans { word.start == verb.start }
+  }
+
   var found = List<Span>(), start: Size? = none, previous_end = 0
   for place in word_spans {
     word = words.fold(place.of(sentence))

@@ -10,6 +10,8 @@ pub data Match { span: Span, length: Size }
 pub fn find_all(sentence: Str, word_spans: [Span], house: Style) -> List<Match> {
   proved require span.are_in_order(word_spans, sentence.size)
 
+  claim every each in result { each.span.start < each.span.end <= sentence.size }
+
   // Each match starts at a word, and is a listed phrase.
   claim every each in result {
     (any word in word_spans { word.start == each.span.start })

@@ -17,6 +17,8 @@ pub type Style {
   simpler_by_phrase: Map<Text, List<Text>> = Map(),
   phrases_by_first_word: Map<Text, List<Text>> = Map(),
 }
+  claim every phrase, _ in @simpler_by_phrase { phrase.size > 0 }
+
   // The index has every phrase under its first word, and nothing else.
   claim every phrase, _ in @simpler_by_phrase {
     @phrases_by_first_word.get(first_word(phrase)) is some(listed) and listed.has(phrase)
