@@ -1,5 +1,7 @@
 // Splits a text into paragraphs, headings and list items, as Markdown does. No sentence or
 // quotation runs from one into the next.
+part proofs/paragraphs
+
 import unicode
 import ./span { Span }
 
@@ -8,6 +10,8 @@ type Line = blank | block_quote | heading | list_item(marker_size: Size) | prose
 fn classify(line: Str) -> Line {
   claim if result is :list_item(marker_size) { marker_size < line.size }
   claim line.size > 0 or result is :blank
+  claim if line.starts_with(">") { result is :block_quote }
+  claim if line.size > 0 and line[0].is_letter() { result is :prose }
 
   if unicode.trim(line).is_empty() { return :blank }
   content = line.trim_start()
@@ -31,14 +35,44 @@ fn is_list_marker(marker: Str) -> Bool {
 // Leaves out lists' markers, and block quotes, which are exempt.
 pub fn find(text: Str) -> List<Span> {
   claim span.are_in_order(result, text.size)
+  claim every place: Span {
+    result.has(place) == is_paragraph(text, place.start, place.end)
+  }
+
+  // No line of prose, heading or list item is left out, and nothing in a block quote is let in.
+  claim every at in 0..text.size {
+    text[at] == '\n'
+      or is_content(text, at) == any place in result { place.start <= at < place.end }
+  }
 
   var found = List<Span>(), start = 0, can_continue = false
-  for line in text.split('\n') {
-    invariant span.are_in_order(found, min(start, text.size))
-    invariant start + _rest.remaining().sum(each => each.size + 1) == text.size + 1
+  while start <= text.size {
+    invariant 0 <= start <= text.size + 1 and (start == 0 or is_line_end(text, start - 1))
+    invariant span.are_in_order(found, start - 1)
+    invariant can_continue == (start > 0 and kind_at(text, start - 1) is :prose | :list_item(_))
+    invariant if can_continue { found.size > 0 and found[found.size - 1].end == start - 1 }
+    invariant every place in found {
+      starts_paragraph(text, place.start)
+        and is_unbroken(text, place.start, place.end)
+        and is_line_end(text, place.end)
+        and (place.end == start - 1 or not carries_on(text, place.end))
+    }
 
-    end = start + line.size
-    kind = classify(line)
+    invariant every at in 0..min(start, text.size) {
+      text[at] == '\n'
+        or is_content(text, at) == any place in found { place.start <= at < place.end }
+    }
+
+    invariant every at in 0..start {
+      if starts_paragraph(text, at) {
+        any place in found { place.start == at }
+      }
+    }
+
+    end = start + text[start..].find_or_end('\n')
+    kind = classify(text[start..end])
+    prove every at in start..=end { line_start(text, at) == start and line_end(text, at) == end }
+    prove every at in start..=end { kind_at(text, at) == kind }
     match kind {
       :blank | :block_quote => {}
       :prose if can_continue => found[found.size - 1].end = end
@@ -51,4 +85,52 @@ pub fn find(text: Str) -> List<Span> {
   }
 
   found
+}
+
+// These define a paragraph by the lines in it and beside it, without reading from the top.
+pub spec fn is_paragraph(text: Str, start: Int, end: Int) -> Bool {
+  0 <= start < end <= text.size
+    and starts_paragraph(text, start)
+    and is_unbroken(text, start, end)
+    and is_line_end(text, end)
+    and not carries_on(text, end)
+}
+
+spec fn starts_paragraph(text: Str, at: Int) -> Bool {
+  0 <= at < text.size
+    and content_start(text, at) == at
+    and not carries_on(text, line_start(text, at) - 1)
+}
+
+spec fn is_unbroken(text: Str, start: Int, end: Int) -> Bool {
+  every at in start..end { not is_line_end(text, at) or carries_on(text, at) }
+}
+
+// There's a line break here, and the paragraph goes on after it.
+spec fn carries_on(text: Str, at: Int) -> Bool {
+  0 <= at < text.size
+    and text[at] == '\n'
+    and kind_at(text, at) is :prose | :list_item(_)
+    and kind_at(text, at + 1) is :prose
+}
+
+spec fn is_content(text: Str, at: Int) -> Bool {
+  content_start(text, at) is some(start) and start <= at
+}
+
+// Where the text of the line at this offset starts, if it has any that's checked.
+spec fn content_start(text: Str, at: Int) -> Int? {
+  match kind_at(text, at) {
+    :blank | :block_quote => none
+    :prose | :heading => line_start(text, at)
+    :list_item(marker_size) => line_start(text, at) + marker_size
+  }
+}
+
+spec fn kind_at(text: Str, at: Int) -> Line {
+  if 0 <= at <= text.size {
+    classify(text[line_start(text, at)..line_end(text, at)])
+  } else {
+    :blank
+  }
 }
