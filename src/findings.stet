@@ -27,20 +27,15 @@ pub data Sentence { span: Span, length: Size }
 pub data Findings { sentences: List<Sentence> = [], warnings: List<Warning> = [] }
 
 pub fn check(text: Str, house: Style) -> Findings {
-  spec places = paragraphs.find(text)
-
-  // A text's findings are just those of its paragraphs.
-  claim result.are_within(places)
-  claim every place in places {
-    result.has_just(check_paragraph(place.of(text), house), place)
-  }
+  claim result.describes(text, house)
 
   var found = Findings {}
   all = paragraphs.find(text)
   for done, place in all {
     invariant found.are_within(all[..done])
     invariant every earlier in all[..done] {
-      found.has_just(check_paragraph(earlier.of(text), house), earlier)
+      check_paragraph(earlier.of(text), house) returns _
+        and found.has_just(check_paragraph(earlier.of(text), house), earlier)
     }
 
     found.add(check_paragraph(place.of(text), house), place.start)
@@ -49,14 +44,33 @@ pub fn check(text: Str, house: Style) -> Findings {
   found
 }
 
+// These are just the findings of the text's paragraphs. proofs/findings.stet shows that they keep
+// the rules.
+pub spec fn Findings.describes(self, text: Str, house: Style) -> Bool {
+  (every each in @sentences { is_in_paragraph(text, each.span) })
+    and (every each in @warnings { is_in_paragraph(text, each.span) })
+    and every place: Span {
+      if paragraphs.is_paragraph(text, place.start, place.end) {
+        check_paragraph(place.of(text), house) returns _
+          and @has_just(check_paragraph(place.of(text), house), place)
+      }
+    }
+}
+
 fn check_paragraph(text: Str, house: Style) -> Findings {
   spec flags = quotes.quoted_bytes(text)
   spec places = sentences.find(text, flags, house.abbreviations)
 
   // A paragraph's findings are just those of its sentences.
   claim result.are_within(places) and result.fit_in(text.size)
+  claim quotes.quoted_bytes(text) returns _
+    and sentences.find(text, flags, house.abbreviations) returns _
   claim every place in places {
-    result.has_just(check_sentence(place.of(text), flags[place.start..place.end], house), place)
+    check_sentence(place.of(text), flags[place.start..place.end], house) returns _
+      and result.has_just(
+        check_sentence(place.of(text), flags[place.start..place.end], house),
+        place,
+      )
   }
 
   var found = Findings {}
@@ -65,10 +79,11 @@ fn check_paragraph(text: Str, house: Style) -> Findings {
   for done, place in all {
     invariant found.are_within(all[..done])
     invariant every earlier in all[..done] {
-      found.has_just(
-        check_sentence(earlier.of(text), quoted[earlier.start..earlier.end], house),
-        earlier,
-      )
+      check_sentence(earlier.of(text), quoted[earlier.start..earlier.end], house) returns _
+        and found.has_just(
+          check_sentence(earlier.of(text), quoted[earlier.start..earlier.end], house),
+          earlier,
+        )
     }
 
     found.add(check_sentence(place.of(text), quoted[place.start..place.end], house), place.start)
@@ -127,8 +142,10 @@ fn Findings.add(edit self, later: Findings, offset: Int) {
 
 fn check_sentence(text: Str, quoted: [Bool], house: Style) -> Findings {
   spec all_words = words.find(text)
-  spec unquoted_words = all_words.count(word => not quoted[word.start])
+  spec unquoted_words = all_words.count(word => quoted.get(word.start) == false)
   require quoted.size == text.size
+  claim words.find(text) returns _
+    and (all_words.is_empty() or wording_warnings(text, all_words, quoted, house) returns _)
   claim result.fit_in(text.size)
   claim result.sentences
     == if all_words.is_empty() {
@@ -151,7 +168,7 @@ fn check_sentence(text: Str, quoted: [Bool], house: Style) -> Findings {
     }
   }
 
-  claim every warning in wording_warnings(text, all_words, quoted, house) {
+  claim all_words.is_empty() or every warning in wording_warnings(text, all_words, quoted, house) {
     result.warnings.has(warning)
   }
 
@@ -184,6 +201,28 @@ fn wording_warnings(text: Str, word_spans: [Span], quoted: [Bool], house: Style)
   // Nothing that's quoted is flagged.
   claim every warning in result {
     every at in warning.span.start..warning.span.end { not quoted[at] }
+  }
+
+  claim phrases.find_all(text, word_spans, house) returns _
+
+  // Jargon is a phrase that was found, and overlaps no other jargon.
+  claim every warning in result {
+    if warning.kind is :jargon {
+      (any each in phrases.find_all(text, word_spans, house) { each.span == warning.span })
+        and every other in result {
+          other.kind is not :jargon or other == warning or not other.span.overlaps(warning.span)
+        }
+    }
+  }
+
+  // An unquoted phrase is marked, or else one that overlaps it and is at least as long.
+  claim every each in phrases.find_all(text, word_spans, house) {
+    (any at in each.span.start..each.span.end { quoted[at] })
+      or any winner in phrases.find_all(text, word_spans, house) {
+        winner.length >= each.length
+          and winner.span.overlaps(each.span)
+          and result.has(Warning { kind: :jargon, span: winner.span })
+      }
   }
 
   matches = phrases.find_all(text, word_spans, house).filter(each => is_unquoted(each.span, quoted))

@@ -80,6 +80,79 @@ test "a passive is marked unless it's quoted, and warnings are in the text's ord
   expect flagged("It says ‘you were told’ and is ‘signed’.") == ""
 }
 
+// These texts are built from parts, so their sentences, words and quotations are known.
+table Part | text: Str                                  | word_count: Size {
+  in_order | "in order"                                 | 2
+  to       | "to"                                       | 1
+  pay      | "PAY"                                      | 1
+  pay_off  | "pay off"                                  | 2
+  purchase | "Purchase"                                 | 1
+  price    | "price"                                    | 1
+  analysis | "point analysis"                           | 2
+  decimal  | "3.5"                                      | 1
+  authors  | "et al."                                   | 2
+  quoted   | "“purchase it. Say “pay” in order to pay”" | 0
+}
+
+table Gap  | text: Str {
+  space    | " "
+  no_break | "\u{a0}"
+  wrap     | "\n  "
+}
+
+table Break | text: Str {
+  space     | " "
+  paragraph | "\n\n"
+  item      | "\n12. "
+  quote     | "\n> Purchase it in order to pay a b c d e f g.\n"
+}
+
+type Parts = List<Part> where it.size <= 8
+
+const listed: List<Text> = [
+  "purchase",
+  "purchase price",
+  "price point analysis",
+  "in order to",
+  "order to pay",
+  "to pay off",
+]
+
+// Takes the longest phrase that's left, again and again. The sentence is in lower case.
+fn model_jargon(sentence: Str) -> List<Span> {
+  var taken = List<Span>()
+  for phrase_size in reverse 1..30 {
+    for start in 0..sentence.size - phrase_size {
+      place = Span { start, end: start + phrase_size }
+      if listed.any(phrase => phrase.bytes == sentence.bytes[start..place.end])
+          and taken.all(other => other.end <= place.start or place.end <= other.start) {
+        taken.push(place)
+      }
+    }
+  }
+
+  taken.sorted_by(each => each.start)
+}
+
+test "a whole text has just the sentences and warnings that it was built with" (
+  sentences: List<(Parts, Gap, Break)>,
+) {
+  var text = "", expected_lengths = List<Size>(), expected = List<Text>()
+  for (parts, gap, after) in sentences {
+    sentence = "Go {parts.map(part => "{part.text} ").join("")}now."
+    text.add("{sentence.replace(" ", gap.text)}{after.text}")
+
+    length = 2 + parts.sum(part => part.word_count)
+    expected_lengths.push(length)
+    if length > 8 { expected.push("long:{sentence}") }
+    unquoted = sentence.replace(Part.quoted.text, "?".repeat(Part.quoted.text.size)).lower_ascii()
+    for place in model_jargon(unquoted) { expected.push("jargon:{place.of(sentence)}") }
+  }
+
+  expect lengths(text) == expected_lengths
+  expect words.on_one_line(flagged(text)) == expected.join("|")
+}
+
 const pieces: List<Text> = [
   "\n", "\n\n", "\n\n", " ", ". ", "\"", "- ", "> ", "# ", "purchase", "is sent", "e.g. ",
   "a b c d e é ",

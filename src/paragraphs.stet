@@ -8,7 +8,10 @@ import ./span { Span }
 type Line = blank | block_quote | heading | list_item(marker_size: Size) | prose
 
 fn classify(line: Str) -> Line {
-  claim if result is :list_item(marker_size) { marker_size < line.size }
+  claim if result is :list_item(marker_size) {
+    marker_size < line.size and line.is_boundary(marker_size)
+  }
+
   claim line.size > 0 or result is :blank
   claim if line.starts_with(">") { result is :block_quote }
   claim if line.size > 0 and line[0].is_letter() { result is :prose }
@@ -52,7 +55,8 @@ pub fn find(text: Str) -> List<Span> {
     invariant can_continue == (start > 0 and kind_at(text, start - 1) is :prose | :list_item(_))
     invariant if can_continue { found.size > 0 and found[found.size - 1].end == start - 1 }
     invariant every place in found {
-      starts_paragraph(text, place.start)
+      text.is_boundary(place.start)
+        and starts_paragraph(text, place.start)
         and is_unbroken(text, place.start, place.end)
         and is_line_end(text, place.end)
         and (place.end == start - 1 or not carries_on(text, place.end))
@@ -90,6 +94,7 @@ pub fn find(text: Str) -> List<Span> {
 // These define a paragraph by the lines in it and beside it, without reading from the top.
 pub spec fn is_paragraph(text: Str, start: Int, end: Int) -> Bool {
   0 <= start < end <= text.size
+    and text.is_boundary(start)
     and starts_paragraph(text, start)
     and is_unbroken(text, start, end)
     and is_line_end(text, end)

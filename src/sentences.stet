@@ -9,6 +9,9 @@ pub fn find(paragraph: Str, quoted: [Bool], abbreviations: [Text]) -> List<Span>
   require quoted.size == paragraph.size
 
   claim span.are_in_order(result, paragraph.size)
+  claim every each in result {
+    paragraph.is_boundary(each.start) and paragraph.is_boundary(each.end)
+  }
 
   // Only spaces are left out.
   claim every at in 0..paragraph.size {
