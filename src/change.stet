@@ -10,10 +10,15 @@ pub fn Change.insertion(at: Size, text: Str) -> Change {
 pub fn Change.deletion(place: Span) -> Change { Change { removed: place, inserted: "" } }
 
 pub fn Change.apply(self, edit text: Text) {
-  claim text.bytes
-    == (old text).bytes[..@removed.start] + @inserted.bytes + (old text).bytes[@removed.end..]
+  claim @turns(old text, text)
 
   text.replace_range(@removed.start, @removed.end, @inserted)
+}
+
+pub spec fn Change.turns(self, before: Str, after: Str) -> Bool {
+  @removed.end <= before.size
+    and after.bytes
+      == before.bytes[..@removed.start] + @inserted.bytes + before.bytes[@removed.end..]
 }
 
 // Where the inserted text is afterwards.

@@ -12,6 +12,8 @@ pub type Document {
   pub readonly found: Findings,
   pub readonly dismissals: Dismissals,
 }
+  // The warnings are never out of date.
+  claim @found.describes(@text, @house.value)
 
 pub fn Document.new(
   text: Str,

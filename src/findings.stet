@@ -1,5 +1,5 @@
 // Checks a text against the house style.
-part proofs/findings
+part proofs/findings, proofs/rechecking
 
 import ./change { Change }
 import ./paragraphs
@@ -95,20 +95,47 @@ fn check_paragraph(text: Str, house: Style) -> Findings {
 // Returns what `check` would for `text`, which has just had this change. Nothing reaches across an
 // empty line, so only the stretch between the nearest two is checked again.
 pub fn Findings.after(self, change: Change, text: Str, house: Style) -> Findings {
-  changed = change.inserted_span()
-  start = if text[..changed.start].cut_last_text("\n\n") is (before, some(_)) {
-    before.size
-  } else {
-    0
+  claim every before: Text {
+    if @describes(before, house) and change.turns(before, text) { result.describes(text, house) }
   }
 
-  end = changed.end + text[changed.end..].cut_text("\n\n").0.size
+  changed = change.inserted_span()
+  start = empty_line_before(text, changed.start)
+  end = empty_line_after(text, changed.end)
   growth = changed.end - change.removed.end
 
   var found = @starting_in(0, start)
   found.add(check(text[start..end], house), start)
   found.add(@starting_in(end - growth, Int.max_value()), growth)
+  prove every before: Text {
+    if @describes(before, house) and change.turns(before, text) { found.describes(text, house) }
+  } by {
+    spec middle = check(text[start..end], house)
+    fits_its_text(self, before, house)
+    fits_its_text(middle, text[start..end], house)
+    prove found.copies(self, 0, start, 0)
+    prove found.copies(middle, 0, end - start, start)
+    prove found.copies(self, end - growth, before.size, growth)
+    prove found.fit_in(text.size)
+    carries_over(self, before, 0, start, found, text, 0, house)
+    carries_over(middle, text[start..end], 0, end - start, found, text, start, house)
+    carries_over(self, before, end - growth, before.size, found, text, growth, house)
+    three_parts(found, text, house, start, end)
+  }
+
   found
+}
+
+fn empty_line_before(text: Str, at: Size) -> Size {
+  claim at <= text.size and (result == 0 or (result < at and paragraphs.is_break(text, result)))
+
+  if text[..at].cut_last_text("\n\n") is (before, some(_)) { before.size + 1 } else { 0 }
+}
+
+fn empty_line_after(text: Str, at: Size) -> Size {
+  claim result == text.size or (at < result and paragraphs.is_break(text, result))
+
+  if text[at..].cut_text("\n\n") is (before, some(_)) { at + before.size + 1 } else { text.size }
 }
 
 fn Findings.starting_in(self, from: Int, to: Int) -> Findings {

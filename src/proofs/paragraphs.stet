@@ -29,3 +29,37 @@ spec fn line_end(text: Str, at: Int) -> Int {
 
   if at < 0 or at >= text.size or text[at] == '\n' { at } else { line_end(text, at + 1) }
 }
+
+// This is an empty line, or one end of the text.
+pub spec fn is_break(text: Str, at: Int) -> Bool {
+  at == 0 or at == text.size or (0 < at < text.size and text[at - 1] == '\n' and text[at] == '\n')
+}
+
+// The paragraphs between two breaks don't depend on the rest of the text.
+pub proof fn read_alone(text: Str, from: Size, to: Size, start: Int, end: Int) {
+  require from <= start < to, is_break(text, from), is_break(text, to)
+  claim is_paragraph(text, start, end) == is_paragraph(text[from..to], start - from, end - from)
+
+  spec part = text[from..to]
+  prove every at in from..=to {
+    kind_at(text, at) == kind_at(part, at - from)
+      and line_start(text, at) == from + line_start(part, at - from)
+  } by {
+    same_line(text, from, to, at)
+  }
+
+  prove kind_at(text, from) is :blank or from == 0
+  prove kind_at(text, to) is :blank or to == text.size
+  prove every at in from - 1..=to { carries_on(text, at) == carries_on(part, at - from) }
+  prove starts_paragraph(text, start) == starts_paragraph(part, start - from)
+  prove if is_paragraph(text, start, end) { end <= to }
+}
+
+proof fn same_line(text: Str, from: Size, to: Size, at: Int) {
+  require from <= at <= to, from < to, is_break(text, from), is_break(text, to)
+  claim line_start(text, at) == from + line_start(text[from..to], at - from)
+  claim kind_at(text, at) == kind_at(text[from..to], at - from)
+
+  prove line_start(text, at) == from + line_start(text[from..to], at - from)
+  prove line_end(text, at) == from + line_end(text[from..to], at - from)
+}
