@@ -46,8 +46,36 @@ pub type Clipping {
   sentences: List<SetAside> = [],
   carried: Map<Anchor, Carried> = Map(),
 }
+  claim every anchor, _ in @carried { anchor.at < @text.size }
 
 pub fn Clipping.empty() -> Clipping { Clipping {} }
+
+// The dismissal of this kind that's anchored at this offset.
+pub spec fn Dismissals.at(self, kind: Kind, at: Int) -> Dismissal? {
+  if 0 <= at <= Size.largest() { @by_anchor.get(Anchor { kind, at }) } else { none }
+}
+
+pub spec fn Clipping.at(self, kind: Kind, at: Int) -> Dismissal? {
+  if 0 <= at <= Size.largest() { @carried.get(Anchor { kind, at })?.dismissal } else { none }
+}
+
+// Every sentence that the clipping has a dismissal for is out of the text.
+pub spec fn Dismissals.awaits(self, clipping: Clipping) -> Bool {
+  every _, each in clipping.carried {
+    any removed in @set_aside { removed.is_like(each.sentence) }
+  }
+}
+
+// Outside the inserted text, each byte has just the dismissals that it had before the change.
+pub spec fn Dismissals.are_shifted(self, before: Dismissals, change: Change) -> Bool {
+  growth = change.inserted.size - (change.removed.end - change.removed.start)
+  every anchor: Anchor {
+    (anchor.at >= change.removed.start
+        or @at(anchor.kind, anchor.at) == before.at(anchor.kind, anchor.at))
+      and (anchor.at < change.removed.end
+        or @at(anchor.kind, anchor.at + growth) == before.at(anchor.kind, anchor.at))
+  }
+}
 
 pub fn Dismissals.new() -> Dismissals { Dismissals {} }
 
@@ -92,32 +120,117 @@ pub fn Dismissals.restore(edit self, warning: Warning) {
 
 // `sentences` are those that are wholly inside `place`.
 pub fn Dismissals.clip(self, text: Str, place: Span, sentences: [Passage]) -> Clipping {
-  var clipping = Clipping { text: place.of(text), sentences: @lift_all(sentences) }
+  proved require every each in sentences { each.is_inside(place.start, place.end) }
+  claim result.is_from(self, text, place, sentences)
+  claim every _, each in result.carried {
+    result.sentences.has(each.sentence) and not each.sentence.lifted.is_empty()
+  }
+
+  lifted = @lift_all(sentences)
+  var carried = Map<Anchor, Carried>()
   for index, sentence in sentences {
-    for each in clipping.sentences[index].lifted {
-      anchor = Anchor { kind: each.kind, at: sentence.word_starts[each.word] - place.start }
-      clipping.carried[anchor] = Carried {
-        dismissal: each.dismissal,
-        sentence: clipping.sentences[index],
+    invariant every anchor, each in carried {
+      anchor.at < place.end - place.start
+        and @at(anchor.kind, place.start + anchor.at) == each.dismissal
+        and lifted.has(each.sentence)
+        and not each.sentence.lifted.is_empty()
+    }
+
+    invariant every done in 0..index {
+      every each in lifted[done].lifted {
+        carried.has(Anchor {
+          kind: each.kind,
+          at: sentences[done].word_starts[each.word] - place.start,
+        })
       }
+    }
+
+    for count, each in lifted[index].lifted {
+      invariant every anchor, other in carried {
+        anchor.at < place.end - place.start
+          and @at(anchor.kind, place.start + anchor.at) == other.dismissal
+          and lifted.has(other.sentence)
+          and not other.sentence.lifted.is_empty()
+      }
+
+      invariant every done in 0..index {
+        every other in lifted[done].lifted {
+          carried.has(Anchor {
+            kind: other.kind,
+            at: sentences[done].word_starts[other.word] - place.start,
+          })
+        }
+      }
+
+      invariant every other in lifted[index].lifted[..count] {
+        carried.has(Anchor { kind: other.kind, at: sentence.word_starts[other.word] - place.start })
+      }
+
+      anchor = Anchor { kind: each.kind, at: sentence.word_starts[each.word] - place.start }
+      carried[anchor] = Carried { dismissal: each.dismissal, sentence: lifted[index] }
     }
   }
 
-  clipping
+  Clipping { text: place.of(text), sentences: lifted, carried }
+}
+
+// It has the text of `place`, the dismissals of each word of `sentences`, and none from elsewhere.
+pub spec fn Clipping.is_from(
+  self,
+  source: Dismissals,
+  text: Str,
+  place: Span,
+  sentences: [Passage],
+) -> Bool {
+  place.end <= text.size
+    and @text.bytes == text.bytes[place.start..place.end]
+    and (every anchor, each in @carried {
+      source.at(anchor.kind, place.start + anchor.at) == each.dismissal
+    })
+    and every sentence in sentences {
+      every at in sentence.word_starts {
+        every kind: Kind {
+          place.start <= at and @at(kind, at - place.start) == source.at(kind, at)
+        }
+      }
+    }
 }
 
 pub fn Dismissals.cut(edit self, text: Str, place: Span, sentences: [Passage]) -> Clipping {
+  proved require every each in sentences { each.is_inside(place.start, place.end) }
+  claim result.is_from(old self, text, place, sentences) and @awaits(result)
+  claim @are_shifted(old self, Change.deletion(place))
+
   clipping = @clip(text, place, sentences)
   @put_aside(clipping.sentences)
-  @by_anchor = shifted(@by_anchor, Change.deletion(place))
+  @shift(Change.deletion(place))
   clipping
 }
 
 // A sentence that isn't set aside is still in the text, so what's pasted is a copy of it, and has
 // no dismissals.
 pub fn Dismissals.paste(edit self, at: Size, clipping: Clipping) {
-  @by_anchor = shifted(@by_anchor, Change.insertion(at, clipping.text))
+  claim @are_shifted(old self, Change.insertion(at, clipping.text))
+
+  // The pasted text has no dismissal but its own, and has them all if its sentences were cut.
+  claim every anchor: Anchor {
+    if anchor.at < clipping.text.size {
+      @at(anchor.kind, at + anchor.at) == clipping.at(anchor.kind, anchor.at)
+        or (@at(anchor.kind, at + anchor.at) is none and not (old self).awaits(clipping))
+    }
+  }
+
+  @shift(Change.insertion(at, clipping.text))
   for anchor, each in clipping.carried {
+    invariant @are_shifted(old self, Change.insertion(at, clipping.text))
+    invariant every other: Anchor {
+      if other.at < clipping.text.size {
+        @at(other.kind, at + other.at) == clipping.at(other.kind, other.at)
+          or (@at(other.kind, at + other.at) is none
+            and (_rest.has(other) or not (old self).awaits(clipping)))
+      }
+    }
+
     if @set_aside.any(removed => removed.is_like(each.sentence)) {
       @by_anchor[Anchor { kind: anchor.kind, at: at + anchor.at }] = each.dismissal
     }
@@ -133,13 +246,28 @@ pub fn Dismissals.paste(edit self, at: Size, clipping: Clipping) {
 // For any change but a cut or a paste. `removed` has the whole sentences that it takes out, and
 // `inserted` those that it adds.
 pub fn Dismissals.follow(edit self, change: Change, removed: [Passage], inserted: [Passage]) {
+  proved require every each in inserted {
+    each.is_inside(change.removed.start, change.removed.start + change.inserted.size)
+  }
+
+  claim @are_shifted(old self, change)
+
+  // A deletion between a cut and its paste doesn't cost the clipboard its reasons.
+  claim if inserted.is_empty() {
+    every each in old @set_aside { @set_aside.has(each) }
+  }
+
   lifted = removed.map(sentence => @lift(sentence))
   pairs = pairing.pair(removed, inserted, index => not lifted[index].is_empty())
   @put_aside(@lift_all(passages.except(removed, Set.of(pairs.keys()))))
-  @by_anchor = shifted(@by_anchor, change)
+  @shift(change)
 
   for from, to in pairs {
+    invariant @are_shifted(old self, change)
+
     for each in lifted[from] {
+      invariant @are_shifted(old self, change)
+
       word = pairing.word_after(each.word, removed[from], inserted[to]) else continue
       @place(each, inserted[to], word)
     }
@@ -147,14 +275,26 @@ pub fn Dismissals.follow(edit self, change: Change, removed: [Passage], inserted
 
   arrivals = passages.except(inserted, Set.of(pairs.values()))
   for index, sentence in passages.identify(arrivals) {
+    invariant @are_shifted(old self, change)
+    invariant if inserted.is_empty() {
+      every each in old @set_aside { @set_aside.has(each) }
+    }
+
     latest = @set_aside.find_last_where(each => each.sentence == sentence) else continue
-    for each in @set_aside.remove(latest).lifted { @place(each, arrivals[index], each.word) }
+    for each in @set_aside.remove(latest).lifted {
+      invariant @are_shifted(old self, change)
+
+      @place(each, arrivals[index], each.word)
+    }
   }
 }
 
 // A sentence with no dismissals is kept too if its twin is already there, or it would come back
 // with the twin's.
 fn Dismissals.put_aside(edit self, sentences: [SetAside]) {
+  claim every each in old @set_aside { @set_aside.has(each) }
+  claim every each in sentences { each.lifted.is_empty() or @set_aside.has(each) }
+
   for each in sentences {
     if not each.lifted.is_empty() or @set_aside.any(twin => twin.sentence == each.sentence) {
       @set_aside.push(each)
@@ -163,6 +303,9 @@ fn Dismissals.put_aside(edit self, sentences: [SetAside]) {
 }
 
 fn Dismissals.lift_all(self, sentences: [Passage]) -> List<SetAside> {
+  claim result.size == sentences.size
+  claim every index, sentence in sentences { @are_lifted(result[index].lifted, sentence) }
+
   identities = passages.identify(sentences)
   List.filled_by(sentences.size, index => SetAside {
     sentence: identities[index],
@@ -171,6 +314,8 @@ fn Dismissals.lift_all(self, sentences: [Passage]) -> List<SetAside> {
 }
 
 fn Dismissals.lift(self, sentence: Passage) -> List<Lifted> {
+  claim @are_lifted(result, sentence)
+
   var lifted = List<Lifted>()
   for word, at in sentence.word_starts {
     for kind in Kind.all {
@@ -183,11 +328,34 @@ fn Dismissals.lift(self, sentence: Passage) -> List<Lifted> {
   lifted
 }
 
+// The list has just the dismissals of the sentence's words.
+spec fn Dismissals.are_lifted(self, lifted: [Lifted], sentence: Passage) -> Bool {
+  (every each in lifted {
+    sentence.word_starts.get(each.word) is some(at) and @at(each.kind, at) == each.dismissal
+  })
+    and every word, at in sentence.word_starts {
+      every kind: Kind {
+        @at(kind, at) is none or any each in lifted { each.kind == kind and each.word == word }
+      }
+    }
+}
+
 fn Dismissals.place(edit self, lifted: Lifted, sentence: Passage, word: Size) {
   @by_anchor[Anchor { kind: lifted.kind, at: sentence.word_starts[word] }] = lifted.dismissal
 }
 
+fn Dismissals.shift(edit self, change: Change) {
+  claim @are_shifted(old self, change)
+  claim every anchor: Anchor {
+    anchor.at >= change.inserted.size or @at(anchor.kind, change.removed.start + anchor.at) is none
+  }
+
+  @by_anchor = shifted(@by_anchor, change)
+}
+
 fn shifted(before: Map<Anchor, Dismissal>, change: Change) -> Map<Anchor, Dismissal> {
+  claim every anchor, _ in before { change.destination(anchor.at) returns _ }
+
   // Each dismissal goes where its first byte does.
   claim every anchor, dismissal in before {
     if change.destination(anchor.at) is some(at) {

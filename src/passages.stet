@@ -10,10 +10,17 @@ pub data Passage { key: Text, word_starts: List<Size> }
 
 pub fn Passage.words(self) -> List<Str> { @key.split(' ').list() }
 
+pub spec fn Passage.is_inside(self, from: Int, to: Int) -> Bool {
+  every at in @word_starts { from <= at < to }
+}
+
 // `repeat` tells identical sentences apart if they're moved together. It's 0 for the first.
 pub data Identity { key: Text, repeat: Size }
 
 fn passage(sentence: Str, start: Size) -> Passage {
+  claim result.word_starts == words.find(sentence).map(word => start + word.start)
+  claim result.is_inside(start, start + sentence.size)
+
   Passage {
     key: words.key(sentence),
     word_starts: words.find(sentence).map(word => start + word.start),
@@ -22,6 +29,17 @@ fn passage(sentence: Str, start: Size) -> Passage {
 
 // Returns the sentences that have all of their words inside `place`.
 pub fn within(text: Str, sentences: [Sentence], place: Span) -> List<Passage> {
+  claim every each in result { each.is_inside(place.start, place.end) }
+  claim every sentence in sentences {
+    if place.start <= sentence.span.start < sentence.span.end <= place.end {
+      any each in result {
+        every word in words.find(sentence.span.of(text)) {
+          each.word_starts.has(sentence.span.start + word.start)
+        }
+      }
+    }
+  }
+
   var found = List<Passage>()
   for sentence in sentences {
     if not sentence.span.overlaps(place) { continue }
@@ -38,12 +56,20 @@ pub fn within(text: Str, sentences: [Sentence], place: Span) -> List<Passage> {
 // The new text is read by itself, since a pasted sentence often touches its neighbour until a space
 // is typed.
 pub fn inserted_by(change: Change, house: Style) -> List<Passage> {
+  claim every each in result {
+    each.is_inside(change.removed.start, change.removed.start + change.inserted.size)
+  }
+
+  claim change.inserted.size > 0 or result.is_empty()
+
   findings.check(change.inserted, house).sentences.map(sentence => {
     passage(sentence.span.of(change.inserted), change.removed.start + sentence.span.start)
   })
 }
 
 pub fn except(sentences: [Passage], paired: Set<Size>) -> List<Passage> {
+  claim every each in result { sentences.has(each) }
+
   var others = List<Passage>()
   for index, sentence in sentences {
     if not paired.has(index) { others.push(sentence) }
@@ -53,6 +79,8 @@ pub fn except(sentences: [Passage], paired: Set<Size>) -> List<Passage> {
 }
 
 pub fn identify(sentences: [Passage]) -> List<Identity> {
+  claim result.size == sentences.size
+
   var seen = Map<Text, Size>(), identities = List<Identity>()
   for sentence in sentences {
     edit count = seen.get_or_insert(sentence.key, 0)
