@@ -7,6 +7,8 @@
 // When a whole sentence is removed, its dismissals are set aside until it's put back somewhere.
 // Two sentences can have the same words, so the clipboard remembers whose dismissals are its own.
 // Text that comes from anywhere else can only be recognised by its words.
+part proofs/dismissals
+
 import json { Json }
 import unicode
 import ./change { Change }
@@ -64,6 +66,10 @@ pub spec fn Dismissals.awaits(self, clipping: Clipping) -> Bool {
   every _, each in clipping.carried {
     any removed in @set_aside { removed.is_like(each.sentence) }
   }
+}
+
+pub spec fn Dismissals.awaits_as_much_as(self, before: Dismissals) -> Bool {
+  every each in before.set_aside { @set_aside.has(each) }
 }
 
 // Outside the inserted text, each byte has just the dismissals that it had before the change.
@@ -210,15 +216,7 @@ pub fn Dismissals.cut(edit self, text: Str, place: Span, sentences: [Passage]) -
 // A sentence that isn't set aside is still in the text, so what's pasted is a copy of it, and has
 // no dismissals.
 pub fn Dismissals.paste(edit self, at: Size, clipping: Clipping) {
-  claim @are_shifted(old self, Change.insertion(at, clipping.text))
-
-  // The pasted text has no dismissal but its own, and has them all if its sentences were cut.
-  claim every anchor: Anchor {
-    if anchor.at < clipping.text.size {
-      @at(anchor.kind, at + anchor.at) == clipping.at(anchor.kind, anchor.at)
-        or (@at(anchor.kind, at + anchor.at) is none and not (old self).awaits(clipping))
-    }
-  }
+  claim @have_pasted(old self, at, clipping)
 
   @shift(Change.insertion(at, clipping.text))
   for anchor, each in clipping.carried {
@@ -243,6 +241,15 @@ pub fn Dismissals.paste(edit self, at: Size, clipping: Clipping) {
   }
 }
 
+// The pasted text has no dismissal but its own, and has them all if its sentences were cut.
+pub spec fn Dismissals.have_pasted(self, before: Dismissals, at: Size, clipping: Clipping) -> Bool {
+  @are_shifted(before, Change.insertion(at, clipping.text)) and every anchor: Anchor {
+    anchor.at >= clipping.text.size
+      or @at(anchor.kind, at + anchor.at) == clipping.at(anchor.kind, anchor.at)
+      or (@at(anchor.kind, at + anchor.at) is none and not before.awaits(clipping))
+  }
+}
+
 // For any change but a cut or a paste. `removed` has the whole sentences that it takes out, and
 // `inserted` those that it adds.
 pub fn Dismissals.follow(edit self, change: Change, removed: [Passage], inserted: [Passage]) {
@@ -253,9 +260,7 @@ pub fn Dismissals.follow(edit self, change: Change, removed: [Passage], inserted
   claim @are_shifted(old self, change)
 
   // A deletion between a cut and its paste doesn't cost the clipboard its reasons.
-  claim if inserted.is_empty() {
-    every each in old @set_aside { @set_aside.has(each) }
-  }
+  claim if inserted.is_empty() { @awaits_as_much_as(old self) }
 
   lifted = removed.map(sentence => @lift(sentence))
   pairs = pairing.pair(removed, inserted, index => not lifted[index].is_empty())

@@ -1,10 +1,13 @@
 // A text, with its warnings and dismissals kept up to date as it changes.
+part proofs/document
+
 import ./change { Change }
 import ./dismissals { Clipping, Dismissals, Reason }
-import ./findings { Findings, Kind, Sentence, Warning }
+import ./findings { Excerpt, Findings, Kind, Sentence, Warning }
 import ./passages
 import ./span { Span }
 import ./style { Style }
+import ./words
 
 pub type Document {
   pub readonly text: Text,
@@ -24,6 +27,9 @@ pub fn Document.new(
 }
 
 pub fn Document.apply(edit self, change: Change) {
+  claim change.turns(old @text, @text) and @dismissals.are_shifted(old @dismissals, change)
+  claim if change.inserted.is_empty() { @dismissals.awaits_as_much_as(old @dismissals) }
+
   removed = passages.within(@text, @found.sentences, change.removed)
   inserted = passages.inserted_by(change, @house.value)
   @dismissals.follow(change, removed, inserted)
@@ -35,12 +41,26 @@ pub fn Document.clip(self, place: Span) -> Clipping {
 }
 
 pub fn Document.cut(edit self, place: Span) -> Clipping {
+  claim Change.deletion(place).turns(old @text, @text)
+  claim @dismissals.are_shifted(old @dismissals, Change.deletion(place))
+    and @dismissals.awaits(result)
+  claim result.is_from(
+    old @dismissals,
+    old @text,
+    place,
+    passages.within(old @text, old @found.sentences, place),
+  )
+  claim passages.within(old @text, old @found.sentences, place) returns _
+
   clipping = @dismissals.cut(@text, place, passages.within(@text, @found.sentences, place))
   @change_text(Change.deletion(place))
   clipping
 }
 
 pub fn Document.paste(edit self, at: Size, clipping: Clipping) {
+  claim Change.insertion(at, clipping.text).turns(old @text, @text)
+  claim @dismissals.have_pasted(old @dismissals, at, clipping)
+
   @dismissals.paste(at, clipping)
   @change_text(Change.insertion(at, clipping.text))
 }

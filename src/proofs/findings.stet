@@ -43,6 +43,23 @@ pub proof fn every_warning_is_in_a_sentence(
   }
 }
 
+pub proof fn warnings_start_at_words(
+  found: Findings,
+  text: Str,
+  house: Style,
+  at: Excerpt,
+  warning: Warning,
+) {
+  require found.describes(text, house), at.is_from(text, house)
+  require found.warnings.has(warning), at.covers(warning.span)
+  claim any word in words.find(at.wording) { at.start() + word.start == warning.span.start }
+  claim any each in found.sentences {
+    each.span.start == at.start() and each.span.end == at.end() and each.span.of(text) == at.wording
+  }
+
+  has_the_sentence(found, text, house, at)
+}
+
 // Only a long sentence's warning may cover anything that's quoted.
 pub proof fn quoted_words_are_exempt(
   found: Findings,
@@ -219,7 +236,7 @@ spec fn is_in_paragraph(text: Str, inner: Span) -> Bool {
   }
 }
 
-spec fn Warning.is_moved(self, original: Warning, by: Int) -> Bool {
+pub spec fn Warning.is_moved(self, original: Warning, by: Int) -> Bool {
   @kind == original.kind
     and @span.start == original.span.start + by
     and @span.end == original.span.end + by

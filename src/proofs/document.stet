@@ -1,0 +1,110 @@
+// Rules 4 and 5 of NOTES.md. A claim can't make an edit, so `after_move` makes them on a copy.
+part of document
+
+// Cuts `place`, deletes `deleted` from what's left, and then pastes at `to`. The document may have
+// had any edits before.
+pub fn after_move(draft: Document, place: Span, deleted: Span, to: Size) -> Document {
+  claim place.end <= draft.text.size and to + place.end - place.start <= result.text.size
+  claim result.text.bytes[to..to + place.end - place.start]
+    == draft.text.bytes[place.start..place.end]
+
+  // What's pasted has no dismissal but those that it had before.
+  claim every anchor in place.start..place.end {
+    every kind: Kind {
+      result.dismissals.at(kind, to + anchor - place.start) is none
+        or result.dismissals.at(kind, to + anchor - place.start)
+          == draft.dismissals.at(kind, anchor)
+    }
+  }
+
+  // Each word of a whole sentence has just the dismissals that it had.
+  claim every sentence in draft.found.sentences {
+    if place.start <= sentence.span.start < sentence.span.end <= place.end {
+      every word in words.find(sentence.span.of(draft.text)) {
+        every kind: Kind {
+          result.dismissals.at(kind, to + sentence.span.start + word.start - place.start)
+            == draft.dismissals.at(kind, sentence.span.start + word.start)
+        }
+      }
+    }
+  }
+
+  var after = draft
+  clipping = after.cut(place)
+  after.apply(Change.deletion(deleted))
+  spec before_paste = after.dismissals
+  after.paste(to, clipping)
+
+  spec whole = passages.within(draft.text, draft.found.sentences, place)
+  prove every at in place.start..place.end {
+    every kind: Kind {
+      after.dismissals.at(kind, to + at - place.start) == draft.dismissals.at(kind, at)
+        or (after.dismissals.at(kind, to + at - place.start) is none
+          and not any each in whole { each.word_starts.has(at) })
+    }
+  } by {
+    dismissals.pasted_byte(
+      draft.dismissals, draft.text, place, whole, clipping, before_paste, to, after.dismissals,
+      kind, at,
+    )
+  }
+
+  after
+}
+
+// A warning is dismissed after its sentence moves just if it was before, and for the same reason.
+pub proof fn a_move_keeps_each_reason(
+  draft: Document,
+  place: Span,
+  deleted: Span,
+  to: Size,
+  sentence: Excerpt,
+  warning: Warning,
+  moved: Warning,
+) {
+  require sentence.is_from(draft.text, draft.house.value),
+    place.start <= sentence.start(),
+    sentence.end() <= place.end
+  require draft.found.warnings.has(warning), sentence.covers(warning.span)
+  require moved.is_moved(warning, to - place.start)
+  claim if after_move(draft, place, deleted, to) returns after
+      and draft.reason(warning) returns reason
+      and after.reason(moved) returns now {
+    now == reason
+  }
+
+  findings.warnings_start_at_words(draft.found, draft.text, draft.house.value, sentence, warning)
+  prove if after_move(draft, place, deleted, to) returns after {
+    after.dismissals.at(moved.kind, moved.span.start)
+        == draft.dismissals.at(warning.kind, warning.span.start)
+      and after.text.bytes[moved.span.start..moved.span.end]
+        == draft.text.bytes[warning.span.start..warning.span.end]
+  }
+}
+
+// After any edit that leaves its first letter, a dismissed warning keeps its reason if it flags the
+// same words, and comes back if it doesn't. `apply`, `cut` and `paste` all claim `are_shifted`.
+pub proof fn changed_words_bring_a_warning_back(
+  draft: Document,
+  change: Change,
+  after: Document,
+  warning: Warning,
+  later: Warning,
+) {
+  require after.dismissals.are_shifted(draft.dismissals, change)
+  require draft.text.is_boundary(warning.span.start), draft.text.is_boundary(warning.span.end)
+  require after.text.is_boundary(later.span.start), after.text.is_boundary(later.span.end)
+  require later.kind == warning.kind, change.destination(warning.span.start) == later.span.start
+  claim if draft.reason(warning) returns some(reason) and after.reason(later) returns now {
+    if words.folded_words(later.span.of(after.text))
+        == words.folded_words(warning.span.of(draft.text)) {
+      now == reason
+    } else {
+      now is none
+    }
+  } by {
+    dismissals.only_the_words_decide(
+      draft.dismissals, warning, draft.text, after.dismissals, later, after.text,
+    )
+  }
+}
