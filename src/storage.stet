@@ -103,6 +103,16 @@ pub fn Store.save(edit self, draft: Document) {
 
   claim is_blank(old @review.first_draft) or @review.first_draft == old @review.first_draft
 
+  // A save that succeeds has written the text that's being edited, and its dismissals.
+  claim if succeeds { Store.write_text returned _ }
+  claim before Store.write_text(_, written) { written == draft.text }
+  claim before Store.write_review(_, written) {
+    written.text == draft.text and identical(written.dismissals, draft.dismissals)
+  }
+
+  // No file is written without a test that it's unchanged.
+  claim never uses files except [file_changes.snapshot, Snapshot.replace_if_unchanged]
+
   // Writing the text tests this again, but by then the review has been replaced.
   if file_changes.snapshot(@path).bytes != @text_file.bytes { fail io.error(@path, :changed) }
 
@@ -158,12 +168,19 @@ pub fn Store.rescued_copy(self) -> Path? {
 }
 
 fn Store.write_review(edit self, review: Review) {
+  // It's compared with what this editor last saw, and not with a fresh look at the file.
+  claim before Snapshot.replace_if_unchanged(seen, _, _, _) { seen == old @review_file }
+  claim if succeeds { Snapshot.replace_if_unchanged returned _ }
+
   bytes = json.pretty(json.encode(review)).into_bytes()
   @review_file.replace_if_unchanged(review_path(@path), bytes, @new_file_mode)
   @review_file.bytes = bytes
 }
 
 fn Store.write_text(edit self, text: Str) {
+  claim before Snapshot.replace_if_unchanged(seen, _, _, _) { seen == old @text_file }
+  claim if succeeds { Snapshot.replace_if_unchanged returned _ }
+
   bytes = encode(text, @encoding).into_bytes()
   @text_file.replace_if_unchanged(@path, bytes, @new_file_mode)
   @text_file.bytes = bytes

@@ -79,6 +79,30 @@ test "a file from Windows keeps its mark and its line endings" {
   expect io.read_text("guide.txt") == "\u{feff}A.\r\nB.\r\nTwo.\r\n"
 }
 
+test "any text is saved exactly, and is still the first draft after a rewrite" (
+  lines: List<Text>,
+  has_crlf: Bool,
+  has_mark: Bool,
+) {
+  // A line's own CR would make a mix of line endings, which a save evens out.
+  text = "A{lines.map(line => line.replace("\r", "")).join("\n")}"
+  file = "{if has_mark { "\u{feff}" } else { "" }}{if has_crlf { text.replace("\n", "\r\n") } else { text }}"
+  io.save("guide.txt", file)
+  revise("A", "B")
+  expect io.read_text("guide.txt") == file.replace_first("A", "B")
+  expect first_draft() == text
+}
+
+test "a deleted sentence's reason doesn't go to its twin that's moved in later sessions" {
+  io.save("guide.txt", "Purchase it. Mid. Purchase it. End.")
+  dismiss_first()
+  revise("Purchase it. ", "")
+  io.save("guide.txt", "Mid. End.")
+  revise("Mid", "Middle")
+  io.save("guide.txt", "Purchase it. Middle. End.")
+  expect marks(opened().1) == "Purchase"
+}
+
 test "a private text gets a private review and report" {
   io.save_private("guide.txt", original)
   dismiss_first()
