@@ -268,11 +268,7 @@ pub fn Dismissals.follow(edit self, change: Change, removed: [Passage], inserted
   @shift(change)
 
   for from, to in pairs {
-    invariant @are_shifted(old self, change)
-
     for each in lifted[from] {
-      invariant @are_shifted(old self, change)
-
       word = pairing.word_after(each.word, removed[from], inserted[to]) else continue
       @place(each, inserted[to], word)
     }

@@ -31,7 +31,6 @@ pub fn quoted_bytes(paragraph: Str) -> List<Bool> {
   var quoted = List.filled(paragraph.size, false)
   all = quotations(paragraph, double_marks) + quotations(paragraph, single_marks)
   for done, quotation in all {
-    invariant quoted.size == paragraph.size
     invariant every at in 0..paragraph.size {
       quoted[at] == any each in all[..done] { each.start <= at < each.end }
     }

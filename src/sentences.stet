@@ -131,7 +131,6 @@ fn ends_in_abbreviation(text: Str, end: Size, listed: Str) -> Bool {
 
   var start = end, unmatched = listed.size
   while char_before(listed, unmatched) is some(wanted) {
-    invariant text.is_boundary(start) and listed.is_boundary(unmatched)
     invariant ends_in(chars(text[..start]), chars(listed[..unmatched]))
       == ends_in(chars(text[..end]), chars(listed))
 

@@ -64,11 +64,7 @@ pub fn skip_while(text: Str, from: Size, passes: fn(Char) -> Bool) -> Size {
   claim if char_starting(text, result) is some(next) { not passes(next) }
 
   var at = from
-  while char_at(text, at) is some(char) and passes(char) {
-    invariant from <= at and all_between(text, from, at, passes)
-
-    at += char.utf8_size()
-  }
+  while char_at(text, at) is some(char) and passes(char) { at += char.utf8_size() }
 
   at
 }
@@ -80,11 +76,7 @@ pub fn skip_back_while(text: Str, to: Size, passes: fn(Char) -> Bool) -> Size {
   claim if char_before(text, result) is some(previous) { not passes(previous) }
 
   var at = to
-  while char_before(text, at) is some(char) and passes(char) {
-    invariant at <= to and text.is_boundary(at) and all_between(text, at, to, passes)
-
-    at -= char.utf8_size()
-  }
+  while char_before(text, at) is some(char) and passes(char) { at -= char.utf8_size() }
 
   at
 }
@@ -210,10 +202,7 @@ pub fn fold(text: Str) -> Text {
   for char in text.chars {
     invariant chars(folded) + chars(_rest).map(fold_char) == chars(text).map(fold_char)
 
-    spec size = folded.size
     folded.push_char(fold_char(char))
-    proof chars_split(folded, size)
-    prove chars(folded[size..]) == [fold_char(char)]
   }
 
   folded
@@ -277,8 +266,6 @@ proof fn chars_split(text: Str, at: Size) {
 
   utf8_chars_cut(text.bytes, at)
   chars_are_code_points(text)
-  chars_are_code_points(text[..at])
-  chars_are_code_points(text[at..])
 }
 
 proof fn chars_are_code_points(text: Str) {
@@ -293,31 +280,11 @@ proof fn space_is_one_byte(text: Str) {
   decreases text.size
   claim text.bytes.has(' ') == chars(text).has(' ')
 
-  if text.size > 0 {
-    utf8_rest(text.bytes)
-    space_is_one_byte(text[utf8_width(text[0])..])
-  }
+  if text.size > 0 { space_is_one_byte(text[utf8_width(text[0])..]) }
 }
 
 proof fn joins_differ(one: [Text], other: [Text]) {
   require every word in one { word.size > 0 and not word.has(' ') }
   require every word in other { word.size > 0 and not word.has(' ') }
   claim if one.join(" ") == other.join(" ") { one == other }
-
-  splits_back(one)
-  splits_back(other)
-}
-
-proof fn splits_back(parts: [Text]) {
-  require every word in parts { word.size > 0 and not word.has(' ') }
-  decreases parts.size
-  claim if parts.size > 0 {
-    parts.join(" ").size > 0 and parts.join(" ").parts(' ') == parts
-  }
-
-  if parts.size == 1 { parts_one(parts[0], ' ') }
-  if parts.size > 1 {
-    splits_back(parts[..parts.size - 1])
-    parts_join(parts[..parts.size - 1].join(" "), ' ', parts[parts.size - 1])
-  }
 }

@@ -44,22 +44,9 @@ pub proof fn read_alone(text: Str, from: Size, to: Size, start: Int, end: Int) {
   prove every at in from..=to {
     kind_at(text, at) == kind_at(part, at - from)
       and line_start(text, at) == from + line_start(part, at - from)
-  } by {
-    same_line(text, from, to, at)
   }
 
-  prove kind_at(text, from) is :blank or from == 0
-  prove kind_at(text, to) is :blank or to == text.size
   prove every at in from - 1..=to { carries_on(text, at) == carries_on(part, at - from) }
   prove starts_paragraph(text, start) == starts_paragraph(part, start - from)
   prove if is_paragraph(text, start, end) { end <= to }
-}
-
-proof fn same_line(text: Str, from: Size, to: Size, at: Int) {
-  require from <= at <= to, from < to, is_break(text, from), is_break(text, to)
-  claim line_start(text, at) == from + line_start(text[from..to], at - from)
-  claim kind_at(text, at) == kind_at(text[from..to], at - from)
-
-  prove line_start(text, at) == from + line_start(text[from..to], at - from)
-  prove line_end(text, at) == from + line_end(text[from..to], at - from)
 }

@@ -126,6 +126,7 @@ proof fn same_paragraph(
     == paragraphs.is_paragraph(text, start + shift, end + shift)
   claim if paragraphs.is_paragraph(before, start, end) { end <= to }
 
+  // Each text has the paragraphs that the stretch has by itself.
   paragraphs.read_alone(before, from, to, start, end)
   paragraphs.read_alone(text, from + shift, to + shift, start + shift, end + shift)
 }
@@ -142,12 +143,6 @@ proof fn stays_in_paragraph(before: Str, from: Int, to: Int, text: Str, shift: I
       inner.end <= to and is_in_paragraph(text, inner.shifted(shift))
     }
   } by {
-    if place.start < from {
-      paragraphs.read_alone(before, 0, from, place.start, place.end)
-    }
-
     same_paragraph(before, from, to, text, shift, place.start, place.end)
-    spec moved = place.shifted(shift)
-    prove paragraphs.is_paragraph(text, moved.start, moved.end)
   }
 }
