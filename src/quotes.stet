@@ -64,6 +64,10 @@ fn quotations(text: Str, marks: Marks) -> List<Span> {
 
   var found = List<Span>(), opened = List<Opened>()
 
+  // The indexes of those in `opened` that have no possible end, since a long paragraph may have
+  // thousands that do.
+  var endless = List<Size>()
+
   // Where the latest sentence or quotation began.
   var latest_start = 0
   for at in 0..text.size {
@@ -94,29 +98,29 @@ fn quotations(text: Str, marks: Marks) -> List<Span> {
       }
     }
 
-    if not text.is_boundary(at) { continue }
+    if text[at].is_letter() or not text.is_boundary(at) { continue }
     char = char_at(text, at) else break
     if char is '.' | '?' | '!' and is_space_at(text, at + 1) { latest_start = at + 1 }
     if char != marks.straight and char != marks.opening and char != marks.closing { continue }
     end = at + char.utf8_size()
-    match role(
-      char,
-      text[..at],
-      text[end..],
-      is_inside: opened.any(each => each.possible_end is none),
-    ) {
+    match role(char, text[..at], text[end..], is_inside: not endless.is_empty()) {
       :not_a_mark => {}
       :opens => {
+        endless.push(opened.size)
         opened.push(Opened { start: at })
         latest_start = at
       }
       // In 'my parents' names'. the last mark is the clearer one, unless the first one's sentence
       // has ended.
       :may_close if is_space_at(text, end) or may_have_closed_by(opened, latest_start) =>
-        offer_end(edit opened, end)
+        offer_end(edit opened, edit endless, end)
       :closes | :may_close => if opened.pop() is some(innermost) {
         found.push(Span { start: innermost.start, end })
-        if innermost.possible_end is some(spare) { offer_end(edit opened, spare) }
+        if innermost.possible_end is some(spare) {
+          offer_end(edit opened, edit endless, spare)
+        } else {
+          _ = endless.pop()
+        }
       }
     }
   }
@@ -129,9 +133,8 @@ fn may_have_closed_by(opened: [Opened], at: Size) -> Bool {
 }
 
 // Gives a possible end to the innermost quotation that has none.
-fn offer_end(edit opened: List<Opened>, end: Size) {
-  index = opened.find_last_where(each => each.possible_end is none) else return
-  opened[index].possible_end = end
+fn offer_end(edit opened: List<Opened>, edit endless: List<Size>, end: Size) {
+  if endless.pop() is some(index) { opened[index].possible_end = end }
 }
 
 fn is_space_at(text: Str, at: Size) -> Bool { char_at(text, at) is some(char) and char.is_space() }
