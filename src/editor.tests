@@ -300,3 +300,21 @@ test "each sentence has its own reason and no other, through any cuts, copies an
     }
   }
 }
+
+test "a reason doesn't pass from a sentence that's rubbed out to a new one that's typed" {
+  var pad = Editor.new(with_dismissed("Purchase it.", 0))
+  pad.move_to(pad.draft.text.size)
+  while pad.cursor > 0 { pad.delete_to(pad.previous_char()) }
+
+  for char in each("You can purchase a map.", "Purchase a map.").chars { pad.type_char(char) }
+  expect pad.draft.open_count(:jargon) == 1
+}
+
+test "a deleted heading's reason doesn't pass to its words, pasted into another sentence" {
+  var pad = Editor.new(with_dismissed("Tell us the  now.\n\nPurchase price", 0))
+  pad.move_to(pad.draft.text.size)
+  pad.cut()
+  pad.move_to("Tell us the ".size)
+  pad.insert("purchase price")
+  expect marks(pad.draft) == "purchase price"
+}
