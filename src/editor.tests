@@ -318,3 +318,64 @@ test "a deleted heading's reason doesn't pass to its words, pasted into another 
   pad.insert("purchase price")
   expect marks(pad.draft) == "purchase price"
 }
+
+type Erasing = backspace | word_by_word | forward_delete | selection | cut
+
+fn Editor.erase_all(edit self, how: Erasing) {
+  while not @draft.text.is_empty() {
+    @move_to(if how is :forward_delete { 0 } else { @draft.text.size })
+    match how {
+      :backspace => @delete_to(@previous_char())
+      :word_by_word => @delete_to(@previous_word())
+      :forward_delete => @delete_to(@next_char())
+      :selection => @delete_to(0)
+      :cut => {
+        @move_to(0, selects: true)
+        @cut()
+      }
+    }
+  }
+}
+
+table Jargon | text: Str {
+  heading    | "Purchase price"
+  one_word   | "Stakeholders"
+  first      | "Commence it."
+  passive    | "Is sent."
+  last       | "You purchase."
+}
+
+// The rest of a sentence that the words are put into.
+table Frame | before: Str | after: Str {
+  middle    | "Then "     | " now."
+  start     | ""          | " now."
+  end       | "Then "     | "."
+  wrapped   | "Then\n"    | "\nnow."
+  list_item | "- Then "   | "\n- Go"
+}
+
+test "a new sentence has no reasons, however others were deleted and however it's written" (
+  deleted: List<(Jargon, Erasing)>,
+  written: List<(Jargon, Frame, Bool)>,
+) {
+  var pad = typed("")
+  for (jargon, how) in deleted.first_items(5) {
+    pad.insert(jargon.text)
+    pad.dismiss(pad.draft.found.warnings[0], "legal")
+    pad.erase_all(how)
+  }
+
+  for (jargon, frame, is_pasted) in written.first_items(5) {
+    pad.move_to(pad.draft.text.size)
+    pad.insert("\n\n{frame.before}{frame.after}")
+    pad.move_to(pad.draft.text.size - frame.after.size)
+    wording = jargon.text.trim_suffix(".")
+    if is_pasted {
+      pad.insert(wording)
+    } else {
+      for char in wording.chars { pad.type_char(char) }
+    }
+
+    expect not pad.draft.found.warnings.is_empty() and pad.draft.dismissed_count() == 0
+  }
+}
