@@ -30,7 +30,7 @@
 - A reason can't be blank.
 - Changing only the capitals, spacing, punctuation or symbols of flagged words doesn't bring their warning back, and putting changed words right hides it again. But deleting their first letter ends the dismissal, unless the whole sentence goes with it, or that's undone.
 - Ctrl-V brings only the reasons that the sentence had when it was cut or copied, and only if the original has left the text. What it's pasted over is deleted, and passes no reasons on.
-- A deleted sentence's reasons are kept, even between sessions, and return if the same sentence is pasted from outside the editor, or put back by another program. Such text is known only by its words, so it's taken for the latest sentence with those words that was deleted.
+- A deleted sentence's reasons are kept, even between sessions, and return if the same sentence is pasted from outside the editor, or put back by another program. Such text is known only by its words, so it's taken for the latest sentence with those words that was deleted. It has to be a whole sentence where it lands, and typing never brings a deleted sentence's reasons back.
 - If another program rewords a sentence, or text from outside the editor is pasted over it, it keeps its reasons only if one new sentence clearly matches it, with more than half of their words in common.
 - The report checks the first draft against today's house style, and counts dismissed warnings apart from open ones.
 - If another program has changed the text or the review file since it was opened, a save asks before it overwrites them.

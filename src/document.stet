@@ -31,7 +31,7 @@ pub fn Document.apply(edit self, change: Change) {
   claim if change.inserted.is_empty() { @dismissals.awaits_as_much_as(old @dismissals) }
 
   removed = passages.within(@text, @found.sentences, change.removed)
-  inserted = passages.inserted_by(change, @house.value)
+  inserted = passages.inserted_by(change, @text, @found, @house.value)
   @dismissals.follow(change, removed, inserted)
   @change_text(change)
 }

@@ -1,6 +1,6 @@
 // Recognises a sentence by its words, after it has been taken out of the text and put back.
 import ./change { Change }
-import ./findings { Sentence }
+import ./findings { Findings, Sentence }
 import ./span { Span }
 import ./style { Style }
 import ./words
@@ -53,18 +53,24 @@ pub fn within(text: Str, sentences: [Sentence], place: Span) -> List<Passage> {
   found
 }
 
-// The new text is read by itself, since a pasted sentence often touches its neighbour until a space
-// is typed.
-pub fn inserted_by(change: Change, house: Style) -> List<Passage> {
+// Returns the whole sentences that a change adds to `text`, whose findings are `found`. Words that
+// join another sentence aren't one, and nor is a typed letter, which could start anything.
+pub fn inserted_by(change: Change, text: Str, found: Findings, house: Style) -> List<Passage> {
   claim every each in result {
     each.is_inside(change.removed.start, change.removed.start + change.inserted.size)
   }
 
   claim change.inserted.size > 0 or result.is_empty()
 
-  findings.check(change.inserted, house).sentences.map(sentence => {
-    passage(sentence.span.of(change.inserted), change.removed.start + sentence.span.start)
-  })
+  if change.inserted.is_empty() or change.inserted.char_count() == 1 { return [] }
+
+  // A pasted sentence often touches its neighbour until a space is typed.
+  spaced = Change { ..change, inserted: " {change.inserted} " }
+  var after: Text = text
+  spaced.apply(edit after)
+  place = change.inserted_span().shifted(1)
+  within(after, found.after(spaced, after, house).sentences, place)
+    .map(each => Passage { ..each, word_starts: each.word_starts.map(at => at - 1) })
 }
 
 pub fn except(sentences: [Passage], paired: Set<Size>) -> List<Passage> {
