@@ -49,3 +49,10 @@ test "a sentence that one rewrite drops has its dismissal when another brings it
   draft.replace_all("Purchase it. Go.")
   expect marks(draft) == "Purchase (legal)"
 }
+
+test "identical sentences keep their own reasons when their sections change places" {
+  section = each("# ?\n\nPurchase it.\n\n", "? need one. Purchase it.\n\n")
+  sections = ["Cars", "Vans", "Boats"].map(name => section.replace("?", name))
+  expect after_rewriting(sections.join(""), 0, sections.reversed().join(""))
+    == "Purchase|Purchase|Purchase (legal)"
+}
