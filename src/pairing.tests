@@ -1,4 +1,5 @@
-import ./helpers { marks, with_dismissed }
+import ./document { Document }
+import ./helpers { marks, test_style, with_dismissed }
 
 fn after_rewriting(before: Str, dismissed: Size, after: Str) -> Text {
   var draft = with_dismissed(before, dismissed)
@@ -55,4 +56,48 @@ test "identical sentences keep their own reasons when their sections change plac
   sections = ["Cars", "Vans", "Boats"].map(name => section.replace("?", name))
   expect after_rewriting(sections.join(""), 0, sections.reversed().join(""))
     == "Purchase|Purchase|Purchase (legal)"
+}
+
+// `?` stands for a name that no other part of the text has.
+table Layout | text: Str {
+  heading    | "# ?\n\nPurchase it.\n\n"
+  nested     | "# ?\n\n## How to apply\n\nPurchase it.\n\nPurchase it.\n\n"
+  list       | "# ?\n- Purchase it\n- Purchase it\n"
+}
+
+table Prose | text: Str {
+  last      | "? need one. Purchase it.\n\n"
+  first     | "Purchase it. ? need one.\n\n"
+  both      | "Purchase it. ? need one.\nPurchase it.\n\n"
+}
+
+type Parts = sections(List<Layout>) | paragraphs(List<Prose>)
+
+// Every warning has a reason of its own, so the model is just the list of each part's reasons.
+test "every twin keeps its own reason, however sections or paragraphs are reordered or dropped" (
+  parts: Parts,
+  picks: List<u8>,
+) {
+  layouts = match parts {
+    :sections(all) => all.first_items(6).map(each => each.text)
+    :paragraphs(all) => all.first_items(6).map(each => each.text)
+  }
+
+  var model = List<(Text, List<Text>)>()
+  for index, layout in layouts {
+    reasons = List.filled_by(layout.count("Purchase"), twin => "{index}.{twin}")
+    model.push((layout.replace("?", "Part{index}"), reasons))
+  }
+
+  var draft = Document.new(model.map(each => each.0).join(""), test_style())
+  for index, reason in model.flat_map(each => each.1) {
+    draft.dismiss(draft.found.warnings[index], reason)
+  }
+
+  var reordered = List<(Text, List<Text>)>()
+  for pick in picks.first_items(model.size) { reordered.push(model.remove(pick % model.size)) }
+
+  draft.replace_all(reordered.map(each => each.0).join(""))
+  expect draft.found.warnings.map(each => draft.reason(each) else "")
+    == reordered.flat_map(each => each.1)
 }
