@@ -7,7 +7,7 @@
 - **What is the "first draft"?** We take the text that the file held before this editor first saved it. If that was blank, it's the first text that was saved.
 - **What if a listed abbreviation really is last in its sentence,** as "etc." can be? The spec says never, so the sentence runs on to the next stop or the end of the paragraph.
 - **Does a dismissal cover a copy of its sentence?** We assume not. So cutting and pasting a sentence keeps its reasons, but pasting a copy and then deleting the original doesn't.
-- **Which sentence is it, when identical ones are moved outside the editor?** Only the words can tell, so we take the latest one that was deleted. That can be the wrong twin, if one is cut in another program and the other is deleted before the paste.
+- **Which sentence is it, when identical ones are moved outside the editor?** Each goes with its section or paragraph, if that has kept all of its words. Otherwise we go by their order, or take the latest one that was deleted. That can be the wrong twin: if its section and its paragraph are both moved and reworded, or if one is cut in another program and the other is deleted before the paste.
 - **Is a mark after "s" the end of a quotation, or an apostrophe?** In `Tick 'my parents' benefits' here` the marks can't show which. We take the shorter quotation, since an extra warning is better than a hidden one.
 
 ## Rules that must always hold

@@ -1,23 +1,37 @@
 // Works out which sentence became which when a whole stretch is replaced, as it is when the file
 // has been edited in another program.
 import diff
-import ./passages { Passage }
+import ./passages { Passage, Rank }
+
+// `partner` is the index afterwards of a sentence that's paired already, so it matches no other.
+data Label { key: Text, partner: Size? }
 
 // Maps an index in `before` to one in `after`. Looking for a sentence that was reworded is slow, so
 // it's only done for those that are `wanted`.
 pub fn pair(before: [Passage], after: [Passage], wanted: fn(Size) -> Bool) -> Map<Size, Size> {
-  var pairs = Map<Size, Size>(), gone = List<Size>(), arrivals = Map<Text, Deque<Size>>()
-  for step in diff.items(before.map(each => each.key), after.map(each => each.key)) {
+  var pairs = pair_intact_parts(before, after)
+
+  // Those stay in the comparison, since they help to tell the twins around them apart.
+  taken = Set.of(pairs.values())
+  old_labels =
+    List.filled_by(before.size, at => Label { key: before[at].key, partner: pairs.get(at) })
+  new_labels = List.filled_by(after.size, at => Label {
+    key: after[at].key,
+    partner: if taken.has(at) { at } else { none },
+  })
+
+  var gone = List<Size>(), arrivals = Map<Label, Deque<Size>>()
+  for step in diff.items(old_labels, new_labels) {
     match step {
       :same(from, to) => pairs[from] = to
       :removed(from) => gone.push(from)
-      :added(to) => arrivals.get_or_insert(after[to].key, Deque()).push_back(to)
+      :added(to) => arrivals.get_or_insert(new_labels[to], Deque()).push_back(to)
     }
   }
 
   // These sentences moved, and kept their words.
   for from in gone {
-    if edit arrivals.get(before[from].key) is some(places) and places.pop_front() is some(to) {
+    if edit arrivals.get(old_labels[from]) is some(places) and places.pop_front() is some(to) {
       pairs[from] = to
     }
   }
@@ -34,6 +48,45 @@ pub fn pair(before: [Passage], after: [Passage], wanted: fn(Size) -> Bool) -> Ma
   }
 
   pairs
+}
+
+// Pairs the sentences of each section or paragraph that has kept all of its words, wherever it has
+// moved. It needs a sentence that has no twin, to be known by. The largest go first.
+fn pair_intact_parts(before: [Passage], after: [Passage]) -> Map<Size, Size> {
+  var pairs = Map<Size, Size>(), counts = Map<Text, Int>()
+  for each in before { counts.increment(each.key) }
+
+  for rank in 1..=passages.paragraph_rank {
+    later = unpaired_parts(after, rank, Set.of(pairs.values()))
+    for keys, starts in unpaired_parts(before, rank, Set.of(pairs.keys())) {
+      if starts is [from]
+          and later.get(keys) is some([to])
+          and keys.any(key => counts.get(key) == 1) {
+        for offset in 0..keys.size { pairs[from + offset] = to + offset }
+      }
+    }
+  }
+
+  pairs
+}
+
+// Maps the sentences of a part to the index at which each part with those sentences starts.
+fn unpaired_parts(
+  sentences: [Passage],
+  rank: Rank,
+  paired: Set<Size>,
+) -> Map<List<Text>, List<Size>> {
+  var parts = Map<List<Text>, List<Size>>(), start = 0
+  for end in 1..=sentences.size {
+    if end < sentences.size and sentences[end].rank > rank { continue }
+    if not paired.has(start) {
+      parts.get_or_insert(sentences[start..end].map(each => each.key), []).push(start)
+    }
+
+    start = end
+  }
+
+  parts
 }
 
 type Candidate { index: Size, words: Set<Str> }

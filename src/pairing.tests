@@ -58,6 +58,14 @@ test "identical sentences keep their own reasons when their sections change plac
     == "Purchase|Purchase|Purchase (legal)"
 }
 
+test "a twin that's left alone in its paragraph isn't taken for one that used to be" {
+  expect after_rewriting(
+    "# Cars\n\nPurchase it.\n\n# Vans\n\nPurchase it. Wait.",
+    0,
+    "# Cars\n\nPurchase it. Go.\n\n# Vans\n\nPurchase it.",
+  ) == "Purchase (legal)|Purchase"
+}
+
 // `?` stands for a name that no other part of the text has.
 table Layout | text: Str {
   heading    | "# ?\n\nPurchase it.\n\n"

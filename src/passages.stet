@@ -5,8 +5,15 @@ import ./span { Span }
 import ./style { Style }
 import ./words
 
+// The largest part of the text that a sentence is first in. From 1 to 6, it's a heading's level.
+pub type Rank = Int where 1 <= it <= sentence_rank
+
+const lowest_heading_rank = 6
+pub const paragraph_rank = 7
+const sentence_rank = 8
+
 // A sentence's words, as `words.key` spells them, and where each starts in the document.
-pub data Passage { key: Text, word_starts: List<Size> }
+pub data Passage { key: Text, word_starts: List<Size>, rank: Rank }
 
 pub fn Passage.words(self) -> List<Str> { @key.split(' ').list() }
 
@@ -17,14 +24,25 @@ pub spec fn Passage.is_inside(self, from: Int, to: Int) -> Bool {
 // `repeat` tells identical sentences apart if they're moved together. It's 0 for the first.
 pub data Identity { key: Text, repeat: Size }
 
-fn passage(sentence: Str, start: Size) -> Passage {
+fn passage(sentence: Str, start: Size, rank: Rank) -> Passage {
   claim result.word_starts == words.find(sentence).map(word => start + word.start)
   claim result.is_inside(start, start + sentence.size)
 
   Passage {
     key: words.key(sentence),
     word_starts: words.find(sentence).map(word => start + word.start),
+    rank,
   }
+}
+
+// `gap` is what's between the sentence and the one before it.
+fn rank_after(text: Str, gap: Span) -> Rank {
+  line_breaks = gap.of(text).count("\n")
+  if gap.start > 0 and line_breaks == 0 { return sentence_rank }
+  line_start = gap.start + (gap.of(text).find_last('\n') else -1) + 1
+  level = text[line_start..].trim_start().skip(0, "#")
+  if 1 <= level <= lowest_heading_rank { return level }
+  if line_breaks > 1 { paragraph_rank } else { sentence_rank }
 }
 
 // Returns the sentences that have all of their words inside `place`.
@@ -41,12 +59,13 @@ pub fn within(text: Str, sentences: [Sentence], place: Span) -> List<Passage> {
   }
 
   var found = List<Passage>()
-  for sentence in sentences {
+  for index, sentence in sentences {
     if not sentence.span.overlaps(place) { continue }
     wording = sentence.span.of(text)
     spans = words.find(wording).map(word => word.shifted(sentence.span.start))
     if spans.all(word => place.start <= word.start and word.end <= place.end) {
-      found.push(passage(wording, sentence.span.start))
+      gap = Span { start: sentences.get(index - 1)?.span.end else 0, end: sentence.span.start }
+      found.push(passage(wording, sentence.span.start, rank_after(text, gap)))
     }
   }
 
