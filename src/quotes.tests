@@ -64,6 +64,16 @@ test "an inch mark closes a quotation only if nothing clearer does" {
   expect quoted(`Tick "box 5" here. Obtain a nail of 6".`) == `"box 5"`
 }
 
+test "a quoted symbol or file ending doesn't stretch an earlier quotation" {
+  expect quoted("Select 'Documents' and submit a '.pdf' file.") == "'Documents'|'.pdf'"
+  expect quoted("Select 'Yes' now. Submit it. Fields marked '*' come first.") == "'Yes'|'*'"
+}
+
+test "nor does a possessive after a bracket, or a curly mark for feet" {
+  expect quoted("Select ‘Payments’ and submit it. Give your parent(s)’ income.") == "‘Payments’"
+  expect quoted("Select ‘Yes’ and submit it. Build a 6’ fence.") == "‘Yes’"
+}
+
 test "a mark that's never closed hides nothing" {
   expect quoted(`Say "one and so on.`) == ""
   expect quoted(`Say "one and then "two".`) == `"two"`
