@@ -115,6 +115,7 @@ table Wording | text: Str {
   sentences   | "Stop. Wait."
   plural      | "terms"
   number      | "box 5"
+  optional    | "form(s)"
 }
 
 table Gap    | text: Str {
@@ -124,9 +125,23 @@ table Gap    | text: Str {
 }
 
 // A mark after these isn't always a quotation's.
-const lookalikes: List<Text> = ["the parents' form", "the parents’ form", `a 5" nail`, "a 6' pole"]
+const lookalikes: List<Text> = [
+  "the parents' form",
+  "the parents’ form",
+  "the parent(s)' form",
+  "the parent(s)’ form",
+  "the **parents**' form",
+  `a 5" nail`,
+  "a 6' pole",
+  "a 6’ pole",
+]
 
-type Part = words(Wording) | quotation(Pair, Setting, List<Part>) | lookalike(u8)
+// Guidance quotes these by themselves, when it says what to type or to look for.
+const symbols: List<Text> = [
+  "*", "**", "_", "?", "!", ".", ",", ";", ":", "/", "-", "—", ")", "]", "#", "£", ".pdf", "*.csv",
+]
+
+type Part = words(Wording) | quotation(Pair, Setting, List<Part>) | symbol(Pair, u8) | lookalike(u8)
 
 // The marks can't show where 'the parents' terms' ends, nor tell 'my parents' and 'terms' now' from
 // 'terms' and 'my parents' home'. So if a quotation holds a lookalike, it and those inside it end
@@ -135,6 +150,10 @@ fn Sample.add_part(edit self, part: Part, is_quoted: Bool, ends_clearly: Bool) {
   match part {
     :words(wording) => @add(wording.text, is_quoted)
     :lookalike(pick) => @add(lookalikes[pick % lookalikes.size], is_quoted)
+    :symbol(pair, pick) => {
+      @add("{pair.opening}{symbols[pick % symbols.size]}{pair.closing}", true)
+      @add(" here", is_quoted)
+    }
     :quotation(pair, setting, inside) => {
       @add(setting.before, is_quoted)
       @add("{pair.opening}see", true)
@@ -152,7 +171,7 @@ fn Sample.add_part(edit self, part: Part, is_quoted: Bool, ends_clearly: Bool) {
 
 fn has_lookalike(part: Part) -> Bool {
   match part {
-    :words(_) => false
+    :words(_) | :symbol(_, _) => false
     :lookalike(_) => true
     :quotation(_, _, inside) => inside.any(has_lookalike)
   }
