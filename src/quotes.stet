@@ -103,9 +103,16 @@ fn quotations(text: Str, marks: Marks) -> List<Span> {
     if char is '.' | '?' | '!' and is_space_at(text, at + 1) { latest_start = at + 1 }
     if char != marks.straight and char != marks.opening and char != marks.closing { continue }
     end = at + char.utf8_size()
-    match role(char, text[..at], text[end..], is_inside: not endless.is_empty()) {
+    played = role(char, text[..at], text[end..], is_inside: not endless.is_empty())
+    match played {
       :not_a_mark => {}
-      :opens => {
+      :opens | :opens_symbol(_) => {
+        // In "say "stop "." the last two marks close the quotations that they seem to be inside.
+        if played is :opens_symbol(size) {
+          offer_end(edit opened, edit endless, end)
+          offer_end(edit opened, edit endless, end + size + 1)
+        }
+
         endless.push(opened.size)
         opened.push(Opened { start: at })
         latest_start = at
@@ -139,14 +146,16 @@ fn offer_end(edit opened: List<Opened>, edit endless: List<Size>, end: Size) {
 
 fn is_space_at(text: Str, at: Size) -> Bool { char_at(text, at) is some(char) and char.is_space() }
 
-type Role = opens | closes | may_close | not_a_mark
+type Role = opens | opens_symbol(size: Size) | closes | may_close | not_a_mark
 
 fn role(mark: Char, before: Str, after: Str, is_inside: Bool) -> Role {
   is_single = mark is '\'' | '‘' | '’'
-  if mark is '“' | '‘' or (mark is '"' | '\'' and can_open(before, after, is_inside)) {
+  is_straight = mark is '"' | '\''
+  if mark is '“' | '‘' or (is_straight and can_open(before, after, is_inside)) {
     return if is_single and starts_with_decade(after) { :not_a_mark } else { :opens }
   }
 
+  if is_straight and symbol_size(mark, before, after) is some(size) { return :opens_symbol(size) }
   if mark == '”' { return :closes }
 
   // A mark with a letter after it is an apostrophe.
@@ -154,8 +163,22 @@ fn role(mark: Char, before: Str, after: Str, is_inside: Bool) -> Role {
 
   // It may be a plural's apostrophe, or stand for feet or inches.
   previous = char_before(before, before.size) else ' '
-  is_possessive = is_single and previous is 's' | 'S'
-  if is_possessive or (previous.is_digit() and mark != '’') { :may_close } else { :closes }
+  if previous.is_digit() or (is_single and ends_in_plural(before)) { :may_close } else { :closes }
+}
+
+const emphasis_marks = ascii_set("*_")
+
+// As "parents", "parent(s)" and "**parents**" do.
+fn ends_in_plural(text: Str) -> Bool {
+  text.trim_end_chars(emphasis_marks).bytes is [.., 's' | 'S'] | [.., '(', 's' | 'S', ')']
+}
+
+// For a mark that starts '*' or '.pdf', returns the size of what's between it and the next.
+fn symbol_size(mark: Char, before: Str, after: Str) -> Size? {
+  previous = char_before(before, before.size) else ' '
+  if not previous.is_space() and previous != '(' { return none }
+  size = words.skip_while(after, 0, char => char != mark and not char.is_space())
+  if size > 0 and char_at(after, size) == mark { size } else { none }
 }
 
 // Marks that touch this one, as in **"it's 'yes'"**, don't show which way it faces.

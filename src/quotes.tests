@@ -69,7 +69,12 @@ test "a quoted symbol or file ending doesn't stretch an earlier quotation" {
   expect quoted("Select 'Yes' now. Submit it. Fields marked '*' come first.") == "'Yes'|'*'"
 }
 
-test "nor does a possessive after a bracket, or a curly mark for feet" {
+test "two closing marks can look like a quoted symbol" {
+  expect quoted(`It says "say "stop "." Obtain it.`) == `"say "stop "."`
+  expect quoted(`It says "type "." here". Obtain it.`) == `"type "." here"`
+}
+
+test "a possessive after a bracket, or a curly mark for feet, doesn't stretch a quotation" {
   expect quoted("Select ‘Payments’ and submit it. Give your parent(s)’ income.") == "‘Payments’"
   expect quoted("Select ‘Yes’ and submit it. Build a 6’ fence.") == "‘Yes’"
 }
@@ -144,8 +149,8 @@ const symbols: List<Text> = [
 type Part = words(Wording) | quotation(Pair, Setting, List<Part>) | symbol(Pair, u8) | lookalike(u8)
 
 // The marks can't show where 'the parents' terms' ends, nor tell 'my parents' and 'terms' now' from
-// 'terms' and 'my parents' home'. So if a quotation holds a lookalike, it and those inside it end
-// in a word that leaves no doubt.
+// 'terms' and 'my parents' home'. So if a quotation holds a lookalike, or a symbol, whose marks
+// could be closing ones too, it and those inside it end in a word that leaves no doubt.
 fn Sample.add_part(edit self, part: Part, is_quoted: Bool, ends_clearly: Bool) {
   match part {
     :words(wording) => @add(wording.text, is_quoted)
@@ -171,8 +176,8 @@ fn Sample.add_part(edit self, part: Part, is_quoted: Bool, ends_clearly: Bool) {
 
 fn has_lookalike(part: Part) -> Bool {
   match part {
-    :words(_) | :symbol(_, _) => false
-    :lookalike(_) => true
+    :words(_) => false
+    :symbol(_, _) | :lookalike(_) => true
     :quotation(_, _, inside) => inside.any(has_lookalike)
   }
 }
