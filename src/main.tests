@@ -99,6 +99,18 @@ test "unsaved work is kept beside the file each time that the terminal closes" w
   })
 }
 
+test "rescued work is pointed out, though an earlier copy has left its review behind"
+    with scenarios {
+  scenarios.run(main, autostart: false, () => {
+    write_file("guide.txt.rescued-1.review.json", "")
+    editor = start_command("guide.txt", has_terminal: true)
+    press(editor, "Go.", "Go.")
+    editor.signal(:hup)
+    expect editor.wait_for_exit(10s) is not none
+    press(start_command("guide.txt", has_terminal: true), "", "work in ./guide.txt.rescued-2")
+  })
+}
+
 test "work that can't even be rescued is printed" with scenarios {
   scenarios.run(main, autostart: false, () => {
     editor = start_command("guide.txt", has_terminal: true)
