@@ -169,3 +169,38 @@ test "a power cut during the first save loses neither the text nor the first dra
     expect after.text == original and not is_saved
   }
 }
+
+table Leftover | suffix: Str {
+  text         | ""
+  review       | ".review.json"
+  report       | ".report.txt"
+}
+
+type Tidying = rescue | remove(copy_number: u8, Leftover)
+
+test "just the rescued copies that are there are pointed out, whatever the user has removed" (
+  steps: List<Tidying>,
+) {
+  // The model maps each copy's name to its text.
+  var (store, draft) = opened(), copies = Map<Text, Text>()
+  for index, step in steps.first_items(10) {
+    match step {
+      :rescue => {
+        draft.replace_all("Try {index}.")
+        expect copies.put(store.rescue(draft).display(), draft.text) is none
+      }
+      :remove(pick, file) => {
+        path: Path = "guide.txt.rescued-{1 + pick % 3}{file.suffix}"
+        io.remove(path)
+        _ = copies.swap_remove(path.display())
+      }
+    }
+
+    expect copies.all((name, text) => Fs.files.get(name.trim_prefix("./"))?.utf8() == text)
+    expect pointed_out(store) == copies.keys().sorted()
+  }
+}
+
+fn pointed_out(store: Store) -> List<Text> {
+  if store.rescued_copy() is some(path) { [path.display()] } else { [] }
+}
