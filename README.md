@@ -32,7 +32,7 @@ A save writes three files. Keep them together, and rename them together.
 | guide.txt.report.txt | Sentence lengths and warnings, in the first draft and now, with each open warning and each reason |
 | guide.txt.review.json | The first draft and the dismissals, for the next session. Delete it to forget them, and start again from today's text |
 
-If the terminal closes while there's unsaved work, that goes in guide.txt.rescued-1, which you can open like any other document.
+If the terminal closes while there's unsaved work, that goes in guide.txt.rescued-1, or the next free number, which you can open like any other document. The editor points out each such copy when it starts, until you remove it.
 
 ## What's proved
 

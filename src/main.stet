@@ -62,8 +62,9 @@ fn load(options: Options) -> App {
     if not io.exists("{file.setting().parent_folder()}") { fail io.error(file.path(), :missing) }
     (store, draft) = storage.open(file.path(), house)
     var state = App.new(store, draft)
-    if state.store.rescued_copy() is some(path) {
-      state.notice = "An interrupted session left its unsaved work in {path.display()}"
+    rescued = state.store.rescued_copies().map(path => path.display())
+    if not rescued.is_empty() {
+      state.notice = "An interrupted session left its unsaved work in {rescued.join(", ")}"
     }
 
     state

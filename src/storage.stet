@@ -160,11 +160,17 @@ pub fn Store.rescue(self, draft: Document) -> Path {
 
 fn rescue_path(path: Path, number: Int) -> Path { "{path}.rescued-{number}" }
 
-// Returns the latest rescued copy, if the user hasn't removed it.
-pub fn Store.rescued_copy(self) -> Path? {
-  var count = 0
-  while io.exists(rescue_path(@path, count + 1)) { count += 1 }
-  if count == 0 { none } else { rescue_path(@path, count) }
+// The user may have removed any of them, so their numbers can have gaps.
+pub fn Store.rescued_copies(self) -> List<Path> {
+  numbers = file_details.with_parent(@path, (folder, name) => {
+    folder.list_names()
+      .filter_map(each => (try each.strip_prefix("{name}.rescued-")).parse_digits(10))
+  }) catch io.Error { reason: :denied, .. } {
+    // A file can be edited in a folder that can't be listed.
+    return []
+  }
+
+  numbers.sorted().map(number => rescue_path(@path, number))
 }
 
 fn Store.write_review(edit self, review: Review) {

@@ -197,10 +197,13 @@ test "just the rescued copies that are there are pointed out, whatever the user 
     }
 
     expect copies.all((name, text) => Fs.files.get(name.trim_prefix("./"))?.utf8() == text)
-    expect pointed_out(store) == copies.keys().sorted()
+    expect store.rescued_copies().map(path => path.display()).sorted() == copies.keys().sorted()
   }
 }
 
-fn pointed_out(store: Store) -> List<Text> {
-  if store.rescued_copy() is some(path) { [path.display()] } else { [] }
+test "a document opens in a folder that can't be listed" {
+  io.make_folders("drop")
+  io.save("drop/guide.txt", original)
+  file_details.chmod("drop", 0o300)
+  expect open("drop/guide.txt", test_style()).0.rescued_copies().is_empty()
 }
