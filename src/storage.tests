@@ -150,6 +150,14 @@ test "of two editors that save at once, only one succeeds, and its text is kept"
   expect first_draft() == original
 }
 
+test "a save that can't write the text doesn't cost the reasons that were saved before" {
+  io.save("guide.txt", original)
+  dismiss_first()
+  file_details.chmod("guide.txt", 0o444)
+  expect revise("Purchase", "Buy") fails io.Error { reason: :denied, .. }
+  expect marks(opened().1) == "Purchase (legal)|is sent"
+}
+
 test "a power cut during the first save loses neither the text nor the first draft" {
   io.save("guide.txt", original)
   var (store, draft) = opened()
