@@ -158,6 +158,39 @@ test "a save that can't write the text doesn't cost the reasons that were saved 
   expect marks(opened().1) == "Purchase (legal)|is sent"
 }
 
+type Past = no_file | never_saved | has_reason
+type Fault = read_only | failing_change(u8) | free_bytes(u8)
+
+// All that the next session would be shown.
+fn shown(store: Store, draft: Document) -> (Text, Text, Text) {
+  (draft.text, marks(draft), store.first_draft(draft))
+}
+
+test "whatever makes a save fail, the next session has all of it or none" (
+  past: Past,
+  fault: Fault,
+  is_reworded: Bool,
+) {
+  if past is not :no_file { io.save("guide.txt", original) }
+  if past is :has_reason { dismiss_first() }
+  var (store, draft) = opened()
+  before = shown(store, draft)
+  if is_reworded or past is :no_file { draft.replace_all("Buy it. It is sent.") }
+  draft.dismiss(draft.found.warnings[draft.found.warnings.size - 1], "by post")
+  after = shown(store, draft)
+
+  match fault {
+    :read_only => if past is not :no_file { file_details.chmod("guide.txt", 0o444) }
+    :failing_change(count) => Fs.failing_changes = [Int(count) % 24]
+    :free_bytes(count) => Fs.free_bytes = Int(count) * 8
+  }
+
+  var is_saved = true
+  store.save(draft) catch _ { is_saved = false }
+  (reopened, found) = opened()
+  expect shown(reopened, found) == after or (not is_saved and shown(reopened, found) == before)
+}
+
 test "a power cut during the first save loses neither the text nor the first draft" {
   io.save("guide.txt", original)
   var (store, draft) = opened()
