@@ -34,6 +34,7 @@
 - If another program rewords a sentence, or text from outside the editor is pasted over it, it keeps its reasons only if one new sentence clearly matches it, with more than half of their words in common.
 - The report checks the first draft against today's house style, and counts dismissed warnings apart from open ones.
 - If another program has changed the text or the review file since it was opened, a save asks before it overwrites them.
+- A save that can't write the text puts the review file back as it was.
 - A file that isn't UTF-8, or whose review file is damaged, is refused and left alone.
 - A save keeps a byte-order mark. If any line ended in CR LF, they all do afterwards.
 - A new review file, report or rescued copy is no more readable to others than the text is.

@@ -65,6 +65,8 @@ fn read_review(bytes: [u8]) -> Review {
   review
 }
 
+fn encode_review(review: Review) -> List<u8> { json.pretty(json.encode(review)).into_bytes() }
+
 fn decode(bytes: [u8]) -> (Text, Encoding) {
   text = bytes.utf8() else fail Damaged.not_utf8
   encoding = Encoding {
@@ -110,8 +112,16 @@ pub fn Store.save(edit self, draft: Document) {
     written.text == draft.text and identical(written.dismissals, draft.dismissals)
   }
 
+  // One that fails can only put the review back as it was.
+  claim before Store.take_back(_, _, earlier) { earlier == old @review_file }
+  claim if succeeds { Store.take_back never called }
+
   // No file is written without a test that it's unchanged.
-  claim never uses files except [file_changes.snapshot, Snapshot.replace_if_unchanged]
+  claim never uses files except [
+    file_changes.snapshot,
+    Snapshot.replace_if_unchanged,
+    Snapshot.remove_if_unchanged,
+  ]
 
   // Writing the text tests this again, but by then the review has been replaced.
   if file_changes.snapshot(@path).bytes != @text_file.bytes { fail io.error(@path, :changed) }
@@ -122,8 +132,20 @@ pub fn Store.save(edit self, draft: Document) {
     dismissals: draft.dismissals,
   }
 
-  @write_review(review)
-  @write_text(draft.text)
+  earlier = @review_file
+  {
+    @write_review(review)
+    @write_text(draft.text)
+  } catch e {
+    // After `changed`, the review may be another editor's. If taking it back fails too, the first
+    // failure is the one to report.
+    if e.reason is not :changed {
+      @take_back(review, earlier) catch _ {}
+    }
+
+    fail e
+  }
+
   @review = review
 
   summary = report.write(review.first_draft, draft)
@@ -178,9 +200,34 @@ fn Store.write_review(edit self, review: Review) {
   claim before Snapshot.replace_if_unchanged(seen, _, _, _) { seen == old @review_file }
   claim if succeeds { Snapshot.replace_if_unchanged returned _ }
 
-  bytes = json.pretty(json.encode(review)).into_bytes()
+  bytes = encode_review(review)
   @review_file.replace_if_unchanged(review_path(@path), bytes, @new_file_mode)
   @review_file.bytes = bytes
+}
+
+// Undoes `write_review`, so that the old text keeps its own reasons.
+fn Store.take_back(edit self, review: Review, earlier: Snapshot) {
+  // The review may hold the only copy of the first draft, so it's only removed if it's new, and the
+  // text hasn't been replaced.
+  claim before Snapshot.remove_if_unchanged(_, _) {
+    earlier.bytes is none
+      and last file_changes.snapshot(_, _) returned seen
+      and seen == old @text_file
+  }
+
+  claim before Snapshot.replace_if_unchanged(_, _, bytes, _) { earlier.bytes == bytes }
+
+  // A write can fail after it has replaced the file.
+  if file_changes.snapshot(@path) != @text_file { return }
+
+  written = Snapshot { bytes: encode_review(review) }
+  if earlier.bytes is some(bytes) {
+    written.replace_if_unchanged(review_path(@path), bytes, @new_file_mode)
+  } else {
+    written.remove_if_unchanged(review_path(@path))
+  }
+
+  @review_file = earlier
 }
 
 fn Store.write_text(edit self, text: Str) {

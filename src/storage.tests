@@ -154,8 +154,15 @@ test "a save that can't write the text doesn't cost the reasons that were saved 
   io.save("guide.txt", original)
   dismiss_first()
   file_details.chmod("guide.txt", 0o444)
-  expect revise("Purchase", "Buy") fails io.Error { reason: :denied, .. }
+  var (store, draft) = opened()
+  rewrite(edit draft, "Purchase", "Buy")
+  expect store.save(draft) fails io.Error { reason: :denied, .. }
   expect marks(opened().1) == "Purchase (legal)|is sent"
+
+  // Trying again doesn't take the review that was put back for someone else's change.
+  file_details.chmod("guide.txt", 0o644)
+  store.save(draft)
+  expect marks(opened().1) == "is sent"
 }
 
 type Past = no_file | never_saved | has_reason
