@@ -1,5 +1,6 @@
 import system { FakeDisk }
 import tasks
+import unix { Metadata }
 import ./helpers { marks, rewrite, test_style }
 
 with Fs, Disk, FileInfo, FileControl = FakeDisk.new()
@@ -108,6 +109,27 @@ test "a private text gets a private review and report" {
   dismiss_first()
   expect file_details.metadata("guide.txt.review.json", follow: true)?.mode == 0o600
   expect file_details.metadata("guide.txt.report.txt", follow: true)?.mode == 0o600
+}
+
+fn details(path: Path) -> Metadata {
+  file_details.metadata(path, follow: true) else panic("it's there")
+}
+
+test "a text that's made private after it's opened gets a private review" {
+  io.save("guide.txt", original)
+  var (store, draft) = opened()
+  file_details.chmod("guide.txt", 0o600)
+  store.save(draft)
+  expect details("guide.txt.review.json").mode == 0o600
+}
+
+test "a text that only one team may read gets a review for that team" {
+  io.save("guide.txt", original)
+  file_details.chown("guide.txt", none, 50)
+  file_details.chmod("guide.txt", 0o640)
+  dismiss_first()
+  review = details("guide.txt.review.json")
+  expect review.mode == 0o640 and review.group == 50
 }
 
 test "a damaged file is refused" {
