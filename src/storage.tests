@@ -132,6 +132,28 @@ test "a text that only one team may read gets a review for that team" {
   expect review.mode == 0o640 and review.group == 50
 }
 
+// For someone who isn't the file's owner.
+fn can_read(path: Path, group: Int) -> Bool {
+  file = details(path)
+  (file.mode & if file.group == group { 0o040 } else { 0o004 }) != 0
+}
+
+test "every new file has just the text's readers" {
+  io.save("guide.txt", original)
+  own_group = details("guide.txt").group
+  early = opened()
+  file_details.chown("guide.txt", none, each(own_group, 50))
+  file_details.chmod("guide.txt", each(0o600, 0o604, 0o640, 0o644, 0o660, 0o664))
+  var (store, draft) = if each(true, false) { early } else { opened() }
+  if each(true, false) { store.save(draft) } else { _ = store.rescue(draft) }
+
+  for name in io.list_names(".") {
+    for group in [own_group, 50, 51] {
+      expect can_read("./{name}", group) == can_read("guide.txt", group)
+    }
+  }
+}
+
 test "a damaged file is refused" {
   io.save("guide.txt", [0xff])
   expect opened() fails Damaged.not_utf8
