@@ -37,5 +37,5 @@
 - A save that can't write the text puts the review file back as it was.
 - A file that isn't UTF-8, or whose review file is damaged, is refused and left alone.
 - A save keeps a byte-order mark. If any line ended in CR LF, they all do afterwards.
-- A new review file, report or rescued copy is no more readable to others than the text is.
+- A new review file, report or rescued copy is no more readable to others than the text is, going by its mode and its group. An access control list isn't copied.
 - Ctrl-C copies if there's a selection, closes a dialog, and otherwise quits as Ctrl-Q does, asking first about unsaved work.

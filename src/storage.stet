@@ -21,12 +21,15 @@ const byte_order_mark = "\u{feff}"
 // Word processors on Windows save text this way, and a save keeps it so.
 type Encoding { has_byte_order_mark: Bool, has_crlf: Bool }
 
+type Readers { mode: Int, group: Int }
+
 pub type Store {
   pub readonly path: Path,
   // The review that was last loaded or saved.
   review: Review,
   encoding: Encoding,
-  new_file_mode: Int?,
+  // The text's, when it was last there. The other files quote it, so only they may read those.
+  readers: Readers?,
   // What each file held when it was last read or written, to notice other people's changes.
   text_file: Snapshot,
   review_file: Snapshot,
@@ -52,8 +55,8 @@ pub fn open(path: Path, house: Frozen<Style>) -> (Store, Document) {
   var draft = Document.new(saved.text, house, saved.dismissals)
   if text != saved.text { draft.replace_all(text) }
   review = Review { first_draft: saved.first_draft, text, dismissals: draft.dismissals }
-  new_file_mode = mode_for_new_files(path)
-  (Store { path, review, encoding, new_file_mode, text_file, review_file }, draft)
+  readers = readers_of(path)
+  (Store { path, review, encoding, readers, text_file, review_file }, draft)
 }
 
 fn read_review(bytes: [u8]) -> Review {
@@ -121,6 +124,9 @@ pub fn Store.save(edit self, draft: Document) {
     file_changes.snapshot,
     Snapshot.replace_if_unchanged,
     Snapshot.remove_if_unchanged,
+    file_details.metadata,
+    file_details.chown,
+    file_details.chmod,
   ]
 
   // Writing the text tests this again, but by then the review has been replaced.
@@ -132,6 +138,7 @@ pub fn Store.save(edit self, draft: Document) {
     dismissals: draft.dismissals,
   }
 
+  @readers = readers_of(@path) else @readers
   earlier = @review_file
   {
     @write_review(review)
@@ -149,8 +156,7 @@ pub fn Store.save(edit self, draft: Document) {
   @review = review
 
   summary = report.write(review.first_draft, draft)
-  file_changes.snapshot(report_path(@path))
-    .replace_if_unchanged(report_path(@path), summary, @new_file_mode)
+  write(report_path(@path), file_changes.snapshot(report_path(@path)), summary, @readers)
 }
 
 // Lets the next save replace whatever the files hold now.
@@ -172,6 +178,7 @@ pub fn Store.rescue(self, draft: Document) -> Path {
   var spare = Store {
     ..self,
     path: rescue_path(@path, number),
+    readers: readers_of(@path) else @readers,
     text_file: missing,
     review_file: missing,
   }
@@ -201,7 +208,7 @@ fn Store.write_review(edit self, review: Review) {
   claim if succeeds { Snapshot.replace_if_unchanged returned _ }
 
   bytes = encode_review(review)
-  @review_file.replace_if_unchanged(review_path(@path), bytes, @new_file_mode)
+  write(review_path(@path), @review_file, bytes, @readers)
   @review_file.bytes = bytes
 }
 
@@ -222,7 +229,7 @@ fn Store.take_back(edit self, review: Review, earlier: Snapshot) {
 
   written = Snapshot { bytes: encode_review(review) }
   if earlier.bytes is some(bytes) {
-    written.replace_if_unchanged(review_path(@path), bytes, @new_file_mode)
+    write(review_path(@path), written, bytes, @readers)
   } else {
     written.remove_if_unchanged(review_path(@path))
   }
@@ -235,12 +242,30 @@ fn Store.write_text(edit self, text: Str) {
   claim if succeeds { Snapshot.replace_if_unchanged returned _ }
 
   bytes = encode(text, @encoding).into_bytes()
-  @text_file.replace_if_unchanged(@path, bytes, @new_file_mode)
+  write(@path, @text_file, bytes, @readers)
   @text_file.bytes = bytes
 }
 
-// The review and the report quote the text, so only its readers may read them.
-fn mode_for_new_files(path: Path) -> Int? {
+// Replaces the file if it's still as it was `seen`. A new one is given to `readers`.
+fn write(path: Path, seen: Snapshot, bytes: [u8], readers: Readers?) {
+  if seen.bytes is none and readers is some(team) and team.depend_on_group() {
+    // It starts in the user's own group, so it's private until it has the text's, and stays so if
+    // it can't.
+    seen.replace_if_unchanged(path, bytes, private_mode)
+    {
+      file_details.chown(path, none, team.group)
+      file_details.chmod(path, team.mode)
+    } catch _ {}
+  } else {
+    seen.replace_if_unchanged(path, bytes, readers?.mode)
+  }
+}
+
+const private_mode = 0o600
+
+fn Readers.depend_on_group(self) -> Bool { (@mode & 0o044) is 0o040 | 0o004 }
+
+fn readers_of(path: Path) -> Readers? {
   details = try file_details.metadata(path, follow: true)
-  (details.mode & 0o666) | 0o600
+  Readers { mode: (details.mode & 0o666) | private_mode, group: details.group }
 }

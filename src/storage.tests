@@ -132,6 +132,15 @@ test "a text that only one team may read gets a review for that team" {
   expect review.mode == 0o640 and review.group == 50
 }
 
+test "a review that can't be given to the text's team is saved, and stays private" {
+  io.save("guide.txt", original)
+  file_details.chown("guide.txt", none, 50)
+  file_details.chmod("guide.txt", 0o640)
+  FileControl.chown_in.answer_next(:failed(:denied))
+  dismiss_first()
+  expect details("guide.txt.review.json").mode == 0o600
+}
+
 // For someone who isn't the file's owner.
 fn can_read(path: Path, group: Int) -> Bool {
   file = details(path)
