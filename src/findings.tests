@@ -36,6 +36,14 @@ test "headings and list items are measured apart, and marks aren't words" {
   expect lengths("# How to apply\nBring:\n- a bill - any kind\n1. Sign it.\n\n---") == [3, 1, 4, 2]
 }
 
+test "an underlined heading isn't part of the sentence below it" {
+  expect lengths("How to apply\n{each("====", "---")}\nYou must send it.") == [3, 4]
+}
+
+test "a heading's number isn't a sentence" {
+  expect lengths("## 1. Overview\n\n### 2.1. Who can apply") == [1, 3]
+}
+
 test "an abbreviation doesn't end a sentence where a list item wraps" {
   expect lengths("- Read Smith et\n  al. Then apply.") == [6]
 }
