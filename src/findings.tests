@@ -161,6 +161,39 @@ test "a whole text has just the sentences and warnings that it was built with" (
   expect words.on_one_line(flagged(text)) == expected.join("|")
 }
 
+// What Markdown puts around a line of text, to make it stand alone.
+table Markup | before: Str | after: Str {
+  paragraph  | "\n"        | "\n"
+  heading    | "# "        | ""
+  closed     | "  ### "    | " ###"
+  numbered   | "## 12. "   | ""
+  subsection | "## 2.1.\t" | ""
+  underlined | "\n"        | "\n==="
+  dashed     | "\n"        | "\n --- "
+  above_rule | "\n"        | "\n* * *"
+  bullet     | "- "        | ""
+  step       | "3. "       | ""
+}
+
+test "markup never adds a sentence or a word, or joins two sentences" (
+  blocks: List<(Markup, u8, Bool)>,
+) {
+  var text = "", expected = List<Size>()
+  for (markup, pick, has_prose_below) in blocks {
+    length = 1 + Int(pick) % 4
+    text.add("{markup.before}Go{" on".repeat(length - 1)}{markup.after}\n")
+    expected.push(length)
+
+    // Prose carries a list item on.
+    if has_prose_below and markup is not :bullet | :step {
+      text.add("Then wait\n")
+      expected.push(2)
+    }
+  }
+
+  expect lengths(text) == expected
+}
+
 const pieces: List<Text> = [
   "\n", "\n\n", "\n\n", " ", ". ", "\"", "- ", "> ", "# ", "purchase", "is sent", "e.g. ",
   "a b c d e é ",
