@@ -5,10 +5,10 @@ part proofs/paragraphs
 import unicode
 import ./span { Span }
 
-type Line = blank | block_quote | heading | list_item(marker_size: Size) | prose
+type Line = blank | block_quote | heading(marker_size: Size) | list_item(marker_size: Size) | prose
 
 fn classify(line: Str) -> Line {
-  claim if result is :list_item(marker_size) {
+  claim if result is :heading(marker_size) | :list_item(marker_size) {
     marker_size < line.size and line.is_boundary(marker_size)
   }
 
@@ -16,15 +16,26 @@ fn classify(line: Str) -> Line {
   claim if line.starts_with(">") { result is :block_quote }
   claim if line.size > 0 and line[0].is_letter() { result is :prose }
 
-  if unicode.trim(line).is_empty() { return :blank }
+  // A heading's underline, or a rule across the page, ends a paragraph as an empty line does.
+  if unicode.trim(line).trim_chars(rule_marks).is_empty() { return :blank }
   content = line.trim_start()
   if content.starts_with(">") { return :block_quote }
-  (marker, some(_)) = content.cut_in(blanks) else return :prose
-  if marker.bytes.all(byte => byte == '#') { return :heading }
+  (marker, some(rest)) = content.cut_in(blanks) else return :prose
+  if marker.bytes.all(byte => byte == '#') {
+    (number, some(title)) = rest.trim_start().cut_in(blanks) else return :heading(0)
+    return :heading(if is_section_number(number) { line.size - title.size - 1 } else { 0 })
+  }
+
   if is_list_marker(marker) { :list_item(line.size - content.size + marker.size) } else { :prose }
 }
 
 const blanks = ascii_set(" \t")
+const rule_marks = ascii_set("=-*_ \t")
+
+// As "2." and "2.1." are. Its last stop would otherwise end a sentence.
+fn is_section_number(word: Str) -> Bool {
+  word.ends_with(".") and word.bytes.all(byte => byte.is_digit() or byte == '.')
+}
 
 // A longer number is more likely a year that a line happens to start with.
 const max_item_digits = 3
@@ -35,7 +46,7 @@ fn is_list_marker(marker: Str) -> Bool {
   1 <= number.size <= max_item_digits and number.bytes.all(byte => byte.is_digit())
 }
 
-// Leaves out lists' markers, and block quotes, which are exempt.
+// Leaves out lists' markers, headings' numbers, and block quotes, which are exempt.
 pub fn find(text: Str) -> List<Span> {
   claim span.are_in_order(result, text.size)
   claim every place: Span {
@@ -80,8 +91,9 @@ pub fn find(text: Str) -> List<Span> {
     match kind {
       :blank | :block_quote => {}
       :prose if can_continue => found[found.size - 1].end = end
-      :prose | :heading => found.push(Span { start, end })
-      :list_item(marker_size) => found.push(Span { start: start + marker_size, end })
+      :prose => found.push(Span { start, end })
+      :heading(marker_size) | :list_item(marker_size) =>
+        found.push(Span { start: start + marker_size, end })
     }
 
     can_continue = kind is :prose | :list_item(_)
@@ -127,8 +139,8 @@ spec fn is_content(text: Str, at: Int) -> Bool {
 spec fn content_start(text: Str, at: Int) -> Int? {
   match kind_at(text, at) {
     :blank | :block_quote => none
-    :prose | :heading => line_start(text, at)
-    :list_item(marker_size) => line_start(text, at) + marker_size
+    :prose => line_start(text, at)
+    :heading(marker_size) | :list_item(marker_size) => line_start(text, at) + marker_size
   }
 }
 
