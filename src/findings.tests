@@ -56,6 +56,10 @@ test "a phrase matches whole words, whatever their case and spacing" {
   expect flagged("See https://example.org/purchase now.") == ""
 }
 
+test "a phrase isn't found in a short web address, or after a non-breaking hyphen" {
+  expect flagged(each("Go to gov.uk/purchase now.", "You can re\u{2011}purchase it.")) == ""
+}
+
 test "the longest of overlapping phrases wins, wherever it starts" {
   expect flagged("The purchase price rose.") == "jargon:purchase price"
   expect flagged("Work in order to pay.") == "jargon:order to pay"
