@@ -58,3 +58,46 @@ test "texts have the same key just if they were built from the same words" (
   expect folded_words(written(one)) == picked_words(one)
   expect (key(written(one)) == key(written(other))) == (picked_words(one) == picked_words(other))
 }
+
+table Scheme | text: Str {
+  bare       | ""
+  www        | "www."
+  loud       | "WWW."
+  secure     | "https://"
+}
+
+table Host | text: Str {
+  short    | "gov.uk"
+  loud     | "GOV.UK"
+  long     | "tax-2.service.example.org"
+}
+
+table Step | text: Str {
+  word     | "/notify"
+  slug     | "/pay-online"
+  query    | "/find?q=a&b=c"
+  anchor   | "/guide#part"
+}
+
+test "a web address is one word, however it's written" (
+  scheme: Scheme,
+  host: Host,
+  steps: List<Step>,
+  is_in_brackets: Bool,
+) {
+  address = "{scheme.text}{host.text}{steps.map(each => each.text).join("")}"
+  text = if is_in_brackets { "See ({address}) now" } else { "See {address}, now" }
+  expect listed(text) == "See|{address}|now"
+}
+
+test "a slash after anything else separates words" {
+  expect listed("£2.50/hour, 9a.m/p.m, yes/no") == "2.50|hour|9a.m|p.m|yes|no"
+}
+
+// The hyphens that Unicode has for joining words. The last only shows where a line breaks.
+test "any hyphen joins two words, and those that show are all the same letter" {
+  hyphen = each("-", "\u{2010}", "\u{2011}", "\u{ad}")
+  word = "{each(vocabulary)}{hyphen}{each(vocabulary)}"
+  expect listed("so {word}{hyphen} on") == "so|{word}|on"
+  if hyphen != "\u{ad}" { expect key(word) == word.replace(hyphen, "-") }
+}
