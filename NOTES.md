@@ -24,7 +24,7 @@
 - A space in an abbreviation stands for any spacing, such as a no-break space or an indented new line. Its apostrophe may be straight or curly.
 - A quotation is in double or single marks, straight or curly, and has to close in its paragraph. It may hold another, even in the same marks, or just a symbol, as '*' does. Lines that start with `>` are quotations too.
 - A mark that could be a plural's apostrophe, or stand for feet or inches, closes a quotation only if no clearer one does. If there are several, it's the first, unless a later one in the same sentence has punctuation after it.
-- A hyphenated word, a number and a web address are each one word. A list's marker, a heading's number such as "2.1." and a link's target aren't words.
+- A hyphenated word, a number and a web address, even a short one such as gov.uk/pay, are each one word. A non-breaking hyphen matches a plain one. A list's marker, a heading's number such as "2.1." and a link's target aren't words.
 - A phrase matches whole words, whatever their capitals and spacing. Other forms, such as a plural, have to be listed too. A replacement takes the phrase's first capital.
 - A house style file replaces the built-in one. If it sets no limit, that's 25 words. A mistake in it stops the editor from starting, and its line is named.
 - A reason can't be blank.

@@ -205,9 +205,11 @@ spec fn ends_in(typed: [Char], listed: [Char]) -> Bool {
 }
 
 spec fn stands_for(typed: Char, listed: Char) -> Bool {
-  typed == listed
-    or (listed == ' ' and typed.is_space())
-    or (if typed == '’' { listed == '\'' } else { listed == unicode.lower_char(typed) })
+  typed == listed or (listed == ' ' and typed.is_space()) or match typed {
+    '’' => listed == '\''
+    '\u{2010}' | '\u{2011}' => listed == '-'
+    else => listed == unicode.lower_char(typed)
+  }
 }
 
 // A word can start anywhere but after a letter, or after an apostrophe that's part of a word.

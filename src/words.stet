@@ -98,6 +98,8 @@ pub fn is_word_char(char: Char) -> Bool {
 fn joins(before: Char, mark: Char, after: Char) -> Bool {
   match mark {
     '\'' | '’' | '-' | '.' | '@' | '&' | '_' => is_word_char(after)
+    // Unicode's own hyphen, and the non-breaking and soft ones.
+    '\u{2010}' | '\u{2011}' | '\u{ad}' => is_word_char(after)
     ',' | ':' | '/' => before.is_digit() and after.is_digit()
     else => false
   }
@@ -117,8 +119,16 @@ fn word_end(text: Str, start: Size) -> Size {
     end = skip_while(text, end + mark.utf8_size(), is_word_char)
   }
 
-  is_web_address = text[end..].starts_with("://") or text[start..end].starts_with("www.")
+  is_web_address = text[end..].starts_with("://")
+    or text[start..end].starts_with("www.")
+    or (text[end..].starts_with("/") and is_host(text[start..end]))
   if is_web_address { address_end(text, end) } else { end }
+}
+
+// As "gov.uk" is, and "2.50" and "a.m" aren't.
+fn is_host(word: Str) -> Bool {
+  (_, some(last)) = word.cut_last('.') else return false
+  last.size >= 2 and last.bytes.all(byte => byte.is_letter())
 }
 
 fn address_end(text: Str, from: Size) -> Size {
@@ -191,10 +201,14 @@ pub fn fold_char(char: Char) -> Char {
   claim if Int(char) < 128 { result == char.lower_ascii() }
   claim (result == ' ') == (char == ' ') by { only_a_space_lowers_to_one(char) }
 
-  if char == '’' { '\'' } else { unicode.lower_char(char) }
+  match char {
+    '’' => '\''
+    '\u{2010}' | '\u{2011}' => '-'
+    else => unicode.lower_char(char)
+  }
 }
 
-// Returns the text in lower case, with straight apostrophes.
+// Returns the text in lower case, with a keyboard's apostrophes and hyphens.
 pub fn fold(text: Str) -> Text {
   claim chars(result) == chars(text).map(fold_char)
 
