@@ -5,10 +5,17 @@
 - **Do quoted words count towards a sentence's length?** We assume not, since quoted material is exempt. A sentence that's all quotation is left out of the report's figures.
 - **What are the "flagged words" of a long sentence?** We take all of its words, so changing any of them brings that warning back.
 - **What is the "first draft"?** We take the text that the file held before this editor first saved it. If that was blank, it's the first text that was saved.
-- **What if a listed abbreviation really is last in its sentence,** as "etc." can be? The spec says never, so the sentence runs on to the next stop or the end of the paragraph.
+- **What if a listed abbreviation really is last in its sentence,** as "etc." can be? The spec says never, so the sentence runs on to the next stop or the end of the paragraph. The second half then isn't a whole sentence, so moving it alone loses its reasons.
+- **How loosely should an abbreviation match?** We allow capitals, a digit in front, and each stop of "op. cit." by itself. So "if you have MS." runs on because "Ms." is listed, as "50p." would for "p." and "co-op." for "op. cit.". A stricter match would end sentences at "DR." and "5p.m.".
+- **Which layouts end a sentence?** Only Markdown's headings, rules and list items. So a table, or a list marked "(a)", is one long sentence, and "a." or "1.2." ends a sentence of its own. A wrapped line that starts with "12." is taken for a list item, and a stop before a footnote's mark or a link's target ends nothing.
+- **Should changing the first letter's capital keep a dismissal?** It doesn't, since that deletes the letter. So splitting a sentence just before dismissed words means giving the reason again.
+- **When is a sentence that another program has changed still the same one?** We say when over half of its words are. So "You must purchase a ticket" keeps the reason that was given for "You must purchase a licence". The alternative is to bring every such warning back.
 - **Does a dismissal cover a copy of its sentence?** We assume not. So cutting and pasting a sentence keeps its reasons, but pasting a copy and then deleting the original doesn't.
 - **Which sentence is it, when identical ones are moved outside the editor?** Each goes with its section or paragraph, if that has kept all of its words. Otherwise we go by their order, or take the latest one that was deleted. That can be the wrong twin: if its section and its paragraph are both moved and reworded, or if one is cut in another program and the other is deleted before the paste.
-- **Is a mark after "s" the end of a quotation, or an apostrophe?** In `Tick 'my parents' benefits' here` the marks can't show which. We take the shorter quotation, since an extra warning is better than a hidden one.
+- **Is a mark after "s" the end of a quotation, or an apostrophe?** In `Tick 'my parents' benefits' here` the marks can't show which. We take the shorter quotation, since an extra warning is better than a hidden one. But warnings are still hidden between the first mark and the last in `'benefits' and the parents', carers' consent`, and in `Budget '24 and claimants' rights`. The alternative is to exempt only double marks.
+- **Can a quotation run over several paragraphs?** We assume not, so only its last paragraph is exempt, unless its lines start with `>`.
+- **Is a file that's opened through a link the same document?** Its text is, but the review and the report go beside the link, with a first draft and reasons of their own. The alternative is to keep them beside the real file.
+- **Is it enough that a power cut during a save keeps the text and the first draft?** If it comes between the two writes, the old text is left without the reasons for any words that the save was changing. Keeping them would need both versions in the review file.
 
 ## Rules that must always hold
 1. A listed abbreviation or a decimal point never ends my sentence.
@@ -23,9 +30,9 @@
 - A stop ends a sentence only before a space or the paragraph's end, and never in the middle of a quotation. After a closing mark or an ellipsis, a small letter carries the sentence on.
 - A space in an abbreviation stands for any spacing, such as a no-break space or an indented new line. Its apostrophe may be straight or curly.
 - A quotation is in double or single marks, straight or curly, and has to close in its paragraph. It may hold another, even in the same marks, or just a symbol, as '*' does. Lines that start with `>` are quotations too.
-- A mark that could be a plural's apostrophe, or stand for feet or inches, closes a quotation only if no clearer one does. If there are several, it's the first, unless a later one in the same sentence has punctuation after it.
+- A mark that could be a plural's apostrophe, as in parent(s)', or stand for feet or inches, closes a quotation only if no clearer one does. If there are several, it's the first, unless a later one in the same sentence has punctuation after it.
 - A hyphenated word, a number and a web address, even a short one such as gov.uk/pay, are each one word. A non-breaking hyphen matches a plain one. A list's marker, a heading's number such as "2.1." and a link's target aren't words.
-- A phrase matches whole words, whatever their capitals and spacing. Other forms, such as a plural, have to be listed too. A replacement takes the phrase's first capital.
+- A phrase matches whole words, whatever their capitals and spacing, but not across a mark for emphasis or a link. Other forms, such as a plural, have to be listed too. A replacement takes the phrase's first capital.
 - A house style file replaces the built-in one. If it sets no limit, that's 25 words. A mistake in it stops the editor from starting, and its line is named.
 - A reason can't be blank.
 - Changing only the capitals, spacing, punctuation or symbols of flagged words doesn't bring their warning back, and putting changed words right hides it again. But deleting their first letter ends the dismissal, unless the whole sentence goes with it, or that's undone.
