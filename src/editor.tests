@@ -1,5 +1,5 @@
 import ./findings
-import ./helpers { marks, test_style, with_dismissed }
+import ./helpers { built_in, lengths, marks, test_style, with_dismissed }
 
 fn typed(text: Str) -> Editor {
   var pad = Editor.new(Document.new("", test_style()))
@@ -378,4 +378,49 @@ test "a new sentence has no reasons, however others were deleted and however it'
 
     expect not pad.draft.found.warnings.is_empty() and pad.draft.dismissed_count() == 0
   }
+}
+
+// The first warning is dismissed, in the built-in house style.
+fn with_label(text: Str) -> Editor {
+  var pad = Editor.new(built_in(text))
+  pad.dismiss(pad.draft.found.warnings[0], "Button label")
+  pad
+}
+
+fn Editor.select_first(edit self, part: Str) {
+  @select(@draft.text.find_bytes(part) else panic("the text has no {part}"), part.size)
+}
+
+fn Editor.type_text(edit self, text: Str) {
+  for char in text.chars { @type_char(char) }
+}
+
+type Order = delete_then_type | type_over | type_then_delete
+
+test "splitting a sentence just before dismissed words keeps their reason" {
+  var pad = with_label("Fill it in and submit the form.")
+  pad.select_first(" and")
+  pad.type_char('.')
+  pad.select_first("s")
+  order = each(Order.all)
+  if order is :delete_then_type { pad.insert("") }
+  if order is :type_then_delete { pad.move_to(pad.selection().start) }
+  pad.type_char('S')
+  if order is :type_then_delete { pad.delete_to(pad.next_char()) }
+
+  expect pad.draft.text == "Fill it in. Submit the form." and lengths(pad.draft) == [3, 3]
+  expect marks(pad.draft) == "Submit (Button label)"
+}
+
+test "putting the first letter back hides a warning again, but typing all of its words doesn't" {
+  (text, deleted, retyped, expected) = each(
+    ("Submit the form.", "S", "Then s", "submit (Button label)"),
+    ("We have a number of forms.", "We have a", "A", "A number of (Button label)"),
+    ("Submit the form.", "Submit", "Submit", "Submit"),
+  )
+  var pad = with_label(text)
+  pad.select_first(deleted)
+  pad.insert("")
+  pad.type_text(retyped)
+  expect marks(pad.draft) == expected
 }

@@ -47,3 +47,11 @@ pub fn insert_before(edit draft: Document, part: Str, inserted: Str) {
   start = draft.text.find_bytes(part) else panic("the text has no {part}")
   draft.apply(Change { removed: Span { start, end: start }, inserted })
 }
+
+// Returns a document that has the built-in house style.
+pub fn built_in(text: Str) -> Document { Document.new(text, Frozen.of(style.built_in())) }
+
+// The lengths that the report gives, which leaves out a sentence that's all quotation.
+pub fn lengths(draft: Document) -> List<Size> {
+  draft.found.sentences.map(each => each.length).filter(length => length > 0)
+}

@@ -308,3 +308,17 @@ test "a document opens in a folder that can't be listed" {
   file_details.chmod("drop", 0o300)
   expect open("drop/guide.txt", test_style()).0.rescued_copies().is_empty()
 }
+
+test "a reason outlasts a new first letter, even if the session ends halfway" {
+  io.save("guide.txt", "Fill it in and purchase the form.")
+  dismiss_first()
+  revise(" and", ".")
+  if each(true, false) {
+    revise("p", "P")
+  } else {
+    revise(" p", " ")
+    revise(". ", ". P")
+  }
+
+  expect marks(opened().1) == "Purchase (legal)"
+}
