@@ -1,5 +1,6 @@
 import ./findings
 import ./helpers { built_in, lengths, marks, test_style, with_dismissed }
+import ./style
 
 fn typed(text: Str) -> Editor {
   var pad = Editor.new(Document.new("", test_style()))
@@ -423,4 +424,135 @@ test "putting the first letter back hides a warning again, but typing all of its
   pad.insert("")
   pad.type_text(retyped)
   expect marks(pad.draft) == expected
+}
+
+// Dismissed words, as their first letter and the rest.
+table Flagged | first: Str | rest: Str {
+  one_word    | "s"        | "ubmit"
+  one_letter  | "a"        | " number of"
+  passive     | "i"        | "s paid"
+  apostrophe  | "i"        | "'m told"
+  accent      | "é"        | "tude"
+  two_chars   | "e\u{301}" | "lan"
+  long        | "w"        | "e go on and on and on and on"
+}
+
+// The middle one of three identical sentences has its warning dismissed.
+fn between_twins(flagged: Flagged) -> Editor {
+  house =
+    style.parse("[sentences]\nmax words = 8\n[phrases]\nsubmit\na number of\nétude\ne\u{301}lan")
+  sentence = "{flagged.first}{flagged.rest}."
+  var pad = Editor.new(Document.new("{sentence} {sentence} {sentence}", Frozen.of(house)))
+  pad.dismiss(pad.draft.found.warnings[1], "legal")
+  pad
+}
+
+type Piece = nothing | small | capital | other_letter | space | stop | whole_twin | the_rest
+
+fn Piece.spelled(self, flagged: Flagged) -> Text {
+  match self {
+    :nothing => ""
+    :small => flagged.first
+    :capital => unicode.upper(flagged.first)
+    :other_letter => "o"
+    :space => " "
+    :stop => ". "
+    :whole_twin => "{flagged.first}{flagged.rest}. "
+    :the_rest => "{flagged.rest}. "
+  }
+}
+
+type Way = keys | outside_paste | cut_then_keys | clipboard
+
+// Puts the text in place of the selection.
+fn Editor.put(edit self, text: Str, way: Way) {
+  if way is :cut_then_keys and @has_selection() { @cut() }
+  if text.is_empty() or way is :outside_paste { return @insert(text) }
+  if way is not :clipboard { return @type_text(text) }
+
+  var source = typed(text)
+  source.select(0, text.size)
+  source.copy_selection()
+  @clipboard = source.clipboard
+  @paste()
+}
+
+test "a reason goes with the rest of its words, whatever is done to the text in front of that" (
+  flagged: Flagged,
+  edits: List<(Few, Few, Piece, Way)>,
+  is_capital: Bool,
+  last_way: Way,
+) {
+  var pad = between_twins(flagged)
+  start = "{flagged.first}{flagged.rest}. ".size
+  tail_size = "{flagged.rest}. {flagged.first}{flagged.rest}.".size
+
+  // The model is the pieces between the first sentence and the rest of the dismissed words.
+  var pieces: List<Text> = [flagged.first]
+  for (back, count, piece, way) in edits.first_items(12) {
+    to = pieces.size - back % (pieces.size + 1)
+    from = max(to - count % 3, 0)
+    pad.select(start + pieces[..from].join("").size, pieces[from..to].join("").size)
+    pad.put(piece.spelled(flagged), way)
+    pieces.remove_range(from, to)
+    if piece is not :nothing { pieces.insert(from, piece.spelled(flagged)) }
+
+    rest = pad.draft.text.size - tail_size
+    for warning in pad.draft.found.warnings {
+      is_the_same = warning.span.has(rest)
+        and words.key(warning.span.of(pad.draft.text)) == "{flagged.first}{flagged.rest}"
+      expect pad.draft.is_open(warning) != is_the_same
+    }
+  }
+
+  pad.move_to(pad.draft.text.size - tail_size)
+  pad.put(". {(if is_capital { Piece.capital } else { Piece.small }).spelled(flagged)}", last_way)
+  warnings = pad.draft.found.warnings
+  expect pad.draft.reason(warnings[warnings.size - 2]) == "legal"
+  expect pad.draft.dismissed_count() == 1
+}
+
+test "words that are all deleted, in any order, and typed again have no reason" (
+  flagged: Flagged,
+  picks: List<u8>,
+) {
+  var pad = between_twins(flagged)
+  wording = "{flagged.first}{flagged.rest}"
+  start = "{wording}. ".size
+  var left: List<Size> = unicode.graphemes(wording).map(each => each.size)
+  for step in 0..left.size {
+    index = Int(picks.get(step) else 0) % left.size
+    pad.select(start + left[..index].sum(), left.remove(index))
+    pad.insert("")
+  }
+
+  pad.type_text(wording)
+  expect marks(pad.draft).split('|').count() == 3 and pad.draft.dismissed_count() == 0
+}
+
+test "a slip just after the first letter is put right from either side, even after a move" {
+  var pad = with_label("Submit it. Go. ")
+  pad.move_to(1)
+  pad.type_char('u')
+  is_moved = each(true, false)
+  if is_moved {
+    pad.cut()
+    pad.move_to(pad.draft.text.size)
+    pad.paste()
+  }
+
+  pad.select(each(1, 2) + if is_moved { "Go. ".size } else { 0 }, 1)
+  pad.insert("")
+  expect marks(pad.draft) == "Submit (Button label)"
+}
+
+test "a sentence that's moved without its first letter has its reason when that's put back" {
+  var pad = with_label("Submit it. Go. ")
+  pad.delete_to(pad.next_char())
+  pad.cut()
+  pad.move_to(pad.draft.text.size)
+  pad.paste()
+  pad.move_to("Go. ".size)
+  pad.type_text("So s")
+  expect marks(pad.draft) == "submit (Button label)"
 }
