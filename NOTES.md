@@ -8,7 +8,6 @@
 - **What if a listed abbreviation really is last in its sentence,** as "etc." can be? The spec says never, so the sentence runs on to the next stop or the end of the paragraph. The second half then isn't a whole sentence, so moving it alone loses its reasons.
 - **How loosely should an abbreviation match?** We allow capitals, a digit in front, and each stop of "op. cit." by itself. So "if you have MS." runs on because "Ms." is listed, as "50p." would for "p." and "co-op." for "op. cit.". A stricter match would end sentences at "DR." and "5p.m.".
 - **Which layouts end a sentence?** Only Markdown's headings, rules and list items. So a table, or a list marked "(a)", is one long sentence, and "a." or "1.2." ends a sentence of its own. A wrapped line that starts with "12." is taken for a list item, and a stop before a footnote's mark or a link's target ends nothing.
-- **Should changing the first letter's capital keep a dismissal?** It doesn't, since that deletes the letter. So splitting a sentence just before dismissed words means giving the reason again.
 - **When is a sentence that another program has changed still the same one?** We say when over half of its words are. So "You must purchase a ticket" keeps the reason that was given for "You must purchase a licence". The alternative is to bring every such warning back.
 - **Does a dismissal cover a copy of its sentence?** We assume not. So cutting and pasting a sentence keeps its reasons, but pasting a copy and then deleting the original doesn't.
 - **Which sentence is it, when identical ones are moved outside the editor?** Each goes with its section or paragraph, if that has kept all of its words. Otherwise we go by their order, or take the latest one that was deleted. That can be the wrong twin: if its section and its paragraph are both moved and reworded, or if one is cut in another program and the other is deleted before the paste.
@@ -35,7 +34,8 @@
 - A phrase matches whole words, whatever their capitals and spacing, but not across a mark for emphasis or a link. Other forms, such as a plural, have to be listed too. A replacement takes the phrase's first capital.
 - A house style file replaces the built-in one. If it sets no limit, that's 25 words. A mistake in it stops the editor from starting, and its line is named.
 - A reason can't be blank.
-- Changing only the capitals, spacing, punctuation or symbols of flagged words doesn't bring their warning back, and putting changed words right hides it again. But deleting their first letter ends the dismissal, unless the whole sentence goes with it, or that's undone.
+- Changing only the capitals, spacing, punctuation or symbols of flagged words doesn't bring their warning back, and putting changed words right hides it again.
+- If the flagged words' first letter is deleted or typed over, and the rest stay, putting it back hides the warning again, whatever is typed in front. Deleting more of their start than that ends the dismissal, unless the whole sentence goes with it, or that's undone.
 - Ctrl-V brings only the reasons that the sentence had when it was cut or copied, and only if the original has left the text. What it's pasted over is deleted, and passes no reasons on.
 - A deleted sentence's reasons are kept, even between sessions, and return if the same sentence is pasted from outside the editor, or put back by another program. Such text is known only by its words, so it's taken for the latest sentence with those words that was deleted. It has to be a whole sentence where it lands, and typing never brings a deleted sentence's reasons back.
 - If another program rewords a sentence, or text from outside the editor is pasted over it, it keeps its reasons only if one new sentence clearly matches it, with more than half of their words in common.

@@ -2,12 +2,13 @@
 //
 // A dismissal is anchored to the first byte of its flagged words, and follows that byte through
 // every change. It hides a warning only while the same words are flagged there. So it outlasts a
-// half-typed edit nearby, and never reaches the same words in another sentence.
+// half-typed edit nearby, and never reaches the same words in another sentence. first_letters.stet
+// deals with an edit to that first letter itself.
 //
 // When a whole sentence is removed, its dismissals are set aside until it's put back somewhere.
 // Two sentences can have the same words, so the clipboard remembers whose dismissals are its own.
 // Text that comes from anywhere else can only be recognised by its words.
-part proofs/dismissals
+part first_letters, proofs/dismissals
 
 import json { Json }
 import unicode
@@ -35,7 +36,12 @@ fn SetAside.is_like(self, other: SetAside) -> Bool {
   @sentence.key == other.sentence.key and @lifted == other.lifted
 }
 
-pub type Dismissals { by_anchor: Map<Anchor, Dismissal> = Map(), set_aside: List<SetAside> = [] }
+pub type Dismissals {
+  by_anchor: Map<Anchor, Dismissal> = Map(),
+  set_aside: List<SetAside> = [],
+  // Those that have had something typed between their first letter and the rest.
+  parted: List<Loose> = [],
+}
 
 pub Dismissals is Json
 
@@ -88,6 +94,7 @@ pub fn Dismissals.new() -> Dismissals { Dismissals {} }
 // For dismissals that were read from a file, which may have been edited by hand.
 pub fn Dismissals.are_inside(self, text: Str) -> Bool {
   @by_anchor.all((anchor, _) => anchor.at < text.size)
+    and @parted.all(each => text.is_boundary(each.anchor.at) and text.is_boundary(each.rest))
     and @set_aside.all(
       each => each.lifted.all(lifted => lifted.word <= each.sentence.key.count(" "))
     )

@@ -27,13 +27,15 @@ pub fn Document.new(
 }
 
 pub fn Document.apply(edit self, change: Change) {
-  claim change.turns(old @text, @text) and @dismissals.are_shifted(old @dismissals, change)
+  claim change.turns(old @text, @text) and @has_followed(old self, change)
   claim if change.inserted.is_empty() { @dismissals.awaits_as_much_as(old @dismissals) }
 
   removed = passages.within(@text, @found.sentences, change.removed)
   inserted = passages.inserted_by(change, @text, @found, @house.value)
+  loose = @dismissals.loose_at(@text, change.removed.end)
   @dismissals.follow(change, removed, inserted)
   @change_text(change)
+  @dismissals.rejoin(loose, change, @text)
 }
 
 pub fn Document.clip(self, place: Span) -> Clipping {
@@ -42,8 +44,7 @@ pub fn Document.clip(self, place: Span) -> Clipping {
 
 pub fn Document.cut(edit self, place: Span) -> Clipping {
   claim Change.deletion(place).turns(old @text, @text)
-  claim @dismissals.are_shifted(old @dismissals, Change.deletion(place))
-    and @dismissals.awaits(result)
+  claim @has_followed(old self, Change.deletion(place)) and @dismissals.awaits(result)
   claim result.is_from(
     old @dismissals,
     old @text,
@@ -52,17 +53,23 @@ pub fn Document.cut(edit self, place: Span) -> Clipping {
   )
   claim passages.within(old @text, old @found.sentences, place) returns _
 
+  loose = @dismissals.loose_at(@text, place.end)
   clipping = @dismissals.cut(@text, place, passages.within(@text, @found.sentences, place))
   @change_text(Change.deletion(place))
+  @dismissals.rejoin(loose, Change.deletion(place), @text)
   clipping
 }
 
 pub fn Document.paste(edit self, at: Size, clipping: Clipping) {
   claim Change.insertion(at, clipping.text).turns(old @text, @text)
-  claim @dismissals.have_pasted(old @dismissals, at, clipping)
+  claim @has_followed(old self, Change.insertion(at, clipping.text))
+  claim @dismissals.have_pasted_into(@text, old @dismissals, at, clipping)
 
+  change = Change.insertion(at, clipping.text)
+  loose = @dismissals.loose_at(@text, at)
   @dismissals.paste(at, clipping)
-  @change_text(Change.insertion(at, clipping.text))
+  @change_text(change)
+  @dismissals.rejoin(loose, change, @text)
 }
 
 // Makes a change that leads back to another version, whose dismissals are known.

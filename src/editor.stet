@@ -60,8 +60,7 @@ pub fn Editor.previous_word(self) -> Size {
 }
 
 pub fn Editor.next_word(self) -> Size {
-  word_start = skip_while(@draft.text, @cursor, char => not is_word_char(char))
-  skip_while(@draft.text, word_start, is_word_char)
+  skip_while(@draft.text, words.letter_from(@draft.text, @cursor), is_word_char)
 }
 
 pub fn Editor.type_char(edit self, char: Char) {

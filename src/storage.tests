@@ -322,3 +322,14 @@ test "a reason outlasts a new first letter, even if the session ends halfway" {
 
   expect marks(opened().1) == "Purchase (legal)"
 }
+
+test "a review whose first letter and rest are parted outside the text is refused" {
+  io.save("guide.txt", original)
+  dismiss_first()
+  var (store, draft) = opened()
+  helpers.insert_before(edit draft, "urchase", "x")
+  store.save(draft)
+  review = io.read_text("guide.txt.review.json")
+  io.save("guide.txt.review.json", review.replace(`"rest": 2`, `"rest": 99`))
+  expect opened() fails Damaged.review(_)
+}

@@ -94,6 +94,17 @@ pub fn is_word_char(char: Char) -> Bool {
     or unicode.category(char) is :nonspacing_mark | :spacing_mark
 }
 
+// Returns where the first letter or digit from this offset on starts, or else the text's end.
+pub fn letter_from(text: Str, at: Size) -> Size {
+  skip_while(text, at, char => not is_word_char(char))
+}
+
+// Returns where the last letter or digit before this offset starts. Its accents are part of it.
+pub fn letter_before(text: Str, at: Size) -> Size? {
+  end = skip_back_while(text, at, char => not is_word_char(char))
+  if end == 0 { none } else { unicode.grapheme_start(text, end - 1) }
+}
+
 // Says whether a mark between two letters or digits leaves them in one word.
 fn joins(before: Char, mark: Char, after: Char) -> Bool {
   match mark {
@@ -227,6 +238,17 @@ pub fn on_one_line(text: Str) -> Text { unicode.words(text).join(" ") }
 
 // Two texts have the same key if they differ only in capitals, spacing and punctuation.
 pub fn key(text: Str) -> Text { folded_words(text).join(" ") }
+
+// Says whether the text's key starts with `wanted`, and reads no more of the text than that takes.
+pub fn spells(text: Str, wanted: Str) -> Bool {
+  var spelled = ""
+  for part in text.words() {
+    if spelled.size >= wanted.size { break }
+    for word in folded_words(part) { spelled.add("{word} ") }
+  }
+
+  spelled.starts_with(wanted)
+}
 
 pub fn folded_words(text: Str) -> List<Text> {
   claim result.size == find(text).size

@@ -36,19 +36,22 @@ pub proof fn pasted_byte(
   before: Dismissals,
   to: Size,
   after: Dismissals,
+  text_after: Str,
   kind: Kind,
   at: Int,
 ) {
   require clipping.is_from(source, text, place, sentences),
     before.awaits(clipping),
-    after.have_pasted(before, to, clipping)
+    after.have_pasted_into(text_after, before, to, clipping)
   require place.start <= at < place.end
-  claim after.at(kind, to + at - place.start) is none
-    or after.at(kind, to + at - place.start) == source.at(kind, at)
-  claim if any sentence in sentences { sentence.word_starts.has(at) } {
-    after.at(kind, to + at - place.start) == source.at(kind, at)
-  }
+  claim after.at(kind, to + at - place.start) == source.at(kind, at)
+    or ((after.at(kind, to + at - place.start) is none
+        or is_last_letter(text_after, to + at - place.start, to + place.end - place.start))
+      and (source.at(kind, at) is none
+        or not any sentence in sentences { sentence.word_starts.has(at) }))
 
   spec anchor = Anchor { kind, at: at - place.start }
   prove after.at(anchor.kind, to + anchor.at) == clipping.at(anchor.kind, anchor.at)
+    or (clipping.at(anchor.kind, anchor.at) is none
+      and is_last_letter(text_after, to + anchor.at, to + clipping.text.size))
 }
