@@ -1,4 +1,4 @@
-import ./helpers { insert_before, marks, rewrite, with_dismissed }
+import ./helpers { built_in, insert_before, lengths, marks, rewrite, with_dismissed }
 
 const long_sentence = "One two three four five six seven eight nine."
 
@@ -154,4 +154,22 @@ test "reasons stay with their sentences through any moves" (
     expect not warnings.is_empty()
     expect warnings.all(each => (draft.reason(each) else "") == model[index].1)
   }
+}
+
+test "each item of a lettered or numbered list is measured by itself" {
+  [a, b, c] = each(
+    ["(a)", "(b)", "(c)"],
+    ["a)", "b)", "c)"],
+    ["(i)", "(ii)", "(iii)"],
+    ["(1)", "(2)", "(3)"],
+    ["1.1.", "1.2.", "1.3."],
+  )
+  draft = built_in("""
+    You can claim if:
+    {a} you live in England or Wales for most of the year
+    {b} you are over 18 and under State Pension age
+    {c} you have less than £16,000 in savings
+    """)
+  expect lengths(draft) == [4, 11, 9, 7] and marks(draft) == ""
+  expect lengths(built_in("1.2 million people claim.")) == [4]
 }
