@@ -225,3 +225,43 @@ test "checking only around a change gives the same as checking everything" (
   change.apply(edit text)
   expect before.after(change, text, house) == check(text, house)
 }
+
+const numerals = "i ii iii iv v vi vii viii ix x xi xii xiii xiv xv xvi xvii xviii xix xx"
+
+type Label = letter(u8) | numeral(u8) | number(u16)
+type Marker = in_brackets(Label) | half_bracket(Label) | dotted(u8, u8, List<u8>)
+
+fn Label.text(self) -> Text {
+  match self {
+    :letter(pick) => "{Char('a' + pick % 26)}"
+    :numeral(pick) => numerals.words().list()[pick % 20]
+    :number(pick) => "{pick % 1000}"
+  }
+}
+
+fn Marker.text(self) -> Text {
+  match self {
+    :in_brackets(label) => "({label.text()})"
+    :half_bracket(label) => "{label.text()})"
+    :dotted(first, second, more) => "{first}.{second}.{more.map(each => "{each}.").join("")}"
+  }
+}
+
+test "any list's marker starts a sentence, and isn't a word" (items: List<(Marker, Bool, Bool)>) {
+  var text = "You can if"
+  for (marker, is_indented, has_tab) in items {
+    text.add("\n{if is_indented { "  " } else { "" }}{marker.text()}")
+    text.add("{if has_tab { "\t" } else { " " }}you go\non")
+  }
+
+  expect lengths(text) == [3] + items.map(_ => 3)
+}
+
+test "what only looks like a list's marker is a word" {
+  word =
+    each("(A)", "(ab)", "(xxi)", "(iiii)", "(vv)", "(II)", "(2024)", "(a", "((a)", "1.2", "1.2)")
+  expect lengths("You can if\n{word} you go") == [6]
+  expect lengths(each("You can if (a) you go", "You can if\n(a)you go", "You can if\n(a)\nyou go"))
+    == [6]
+  expect lengths("You can if\n{each("a.", "2024.", ".1.", "(1.2.")} You go") == [4, 2]
+}
