@@ -14,7 +14,12 @@ fn classify(line: Str) -> Line {
 
   claim line.size > 0 or result is :blank
   claim if line.starts_with(">") { result is :block_quote }
-  claim if line.size > 0 and line[0].is_letter() { result is :prose }
+  claim if line.size > 0 and line[0].is_letter() {
+    result is :prose
+      or (result is :list_item(marker_size)
+        and 2 <= marker_size <= "xviii)".size
+        and line[marker_size - 1] == ')')
+  }
 
   // A heading's underline, or a rule across the page, ends a paragraph as an empty line does.
   if unicode.trim(line).trim_chars(rule_marks).is_empty() { return :blank }
@@ -42,8 +47,24 @@ const max_item_digits = 3
 
 fn is_list_marker(marker: Str) -> Bool {
   if marker is "-" | "*" | "+" | "•" { return true }
-  number = marker.strip_suffix(".") else marker.strip_suffix(")") else return false
-  1 <= number.size <= max_item_digits and number.bytes.all(byte => byte.is_digit())
+  if marker.strip_suffix(".") is some(number) {
+    return is_item_number(number) or (number.has('.') and number.split('.').all(is_number))
+  }
+
+  label = (marker.strip_suffix(")") else return false).trim_prefix("(")
+  is_item_number(label) or is_small_letter(label) or is_small_numeral(label)
+}
+
+fn is_number(word: Str) -> Bool { word.size > 0 and word.bytes.all(byte => byte.is_digit()) }
+
+fn is_item_number(word: Str) -> Bool { word.size <= max_item_digits and is_number(word) }
+
+fn is_small_letter(word: Str) -> Bool { word.bytes is ['a'..='z'] }
+
+// These are the Roman numerals up to xx that have more than one letter.
+fn is_small_numeral(word: Str) -> Bool {
+  word is "ii" | "iii" | "iv" | "vi" | "vii" | "viii" | "ix" | "xi" | "xii" | "xiii" | "xiv" | "xv"
+    | "xvi" | "xvii" | "xviii" | "xix" | "xx"
 }
 
 // Leaves out lists' markers, headings' numbers, and block quotes, which are exempt.
