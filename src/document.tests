@@ -173,3 +173,17 @@ test "each item of a lettered or numbered list is measured by itself" {
   expect lengths(draft) == [4, 11, 9, 7] and marks(draft) == ""
   expect lengths(built_in("1.2 million people claim.")) == [4]
 }
+
+test "each cell of a table is measured by itself" {
+  draft = built_in("""
+    | Your age | Weekly rate | How to claim |
+    |---|---|---|
+    | Under 25 and single | £71.70 | Online or by phone |
+    | 25 or over and single | £90.50 | Online or by post |
+    | In a couple | £142.25 | By phone only |
+    """)
+  expect lengths(draft) == [2, 2, 3, 4, 1, 4, 5, 1, 4, 3, 1, 3] and marks(draft) == ""
+
+  row = built_in("| prior | to | You obtain £5. It is paid weekly. |")
+  expect lengths(row) == [1, 1, 3, 4] and marks(row) == "obtain|is paid"
+}
