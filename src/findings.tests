@@ -200,7 +200,7 @@ test "markup never adds a sentence or a word, or joins two sentences" (
 
 const pieces: List<Text> = [
   "\n", "\n\n", "\n\n", " ", ". ", "\"", "- ", "> ", "# ", "purchase", "is sent", "e.g. ",
-  "a b c d e é ",
+  "a b c d e é ", "|", "\n| ", "\\", "(a) ",
 ]
 
 fn joined(picks: [u8]) -> Text {
@@ -264,4 +264,37 @@ test "what only looks like a list's marker is a word" {
   expect lengths(each("You can if (a) you go", "You can if\n(a)you go", "You can if\n(a)\nyou go"))
     == [6]
   expect lengths("You can if\n{each("a.", "2024.", ".1.", "(1.2.")} You go") == [4, 2]
+}
+
+table Cell | text: Str                | sentences: List<Size> | marked: Str {
+  empty    | ""                       | []                    | ""
+  dashes   | ":--:"                   | []                    | ""
+  words    | " in order "             | [2]                   | ""
+  tight    | "to"                     | [1]                   | ""
+  two      | " Purchase it. Go on é " | [2, 3]                | "jargon:Purchase|"
+  escaped  | ` yes \| no `            | [2]                   | ""
+  opening  | " “purchase "            | [1]                   | "jargon:purchase|"
+  closing  | " it is sent” "          | [3]                   | "passive:is sent|"
+  quoted   | " “purchase” it "        | [1]                   | ""
+}
+
+data Row { is_indented: Bool, cells: List<Cell>, is_closed: Bool, has_prose_below: Bool }
+
+test "each cell has just its own sentences and warnings, whatever is beside it" (rows: List<Row>) {
+  var text = "Pay a | b", expected: List<Size> = [3], marked = ""
+  for row in rows {
+    text.add(if row.is_indented { "\n  " } else { "\n" })
+    text.add("|{row.cells.map(each => each.text).join("|")}{if row.is_closed { "|" } else { "" }}")
+    for cell in row.cells {
+      expected.extend(cell.sentences)
+      marked.add(cell.marked)
+    }
+
+    if row.has_prose_below {
+      text.add("\nThen wait")
+      expected.push(2)
+    }
+  }
+
+  expect lengths(text) == expected and flagged(text) == marked.trim_suffix("|")
 }
