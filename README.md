@@ -39,7 +39,7 @@ If the terminal closes while there's unsaved work, that goes in guide.txt.rescue
 Each item says where its proof stops. The proofs are about calls that return, so they don't rule out a crash.
 
 - **The warnings are up to date.** After any edit or undo, a document has just the sentences and warnings that checking each of its paragraphs afresh would give. So the next five items hold for a whole text. That the warnings are listed in order and only once, and how they're drawn, are only tested.
-- **Paragraphs.** All of the prose, headings and list items are checked, and no line that starts with `>` is. Telling headings, list items, rules, blank lines and indented block quotes from prose is only tested.
+- **Paragraphs.** All of the prose, headings, list items and tables' cells are checked, and no line that starts with `>` is. A line that starts with `|` is split at just the bars that have no `\` in front. Telling headings, list items, rules, blank lines, and indented rows and block quotes from prose is only tested.
 - **Sentences.** Only spaces are left out of a paragraph's sentences. One that ends before its paragraph does ends at a stop, which is never a decimal point or the last stop of a listed abbreviation, however that's spaced. Any other single stop between a word and a plain space does end one, outside a quotation, unless it looks like an abbreviation's, as in "MS." when "Ms." is listed. What happens after an ellipsis or a closing mark, or before a line break, is only tested, and so is a stop in the middle of an abbreviation such as "op. cit.".
 - **Quotations.** No jargon or passive warning covers any part of a quotation that was found. All that's between a “ and its own ” is found, even with other quotations inside, unless it holds a straight `"`. Nothing is taken as quoted unless its paragraph has an opening mark before it and a closing mark after it. Which straight or single marks make a pair is a guess, and is only tested, on texts that are built from known quotations. A wrong guess hides the warnings between them.
 - **Long sentences.** A sentence's length is the number of its words that don't start in a quotation, and it's marked long just when that passes the limit. Words have no spaces, and leave out no letter or digit except in a link's target. Which punctuation joins two words into one, and what counts as a letter outside ASCII, are only tested.

@@ -1,11 +1,17 @@
-// Splits a text into paragraphs, headings and list items, as Markdown does. No sentence or
-// quotation runs from one into the next.
+// Splits a text into paragraphs, headings, list items and tables' cells, as Markdown does. No
+// sentence or quotation runs from one into the next.
 part proofs/paragraphs
 
 import unicode
 import ./span { Span }
 
-type Line = blank | block_quote | heading(marker_size: Size) | list_item(marker_size: Size) | prose
+type Line =
+  | blank
+  | block_quote
+  | heading(marker_size: Size)
+  | list_item(marker_size: Size)
+  | row
+  | prose
 
 fn classify(line: Str) -> Line {
   claim if result is :heading(marker_size) | :list_item(marker_size) {
@@ -14,6 +20,7 @@ fn classify(line: Str) -> Line {
 
   claim line.size > 0 or result is :blank
   claim if line.starts_with(">") { result is :block_quote }
+  claim if line.starts_with("|") { result is :row }
   claim if line.size > 0 and line[0].is_letter() {
     result is :prose
       or (result is :list_item(marker_size)
@@ -25,6 +32,7 @@ fn classify(line: Str) -> Line {
   if unicode.trim(line).trim_chars(rule_marks).is_empty() { return :blank }
   content = line.trim_start()
   if content.starts_with(">") { return :block_quote }
+  if content.starts_with("|") { return :row }
   (marker, some(rest)) = content.cut_in(blanks) else return :prose
   if marker.bytes.all(byte => byte == '#') {
     (number, some(title)) = rest.trim_start().cut_in(blanks) else return :heading(0)
@@ -74,7 +82,8 @@ pub fn find(text: Str) -> List<Span> {
     result.has(place) == is_paragraph(text, place.start, place.end)
   }
 
-  // No line of prose, heading or list item is left out, and nothing in a block quote is let in.
+  // No line of prose, heading, list item or cell is left out, and nothing in a block quote is let
+  // in.
   claim every at in 0..text.size {
     text[at] == '\n'
       or is_content(text, at) == any place in result { place.start <= at < place.end }
@@ -90,7 +99,7 @@ pub fn find(text: Str) -> List<Span> {
       text.is_boundary(place.start)
         and starts_paragraph(text, place.start)
         and is_unbroken(text, place.start, place.end)
-        and is_line_end(text, place.end)
+        and (is_line_end(text, place.end) or is_border(text, place.end))
         and (place.end == start - 1 or not carries_on(text, place.end))
     }
 
@@ -115,6 +124,7 @@ pub fn find(text: Str) -> List<Span> {
       :prose => found.push(Span { start, end })
       :heading(marker_size) | :list_item(marker_size) =>
         found.push(Span { start: start + marker_size, end })
+      :row => found.append(cells(text, Span { start, end }))
     }
 
     can_continue = kind is :prose | :list_item(_)
@@ -124,24 +134,73 @@ pub fn find(text: Str) -> List<Span> {
   found
 }
 
+// Returns each stretch of the row that's between its bars.
+fn cells(text: Str, row: Span) -> List<Span> {
+  require row.end <= text.size
+  claim span.are_in_order(result, row.end)
+  claim every cell in result { is_cell(text, row, cell) }
+  claim every at in row.start..row.end {
+    is_bar(text, at) or any cell in result { cell.start <= at < cell.end }
+  }
+
+  var found = List<Span>(), start = row.start
+  for at in row.start..row.end {
+    invariant row.start <= start <= at and (start == row.start or is_bar(text, start - 1))
+    invariant span.are_in_order(found, start)
+    invariant every between in start..at { not is_bar(text, between) }
+    invariant every cell in found { is_cell(text, row, cell) }
+    invariant every done in row.start..start {
+      is_bar(text, done) or any cell in found { cell.start <= done < cell.end }
+    }
+
+    if text[at] == '|' and (at == 0 or text[at - 1] != '\\') {
+      if start < at { found.push(Span { start, end: at }) }
+      start = at + 1
+    }
+  }
+
+  if start < row.end { found.push(Span { start, end: row.end }) }
+  found
+}
+
+spec fn is_cell(text: Str, row: Span, cell: Span) -> Bool {
+  row.start <= cell.start < cell.end <= row.end
+    and (cell.start == row.start or is_bar(text, cell.start - 1))
+    and (cell.end == row.end or is_bar(text, cell.end))
+    and every at in cell.start..cell.end { not is_bar(text, at) }
+}
+
+spec fn is_bar(text: Str, at: Int) -> Bool {
+  0 <= at < text.size and text[at] == '|' and not (at > 0 and text[at - 1] == '\\')
+}
+
+spec fn is_border(text: Str, at: Int) -> Bool { is_bar(text, at) and kind_at(text, at) is :row }
+
 // These define a paragraph by the lines in it and beside it, without reading from the top.
 pub spec fn is_paragraph(text: Str, start: Int, end: Int) -> Bool {
   0 <= start < end <= text.size
     and text.is_boundary(start)
     and starts_paragraph(text, start)
     and is_unbroken(text, start, end)
-    and is_line_end(text, end)
+    and (is_line_end(text, end) or is_border(text, end))
     and not carries_on(text, end)
 }
 
 spec fn starts_paragraph(text: Str, at: Int) -> Bool {
   0 <= at < text.size
-    and content_start(text, at) == at
-    and not carries_on(text, line_start(text, at) - 1)
+    and if is_border(text, at - 1) {
+      text[at] != '\n' and not is_border(text, at)
+    } else {
+      content_start(text, at) == at
+        and not is_border(text, at)
+        and not carries_on(text, line_start(text, at) - 1)
+    }
 }
 
 spec fn is_unbroken(text: Str, start: Int, end: Int) -> Bool {
-  every at in start..end { not is_line_end(text, at) or carries_on(text, at) }
+  every at in start..end {
+    (not is_line_end(text, at) or carries_on(text, at)) and not is_border(text, at)
+  }
 }
 
 // There's a line break here, and the paragraph goes on after it.
@@ -153,14 +212,14 @@ spec fn carries_on(text: Str, at: Int) -> Bool {
 }
 
 spec fn is_content(text: Str, at: Int) -> Bool {
-  content_start(text, at) is some(start) and start <= at
+  content_start(text, at) is some(start) and start <= at and not is_border(text, at)
 }
 
 // Where the text of the line at this offset starts, if it has any that's checked.
 spec fn content_start(text: Str, at: Int) -> Int? {
   match kind_at(text, at) {
     :blank | :block_quote => none
-    :prose => line_start(text, at)
+    :prose | :row => line_start(text, at)
     :heading(marker_size) | :list_item(marker_size) => line_start(text, at) + marker_size
   }
 }

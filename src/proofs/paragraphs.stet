@@ -47,6 +47,7 @@ pub proof fn read_alone(text: Str, from: Size, to: Size, start: Int, end: Int) {
   }
 
   prove every at in from - 1..=to { carries_on(text, at) == carries_on(part, at - from) }
+  prove every at in from - 1..=to { is_border(text, at) == is_border(part, at - from) }
   prove starts_paragraph(text, start) == starts_paragraph(part, start - from)
   prove if is_paragraph(text, start, end) { end <= to }
 }
