@@ -10,7 +10,7 @@ import termios
 import time
 
 DISMISS, QUIT, SIMPLIFY, CUT, PASTE = "\x04", "\x11", "\x12", "\x18", "\x16"
-TEXT_END = "\x1b[1;5F"
+TEXT_END, LEFT, BACKSPACE = "\x1b[1;5F", "\x1b[D", "\x7f"
 
 
 def run_session(name, keys):
@@ -81,6 +81,20 @@ def check_a_large_text(name, copies, separator):
     assert ["Jargon", f"{copies * 3}", f"{copies * 3 - 1}", "-1"] in report
 
 
+def check_a_large_quotation(name, copies):
+    """Deletes the closing mark, types, and closes it again, with more typing inside it."""
+    paragraph = "“You must obtain a licence, which is issued by the council. " + "It is free. " * 13
+    text = "\n\n".join([paragraph] * copies)
+    typed = "You can obtain one online. "
+    write(name, f"{text}”")
+    seconds = run_session(name, f"{TEXT_END}{BACKSPACE}{typed}”{LEFT}{typed}{TEXT_END} Obtain it.")
+    print(f"{name}: {len(text.split()):,} words in {seconds:.2f} s")
+    assert contents(name) == f"{text}{typed}{typed}” Obtain it."
+    report = [line.split() for line in contents(f"{name}.report.txt").splitlines()]
+    assert ["Sentences", "0", "1", "+1"] in report and ["Jargon", "0", "1", "+1"] in report
+
+
 check_a_rewrite()
 check_a_large_text("manual.txt", 4000, "\n\n")
 check_a_large_text("one-line.txt", 400, " ")
+check_a_large_quotation("act.txt", 4000)
