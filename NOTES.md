@@ -12,7 +12,6 @@
 - **Does a dismissal cover a copy of its sentence?** We assume not. So cutting and pasting a sentence keeps its reasons, but pasting a copy and then deleting the original doesn't.
 - **Which sentence is it, when identical ones are moved outside the editor?** Each goes with its section or paragraph, if that has kept all of its words. Otherwise we go by their order, or take the latest one that was deleted. That can be the wrong twin: if its section and its paragraph are both moved and reworded, or if one is cut in another program and the other is deleted before the paste.
 - **Is a mark after "s" the end of a quotation, or an apostrophe?** In `Tick 'my parents' benefits' here` the marks can't show which. We take the shorter quotation, since an extra warning is better than a hidden one. But warnings are still hidden between the first mark and the last in `'benefits' and the parents', carers' consent`, and in `Budget '24 and claimants' rights`. The alternative is to exempt only double marks.
-- **Can a quotation run over several paragraphs?** We assume not, so only its last paragraph is exempt, unless its lines start with `>`.
 - **Is a file that's opened through a link the same document?** Its text is, but the review and the report go beside the link, with a first draft and reasons of their own. The alternative is to keep them beside the real file.
 - **Is it enough that a power cut during a save keeps the text and the first draft?** If it comes between the two writes, the old text is left without the reasons for any words that the save was changing. Keeping them would need both versions in the review file.
 
@@ -30,7 +29,9 @@
 - A line that starts with `|`, after any spaces, is a table's row, and each cell is checked as a paragraph of its own. `\|` doesn't end a cell.
 - A stop ends a sentence only before a space or the paragraph's end, and never in the middle of a quotation. After a closing mark or an ellipsis, a small letter carries the sentence on.
 - A space in an abbreviation stands for any spacing, such as a no-break space or an indented new line. Its apostrophe may be straight or curly.
-- A quotation is in double or single marks, straight or curly, and has to close in its paragraph. It may hold another, even in the same marks, or just a symbol, as '*' does. Lines that start with `>` are quotations too.
+- A quotation is in double or single marks, straight or curly, and has to be closed. It may hold another, even in the same marks, or just a symbol, as '*' does. Lines that start with `>` are quotations too.
+- A quotation in double marks that's open at a paragraph's end carries on if the next paragraph or list item starts with an opening double mark, and so on, provided that one of them closes it. If several are open, a closing mark ends the innermost. It can cross a rule, but not a block quote, and never runs into or out of a heading, even an underlined one, or a table. One in single marks has to close in its paragraph.
+- At a paragraph's end, a quotation that an inch mark could have closed counts as closed, so "box 5" is never carried on. But one that opened with “ is still open, unless a ” follows that inch mark in the paragraph.
 - A mark that could be a plural's apostrophe, as in parent(s)', or stand for feet or inches, closes a quotation only if no clearer one does. If there are several, it's the first, unless a later one in the same sentence has punctuation after it.
 - A hyphenated word, a number and a web address, even a short one such as gov.uk/pay, are each one word. A non-breaking hyphen matches a plain one. A list's marker, a heading's number such as "2.1." and a link's target aren't words.
 - A phrase matches whole words, whatever their capitals and spacing, but not across a mark for emphasis or a link. Other forms, such as a plural, have to be listed too. A replacement takes the phrase's first capital.

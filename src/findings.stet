@@ -2,6 +2,7 @@
 part proofs/findings, proofs/rechecking
 
 import ./change { Change }
+import ./long_quotes
 import ./paragraphs
 import ./passives
 import ./phrases
@@ -23,22 +24,32 @@ pub data Warning { kind: Kind, span: Span }
 // `length` counts the words that aren't quoted.
 pub data Sentence { span: Span, length: Size }
 
-// Both lists are in the order of the text.
-pub data Findings { sentences: List<Sentence> = [], warnings: List<Warning> = [] }
+// The lists are in the order of the text. `carried` flags each byte of a whole text that's in a
+// quotation of several paragraphs.
+pub data Findings {
+  sentences: List<Sentence> = [],
+  warnings: List<Warning> = [],
+  carried: List<Bool> = [],
+}
 
 pub fn check(text: Str, house: Style) -> Findings {
   claim result.describes(text, house)
+
+  carried = long_quotes.quoted_bytes(text)
+  Findings { ..check_stretch(text, carried, house), carried }
+}
+
+fn check_stretch(text: Str, carried: [Bool], house: Style) -> Findings {
+  require carried.size == text.size
+  claim result.has_paragraphs(text, carried, house)
 
   var found = Findings {}
   all = paragraphs.find(text)
   for done, place in all {
     invariant found.are_within(all[..done])
-    invariant every earlier in all[..done] {
-      check_paragraph(earlier.of(text), house) returns _
-        and found.has_just(check_paragraph(earlier.of(text), house), earlier)
-    }
+    invariant every earlier in all[..done] { found.has_paragraph(text, carried, house, earlier) }
 
-    found.add(check_paragraph(place.of(text), house), place.start)
+    found.add(check_paragraph(place.of(text), carried[place.start..place.end], house), place.start)
   }
 
   found
@@ -47,23 +58,40 @@ pub fn check(text: Str, house: Style) -> Findings {
 // These are just the findings of the text's paragraphs. proofs/findings.stet shows that they keep
 // the rules.
 pub spec fn Findings.describes(self, text: Str, house: Style) -> Bool {
-  (every each in @sentences { is_in_paragraph(text, each.span) })
+  long_quotes.quoted_bytes(text) returns _
+    and @carried == long_quotes.quoted_bytes(text)
+    and @has_paragraphs(text, @carried, house)
+}
+
+spec fn Findings.has_paragraphs(self, text: Str, carried: [Bool], house: Style) -> Bool {
+  carried.size == text.size
+    and (every each in @sentences { is_in_paragraph(text, each.span) })
     and (every each in @warnings { is_in_paragraph(text, each.span) })
     and every place: Span {
       if paragraphs.is_paragraph(text, place.start, place.end) {
-        check_paragraph(place.of(text), house) returns _
-          and @has_just(check_paragraph(place.of(text), house), place)
+        @has_paragraph(text, carried, house, place)
       }
     }
 }
 
-fn check_paragraph(text: Str, house: Style) -> Findings {
-  spec flags = quotes.quoted_bytes(text)
+// Adds a paragraph's own quotations to those that are `carried` into it or out of it.
+fn all_quoted(paragraph: Str, carried: [Bool]) -> List<Bool> {
+  claim result.size == paragraph.size
+  claim every at, is_quoted in result {
+    is_quoted == (quotes.quoted_bytes(paragraph)[at] or carried[at])
+  }
+
+  own = quotes.quoted_bytes(paragraph)
+  List.filled_by(paragraph.size, at => own[at] or carried[at])
+}
+
+fn check_paragraph(text: Str, carried: [Bool], house: Style) -> Findings {
+  spec flags = all_quoted(text, carried)
   spec places = sentences.find(text, flags, house.abbreviations)
 
   // A paragraph's findings are just those of its sentences.
   claim result.are_within(places) and result.fit_in(text.size)
-  claim quotes.quoted_bytes(text) returns _
+  claim all_quoted(text, carried) returns _
     and sentences.find(text, flags, house.abbreviations) returns _
   claim every place in places {
     check_sentence(place.of(text), flags[place.start..place.end], house) returns _
@@ -74,7 +102,7 @@ fn check_paragraph(text: Str, house: Style) -> Findings {
   }
 
   var found = Findings {}
-  quoted = quotes.quoted_bytes(text)
+  quoted = all_quoted(text, carried)
   all = sentences.find(text, quoted, house.abbreviations)
   for done, place in all {
     invariant found.are_within(all[..done])
@@ -92,50 +120,87 @@ fn check_paragraph(text: Str, house: Style) -> Findings {
   found
 }
 
-// Returns what `check` would for `text`, which has just had this change. Nothing reaches across an
-// empty line, so only the stretch between the nearest two is checked again.
+// Returns what `check` would for `text`, which has just had this change. Only a long quotation
+// reaches across an empty line. So it's enough to take the change, and whatever has gone into or
+// out of one of those, and check the stretch between the nearest two such lines again.
 pub fn Findings.after(self, change: Change, text: Str, house: Style) -> Findings {
   claim every before: Text {
     if @describes(before, house) and change.turns(before, text) { result.describes(text, house) }
   }
 
   changed = change.inserted_span()
-  start = empty_line_before(text, changed.start)
-  end = empty_line_after(text, changed.end)
+  carried = long_quotes.quoted_bytes(text)
+  start = empty_line_before(text, same_start(carried[..changed.start], @carried[..changed.start]))
+  end = empty_line_after(
+    text,
+    text.size - same_end(carried[changed.end..], @carried[change.removed.end..]),
+  )
   growth = changed.end - change.removed.end
 
-  var found = @starting_in(0, start)
-  found.add(check(text[start..end], house), start)
-  found.add(@starting_in(end - growth, Int.max_value()), growth)
+  middle = check_stretch(text[start..end], carried[start..end], house)
+  found = @spliced(middle, start, end, growth, carried)
   prove every before: Text {
     if @describes(before, house) and change.turns(before, text) { found.describes(text, house) }
   } by {
-    spec middle = check(text[start..end], house)
-    fits_its_text(self, before, house)
-    fits_its_text(middle, text[start..end], house)
-    prove found.copies(self, 0, start, 0)
-    prove found.copies(middle, 0, end - start, start)
-    prove found.copies(self, end - growth, before.size, growth)
-    prove found.fit_in(text.size)
-    carries_over(self, before, 0, start, found, text, 0, house)
-    carries_over(middle, text[start..end], 0, end - start, found, text, start, house)
-    carries_over(self, before, end - growth, before.size, found, text, growth, house)
-    three_parts(found, text, house, start, end)
+    prove share(before, 0, start, text, 0)
+      and share(before, end - growth, before.size, text, growth)
+    prove @carried[..start] == found.carried[..start]
+      and @carried[end - growth..] == found.carried[end..]
+    one_stretch_is_enough(self, before, middle, found, text, start, end, house)
   }
 
   found
 }
 
+// Puts `middle` from `start` to `end`, and moves what comes after that by `growth`.
+fn Findings.spliced(
+  self,
+  middle: Findings,
+  start: Size,
+  end: Size,
+  growth: Int,
+  take carried: List<Bool>,
+) -> Findings {
+  spec size = (old carried).size
+  claim result.carried == old carried
+  claim if start <= end <= size
+      and start <= end - growth <= size - growth
+      and @fit_in(size - growth)
+      and middle.fit_in(end - start) {
+    result.is_spliced(self, middle, start, end, growth)
+  }
+
+  var found = @starting_in(0, start)
+  found.add(middle, start)
+  found.add(@starting_in(end - growth, Int.max_value()), growth)
+  found.carried = carried
+  found
+}
+
+// These return how many flags the two lists have in common at that end, which is usually all.
+fn same_start(one: [Bool], other: [Bool]) -> Size {
+  claim result <= min(one.size, other.size) and one[..result] == other[..result]
+
+  if one == other { one.size } else { one.common_prefix(other).size }
+}
+
+fn same_end(one: [Bool], other: [Bool]) -> Size {
+  claim result <= min(one.size, other.size)
+    and one[one.size - result..] == other[other.size - result..]
+
+  if one == other { one.size } else { one.reversed().common_prefix(other.reversed()).size }
+}
+
 fn empty_line_before(text: Str, at: Size) -> Size {
   claim at <= text.size and (result == 0 or (result < at and paragraphs.is_break(text, result)))
 
-  if text[..at].cut_last_text("\n\n") is (before, some(_)) { before.size + 1 } else { 0 }
+  if text.bytes[..at].find_last_bytes("\n\n") is some(found) { found + 1 } else { 0 }
 }
 
 fn empty_line_after(text: Str, at: Size) -> Size {
   claim result == text.size or (at < result and paragraphs.is_break(text, result))
 
-  if text[at..].cut_text("\n\n") is (before, some(_)) { at + before.size + 1 } else { text.size }
+  if text.bytes[at..].find_bytes("\n\n") is some(found) { at + found + 1 } else { text.size }
 }
 
 fn Findings.starting_in(self, from: Int, to: Int) -> Findings {

@@ -1,5 +1,5 @@
 // Splits a text into paragraphs, headings, list items and tables' cells, as Markdown does. No
-// sentence or quotation runs from one into the next.
+// sentence runs from one into the next.
 part proofs/paragraphs
 
 import unicode
@@ -132,6 +132,30 @@ pub fn find(text: Str) -> List<Span> {
   }
 
   found
+}
+
+// Says whether a paragraph and the next are both prose or list items, with no block quote or table
+// between them.
+pub fn are_running_text(text: Str, place: Span, next: Span) -> Bool {
+  gap = text[place.end..next.start]
+  not gap.has('>')
+    and not gap.has('|')
+    and is_running_text(text, place)
+    and is_running_text(text, next)
+}
+
+fn is_running_text(text: Str, place: Span) -> Bool {
+  start = (text[..place.start].find_last('\n') else -1) + 1
+  match classify(text[start..].cut('\n').0) {
+    :list_item(_) => true
+    :prose => not is_underline(text[place.end..].trim_prefix("\n").cut('\n').0.trim())
+    else => false
+  }
+}
+
+// It makes a heading of the prose above it.
+fn is_underline(line: Str) -> Bool {
+  line.bytes is ['=' | '-', ..] and line.bytes.all(byte => byte == line[0])
 }
 
 // Returns each stretch of the row that's between its bars.

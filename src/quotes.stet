@@ -29,7 +29,7 @@ pub fn quoted_bytes(paragraph: Str) -> List<Bool> {
   }
 
   var quoted = List.filled(paragraph.size, false)
-  all = quotations(paragraph, double_marks) + quotations(paragraph, single_marks)
+  all = quotations(paragraph, double_marks).found + quotations(paragraph, single_marks).found
   for done, quotation in all {
     invariant every at in 0..paragraph.size {
       quoted[at] == any each in all[..done] { each.start <= at < each.end }
@@ -41,36 +41,74 @@ pub fn quoted_bytes(paragraph: Str) -> List<Bool> {
   quoted
 }
 
+pub fn starts_with_opening(paragraph: Str) -> Bool {
+  at = first_mark_at(paragraph)
+  char_at(paragraph, at) is some(mark)
+    and mark is '"' | '“'
+    and role(mark, "", paragraph[at + mark.utf8_size()..], is_inside: false) is :opens
+      | :opens_symbol(_)
+}
+
+fn first_mark_at(paragraph: Str) -> Size { words.skip_while(paragraph, 0, char => char.is_space()) }
+
+// The `ends` of quotations that began before a paragraph, and the `starts` of those that it leaves
+// open. Both are in order.
+pub data Unpaired { ends: List<Size>, starts: List<Size> }
+
+// If the paragraph `is_carried_on`, its first mark stands for the one that opened the quotation.
+pub fn unpaired(paragraph: Str, is_carried_on: Bool) -> Unpaired {
+  claim every end in result.ends { double_closes_by(paragraph, end) }
+  claim every start in result.starts { double_opens_at(paragraph, start) }
+
+  all = quotations(paragraph, double_marks)
+  if not is_carried_on { return Unpaired { ends: [], starts: all.unclosed } }
+
+  first = first_mark_at(paragraph)
+  closed = all.found.filter(each => each.start == first and not all.unclosed.has(first))
+  Unpaired {
+    ends: closed.map(each => each.end) + all.unopened,
+    starts: all.unclosed.filter(start => start != first),
+  }
+}
+
 // An opening mark that's waiting for its closing one. The mark in 'your parents' home' may close
 // it, but only if no clearer one follows, so that's kept as `possible_end`.
 type Opened { start: Size, possible_end: Size? = none }
 
-// The result has any quotations that are inside others too.
-fn quotations(text: Str, marks: Marks) -> List<Span> {
+// `found` has any quotations that are inside others too. `unopened` has where each spare closing
+// mark ends, and `unclosed` where each spare opening one starts.
+type Quotations { found: List<Span>, unopened: List<Size>, unclosed: List<Size> }
+
+fn quotations(text: Str, marks: Marks) -> Quotations {
   require marks == double_marks or marks == single_marks
-  claim every each in result {
+  claim every each in result.found {
     opens_at(text, each.start, marks) and closes_by(text, each.end, marks)
   }
+
+  claim every end in result.unopened { closes_by(text, end, marks) }
+  claim every start in result.unclosed { opens_at(text, start, marks) }
 
   claim if marks == double_marks {
     every start in 0..text.size {
       every last in start..text.size {
         if is_curly_pair(text, start, last) {
-          any each in result { each.start == start and last < each.end }
+          any each in result.found { each.start == start and last < each.end }
         }
       }
     }
   }
 
-  var found = List<Span>(), opened = List<Opened>()
+  var found = List<Span>(), opened = List<Opened>(), unopened = List<Size>()
 
   // The indexes of those in `opened` that have no possible end, since a long paragraph may have
   // thousands that do.
   var endless = List<Size>()
 
   // Where the latest sentence or quotation began.
-  var latest_start = 0
-  for at in 0..text.size {
+  var latest_start = 0, from = 0
+  while from < text.size {
+    invariant text.is_boundary(from)
+    invariant every end in unopened { closes_by(text, end, marks) }
     invariant every each in found {
       opens_at(text, each.start, marks) and closes_by(text, each.end, marks)
     }
@@ -81,16 +119,16 @@ fn quotations(text: Str, marks: Marks) -> List<Span> {
     }
 
     invariant if marks == double_marks {
-      every start in 0..at {
-        depth(text, start, at) == 0
-          or (depth(text, start, at) <= opened.size
-            and opened[opened.size - depth(text, start, at)].start == start)
+      every start in 0..from {
+        depth(text, start, from) == 0
+          or (depth(text, start, from) <= opened.size
+            and opened[opened.size - depth(text, start, from)].start == start)
       }
     }
 
     invariant if marks == double_marks {
-      every start in 0..at {
-        every last in start..at {
+      every start in 0..from {
+        every last in start..from {
           if is_curly_pair(text, start, last) {
             any each in found { each.start == start and last < each.end }
           }
@@ -98,11 +136,14 @@ fn quotations(text: Str, marks: Marks) -> List<Span> {
       }
     }
 
-    if text[at].is_letter() or not text.is_boundary(at) { continue }
+    at = text.skip(from, plain_bytes)
+    proof depth_is_level(text, from, at)
     char = char_at(text, at) else break
+    from = at + char.utf8_size()
+    proof depth_is_level(text, at + 1, from)
     if char is '.' | '?' | '!' and is_space_at(text, at + 1) { latest_start = at + 1 }
     if char != marks.straight and char != marks.opening and char != marks.closing { continue }
-    end = at + char.utf8_size()
+    end = from
     played = role(char, text[..at], text[end..], is_inside: not endless.is_empty())
     match played {
       :not_a_mark => {}
@@ -128,12 +169,26 @@ fn quotations(text: Str, marks: Marks) -> List<Span> {
         } else {
           _ = endless.pop()
         }
+      } else if played is :closes {
+        unopened.push(end)
       }
     }
   }
 
-  found + opened.filter_map(each => Span { start: each.start, end: try each.possible_end })
+  found.append(opened.filter_map(each => Span { start: each.start, end: try each.possible_end }))
+
+  // A “ that has only an inch mark to close it may have its own ” in a later paragraph.
+  last_curly = text.find_last_bytes("”") else -1
+  opened.retain(each => match each.possible_end {
+    none => true
+    some(end) => text[each.start..].starts_with("“") and last_curly < end
+  })
+
+  Quotations { found, unopened, unclosed: opened.map(each => each.start) }
 }
+
+// The whole text is searched for long quotations at each key, so these are skipped in runs.
+const plain_bytes = ascii_set_where(byte => byte is not '.' | '?' | '!' | '"' | '\'')
 
 fn may_have_closed_by(opened: [Opened], at: Size) -> Bool {
   opened.last()?.possible_end is some(end) and end <= at
@@ -222,6 +277,18 @@ spec fn depth(text: Str, start: Int, at: Int) -> Int {
   }
 }
 
+// Nothing opens or closes in a stretch that has no double marks.
+proof fn depth_is_level(text: Str, from: Int, to: Int) {
+  require from <= to
+  require every at in from..to { char_starting(text, at) is not some('“' | '”' | '"') }
+  decreases to - from
+  claim every start in 0..to {
+    every at in from..=to { depth(text, start, at) == depth(text, start, from) }
+  }
+
+  if from < to { depth_is_level(text, from, to - 1) }
+}
+
 spec fn is_between(text: Str, at: Int, marks: Marks) -> Bool {
   (any start in 0..=at { opens_at(text, start, marks) })
     and any end in at + 1..=text.size { closes_by(text, end, marks) }
@@ -234,3 +301,7 @@ spec fn opens_at(text: Str, at: Int, marks: Marks) -> Bool {
 spec fn closes_by(text: Str, end: Int, marks: Marks) -> Bool {
   char_starting(text, end - 1) == marks.straight or char_starting(text, end - 3) == marks.closing
 }
+
+pub spec fn double_opens_at(text: Str, at: Int) -> Bool { opens_at(text, at, double_marks) }
+
+pub spec fn double_closes_by(text: Str, end: Int) -> Bool { closes_by(text, end, double_marks) }

@@ -8,7 +8,7 @@ pub data Excerpt { paragraph: Span, sentence: Span, wording: Text, quoted: List<
 pub spec fn Excerpt.is_from(self, text: Str, house: Style) -> Bool {
   if not paragraphs.is_paragraph(text, @paragraph.start, @paragraph.end) { return false }
   whole = @paragraph.of(text)
-  flags = quotes.quoted_bytes(whole)
+  flags = all_quoted(whole, long_quotes.quoted_bytes(text)[@paragraph.start..@paragraph.end])
   sentences.find(whole, flags, house.abbreviations).has(@sentence)
     and @sentence.end <= flags.size
     and @wording == @sentence.of(whole)
@@ -181,11 +181,12 @@ proof fn is_in_a_sentence_of(
   claim any at: Excerpt { at.is_from(text, house) and at.covers(warning.span) }
 
   spec whole = paragraph.of(text)
-  prove check_paragraph(whole, house) returns _
-  prove found.has_just(check_paragraph(whole, house), paragraph)
-  spec flags = quotes.quoted_bytes(whole)
+  spec carried = found.carried[paragraph.start..paragraph.end]
+  prove check_paragraph(whole, carried, house) returns _
+  prove found.has_just(check_paragraph(whole, carried, house), paragraph)
+  spec flags = all_quoted(whole, carried)
   spec places = sentences.find(whole, flags, house.abbreviations)
-  prove check_paragraph(whole, house).are_within(places)
+  prove check_paragraph(whole, carried, house).are_within(places)
   prove any sentence in places {
     paragraph.start + sentence.start
       <= warning.span.start
@@ -224,7 +225,11 @@ proof fn has_the_sentence(found: Findings, text: Str, house: Style, at: Excerpt)
     end: at.end(),
   })
 
-  spec inner = check_paragraph(at.paragraph.of(text), house)
+  spec inner = check_paragraph(
+    at.paragraph.of(text),
+    found.carried[at.paragraph.start..at.paragraph.end],
+    house,
+  )
   prove found.has_just(inner, at.paragraph)
   prove inner.has_just(check_sentence(at.wording, at.quoted, house), at.sentence)
 }

@@ -25,7 +25,67 @@ spec fn Findings.copies(self, source: Findings, from: Int, to: Int, shift: Int) 
     })
 }
 
-// This is `describes`, for what starts between two offsets.
+spec fn Findings.is_spliced(
+  self,
+  source: Findings,
+  middle: Findings,
+  start: Int,
+  end: Int,
+  growth: Int,
+) -> Bool {
+  @copies(source, 0, start, 0)
+    and @copies(middle, 0, end - start, start)
+    and @copies(source, end - growth, @carried.size - growth, growth)
+    and (every each in @sentences { each.span.start < @carried.size })
+    and every each in @warnings { each.span.start < @carried.size }
+}
+
+// The text and its long quotations are as they were, before `start` and from `end` on.
+proof fn one_stretch_is_enough(
+  source: Findings,
+  before: Str,
+  middle: Findings,
+  found: Findings,
+  text: Str,
+  start: Size,
+  end: Size,
+  house: Style,
+) {
+  spec growth = text.size - before.size
+
+  require start <= end <= text.size, found.carried.size == text.size
+  require paragraphs.is_break(text, start), paragraphs.is_break(text, end)
+  require source.has_paragraphs(before, source.carried, house)
+  require share(before, 0, start, text, 0), share(before, end - growth, before.size, text, growth)
+  require source.carried[..start] == found.carried[..start],
+    source.carried[end - growth..] == found.carried[end..]
+  require middle.has_paragraphs(text[start..end], found.carried[start..end], house)
+  require if source.fit_in(before.size) and middle.fit_in(end - start) {
+    found.is_spliced(source, middle, start, end, growth)
+  }
+
+  claim found.has_paragraphs(text, found.carried, house)
+
+  spec stretch = text[start..end]
+  spec flags = found.carried[start..end]
+  fits_its_text(source, before, source.carried, house)
+  fits_its_text(middle, stretch, flags, house)
+  carries_over(source, before, source.carried, 0, start, found, text, 0, house)
+  carries_over(middle, stretch, flags, 0, end - start, found, text, start, house)
+  carries_over(
+    source,
+    before,
+    source.carried,
+    end - growth,
+    before.size,
+    found,
+    text,
+    growth,
+    house,
+  )
+}
+
+// This is `has_paragraphs`, for what starts between two offsets.
 spec fn Findings.describes_between(self, text: Str, house: Style, from: Int, to: Int) -> Bool {
   (every each in @sentences {
     if from <= each.span.start < to { is_in_paragraph(text, each.span) }
@@ -35,28 +95,28 @@ spec fn Findings.describes_between(self, text: Str, house: Style, from: Int, to:
     })
     and every place: Span {
       if from <= place.start < to and paragraphs.is_paragraph(text, place.start, place.end) {
-        @has_paragraph(text, house, place)
+        @has_paragraph(text, @carried, house, place)
       }
     }
 }
 
-spec fn Findings.has_paragraph(self, text: Str, house: Style, place: Span) -> Bool {
+spec fn Findings.has_paragraph(
+  self,
+  text: Str,
+  carried: [Bool],
+  house: Style,
+  place: Span,
+) -> Bool {
   require paragraphs.is_paragraph(text, place.start, place.end)
 
-  check_paragraph(place.of(text), house) returns _
-    and @has_just(check_paragraph(place.of(text), house), place)
+  place.end <= carried.size
+    and check_paragraph(place.of(text), carried[place.start..place.end], house) returns _
+    and @has_just(check_paragraph(place.of(text), carried[place.start..place.end], house), place)
 }
 
-proof fn fits_its_text(found: Findings, text: Str, house: Style) {
-  require found.describes(text, house)
+proof fn fits_its_text(found: Findings, text: Str, carried: [Bool], house: Style) {
+  require found.has_paragraphs(text, carried, house)
   claim found.fit_in(text.size)
-}
-
-proof fn three_parts(found: Findings, text: Str, house: Style, start: Int, end: Int) {
-  require found.fit_in(text.size), found.describes_between(text, house, 0, start)
-  require found.describes_between(text, house, start, end),
-    found.describes_between(text, house, end, text.size)
-  claim found.describes(text, house)
 }
 
 // Two texts have the same stretch between breaks, though it's moved by `shift` in the second.
@@ -75,6 +135,7 @@ spec fn share(before: Str, from: Int, to: Int, text: Str, shift: Int) -> Bool {
 proof fn carries_over(
   source: Findings,
   before: Str,
+  carried: [Bool],
   from: Int,
   to: Int,
   found: Findings,
@@ -82,9 +143,11 @@ proof fn carries_over(
   shift: Int,
   house: Style,
 ) {
-  require source.describes(before, house),
+  require source.has_paragraphs(before, carried, house),
     share(before, from, to, text, shift),
     found.copies(source, from, to, shift)
+  require found.carried.size == text.size,
+    carried[from..to] == found.carried[from + shift..to + shift]
   claim found.describes_between(text, house, from + shift, to + shift)
 
   prove every each in source.sentences {
@@ -102,13 +165,14 @@ proof fn carries_over(
   prove every place: Span {
     if from + shift <= place.start < to + shift
         and paragraphs.is_paragraph(text, place.start, place.end) {
-      found.has_paragraph(text, house, place)
+      found.has_paragraph(text, found.carried, house, place)
     }
   } by {
     same_paragraph(before, from, to, text, shift, place.start - shift, place.end - shift)
     spec earlier = Span { start: place.start - shift, end: place.end - shift }
     prove earlier.of(before) == place.of(text)
-    prove source.has_paragraph(before, house, earlier)
+    prove carried[earlier.start..earlier.end] == found.carried[place.start..place.end]
+    prove source.has_paragraph(before, carried, house, earlier)
   }
 }
 
