@@ -21,7 +21,8 @@ pub type Dialog =
 
 pub data App {
   pad: Editor,
-  store: Store,
+  // It holds several copies of the text, and the screen's loop copies this state at each key.
+  store: Frozen<Store>,
   is_done: Bool = false,
   dialog: Dialog? = none,
   typed_reason: Text = "",
@@ -35,7 +36,7 @@ pub data App {
 }
 
 pub fn App.new(take store: Store, take draft: Document) -> App {
-  App { pad: Editor.new(draft), store }
+  App { pad: Editor.new(draft), store: Frozen.of(store) }
 }
 
 pub fn App.cursor_row(self, width: Width) -> Span {
@@ -95,10 +96,13 @@ pub fn App.quit(edit self) {
 // After a failure the editor stays open, so that the user can put it right and try again.
 pub fn App.save(edit self, then_quit: Bool = false, overwrites: Bool = false) {
   @dialog = none
+  var store = copy @store.value
   {
-    if overwrites { @store.accept_overwriting() }
-    @store.save(@pad.draft)
+    if overwrites { store.accept_overwriting() }
+    store.save(@pad.draft)
   } catch e {
+    // It may have written some of the files.
+    @store = Frozen.of(store)
     if e.reason is :changed {
       @dialog = :overwrite(then_quit)
     } else {
@@ -108,6 +112,7 @@ pub fn App.save(edit self, then_quit: Bool = false, overwrites: Bool = false) {
     return
   }
 
+  @store = Frozen.of(store)
   @notice = "Saved. The report is in {storage.report_path(@store.path).display()}"
   @is_done = then_quit
 }
