@@ -187,3 +187,9 @@ test "each cell of a table is measured by itself" {
   row = built_in("| prior | to | You obtain £5. It is paid weekly. |")
   expect lengths(row) == [1, 1, 3, 4] and marks(row) == "obtain|is paid"
 }
+
+test "a stop before a footnote's mark or a link's target ends its sentence" {
+  text = "You must pay.[^1] Then you can go. See [the guide.](/guide) Then go."
+  expect lengths(built_in(text)) == [3, 4, 3, 2]
+  expect lengths(built_in("Ask the Dept.[1] Then wait.")) == [5]
+}
