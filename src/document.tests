@@ -193,3 +193,11 @@ test "a stop before a footnote's mark or a link's target ends its sentence" {
   expect lengths(built_in(text)) == [3, 4, 3, 2]
   expect lengths(built_in("Ask the Dept.[1] Then wait.")) == [5]
 }
+
+test "adding or renumbering a footnote after its stop doesn't bring a long sentence back" {
+  sentence = long_sentence.replace("nine", each("nine", "gov.uk/pay"))
+  var draft = with_dismissed("{sentence} Go.", 0)
+  insert_before(edit draft, " Go", "[^1]")
+  rewrite(edit draft, "1", "2")
+  expect marks(draft) == "{sentence}[^2] (legal)"
+}

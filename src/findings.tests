@@ -403,3 +403,54 @@ test "a quotation that has closed at a number isn't carried on" {
   text = each("Tick \"box 5\"", "Say “tick \"box 5\" now”")
   expect flagged("{text} to purchase it.\n\n\"Go.\"") == "jargon:purchase"
 }
+
+table Tail | text: Str {
+  footnote | "[1]"
+  caret    | "[^12]"
+  longest  | "[^999]"
+  linked   | "[3](#note-3)"
+  target   | "](/guide)"
+  file     | "](https://example.org/form.pdf?a.)"
+  bracket  | ")"
+  bold     | "**"
+  closing  | "”"
+}
+
+table Ending   | text: Str     | is_abbreviation: Bool {
+  stop         | "pay."        | false
+  question     | "pay?"        | false
+  exclamation  | "pay!"        | false
+  number       | "3.5."        | false
+  address      | "gov.uk/pay." | false
+  abbreviation | "e.g."        | true
+}
+
+type Tails = List<Tail> where 1 <= it.size <= 3
+
+test "marks after a stop are never words, and end a sentence just as a closing bracket does" (
+  parts: List<(Ending, Tails, Bool)>,
+) {
+  var text = "Go", expected: List<Size> = [1]
+  for (ending, tails, is_small) in parts {
+    // A web address takes in all that touches it, up to a bracket.
+    marks = if ending is :address { "[1]" } else { tails.map(each => each.text).join("") }
+    text.add(" {ending.text}{marks} {if is_small { "then" } else { "Then" }}")
+    expected[expected.size - 1] += 1
+    if not ending.is_abbreviation and not is_small { expected.push(0) }
+    expected[expected.size - 1] += 1
+  }
+
+  expect lengths(text) == expected
+}
+
+test "a link's target may have a title, or brackets of its own" {
+  target = each(`/guide "The guide"`, `/guide "Read it."`, "/form_(2)")
+  expect lengths("See [the guide.]({target}) Then go.").last() == 2
+  expect lengths("See [the guide.](/guide then. Go on) now.") == [4, 3]
+}
+
+test "other square brackets end nothing, and hold words" {
+  mark = each(".[1234]", ".[a]", ".[^a]", ".[1", ".[^^1]", "[1]", ",[^1]")
+  expect lengths("You pay{mark} Then go.") == [5]
+  expect lengths("You pay. [1] Then go.") == [2, 3]
+}
