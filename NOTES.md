@@ -7,7 +7,7 @@
 - **What is the "first draft"?** We take the text that the file held before this editor first saved it. If that was blank, it's the first text that was saved.
 - **What if a listed abbreviation really is last in its sentence,** as "etc." can be? The spec says never, so the sentence runs on to the next stop or the end of the paragraph. The second half then isn't a whole sentence, so moving it alone loses its reasons.
 - **How loosely should an abbreviation match?** We allow capitals, a digit in front, and each stop of "op. cit." by itself. So "if you have MS." runs on because "Ms." is listed, as "50p." would for "p." and "co-op." for "op. cit.". A stricter match would end sentences at "DR." and "5p.m.".
-- **Which layouts end a sentence?** Only headings, rules, list items and tables' cells. So "a." ends a sentence of its own. A wrapped line that starts with "12." is taken for a list item, and a stop before a footnote's mark or a link's target ends nothing.
+- **Which layouts end a sentence?** Only headings, rules, list items and tables' cells. So "a." ends a sentence of its own. A wrapped line that starts with "12." is taken for a list item.
 - **When is a sentence that another program has changed still the same one?** We say when over half of its words are. So "You must purchase a ticket" keeps the reason that was given for "You must purchase a licence". The alternative is to bring every such warning back.
 - **Does a dismissal cover a copy of its sentence?** We assume not. So cutting and pasting a sentence keeps its reasons, but pasting a copy and then deleting the original doesn't.
 - **Which sentence is it, when identical ones are moved outside the editor?** Each goes with its section or paragraph, if that has kept all of its words. Otherwise we go by their order, or take the latest one that was deleted. That can be the wrong twin: if its section and its paragraph are both moved and reworded, or if one is cut in another program and the other is deleted before the paste.
@@ -28,6 +28,7 @@
 - A list's marker starts its line, after any spaces, and has a space or tab after it. It's -, *, + or •; a number of up to three digits, as "1.", "1)" or "(1)"; a letter from a to z, or a small Roman numeral up to xx, as "a)" or "(a)"; or a paragraph's number with its last stop, as "1.2." or "1.2.3.".
 - A line that starts with `|`, after any spaces, is a table's row, and each cell is checked as a paragraph of its own. `\|` doesn't end a cell.
 - A stop ends a sentence only before a space or the paragraph's end, and never in the middle of a quotation. After a closing mark or an ellipsis, a small letter carries the sentence on.
+- A footnote's mark, `[1]` or `[^1]` with up to three digits, and a link's target in round brackets count as closing marks after a stop, alone or among others. Such a footnote's mark isn't a word, though one anywhere else is.
 - A space in an abbreviation stands for any spacing, such as a no-break space or an indented new line. Its apostrophe may be straight or curly.
 - A quotation is in double or single marks, straight or curly, and has to be closed. It may hold another, even in the same marks, or just a symbol, as '*' does. Lines that start with `>` are quotations too.
 - A quotation in double marks that's open at a paragraph's end carries on if the next paragraph or list item starts with an opening double mark, and so on, provided that one of them closes it. If several are open, a closing mark ends the innermost. It can cross a rule, but not a block quote, and never runs into or out of a heading, even an underlined one, or a table. One in single marks has to close in its paragraph.

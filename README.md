@@ -40,9 +40,9 @@ Each item says where its proof stops. The proofs are about calls that return, so
 
 - **The warnings are up to date.** After any edit or undo, a document has just the sentences and warnings that checking it afresh would give, even where a quotation runs over several paragraphs. So the next five items hold for a whole text. That the warnings are listed in order and only once, and how they're drawn, are only tested.
 - **Paragraphs.** All of the prose, headings, list items and tables' cells are checked, and no line that starts with `>` is. A line that starts with `|` is split at just the bars that have no `\` in front. Telling headings, list items, rules, blank lines, and indented rows and block quotes from prose is only tested.
-- **Sentences.** Only spaces are left out of a paragraph's sentences. One that ends before its paragraph does ends at a stop, which is never a decimal point or the last stop of a listed abbreviation, however that's spaced. Any other single stop between a word and a plain space does end one, outside a quotation, unless it looks like an abbreviation's, as in "MS." when "Ms." is listed. What happens after an ellipsis or a closing mark, or before a line break, is only tested, and so is a stop in the middle of an abbreviation such as "op. cit.".
+- **Sentences.** Only spaces are left out of a paragraph's sentences. One that ends before its paragraph does ends at a stop, which is never a decimal point or the last stop of a listed abbreviation, however that's spaced. Any other single stop between a word and a plain space does end one, outside a quotation, unless it looks like an abbreviation's, as in "MS." when "Ms." is listed. What happens after an ellipsis, a closing mark, a footnote's mark or a link's target, or before a line break, is only tested, and so is a stop in the middle of an abbreviation such as "op. cit.".
 - **Quotations.** No jargon or passive warning covers any part of a quotation that was found. Within a paragraph, all that's between a “ and its own ” is found, even with other quotations inside, unless it holds a straight `"`. Nothing is taken as quoted unless there's an opening mark before it and a closing mark after it, and single marks have to be in its own paragraph. Which paragraphs a quotation runs over, and which straight or single marks make a pair, are only tested, on texts that are built from known quotations. That pairing is a guess. A wrong guess hides the warnings between them.
-- **Long sentences.** A sentence's length is the number of its words that don't start in a quotation, and it's marked long just when that passes the limit. Words have no spaces, and leave out no letter or digit except in a link's target. Which punctuation joins two words into one, and what counts as a letter outside ASCII, are only tested.
+- **Long sentences.** A sentence's length is the number of its words that don't start in a quotation, and it's marked long just when that passes the limit. Words have no spaces, and leave out no letter or digit except in a link's target, or in a footnote's mark after a stop. Which punctuation joins two words into one, and what counts as a letter outside ASCII, are only tested.
 - **Phrases.** Wherever a sentence has a listed phrase's first word, and spells out the phrase from there in whole, unquoted words, a warning overlaps it for a listed phrase that's at least as long. Only listed phrases are marked as jargon, and no two such warnings overlap. Who wins a tie, and reading the house style file, are only tested.
 - **Moving a sentence.** If whole sentences are cut and pasted, each of their warnings that still flags the same words is dismissed afterwards just if it was before, and for the same reason. That holds whatever was done before the cut, and whatever is deleted between the cut and the paste. The one exception is a one-letter warning that's last in what's pasted, which could complete dismissed words after it. No edit alters the dismissals outside the text that it replaces, except to move one whose first letter is being retyped, and dismissing one warning doesn't affect another. Only tested are the keys and clipboard that ask for the cut and the paste, typing between the two, copies, undo, and recognising text that comes from outside the editor.
 - **Changing the words.** After an edit that leaves its first letter, a dismissed warning keeps its reason if it flags the same words, and comes back if it doesn't. Words are compared letter by letter, apart from capitals. Only tested are matching capitals outside ASCII, deleting the first letter, typing just after it, and what happens until the words are whole again.

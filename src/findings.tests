@@ -454,3 +454,7 @@ test "other square brackets end nothing, and hold words" {
   expect lengths("You pay{mark} Then go.") == [5]
   expect lengths("You pay. [1] Then go.") == [2, 3]
 }
+
+test "a stop in a link's target doesn't end the sentence that an abbreviation carries on" {
+  expect lengths("See [forms, e.g.](/guide?a.) Then go.") == [5]
+}

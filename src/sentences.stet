@@ -73,8 +73,9 @@ fn find_stops(text: Str, quoted: [Bool], abbreviations: [Text]) -> List<Size> {
   require quoted.size == text.size
 
   claim every stop in result { stop < text.size and text[stop] is '.' | '?' | '!' }
+  claim every stop in result { after_closers(text, stop) returns _ }
   claim every i in 0..result.size {
-    every j in 0..i { result[j] < result[i] }
+    every j in 0..i { after_closers(text, result[j]) <= result[i] }
   }
 
   // A decimal point never ends a sentence.
@@ -92,10 +93,18 @@ fn find_stops(text: Str, quoted: [Bool], abbreviations: [Text]) -> List<Size> {
     }
   }
 
-  var stops = List<Size>()
+  // A stop's closing marks may include a link's target, whose own stops end nothing.
+  var stops = List<Size>(), marks_end = 0
   for at in 0..text.size {
-    if text[at] is '.' | '?' | '!'
-        and is_break_after(text, quoted, at)
+    invariant every stop in stops {
+      stop < at and after_closers(text, stop) returns _ and after_closers(text, stop) <= marks_end
+    }
+
+    invariant every inside in at..marks_end { not is_spaced_stop(text.bytes, inside) }
+
+    if text[at] is not '.' | '?' | '!' or at < marks_end { continue }
+    marks_end = after_closers(text, at)
+    if is_break_after(text, quoted, at, marks_end)
         and not abbreviations.any(listed => ends_in_abbreviation(text, at + 1, listed)) {
       stops.push(at)
     }
@@ -104,8 +113,8 @@ fn find_stops(text: Str, quoted: [Bool], abbreviations: [Text]) -> List<Size> {
   stops
 }
 
-fn is_break_after(text: Str, quoted: [Bool], stop: Size) -> Bool {
-  end = after_closers(text, stop)
+// `end` is after the stop's closing marks.
+fn is_break_after(text: Str, quoted: [Bool], stop: Size, end: Size) -> Bool {
   next = char_at(text, end) else return true
   if not next.is_space() or quoted[end] { return false }
 
@@ -114,10 +123,54 @@ fn is_break_after(text: Str, quoted: [Bool], stop: Size) -> Bool {
   not (may_carry_on and next_is_lower_case(text, end))
 }
 
-// Returns the offset after a stop, and the quotation marks and brackets that follow it.
-fn after_closers(text: Str, stop: Size) -> Size { skip_while(text, stop + 1, is_closer) }
+// Returns the offset after a stop, and the quotation marks, brackets, footnotes' marks and links'
+// targets that follow it.
+fn after_closers(text: Str, stop: Size) -> Size {
+  claim stop < result <= text.size
+    and text.is_boundary(result)
+    and are_closing_marks(text, stop + 1, result)
+  claim every at in stop + 1..result { not is_spaced_stop(text.bytes, at) }
+  claim if text.get(stop + 1) is some(' ' | '0'..='9') { result == stop + 1 }
 
-fn is_closer(char: Char) -> Bool { char is '"' | '\'' | '”' | '’' | ')' | ']' | '*' | '_' }
+  var end = skip_while(text, stop + 1, words.is_closer)
+  while (words.footnote_size(text.bytes[end..]) else target_size(text.bytes, end)) is some(size) {
+    invariant stop < end <= text.size
+      and text.is_boundary(end)
+      and are_closing_marks(text, stop + 1, end)
+    invariant every at in stop + 1..end { not is_spaced_stop(text.bytes, at) }
+    invariant if text.get(stop + 1) is some(' ' | '0'..='9') { end == stop + 1 }
+
+    prove words.is_footnote(text.bytes, end, end + size) or is_target(text.bytes, end, end + size)
+    end = skip_while(text, end + size, words.is_closer)
+  }
+
+  end
+}
+
+// Returns none unless a link's target, in its brackets, starts here. It can't hold another link, or
+// the end of a sentence.
+fn target_size(text: [u8], start: Size) -> Size? {
+  claim if result is some(size) {
+    is_target(text, start, start + size)
+      and every at in start..start + size { not is_spaced_stop(text, at) }
+  }
+
+  if not text[start - 1..].starts_with("](") { return none }
+  var depth = 0
+  for at in start..text.size {
+    invariant every earlier in start..at { not is_spaced_stop(text, earlier) }
+
+    match text[at..] {
+      [']', '(', ..] | ['.' | '?' | '!', ' ', ..] => return none
+      [')', ..] if depth == 1 => return at + 1 - start
+      [')', ..] => depth -= 1
+      ['(', ..] => depth += 1
+      else => {}
+    }
+  }
+
+  none
+}
 
 fn after_spaces(text: Str, from: Size) -> Size { skip_while(text, from, char => char.is_space()) }
 
@@ -163,14 +216,30 @@ fn is_inside_word(text: Str, at: Size) -> Bool {
 
 // Only closing marks come between this stop and `end`.
 spec fn is_last_stop(text: Str, stop: Int, end: Int) -> Bool {
-  0 <= stop < text.size
-    and text[stop] is '.' | '?' | '!'
-    and all_between(
-      text,
-      stop + 1,
-      end,
-      char => char is '"' | '\'' | '”' | '’' | ')' | ']' | '*' | '_',
-    )
+  0 <= stop < text.size and text[stop] is '.' | '?' | '!' and are_closing_marks(text, stop + 1, end)
+}
+
+// A footnote's mark and a link's target count as closing marks.
+spec fn are_closing_marks(text: Str, from: Int, to: Int) -> Bool {
+  every at in from..to {
+    char_starting(text, at) is none | some('"' | '\'' | '”' | '’' | ')' | ']' | '*' | '_')
+      or any start in from..=at {
+        any end in at + 1..=to {
+          words.is_footnote(text.bytes, start, end) or is_target(text.bytes, start, end)
+        }
+      }
+  }
+}
+
+spec fn is_target(text: [u8], start: Int, end: Int) -> Bool {
+  0 < start < end <= text.size
+    and text[start - 1] == ']'
+    and text[start] == '('
+    and text[end - 1] == ')'
+}
+
+spec fn is_spaced_stop(text: [u8], at: Int) -> Bool {
+  0 <= at < text.size - 1 and text[at] is '.' | '?' | '!' and text[at + 1] == ' '
 }
 
 spec fn is_before_digit(text: [u8], at: Int) -> Bool {
@@ -178,10 +247,7 @@ spec fn is_before_digit(text: [u8], at: Int) -> Bool {
 }
 
 spec fn is_plain_stop(text: [u8], at: Int) -> Bool {
-  0 < at < text.size - 1
-    and text[at - 1] != '.'
-    and text[at] is '.' | '?' | '!'
-    and text[at + 1] == ' '
+  0 < at and is_spaced_stop(text, at) and text[at - 1] != '.'
 }
 
 spec fn is_abbreviation_stop(text: Str, stop: Int, abbreviations: [Text]) -> Bool {

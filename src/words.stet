@@ -133,7 +133,16 @@ fn word_end(text: Str, start: Size) -> Size {
   is_web_address = text[end..].starts_with("://")
     or text[start..end].starts_with("www.")
     or (text[end..].starts_with("/") and is_host(text[start..end]))
-  if is_web_address { address_end(text, end) } else { end }
+  if not is_web_address { return end }
+
+  // A footnote after its stop isn't part of it.
+  address = text[end..address_end(text, end)]
+  if address.find_bytes(".[") is some(stop)
+      and footnote_size(address.bytes[stop + 1..]) is not none {
+    return end + stop
+  }
+
+  end + address.size
 }
 
 // As "gov.uk" is, and "2.50" and "a.m" aren't.
@@ -146,8 +155,32 @@ fn address_end(text: Str, from: Size) -> Size {
   skip_while(text, from, char => not char.is_space() and char != ')')
 }
 
+pub fn is_closer(char: Char) -> Bool { char is '"' | '\'' | '”' | '’' | ')' | ']' | '*' | '_' }
+
+const digits = ascii_set("0123456789")
+const max_footnote_digits = 3
+
+// Returns none unless the text starts with a footnote's mark, such as [1] or [^1].
+pub fn footnote_size(text: [u8]) -> Size? {
+  claim every size: Int { (result == size) == is_footnote(text, 0, size) }
+
+  if not text.starts_with("[") { return none }
+  first = if text.starts_with("[^") { 2 } else { 1 }
+  end = text.skip(first, digits)
+  if 1 <= end - first <= max_footnote_digits and text.get(end) == ']' { end + 1 } else { none }
+}
+
+pub spec fn is_footnote(text: [u8], start: Int, end: Int) -> Bool {
+  if not (0 <= start and start + 3 <= end <= text.size) { return false }
+  first = if text[start + 1] == '^' { start + 2 } else { start + 1 }
+  text[start] == '['
+    and text[end - 1] == ']'
+    and 1 <= end - 1 - first <= 3
+    and every at in first..end - 1 { '0' <= text[at] <= '9' }
+}
+
 // "GOV.UK", "don't", "1,250.50" and a web address are each one word. The target of a Markdown link
-// isn't shown to readers, so it has none.
+// isn't shown to readers, so it has none, and nor has a footnote's mark after a stop.
 pub fn find(text: Str) -> List<Span> {
   claim span.are_in_order(result, text.size)
 
@@ -159,10 +192,10 @@ pub fn find(text: Str) -> List<Span> {
       and not is_word_char_at(text, word.end)
   }
 
-  // No letter or digit is left out, except in a link's target.
+  // No letter or digit is left out, except in a link's target or such a mark.
   claim every at in 0..text.size { is_accounted_for(text, at, result) }
 
-  var found = List<Span>(), at = 0
+  var found = List<Span>(), at = 0, is_after_stop = false
   while char_at(text, at) is some(char) {
     invariant 0 <= at <= text.size and span.are_in_order(found, at)
     invariant every word in found {
@@ -172,6 +205,7 @@ pub fn find(text: Str) -> List<Span> {
     }
 
     invariant every done in 0..at { is_accounted_for(text, done, found) }
+    invariant if is_after_stop { follows_stop(text, at) }
 
     if is_word_char(char) {
       end = word_end(text, at)
@@ -180,10 +214,15 @@ pub fn find(text: Str) -> List<Span> {
         end: skip_back_while(text, end, last => not is_word_char(last)),
       })
 
-      at = end
+      (at, is_after_stop) = (end, false)
     } else if text[at..].starts_with("](") {
       at = address_end(text, at)
+    } else if is_after_stop and footnote_size(text.bytes[at..]) is some(size) {
+      // Its last bracket may come before a link's target.
+      prove is_footnote(text.bytes, at, at + size)
+      at += size - 1
     } else {
+      is_after_stop = char is '.' | '?' | '!' or (is_after_stop and is_closer(char))
       at += char.utf8_size()
     }
   }
@@ -202,10 +241,20 @@ pub spec fn has_no_spaces(text: Str, from: Int, to: Int) -> Bool {
 spec fn is_accounted_for(text: Str, at: Int, found: [Span]) -> Bool {
   not is_word_char_at(text, at)
     or (any word in found { word.start <= at < word.end })
+    or (any start in 0..at {
+      follows_stop(text, start)
+        and any end in at + 1..=text.size { is_footnote(text.bytes, start, end) }
+    })
     or any link in 0..at {
       appears_at(text.bytes, "](", link)
         and all_between(text, link, at, char => not char.is_space() and char != ')')
     }
+}
+
+spec fn follows_stop(text: Str, at: Int) -> Bool {
+  any stop in 0..min(at, text.size) {
+    text[stop] is '.' | '?' | '!' and has_no_spaces(text, stop, at)
+  }
 }
 
 pub fn fold_char(char: Char) -> Char {
