@@ -50,3 +50,4 @@
 - A save keeps a byte-order mark. If any line ended in CR LF, they all do afterwards.
 - A new review file, report or rescued copy is no more readable to others than the text is, going by its mode and its group. An access control list isn't copied.
 - Ctrl-C copies if there's a selection, closes a dialog, and otherwise quits as Ctrl-Q does, asking first about unsaved work.
+- A review file from before lettered lists and footnotes were recognised keeps a long sentence's reason if only its marker or its footnotes have stopped being words. A sentence with those that had already been deleted isn't recognised if it's put back.

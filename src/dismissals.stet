@@ -13,7 +13,7 @@ part first_letters, proofs/dismissals
 import json { Json }
 import unicode
 import ./change { Change }
-import ./findings { Kind, Warning }
+import ./findings { Kind, Sentence, Warning }
 import ./pairing
 import ./passages { Identity, Passage }
 import ./span { Span }
@@ -98,6 +98,26 @@ pub fn Dismissals.are_inside(self, text: Str) -> Bool {
     and @set_aside.all(
       each => each.lifted.all(lifted => lifted.word <= each.sentence.key.count(" "))
     )
+}
+
+// An earlier version counted a list's marker such as "(a)", and a footnote's mark, among a long
+// sentence's words. This dismisses each such sentence again, by the words that it has now.
+pub fn Dismissals.leave_marks_out(edit self, text: Str, sentences: [Sentence]) {
+  for anchor, dismissal in copy @by_anchor {
+    if anchor.kind is not :long or not text.is_boundary(anchor.at) { continue }
+    index = sentences.partition_point(each => each.span.end <= anchor.at)
+    sentence = (sentences.get(index) else continue).span
+
+    // With a brace in place of its bracket, a footnote's mark is read as it was then.
+    earlier_key = words.key(text[anchor.at..sentence.end].replace("[", "\{"))
+    if earlier_key != dismissal.flagged.replace("[", "\{") { continue }
+
+    start = max(anchor.at, sentence.start)
+    first = words.find(text[start..sentence.end]).first() else continue
+    _ = @by_anchor.swap_remove(anchor)
+    flagged = Span { start: start + first.start, end: sentence.end }
+    @dismiss(Warning { kind: :long, span: flagged }, text, dismissal.reason)
+  }
 }
 
 fn anchor_of(warning: Warning) -> Anchor { Anchor { kind: warning.kind, at: warning.span.start } }

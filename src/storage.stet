@@ -12,7 +12,17 @@ import ./style { Style }
 
 // `text` is the version that the dismissals are anchored in. If FILE has been edited since, they're
 // carried over from that.
-data Review { first_draft: Text, text: Text, dismissals: Dismissals }
+data Review {
+  first_draft: Text,
+  text: Text,
+  dismissals: Dismissals,
+  // It's only true of files from before "(a)" and a footnote's mark stopped counting as words.
+  counts_marks_as_words: Bool = true,
+}
+
+fn Review.new(first_draft: Str, text: Str, take known: Dismissals) -> Review {
+  Review { first_draft, text, dismissals: known, counts_marks_as_words: false }
+}
 
 Review is Json { is_saved = true }
 
@@ -49,12 +59,13 @@ pub fn open(path: Path, house: Frozen<Style>) -> (Store, Document) {
   saved = if review_file.bytes is some(bytes) {
     read_review(bytes)
   } else {
-    Review { first_draft: text, text, dismissals: Dismissals.new() }
+    Review.new(text, text, Dismissals.new())
   }
 
   var draft = Document.new(saved.text, house, saved.dismissals)
+  if saved.counts_marks_as_words { draft.leave_marks_out_of_dismissals() }
   if text != saved.text { draft.replace_all(text) }
-  review = Review { first_draft: saved.first_draft, text, dismissals: draft.dismissals }
+  review = Review.new(saved.first_draft, text, draft.dismissals)
   readers = readers_of(path)
   (Store { path, review, encoding, readers, text_file, review_file }, draft)
 }
@@ -132,12 +143,7 @@ pub fn Store.save(edit self, draft: Document) {
   // Writing the text tests this again, but by then the review has been replaced.
   if file_changes.snapshot(@path).bytes != @text_file.bytes { fail io.error(@path, :changed) }
 
-  review = Review {
-    first_draft: @first_draft(draft),
-    text: draft.text,
-    dismissals: draft.dismissals,
-  }
-
+  review = Review.new(@first_draft(draft), draft.text, draft.dismissals)
   @readers = readers_of(@path) else @readers
   earlier = @review_file
   {

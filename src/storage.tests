@@ -333,3 +333,60 @@ test "a review whose first letter and rest are parted outside the text is refuse
   io.save("guide.txt.review.json", review.replace(`"rest": 2`, `"rest": 99`))
   expect opened() fails Damaged.review(_)
 }
+
+// Writes the files as they were before lettered lists and footnotes were recognised. The review
+// has one dismissal, of the long sentence that starts with this word.
+fn save_as_before(text: Str, first_word: Str, flagged: Str) {
+  at = text.find_bytes(first_word) else panic("the text has no {first_word}")
+  entry = `[{"kind": "long", "at": AT}, {"flagged": WORDS, "reason": "legal"}]`
+  review =
+    `{"first_draft": "", "text": TEXT, "dismissals": {"by_anchor": [ENTRY], "set_aside": []}}`
+  io.save("guide.txt", text)
+  io.save(
+    "guide.txt.review.json",
+    review
+      .replace("ENTRY", entry)
+      .replace("AT", "{at}")
+      .replace("WORDS", `"` + flagged + `"`)
+      .replace("TEXT", json.encode("{text}")),
+  )
+}
+
+const eight = "b c d e f g h i"
+
+test "an earlier version's review keeps a long sentence's reason, without its marker or footnote" {
+  (text, first_word, flagged) = each(
+    ("Go {eight}.", "Go", "go {eight}"),
+    ("Go {eight}.[^1]", "Go", "go {eight} 1"),
+    ("Go e.g.[1] {eight}.[2][3]", "Go", "go e.g 1 {eight} 2 3"),
+    ("Go {eight} gov.uk/pay.[1]", "Go", "go {eight} gov.uk/pay.[1"),
+    ("Wait.\n(ii) **Go** {eight}.", "ii", "ii go {eight}"),
+    ("| Wait. | Go {eight}. |", "Go", "go {eight}"),
+  )
+  save_as_before(text, first_word, flagged)
+  if each(true, false) { io.save("guide.txt", "Start.\n\n{text}") }
+  for _ in 0..2 {
+    var (store, draft) = opened()
+    expect draft.found.warnings.map(each => draft.reason(each) else "") == ["legal"]
+    expect not store.has_unsaved(draft)
+    store.save(draft)
+  }
+}
+
+test "an earlier version's reason doesn't go to part of what it flagged" {
+  (text, flagged) = each(
+    ("Go {eight}.[1] Then {eight}.", "go {eight} 1 then {eight}"),
+    ("Go {eight}\n(a) then {eight}", "go {eight} a then {eight}"),
+    ("| Go {eight} | Then {eight} |", "go {eight} then {eight}"),
+  )
+  save_as_before(text, "Go", flagged)
+  draft = opened().1
+  expect draft.open_count(:long) == 2
+}
+
+test "a warning that an edit has brought back isn't hidden again by reopening" {
+  io.save("guide.txt", "Go {eight} [1]")
+  dismiss_first()
+  revise(" [", ".[")
+  expect opened().1.open_count(:long) == 1
+}
