@@ -579,3 +579,25 @@ test "a quotation of several paragraphs is exempt for as long as it's closed" {
   pad.undo()
   expect pad.draft.found == exempt
 }
+
+fn Editor.move_to_end(edit self, part: Str) {
+  @select_first(part)
+  @cut()
+  @move_to(@draft.text.size)
+  @type_char(' ')
+  @paste()
+}
+
+test "a sentence beside an abbreviation keeps its reasons when it's moved" {
+  var pad = with_label("Bring forms etc. You obtain it. Next one.")
+  pad.move_to_end("You obtain it. ")
+  expect lengths(pad.draft) == [5, 3] and marks(pad.draft) == "obtain (Button label)"
+
+  var first = with_label("Submit forms etc. You wait. Next one.")
+  first.move_to_end("Submit forms etc. ")
+  expect marks(first.draft) == "Submit (Button label)"
+
+  var phrase = with_label("Bring forms etc. You obtain it. Next one")
+  phrase.move_to_end("obtain it")
+  expect marks(phrase.draft) == "obtain"
+}
