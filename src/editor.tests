@@ -601,3 +601,67 @@ test "a sentence beside an abbreviation keeps its reasons when it's moved" {
   phrase.move_to_end("obtain it")
   expect marks(phrase.draft) == "obtain"
 }
+
+// Those that end in an abbreviation run on into the next.
+table Clause | text: Str {
+  ends       | "You purchase it. "
+  runs_on    | "You purchase it e.g. "
+  bracketed  | "Purchase it (E.G.) "
+  footnote   | "It is sent, e.g.[1] "
+  comma      | "it is sent, e.g., "
+  divided    | "To purchase, e.g. to commence, it is sent.\n\n"
+}
+
+test "each part of a sentence takes its own reasons along, and a second paste has none" (
+  clauses: [Clause; 5],
+  moves: List<(Run, Few, Bool)>,
+) {
+  var model = Model { now: Version { sentences: clauses.map(each => Written { text: each.text }) } }
+  var pad = Editor.new(Document.new(clauses.map(each => each.text).join(""), test_style()))
+  for first in [0, 1, 3, 4] {
+    place = model.select(edit pad, Run { first, count: 1 })
+    model.now.sentences[place.start].reason = "reason {first}"
+    for warning in warnings_in(pad, pad.selection()) {
+      if warning.kind is not :long { pad.dismiss(warning, "reason {first}") }
+    }
+  }
+
+  for (run, to, is_pasted_twice) in moves.first_items(10) {
+    _ = model.select(edit pad, run)
+    if not pad.has_selection() { continue }
+    target = Move.paste_over(Run { first: to, count: 0 })
+    for move in [:cut(run), target, target].first_items(if is_pasted_twice { 3 } else { 2 }) {
+      model.perform(edit pad, move, "unused")
+    }
+
+    var start = 0
+    for clause in model.now.sentences {
+      place = Span { start, end: start + clause.text.size }
+      warnings = warnings_in(pad, place).filter(each => each.kind is not :long)
+      expect not warnings.is_empty()
+      expect warnings.all(each => (pad.draft.reason(each) else "") == clause.reason)
+      start = place.end
+    }
+  }
+}
+
+test "a copy of a part has its reasons only once the part has gone" {
+  var pad = with_label("Bring forms etc. You obtain it. Next one. ")
+  pad.select_first("You obtain it. ")
+  pad.copy_selection()
+  is_deleted = each(true, false)
+  if is_deleted { pad.insert("") }
+  pad.move_to(pad.draft.text.size)
+  pad.paste()
+  expect marks(pad.draft) == "obtain (Button label){if is_deleted { "" } else { "|obtain" }}"
+}
+
+test "a part doesn't take a long sentence's reason to another with the same words" {
+  rest = "c d e f g h i."
+  var pad = Editor.new(with_dismissed("A b e.g. {rest} {rest}", 0))
+  pad.select_first("A b e.g. ")
+  pad.cut()
+  pad.move_to("{rest} ".size)
+  pad.paste()
+  expect marks(pad.draft) == "A b e.g. {rest}"
+}
