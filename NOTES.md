@@ -5,7 +5,7 @@
 - **Do quoted words count towards a sentence's length?** We assume not, since quoted material is exempt. A sentence that's all quotation is left out of the report's figures.
 - **What are the "flagged words" of a long sentence?** We take all of its words, so changing any of them brings that warning back.
 - **What is the "first draft"?** We take the text that the file held before this editor first saved it. If that was blank, it's the first text that was saved.
-- **What if a listed abbreviation really is last in its sentence,** as "etc." can be? The spec says never, so the sentence runs on to the next stop or the end of the paragraph. The second half then isn't a whole sentence, so moving it alone loses its reasons.
+- **What if a listed abbreviation really is last in its sentence,** as "etc." can be? The spec says never, so the sentence runs on to the next stop or the end of the paragraph.
 - **How loosely should an abbreviation match?** We allow capitals, a digit in front, and each stop of "op. cit." by itself. So "if you have MS." runs on because "Ms." is listed, as "50p." would for "p." and "co-op." for "op. cit.". A stricter match would end sentences at "DR." and "5p.m.".
 - **Which layouts end a sentence?** Only headings, rules, list items and tables' cells. So "a." ends a sentence of its own. A wrapped line that starts with "12." is taken for a list item.
 - **When is a sentence that another program has changed still the same one?** We say when over half of its words are. So "You must purchase a ticket" keeps the reason that was given for "You must purchase a licence". The alternative is to bring every such warning back.
@@ -41,6 +41,7 @@
 - Changing only the capitals, spacing, punctuation or symbols of flagged words doesn't bring their warning back, and putting changed words right hides it again.
 - If the flagged words' first letter is deleted or typed over, and the rest stay, putting it back hides the warning again, whatever is typed in front. Deleting more of their start than that ends the dismissal, unless the whole sentence goes with it, or that's undone.
 - Ctrl-V brings only the reasons that the sentence had when it was cut or copied, and only if the original has left the text. What it's pasted over is deleted, and passes no reasons on.
+- Where a listed abbreviation divides a sentence, each part that's selected whole takes its jargon and passive reasons along through Ctrl-X or Ctrl-C and Ctrl-V, as a sentence does. A long sentence's reason goes only with all of it, and a part isn't recognised in text from outside the editor.
 - A deleted sentence's reasons are kept, even between sessions, and return if the same sentence is pasted from outside the editor, or put back by another program. Such text is known only by its words, so it's taken for the latest sentence with those words that was deleted. It has to be a whole sentence where it lands, and typing never brings a deleted sentence's reasons back.
 - If another program rewords a sentence, or text from outside the editor is pasted over it, it keeps its reasons only if one new sentence clearly matches it, with more than half of their words in common.
 - The report checks the first draft against today's house style, and counts dismissed warnings apart from open ones.

@@ -44,7 +44,7 @@ Each item says where its proof stops. The proofs are about calls that return, so
 - **Quotations.** No jargon or passive warning covers any part of a quotation that was found. Within a paragraph, all that's between a “ and its own ” is found, even with other quotations inside, unless it holds a straight `"`. Nothing is taken as quoted unless there's an opening mark before it and a closing mark after it, and single marks have to be in its own paragraph. Which paragraphs a quotation runs over, and which straight or single marks make a pair, are only tested, on texts that are built from known quotations. That pairing is a guess. A wrong guess hides the warnings between them.
 - **Long sentences.** A sentence's length is the number of its words that don't start in a quotation, and it's marked long just when that passes the limit. Words have no spaces, and leave out no letter or digit except in a link's target, or in a footnote's mark after a stop. Which punctuation joins two words into one, and what counts as a letter outside ASCII, are only tested.
 - **Phrases.** Wherever a sentence has a listed phrase's first word, and spells out the phrase from there in whole, unquoted words, a warning overlaps it for a listed phrase that's at least as long. Only listed phrases are marked as jargon, and no two such warnings overlap. Who wins a tie, and reading the house style file, are only tested.
-- **Moving a sentence.** If whole sentences are cut and pasted, each of their warnings that still flags the same words is dismissed afterwards just if it was before, and for the same reason. That holds whatever was done before the cut, and whatever is deleted between the cut and the paste. The one exception is a one-letter warning that's last in what's pasted, which could complete dismissed words after it. No edit alters the dismissals outside the text that it replaces, except to move one whose first letter is being retyped, and dismissing one warning doesn't affect another. Only tested are the keys and clipboard that ask for the cut and the paste, typing between the two, copies, undo, and recognising text that comes from outside the editor.
+- **Moving a sentence.** If whole sentences are cut and pasted, each of their warnings that still flags the same words is dismissed afterwards just if it was before, and for the same reason. That holds whatever was done before the cut, and whatever is deleted between the cut and the paste. The one exception is a one-letter warning that's last in what's pasted, which could complete dismissed words after it. Where an abbreviation divides a sentence, a part that's cut and pasted keeps its jargon and passive reasons, though finding the parts is only tested. No edit alters the dismissals outside the text that it replaces, except to move one whose first letter is being retyped, and dismissing one warning doesn't affect another. Only tested are the keys and clipboard that ask for the cut and the paste, typing between the two, copies, undo, and recognising text that comes from outside the editor.
 - **Changing the words.** After an edit that leaves its first letter, a dismissed warning keeps its reason if it flags the same words, and comes back if it doesn't. Words are compared letter by letter, apart from capitals. Only tested are matching capitals outside ASCII, deleting the first letter, typing just after it, and what happens until the words are whole again.
 - **Saving.** A save that succeeds has written the text, and before that the review file with the dismissals. It never alters a first draft that it has loaded or saved with any text, and replaces either file only through a check that it still holds what the editor last saw. Another program that writes in the instant after that check can still lose its change. The files' names, encoding and permissions, reading them back, and undoing a save that fails halfway are only tested.
 

@@ -7,7 +7,8 @@
 //
 // When a whole sentence is removed, its dismissals are set aside until it's put back somewhere.
 // Two sentences can have the same words, so the clipboard remembers whose dismissals are its own.
-// Text that comes from anywhere else can only be recognised by its words.
+// Text that comes from anywhere else can only be recognised by its words. The parts of a sentence
+// that an abbreviation divides are set aside too, but only the clipboard brings those back.
 part first_letters, proofs/dismissals
 
 import json { Json }
@@ -151,7 +152,7 @@ pub fn Dismissals.restore(edit self, warning: Warning) {
   _ = @by_anchor.swap_remove(anchor_of(warning))
 }
 
-// `sentences` are those that are wholly inside `place`.
+// `sentences` are those, and the parts of others, that are wholly inside `place`.
 pub fn Dismissals.clip(self, text: Str, place: Span, sentences: [Passage]) -> Clipping {
   proved require every each in sentences { each.is_inside(place.start, place.end) }
   claim result.is_from(self, text, place, sentences)
@@ -223,7 +224,9 @@ pub spec fn Clipping.is_from(
     and every sentence in sentences {
       every at in sentence.word_starts {
         every kind: Kind {
-          place.start <= at and @at(kind, at - place.start) == source.at(kind, at)
+          place.start <= at
+            and (not sentence.takes_reasons(kind)
+              or @at(kind, at - place.start) == source.at(kind, at))
         }
       }
     }
@@ -277,9 +280,15 @@ pub spec fn Dismissals.have_pasted(self, before: Dismissals, at: Size, clipping:
   }
 }
 
-// For any change but a cut or a paste. `removed` has the whole sentences that it takes out, and
-// `inserted` those that it adds.
-pub fn Dismissals.follow(edit self, change: Change, removed: [Passage], inserted: [Passage]) {
+// For any change but a cut or a paste. `removed` has the whole sentences that it takes out,
+// `parts` the parts of others, and `inserted` the whole sentences that it adds.
+pub fn Dismissals.follow(
+  edit self,
+  change: Change,
+  removed: [Passage],
+  parts: [Passage],
+  inserted: [Passage],
+) {
   proved require every each in inserted {
     each.is_inside(change.removed.start, change.removed.start + change.inserted.size)
   }
@@ -291,7 +300,7 @@ pub fn Dismissals.follow(edit self, change: Change, removed: [Passage], inserted
 
   lifted = removed.map(sentence => @lift(sentence))
   pairs = pairing.pair(removed, inserted, index => not lifted[index].is_empty())
-  @put_aside(@lift_all(passages.except(removed, Set.of(pairs.keys()))))
+  @put_aside(@lift_all(passages.except(removed, Set.of(pairs.keys())) + parts))
   @shift(change)
 
   for from, to in pairs {
@@ -347,7 +356,7 @@ fn Dismissals.lift(self, sentence: Passage) -> List<Lifted> {
   var lifted = List<Lifted>()
   for word, at in sentence.word_starts {
     for kind in Kind.all {
-      if @by_anchor.get(Anchor { kind, at }) is some(dismissal) {
+      if sentence.takes_reasons(kind) and @by_anchor.get(Anchor { kind, at }) is some(dismissal) {
         lifted.push(Lifted { kind, word, dismissal })
       }
     }
@@ -363,7 +372,9 @@ spec fn Dismissals.are_lifted(self, lifted: [Lifted], sentence: Passage) -> Bool
   })
     and every word, at in sentence.word_starts {
       every kind: Kind {
-        @at(kind, at) is none or any each in lifted { each.kind == kind and each.word == word }
+        @at(kind, at) is none
+          or not sentence.takes_reasons(kind)
+          or any each in lifted { each.kind == kind and each.word == word }
       }
     }
 }

@@ -4,7 +4,7 @@ part proofs/document
 import ./change { Change }
 import ./dismissals { Clipping, Dismissals, Reason }
 import ./findings { Excerpt, Findings, Kind, Sentence, Warning }
-import ./passages
+import ./passages { Passage }
 import ./span { Span }
 import ./style { Style }
 import ./words
@@ -31,30 +31,32 @@ pub fn Document.apply(edit self, change: Change) {
   claim if change.inserted.is_empty() { @dismissals.awaits_as_much_as(old @dismissals) }
 
   removed = passages.within(@text, @found.sentences, change.removed)
+  parts = passages.parts_within(@text, @found.sentences, change.removed, @house.value)
   inserted = passages.inserted_by(change, @text, @found, @house.value)
   loose = @dismissals.loose_at(@text, change.removed.end)
-  @dismissals.follow(change, removed, inserted)
+  @dismissals.follow(change, removed, parts, inserted)
   @change_text(change)
   @dismissals.rejoin(loose, change, @text)
 }
 
+// Returns the sentences, and the parts of sentences, that take their reasons along from `place`.
+fn Document.movable(self, place: Span) -> List<Passage> {
+  passages.within(@text, @found.sentences, place)
+    + passages.parts_within(@text, @found.sentences, place, @house.value)
+}
+
 pub fn Document.clip(self, place: Span) -> Clipping {
-  @dismissals.clip(@text, place, passages.within(@text, @found.sentences, place))
+  @dismissals.clip(@text, place, @movable(place))
 }
 
 pub fn Document.cut(edit self, place: Span) -> Clipping {
   claim Change.deletion(place).turns(old @text, @text)
   claim @has_followed(old self, Change.deletion(place)) and @dismissals.awaits(result)
-  claim result.is_from(
-    old @dismissals,
-    old @text,
-    place,
-    passages.within(old @text, old @found.sentences, place),
-  )
-  claim passages.within(old @text, old @found.sentences, place) returns _
+  claim result.is_from(old @dismissals, old @text, place, (old self).movable(place))
+  claim (old self).movable(place) returns _
 
   loose = @dismissals.loose_at(@text, place.end)
-  clipping = @dismissals.cut(@text, place, passages.within(@text, @found.sentences, place))
+  clipping = @dismissals.cut(@text, place, @movable(place))
   @change_text(Change.deletion(place))
   @dismissals.rejoin(loose, Change.deletion(place), @text)
   clipping

@@ -201,3 +201,10 @@ test "adding or renumbering a footnote after its stop doesn't bring a long sente
   rewrite(edit draft, "1", "2")
   expect marks(draft) == "{sentence}[^2] (legal)"
 }
+
+test "a deleted part's reason doesn't go to a sentence from outside that has its words" {
+  var draft = with_dismissed("End.\n\nAsk some, e.g. stakeholders.", 0)
+  rewrite(edit draft, "stakeholders", each("staff", "staff. Stakeholders"))
+  insert_before(edit draft, "End", "# Stakeholders\n\n")
+  expect draft.dismissed_count() == 0
+}

@@ -1,6 +1,7 @@
 // Recognises a sentence by its words, after it has been taken out of the text and put back.
 import ./change { Change }
-import ./findings { Findings, Sentence }
+import ./findings { Findings, Kind, Sentence }
+import ./sentences { parts }
 import ./span { Span }
 import ./style { Style }
 import ./words
@@ -12,8 +13,12 @@ const lowest_heading_rank = 6
 pub const paragraph_rank = 7
 const sentence_rank = 8
 
-// A sentence's words, as `words.key` spells them, and where each starts in the document.
-pub data Passage { key: Text, word_starts: List<Size>, rank: Rank }
+// A sentence's words, as `words.key` spells them, and where each starts in the document. If it
+// `is_part`, it's only what comes before or after an abbreviation in one.
+pub data Passage { key: Text, word_starts: List<Size>, rank: Rank, is_part: Bool = false }
+
+// A long sentence's reason is about all of its words.
+pub fn Passage.takes_reasons(self, kind: Kind) -> Bool { not @is_part or kind is not :long }
 
 pub fn Passage.words(self) -> List<Str> { @key.split(' ').list() }
 
@@ -22,11 +27,11 @@ pub spec fn Passage.is_inside(self, from: Int, to: Int) -> Bool {
 }
 
 // `repeat` tells identical sentences apart if they're moved together. It's 0 for the first.
-pub data Identity { key: Text, repeat: Size }
+pub data Identity { key: Text, repeat: Size, is_part: Bool = false }
 
 fn passage(sentence: Str, start: Size, rank: Rank) -> Passage {
   claim result.word_starts == words.find(sentence).map(word => start + word.start)
-  claim result.is_inside(start, start + sentence.size)
+  claim result.is_inside(start, start + sentence.size) and not result.is_part
 
   Passage {
     key: words.key(sentence),
@@ -47,7 +52,7 @@ fn rank_after(text: Str, gap: Span) -> Rank {
 
 // Returns the sentences that have all of their words inside `place`.
 pub fn within(text: Str, sentences: [Sentence], place: Span) -> List<Passage> {
-  claim every each in result { each.is_inside(place.start, place.end) }
+  claim every each in result { each.is_inside(place.start, place.end) and not each.is_part }
   claim every sentence in sentences {
     if place.start <= sentence.span.start < sentence.span.end <= place.end {
       any each in result {
@@ -66,6 +71,26 @@ pub fn within(text: Str, sentences: [Sentence], place: Span) -> List<Passage> {
     if spans.all(word => place.start <= word.start and word.end <= place.end) {
       gap = Span { start: sentences.get(index - 1)?.span.end else 0, end: sentence.span.start }
       found.push(passage(wording, sentence.span.start, rank_after(text, gap)))
+    }
+  }
+
+  found
+}
+
+// Returns the parts that are inside `place`, of any sentence that's only partly there.
+pub fn parts_within(text: Str, sentences: [Sentence], place: Span, house: Style) -> List<Passage> {
+  claim every each in result { each.is_inside(place.start, place.end) }
+
+  var found = List<Passage>()
+  if place.start == place.end { return found }
+  for sentence in sentences {
+    if not sentence.span.overlaps(place) { continue }
+    all = parts(sentence.span.of(text), house.abbreviations)
+      .map(part => part.shifted(sentence.span.start))
+    inside = all.filter(part => place.start <= part.start and part.end <= place.end)
+    if inside.size == all.size { continue }
+    for part in inside {
+      found.push(Passage { ..passage(part.of(text), part.start, sentence_rank), is_part: true })
     }
   }
 
@@ -106,10 +131,10 @@ pub fn except(sentences: [Passage], paired: Set<Size>) -> List<Passage> {
 pub fn identify(sentences: [Passage]) -> List<Identity> {
   claim result.size == sentences.size
 
-  var seen = Map<Text, Size>(), identities = List<Identity>()
+  var seen = Map<(Text, Bool), Size>(), identities = List<Identity>()
   for sentence in sentences {
-    edit count = seen.get_or_insert(sentence.key, 0)
-    identities.push(Identity { key: sentence.key, repeat: count })
+    edit count = seen.get_or_insert((sentence.key, sentence.is_part), 0)
+    identities.push(Identity { key: sentence.key, repeat: count, is_part: sentence.is_part })
     count += 1
   }
 

@@ -178,6 +178,18 @@ fn next_is_lower_case(text: Str, from: Size) -> Bool {
   char_at(text, after_spaces(text, from)) is some(next) and unicode.is_lower(next)
 }
 
+// Divides a sentence after each listed abbreviation. A part runs from its first word to its last.
+pub fn parts(sentence: Str, abbreviations: [Text]) -> List<Span> {
+  var found = List<Span>(), is_divided = true
+  for word in words.find(sentence) {
+    if is_divided { found.push(word) } else { found[found.size - 1].end = word.end }
+    is_divided = sentence[word.end..].starts_with(".")
+      and abbreviations.any(listed => ends_in_abbreviation(sentence, word.end + 1, listed))
+  }
+
+  found
+}
+
 fn ends_in_abbreviation(text: Str, end: Size, listed: Str) -> Bool {
   require text.is_boundary(end)
   claim result == ends_in(chars(text[..end]), chars(listed))

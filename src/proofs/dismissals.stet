@@ -47,8 +47,9 @@ pub proof fn pasted_byte(
   claim after.at(kind, to + at - place.start) == source.at(kind, at)
     or ((after.at(kind, to + at - place.start) is none
         or is_last_letter(text_after, to + at - place.start, to + place.end - place.start))
-      and (source.at(kind, at) is none
-        or not any sentence in sentences { sentence.word_starts.has(at) }))
+      and (source.at(kind, at) is none or not any sentence in sentences {
+        sentence.takes_reasons(kind) and sentence.word_starts.has(at)
+      }))
 
   spec anchor = Anchor { kind, at: at - place.start }
   prove after.at(anchor.kind, to + anchor.at) == clipping.at(anchor.kind, anchor.at)

@@ -48,24 +48,37 @@ pub fn after_move(draft: Document, place: Span, deleted: Span, to: Size) -> Docu
     }
   }
 
+  // Each word of a part that's found keeps its jargon and passive reasons.
+  claim every part in passages.parts_within(
+    draft.text, draft.found.sentences, place, draft.house.value,
+  ) {
+    every at in part.word_starts {
+      every kind: Kind {
+        kind is :long
+          or draft.dismissals.at(kind, at) is none
+          or result.dismissals.at(kind, to + at - place.start) == draft.dismissals.at(kind, at)
+      }
+    }
+  }
+
   var after = draft
   clipping = after.cut(place)
   after.apply(Change.deletion(deleted))
   spec before_paste = after.dismissals
   after.paste(to, clipping)
 
-  spec whole = passages.within(draft.text, draft.found.sentences, place)
+  spec movable = draft.movable(place)
   prove every at in place.start..place.end {
     every kind: Kind {
       after.dismissals.at(kind, to + at - place.start) == draft.dismissals.at(kind, at)
         or ((after.dismissals.at(kind, to + at - place.start) is none
             or dismissals.is_last_letter(after.text, to + at - place.start, end))
           and (draft.dismissals.at(kind, at) is none
-            or not any each in whole { each.word_starts.has(at) }))
+            or not any each in movable { each.takes_reasons(kind) and each.word_starts.has(at) }))
     }
   } by {
     dismissals.pasted_byte(
-      draft.dismissals, draft.text, place, whole, clipping, before_paste, to, after.dismissals,
+      draft.dismissals, draft.text, place, movable, clipping, before_paste, to, after.dismissals,
       after.text, kind, at,
     )
   }
