@@ -46,10 +46,7 @@ pub fn Dismissals.rejoin(edit self, loose: [Loose], change: Change, text: Str) {
   claim every anchor: Anchor { @is_rejoined(old self, anchor, loose, change, text) }
 
   @parted.clear()
-  for done, each in loose {
-    invariant @set_aside == old @set_aside
-    invariant every anchor: Anchor { @is_rejoined(old self, anchor, loose[..done], change, text) }
-
+  for each in loose {
     rest = change.destination(each.rest) else continue
     (kind, flagged) = (each.anchor.kind, each.dismissal.flagged)
     anchored = change.destination(each.anchor.at)

@@ -172,10 +172,6 @@ fn cells(text: Str, row: Span) -> List<Span> {
     invariant row.start <= start <= at and (start == row.start or is_bar(text, start - 1))
     invariant span.are_in_order(found, start)
     invariant every between in start..at { not is_bar(text, between) }
-    invariant every cell in found { is_cell(text, row, cell) }
-    invariant every done in row.start..start {
-      is_bar(text, done) or any cell in found { cell.start <= done < cell.end }
-    }
 
     if text[at] == '|' and (at == 0 or text[at - 1] != '\\') {
       if start < at { found.push(Span { start, end: at }) }

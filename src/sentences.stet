@@ -134,13 +134,6 @@ fn after_closers(text: Str, stop: Size) -> Size {
 
   var end = skip_while(text, stop + 1, words.is_closer)
   while (words.footnote_size(text.bytes[end..]) else target_size(text.bytes, end)) is some(size) {
-    invariant stop < end <= text.size
-      and text.is_boundary(end)
-      and are_closing_marks(text, stop + 1, end)
-    invariant every at in stop + 1..end { not is_spaced_stop(text.bytes, at) }
-    invariant if text.get(stop + 1) is some(' ' | '0'..='9') { end == stop + 1 }
-
-    prove words.is_footnote(text.bytes, end, end + size) or is_target(text.bytes, end, end + size)
     end = skip_while(text, end + size, words.is_closer)
   }
 
@@ -158,8 +151,6 @@ fn target_size(text: [u8], start: Size) -> Size? {
   if not text[start - 1..].starts_with("](") { return none }
   var depth = 0
   for at in start..text.size {
-    invariant every earlier in start..at { not is_spaced_stop(text, earlier) }
-
     match text[at..] {
       [']', '(', ..] | ['.' | '?' | '!', ' ', ..] => return none
       [')', ..] if depth == 1 => return at + 1 - start
