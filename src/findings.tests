@@ -458,3 +458,7 @@ test "other square brackets end nothing, and hold words" {
 test "a stop in a link's target doesn't end the sentence that an abbreviation carries on" {
   expect lengths("See [forms, e.g.](/guide?a.) Then go.") == [5]
 }
+
+test "a footnote after a bracket that closes on a web address's stop isn't a word" {
+  expect lengths("Pay (at gov.uk/pay.)[1] Then go.") == [3, 2]
+}

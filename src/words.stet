@@ -208,12 +208,9 @@ pub fn find(text: Str) -> List<Span> {
     invariant if is_after_stop { follows_stop(text, at) }
 
     if is_word_char(char) {
-      end = word_end(text, at)
-      found.push(Span {
-        start: at,
-        end: skip_back_while(text, end, last => not is_word_char(last)),
-      })
-
+      // A web address may have punctuation after it.
+      end = skip_back_while(text, word_end(text, at), last => not is_word_char(last))
+      found.push(Span { start: at, end })
       (at, is_after_stop) = (end, false)
     } else if text[at..].starts_with("](") {
       at = address_end(text, at)
