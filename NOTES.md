@@ -1,52 +1,51 @@
 # Notes
 
 ## Open questions about the spec
-- **What does "longest match" measure?** We count the phrase's characters, and a tie goes to the phrase that starts first. Only phrases compete, so a passive or a long sentence is still marked where it overlaps one.
-- **Do quoted words count towards a sentence's length?** We assume not, since quoted material is exempt. A sentence that's all quotation is left out of the report's figures.
-- **What are the "flagged words" of a long sentence?** We take all of its words, so changing any of them brings that warning back.
-- **What is the "first draft"?** We take the text that the file held before this editor first saved it. If that was blank, it's the first text that was saved.
-- **What if a listed abbreviation really is last in its sentence,** as "etc." can be? The spec says never, so the sentence runs on to the next stop or the end of the paragraph.
-- **How loosely should an abbreviation match?** We allow capitals, a digit in front, and each stop of "op. cit." by itself. So "if you have MS." runs on because "Ms." is listed, as "50p." would for "p." and "co-op." for "op. cit.". A stricter match would end sentences at "DR." and "5p.m.".
-- **Which layouts end a sentence?** Only headings, rules, list items and tables' cells. So "a." ends a sentence of its own. A wrapped line that starts with "12." is taken for a list item.
-- **When is a sentence that another program has changed still the same one?** We say when over half of its words are. So "You must purchase a ticket" keeps the reason that was given for "You must purchase a licence". The alternative is to bring every such warning back.
-- **Does a dismissal cover a copy of its sentence?** We assume not. So cutting and pasting a sentence keeps its reasons, but pasting a copy and then deleting the original doesn't.
-- **Which sentence is it, when identical ones are moved outside the editor?** Each goes with its section or paragraph, if that has kept all of its words. Otherwise we go by their order, or take the latest one that was deleted. That can be the wrong twin: if its section and its paragraph are both moved and reworded, or if one is cut in another program and the other is deleted before the paste.
-- **Is a mark after "s" the end of a quotation, or an apostrophe?** In `Tick 'my parents' benefits' here` the marks can't show which. We take the shorter quotation, since an extra warning is better than a hidden one. But warnings are still hidden between the first mark and the last in `'benefits' and the parents', carers' consent`, and in `Budget '24 and claimants' rights`. The alternative is to exempt only double marks.
-- **Is a file that's opened through a link the same document?** Its text is, but the review and the report go beside the link, with a first draft and reasons of their own. The alternative is to keep them beside the real file.
-- **Is it enough that a power cut during a save keeps the text and the first draft?** If it comes between the two writes, the old text is left without the reasons for any words that the save was changing. Keeping them would need both versions in the review file.
+- **Does a paragraph "start with" a quotation mark that comes after a mark for emphasis,** as in `*“It is…*`? We assume not, so only spaces or a list's marker may come first, and such a quotation is warned about until its last paragraph.
+- **Is `[the guide.][ref]` a link?** We only recognise a target in round brackets, so this stop ends nothing, unless the label is a number that looks like a footnote's.
 
 ## Rules that must always hold
 1. A listed abbreviation or a decimal point never ends my sentence.
-2. I'm never warned about words that I'm quoting.
+2. I'm never warned about words that I'm quoting, and a quotation that's never closed hides nothing.
 3. Where the house style's phrases overlap, I'm shown the longest.
-4. A warning that I dismissed stays dismissed, with my reason, wherever its sentence moves, and no other sentence's warning is hidden by it.
+4. A warning that I dismissed stays dismissed, with my reason, while its flagged words stay and wherever its sentence moves, and no other sentence's warning is hidden by it.
 5. If I change the flagged words, the warning comes back.
 6. Saving never loses my first draft, my text or someone else's changes to the file.
+7. After any edit, I see just the warnings that I'd see on saving and opening the text again.
 
 ## Other rules
 - A blank line, a Markdown heading, rule or list item ends a sentence. A single line break doesn't.
+- No other layout ends a sentence, apart from a table's cells. "a." isn't a list's marker, so it's a sentence of its own. A wrapped line that starts with a marker is taken for a list item.
 - A list's marker starts its line, after any spaces, and has a space or tab after it. It's -, *, + or •; a number of up to three digits, as "1.", "1)" or "(1)"; a letter from a to z, or a small Roman numeral up to xx, as "a)" or "(a)"; or a paragraph's number with its last stop, as "1.2." or "1.2.3.".
 - A line that starts with `|`, after any spaces, is a table's row, and each cell is checked as a paragraph of its own. `\|` doesn't end a cell.
 - A stop ends a sentence only before a space or the paragraph's end, and never in the middle of a quotation. After a closing mark or an ellipsis, a small letter carries the sentence on.
 - A footnote's mark, `[1]` or `[^1]` with up to three digits, and a link's target in round brackets count as closing marks after a stop, alone or among others. Such a footnote's mark isn't a word, though one anywhere else is.
+- A listed abbreviation ends no sentence even where it really is last, as "etc." can be. It also matches in capitals, after a digit, and at each stop of "op. cit." by itself.
 - A space in an abbreviation stands for any spacing, such as a no-break space or an indented new line. Its apostrophe may be straight or curly.
+- Quoted words don't count towards a sentence's length, and a sentence that's all quotation is left out of the report's figures.
 - A quotation is in double or single marks, straight or curly, and has to be closed. It may hold another, even in the same marks, or just a symbol, as '*' does. Lines that start with `>` are quotations too.
 - A quotation in double marks that's open at a paragraph's end carries on if the next paragraph or list item starts with an opening double mark, and so on, provided that one of them closes it. If several are open, a closing mark ends the innermost. It can cross a rule, but not a block quote, and never runs into or out of a heading, even an underlined one, or a table. One in single marks has to close in its paragraph.
 - At a paragraph's end, a quotation that an inch mark could have closed counts as closed, so "box 5" is never carried on. But one that opened with “ is still open, unless a ” follows that inch mark in the paragraph.
-- A mark that could be a plural's apostrophe, as in parent(s)', or stand for feet or inches, closes a quotation only if no clearer one does. If there are several, it's the first, unless a later one in the same sentence has punctuation after it.
+- A mark that could be a plural's apostrophe, as in parent(s)', or stand for feet or inches, closes a quotation only if no clearer one does. If there are several, it's the first, unless a later one in the same sentence has punctuation after it. So where the marks can't show which, as in `Tick 'my parents' benefits' here`, it's the shorter quotation.
 - A hyphenated word, a number and a web address, even a short one such as gov.uk/pay, are each one word. A non-breaking hyphen matches a plain one. A list's marker, a heading's number such as "2.1." and a link's target aren't words.
 - A phrase matches whole words, whatever their capitals and spacing, but not across a mark for emphasis or a link. Other forms, such as a plural, have to be listed too. A replacement takes the phrase's first capital.
+- The longest phrase is the one with most characters, and a tie goes to the one that starts first. Only phrases compete, so a passive or a long sentence is still marked where it overlaps one.
 - A house style file replaces the built-in one. If it sets no limit, that's 25 words. A mistake in it stops the editor from starting, and its line is named.
 - A reason can't be blank.
+- A long sentence's flagged words are all of its words.
 - Changing only the capitals, spacing, punctuation or symbols of flagged words doesn't bring their warning back, and putting changed words right hides it again.
 - If the flagged words' first letter is deleted or typed over, and the rest stay, putting it back hides the warning again, whatever is typed in front. Deleting more of their start than that ends the dismissal, unless the whole sentence goes with it, or that's undone.
-- Ctrl-V brings only the reasons that the sentence had when it was cut or copied, and only if the original has left the text. What it's pasted over is deleted, and passes no reasons on.
+- Ctrl-V brings only the reasons that the sentence had when it was cut or copied, and only if the original has left the text. What it's pasted over is deleted, and passes no reasons on. A dismissal doesn't cover a copy of its sentence, even if the original is deleted afterwards.
 - Where a listed abbreviation divides a sentence, each part that's selected whole takes its jargon and passive reasons along through Ctrl-X or Ctrl-C and Ctrl-V, as a sentence does. A long sentence's reason goes only with all of it, and a part isn't recognised in text from outside the editor.
 - A deleted sentence's reasons are kept, even between sessions, and return if the same sentence is pasted from outside the editor, or put back by another program. Such text is known only by its words, so it's taken for the latest sentence with those words that was deleted. It has to be a whole sentence where it lands, and typing never brings a deleted sentence's reasons back.
 - If another program rewords a sentence, or text from outside the editor is pasted over it, it keeps its reasons only if one new sentence clearly matches it, with more than half of their words in common.
+- Identical sentences that are moved outside the editor each go with their section or paragraph, if that has kept all of its words. Otherwise they go by their order, or the latest one that was deleted is taken.
+- The first draft is the text that the file held before this editor first saved it. If that was blank, it's the first text that was saved.
 - The report checks the first draft against today's house style, and counts dismissed warnings apart from open ones.
 - If another program has changed the text or the review file since it was opened, a save asks before it overwrites them.
 - A save that can't write the text puts the review file back as it was.
+- A power cut during a save keeps the text and the first draft, but needn't keep the reasons for words that the save was changing.
+- A file that's opened through a link has its review and report beside the link, with a first draft and reasons of their own.
 - A file that isn't UTF-8, or whose review file is damaged, is refused and left alone.
 - A save keeps a byte-order mark. If any line ended in CR LF, they all do afterwards.
 - A new review file, report or rescued copy is no more readable to others than the text is, going by its mode and its group. An access control list isn't copied.
