@@ -1,17 +1,18 @@
 # Notes
 
 ## Open questions about the spec
-- **Does a paragraph "start with" a quotation mark that comes after a mark for emphasis,** as in `*“It is…*`? We assume not, so only spaces or a list's marker may come first, and such a quotation is warned about until its last paragraph.
-- **Is `[the guide.][ref]` a link?** We only recognise a target in round brackets, so this stop ends nothing, unless the label is a number that looks like a footnote's.
+None.
 
 ## Rules that must always hold
 1. A listed abbreviation or a decimal point never ends my sentence.
-2. I'm never warned about words that I'm quoting, and a quotation that's never closed hides nothing.
-3. Where the house style's phrases overlap, I'm shown the longest.
+2. I'm never warned about words that I'm quoting, in any form, and a quotation that's never closed hides nothing.
+3. Where the house style's phrases overlap, in any form, I'm shown the longest.
 4. A warning that I dismissed stays dismissed, with my reason, while its flagged words stay and wherever its sentence moves, and no other sentence's warning is hidden by it.
 5. If I change the flagged words, the warning comes back.
 6. Saving never loses my first draft, my text or someone else's changes to the file.
 7. After any edit, I see just the warnings that I'd see on saving and opening the text again.
+8. I'm offered only words that the house style spells out, in a form that the flagged word has.
+9. A replacement changes only the flagged words and their article, and one undo restores the text and my reasons.
 
 ## Other rules
 - A blank line, a Markdown heading, rule or list item ends a sentence. A single line break doesn't.
@@ -19,21 +20,27 @@
 - A list's marker starts its line, after any spaces, and has a space or tab after it. It's -, *, + or •; a number of up to three digits, as "1.", "1)" or "(1)"; a letter from a to z, or a small Roman numeral up to xx, as "a)" or "(a)"; or a paragraph's number with its last stop, as "1.2." or "1.2.3.".
 - A line that starts with `|`, after any spaces, is a table's row, and each cell is checked as a paragraph of its own. `\|` doesn't end a cell.
 - A stop ends a sentence only before a space or the paragraph's end, and never in the middle of a quotation. After a closing mark or an ellipsis, a small letter carries the sentence on.
-- A footnote's mark, `[1]` or `[^1]` with up to three digits, and a link's target in round brackets count as closing marks after a stop, alone or among others. Such a footnote's mark isn't a word, though one anywhere else is.
+- A footnote's mark, `[1]` or `[^1]` with up to three digits, and a link's target in round brackets count as closing marks after a stop, alone or among others. Such a footnote's mark isn't a word, though one anywhere else is. `[text][ref]` isn't a link.
 - A listed abbreviation ends no sentence even where it really is last, as "etc." can be. It also matches in capitals, after a digit, and at each stop of "op. cit." by itself.
 - A space in an abbreviation stands for any spacing, such as a no-break space or an indented new line. Its apostrophe may be straight or curly.
 - Quoted words don't count towards a sentence's length, and a sentence that's all quotation is left out of the report's figures.
 - A quotation is in double or single marks, straight or curly, and has to be closed. It may hold another, even in the same marks, or just a symbol, as '*' does. Lines that start with `>` are quotations too.
-- A quotation in double marks that's open at a paragraph's end carries on if the next paragraph or list item starts with an opening double mark, and so on, provided that one of them closes it. If several are open, a closing mark ends the innermost. It can cross a rule, but not a block quote, and never runs into or out of a heading, even an underlined one, or a table. One in single marks has to close in its paragraph.
+- A quotation in double marks that's open at a paragraph's end carries on if the next paragraph or list item starts with an opening double mark, and so on, provided that one of them closes it. Only spaces or a list's marker may come before that mark, so `*“` carries nothing on. If several are open, a closing mark ends the innermost. It can cross a rule, but not a block quote, and never runs into or out of a heading, even an underlined one, or a table. One in single marks has to close in its paragraph.
 - At a paragraph's end, a quotation that an inch mark could have closed counts as closed, so "box 5" is never carried on. But one that opened with “ is still open, unless a ” follows that inch mark in the paragraph.
 - A mark that could be a plural's apostrophe, as in parent(s)', or stand for feet or inches, closes a quotation only if no clearer one does. If there are several, it's the first, unless a later one in the same sentence has punctuation after it. So where the marks can't show which, as in `Tick 'my parents' benefits' here`, it's the shorter quotation.
 - A hyphenated word, a number and a web address, even a short one such as gov.uk/pay, are each one word. A non-breaking hyphen matches a plain one. A list's marker, a heading's number such as "2.1." and a link's target aren't words.
-- A phrase matches whole words, whatever their capitals and spacing, but not across a mark for emphasis or a link. Other forms, such as a plural, have to be listed too. A replacement takes the phrase's first capital.
-- The longest phrase is the one with most characters, and a tie goes to the one that starts first. Only phrases compete, so a passive or a long sentence is still marked where it overlaps one.
+- A phrase matches whole words, whatever their capitals and spacing, but not across a mark for emphasis or a link.
+- A phrase whose first word is a listed verb's plain form is also marked with that word in each other form. A phrase that's listed outright wins over another's form with the same words, and between two such forms, the first phrase listed wins.
+- The longest phrase is the one with most characters in the form that's used, and a tie goes to the one that starts first. Only phrases compete, so a passive or a long sentence is still marked where it overlaps one.
+- Each suggestion's first word takes the flagged word's form. The plain form offers them all, and the others leave out any that doesn't start with a listed verb's plain form.
+- A word that could be several forms offers each different result once, in the suggestions' order and then the forms'. If it could be the participle and ends a likely passive, open or dismissed, it's only the participle. The panel, Ctrl-R and the report offer the same.
+- A replacement is all capitals if the flagged words have two or more letters, all capitals. Otherwise it takes their first capital.
+- Ctrl-R makes "a" or "an" fit, if it's just before the flagged words in their sentence, with only spacing between. A capital "A" counts only as the sentence's first word. The article keeps its first capital, and "A" becomes "AN" before a replacement that's put in capitals.
+- A line of `[verbs]` has four or five forms, each one word, and no plain form is listed twice. A line of `[articles]` has "a" or "an" and one start of a word, and no start is listed twice. Anything else there is a mistake.
 - A house style file replaces the built-in one. If it sets no limit, that's 25 words. A mistake in it stops the editor from starting, and its line is named.
 - A reason can't be blank.
 - A long sentence's flagged words are all of its words.
-- Changing only the capitals, spacing, punctuation or symbols of flagged words doesn't bring their warning back, and putting changed words right hides it again.
+- Changing only the capitals, spacing, punctuation or symbols of flagged words doesn't bring their warning back, but changing a verb's form does. Putting changed words right hides it again.
 - If the flagged words' first letter is deleted or typed over, and the rest stay, putting it back hides the warning again, whatever is typed in front. Deleting more of their start than that ends the dismissal, unless the whole sentence goes with it, or that's undone.
 - Ctrl-V brings only the reasons that the sentence had when it was cut or copied, and only if the original has left the text. What it's pasted over is deleted, and passes no reasons on. A dismissal doesn't cover a copy of its sentence, even if the original is deleted afterwards.
 - Where a listed abbreviation divides a sentence, each part that's selected whole takes its jargon and passive reasons along through Ctrl-X or Ctrl-C and Ctrl-V, as a sentence does. A long sentence's reason goes only with all of it, and a part isn't recognised in text from outside the editor.
