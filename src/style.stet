@@ -1,5 +1,6 @@
 // The house style, and the file that it's read from. house-style.txt shows the format.
 import unicode
+import ./verbs { Verbs }
 import ./words
 
 pub type WordLimit = Int where it >= 1
@@ -13,6 +14,7 @@ pub type Style {
   pub readonly abbreviations: List<Text> = [],
   pub readonly participles: Set<Text> = Set(),
   pub readonly not_passive: Set<Text> = Set(),
+  pub readonly verbs: Verbs = Verbs.new(),
   // These hold each phrase as `phrase_key` spells it.
   simpler_by_phrase: Map<Text, List<Text>> = Map(),
   phrases_by_first_word: Map<Text, List<Text>> = Map(),
@@ -32,18 +34,21 @@ table Section   | heading: Str {
   sentences     | "[sentences]"
   abbreviations | "[abbreviations]"
   phrases       | "[phrases]"
+  verbs         | "[verbs]"
   participles   | "[participles]"
   not_passive   | "[not passive]"
 }
 
 pub table Problem  | message: Str {
   no_section       | "expected a heading such as [phrases] before this line"
-  unknown_section  | "expected [sentences], [abbreviations], [phrases], [participles] or [not passive]"
+  unknown_section  | "expected [sentences], [abbreviations], [phrases], [verbs], [participles] or [not passive]"
   bad_limit        | "expected `max words = N`, where N is 1 or more"
   bad_abbreviation | "expected one abbreviation, such as e.g."
   bad_phrase       | "a phrase has to start with a letter or a digit"
   repeated_phrase  | "this phrase is already listed"
   blank_suggestion | "a suggestion can't be blank"
+  bad_verb         | "expected four or five forms of one word each, such as get, gets, getting, got"
+  repeated_verb    | "this verb is already listed"
   not_one_word     | "expected one word"
 }
 
@@ -82,6 +87,7 @@ fn Style.add(edit self, section: Section, line: Str) {
     :sentences => @max_words = parse_limit(line) else fail Problem.bad_limit
     :abbreviations => @add_abbreviation(line)
     :phrases => @add_phrase(line)
+    :verbs => @add_verb(line)
     :participles => _ = @participles.add(one_word(line))
     :not_passive => _ = @not_passive.add(one_word(line))
   }
@@ -94,10 +100,11 @@ fn parse_limit(line: Str) -> WordLimit? {
 }
 
 fn one_word(line: Str) -> Text {
-  word = words.fold(line)
-  if word.has(' ') or words.key(line) != word { fail Problem.not_one_word }
-  word
+  if not is_one_word(line) { fail Problem.not_one_word }
+  words.fold(line)
 }
+
+fn is_one_word(text: Str) -> Bool { words.find(text) is [only] and only.of(text) == text }
 
 fn Style.add_abbreviation(edit self, line: Str) {
   if line.has(',') or not starts_with_word(line) { fail Problem.bad_abbreviation }
@@ -127,6 +134,16 @@ fn Style.add_phrase(edit self, line: Str) {
 
   @simpler_by_phrase[phrase] = simpler
   @phrases_by_first_word.get_or_insert(first_word(phrase), []).push(phrase)
+}
+
+fn Style.add_verb(edit self, line: Str) {
+  forms = line.split(',').map(each => "{unicode.trim(each)}")
+  if not 4 <= forms.size <= 5 or not forms.all(form => is_one_word(form)) { fail Problem.bad_verb }
+
+  // If no participle is given, it's the past form.
+  if not @verbs.add([forms[0], forms[1], forms[2], forms[3], forms[forms.size - 1]]) {
+    fail Problem.repeated_verb
+  }
 }
 
 pub fn first_word(phrase: Str) -> Text { words.find(phrase)[0].of(phrase) }

@@ -1,3 +1,5 @@
+import ./verbs { Form }
+
 test "each section is read" {
   style = parse("""
     # A comment.
@@ -42,6 +44,13 @@ test "a mistake is reported with its line" {
     ("[abbreviations]\n.", Problem.bad_abbreviation),
     ("[phrases]\n= buy", Problem.bad_phrase),
     ("[phrases]\npurchase = buy |", Problem.blank_suggestion),
+    ("[verbs]\nget, gets, getting", Problem.bad_verb),
+    ("[verbs]\nget, gets, getting, got, gotten, gat", Problem.bad_verb),
+    ("[verbs]\nget, gets, getting, got,", Problem.bad_verb),
+    ("[verbs]\nget, , getting, got", Problem.bad_verb),
+    ("[verbs]\nget, gets, getting, got.", Problem.bad_verb),
+    ("[verbs]\nget gets getting got", Problem.bad_verb),
+    ("[verbs]\nfind out, finds out, finding out, found out", Problem.bad_verb),
     ("[not passive]\nfed up", Problem.not_one_word),
   )
   expect parse(text) fails BadLine(bad) and bad == BadLine { number: 2, problem }
@@ -52,6 +61,25 @@ test "a phrase can't be listed twice" {
     number: 3,
     problem: :repeated_phrase,
   }
+}
+
+test "a verb's participle is its past form, unless it's given" {
+  house = parse("[Verbs]\nget,gets , getting,\tgot\nbegin, begins, beginning, began, begun")
+  expect Form.all.filter_map(form => house.verbs.in_form("get", form))
+    == ["get", "gets", "getting", "got", "got"]
+  expect Form.all.filter_map(form => house.verbs.in_form("begin", form))
+    == ["begin", "begins", "beginning", "began", "begun"]
+}
+
+test "a plain form can't be listed twice, but it can be another verb's past" {
+  find = "[verbs]\nfind, finds, finding, found"
+  expect parse("{find}\nFind, finds, finding, finded") fails BadLine {
+    number: 3,
+    problem: :repeated_verb,
+  }
+
+  expect parse("{find}\nfound, founds, founding, founded").verbs.in_form("found", :past)
+    == "founded"
 }
 
 test "the built-in style is valid" { expect built_in().simpler_than("purchase") == ["buy"] }
