@@ -77,6 +77,39 @@ utilise = use
 whilst = while
 with regard to = about
 
+[verbs]
+# plain form, -s form, -ing form, past form, and then the past participle if that's different
+# A phrase that starts with one of these is marked in every form. In any form but the plain one,
+# a suggestion is offered only if it starts with one too.
+apply, applies, applying, applied
+ascertain, ascertains, ascertaining, ascertained
+assist, assists, assisting, assisted
+begin, begins, beginning, began, begun
+buy, buys, buying, bought
+cease, ceases, ceasing, ceased
+commence, commences, commencing, commenced
+end, ends, ending, ended
+endeavour, endeavours, endeavouring, endeavoured
+facilitate, facilitates, facilitating, facilitated
+find, finds, finding, found
+get, gets, getting, got
+help, helps, helping, helped
+live, lives, living, lived
+notify, notifies, notifying, notified
+obtain, obtains, obtaining, obtained
+purchase, purchases, purchasing, purchased
+reside, resides, residing, resided
+run, runs, running, ran, run
+send, sends, sending, sent
+start, starts, starting, started
+stop, stops, stopping, stopped
+submit, submits, submitting, submitted
+tell, tells, telling, told
+terminate, terminates, terminating, terminated
+try, tries, trying, tried
+use, uses, using, used
+utilise, utilises, utilising, utilised
+
 [participles]
 # The editor knows those that end in -ed, and the common irregular ones. Add any others here.
 foregone

@@ -1,4 +1,4 @@
-import ./helpers { built_in, insert_before, lengths, marks, rewrite, with_dismissed }
+import ./helpers { built_in, insert_before, lengths, marks, rewrite, styled, with_dismissed }
 
 const long_sentence = "One two three four five six seven eight nine."
 
@@ -207,4 +207,29 @@ test "a deleted part's reason doesn't go to a sentence from outside that has its
   rewrite(edit draft, "stakeholders", each("staff", "staff. Stakeholders"))
   insert_before(edit draft, "End", "# Stakeholders\n\n")
   expect draft.dismissed_count() == 0
+}
+
+const six_sentences = """
+  We are commencing checks. She submitted an application. He resides here and utilises it.
+  We ascertained the facts. A resident resubmitted it. It says “submitted”.
+  """
+
+test "a phrase is marked in each form of its verb, unless it's quoted" {
+  expect marks(built_in(six_sentences))
+    == "commencing|submitted an application|resides|utilises|ascertained"
+}
+
+test "a style with no verbs marks only what it lists" {
+  expect marks(styled("We submitted it. Submit it.", "[phrases]\nsubmit = send")) == "Submit"
+}
+
+test "a phrase is as long as the form that's used" {
+  phrases = "[phrases]\ncommence work = start\nwork placement = job"
+  verbs = "[verbs]\ncommence, commences, commencing, commenced\nstart, starts, starting, started"
+  (text, expected) = each(
+    ("commence work placement", "work placement"),
+    ("commencing work placement", "commencing work"),
+    ("commenced work placement", "commenced work"),
+  )
+  expect marks(styled(text, each("{phrases}\n{verbs}", "{verbs}\n{phrases}"))) == expected
 }

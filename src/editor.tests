@@ -665,3 +665,12 @@ test "a part doesn't take a long sentence's reason to another with the same word
   pad.paste()
   expect marks(pad.draft) == "A b e.g. {rest}"
 }
+
+test "changing a dismissed word's form brings its warning back, until it's put right" {
+  var pad = with_label("You submit it.")
+  pad.move_to("You submit".size)
+  pad.type_text("ted")
+  expect marks(pad.draft) == "submitted"
+  for _ in 0..3 { pad.delete_to(pad.previous_char()) }
+  expect marks(pad.draft) == "submit (Button label)"
+}

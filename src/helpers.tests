@@ -51,6 +51,10 @@ pub fn insert_before(edit draft: Document, part: Str, inserted: Str) {
 // Returns a document that has the built-in house style.
 pub fn built_in(text: Str) -> Document { Document.new(text, Frozen.of(style.built_in())) }
 
+pub fn styled(text: Str, style_file: Str) -> Document {
+  Document.new(text, Frozen.of(style.parse(style_file)))
+}
+
 // The lengths that the report gives, which leaves out a sentence that's all quotation.
 pub fn lengths(draft: Document) -> List<Size> {
   draft.found.sentences.map(each => each.length).filter(length => length > 0)

@@ -3,7 +3,7 @@ import ./span { Span }
 import ./style { Style }
 import ./words { all_between, char_starting, chars }
 
-// `length` counts the listed phrase's characters, so extra spaces in the text don't add to it.
+// `length` counts the characters of the phrase's form, so extra spaces in the text don't add to it.
 pub data Match { span: Span, length: Size }
 
 // Returns every match of whole words, including those that overlap.

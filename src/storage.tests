@@ -1,6 +1,8 @@
 import system { FakeDisk }
 import tasks
 import unix { Metadata }
+import ./editor { Editor }
+import ./style
 import ./helpers { marks, rewrite, test_style }
 
 with Fs, Disk, FileInfo, FileControl = FakeDisk.new()
@@ -389,4 +391,31 @@ test "a warning that an edit has brought back isn't hidden again by reopening" {
   dismiss_first()
   revise(" [", ".[")
   expect opened().1.open_count(:long) == 1
+}
+
+fn opened_with_verbs() -> (Store, Document) { open("guide.txt", Frozen.of(style.built_in())) }
+
+test "a passive and the form that ends it both keep their reasons through a move and a save" {
+  io.save("guide.txt", "You have been notified. Next one.")
+  var (store, draft) = opened_with_verbs()
+  var pad = Editor.new(draft)
+  pad.dismiss(pad.draft.found.warnings[0], "by post")
+  pad.dismiss(pad.draft.found.warnings[1], "legal")
+  pad.cut()
+  pad.move_to(pad.draft.text.size)
+  pad.type_char(' ')
+  pad.paste()
+  store.save(pad.draft)
+  for moved in [pad.draft, opened_with_verbs().1] {
+    expect moved.text == "Next one. You have been notified. "
+    expect marks(moved) == "been notified (by post)|notified (legal)"
+  }
+}
+
+test "a review from before verbs were listed keeps its reasons, and the new warnings are open" {
+  io.save("guide.txt", "It was submitted. Submit it.")
+  var (store, draft) = open("guide.txt", Frozen.of(style.parse("[phrases]\nsubmit = send")))
+  for warning in copy draft.found.warnings { draft.dismiss(warning, "legal") }
+  store.save(draft)
+  expect marks(opened_with_verbs().1) == "was submitted (legal)|submitted|Submit (legal)"
 }

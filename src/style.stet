@@ -1,12 +1,15 @@
 // The house style, and the file that it's read from. house-style.txt shows the format.
 import unicode
-import ./verbs { Verbs }
+import ./verbs { Form, Verbs }
 import ./words
 
 pub type WordLimit = Int where it >= 1
 
 const usual_limit = 25
 const built_in_file: [u8] = embed "../house-style.txt"
+
+// `listed` is the phrase as the style lists it, and `simpler` has its suggestions.
+data Entry { listed: Text, simpler: List<Text> }
 
 pub type Style {
   pub readonly max_words: WordLimit = usual_limit,
@@ -15,19 +18,19 @@ pub type Style {
   pub readonly participles: Set<Text> = Set(),
   pub readonly not_passive: Set<Text> = Set(),
   pub readonly verbs: Verbs = Verbs.new(),
-  // These hold each phrase as `phrase_key` spells it.
-  simpler_by_phrase: Map<Text, List<Text>> = Map(),
+  // These hold each phrase, in each of its forms, as `phrase_key` spells it.
+  entry_by_phrase: Map<Text, Entry> = Map(),
   phrases_by_first_word: Map<Text, List<Text>> = Map(),
 }
-  claim every phrase, _ in @simpler_by_phrase { phrase.size > 0 }
+  claim every phrase, _ in @entry_by_phrase { phrase.size > 0 }
 
   // The index has every phrase under its first word, and nothing else.
-  claim every phrase, _ in @simpler_by_phrase {
+  claim every phrase, _ in @entry_by_phrase {
     @phrases_by_first_word.get(first_word(phrase)) is some(listed) and listed.has(phrase)
   }
 
   claim every _, listed in @phrases_by_first_word {
-    every phrase in listed { @simpler_by_phrase.has(phrase) }
+    every phrase in listed { @entry_by_phrase.has(phrase) }
   }
 
 table Section   | heading: Str {
@@ -70,6 +73,8 @@ pub fn parse(text: Str) -> Style {
     }
   }
 
+  // The verbs may have come after their phrases.
+  style.add_forms()
   style
 }
 
@@ -122,7 +127,7 @@ fn Style.add_phrase(edit self, line: Str) {
   (wording, suggestions) = line.cut('=')
   phrase = phrase_key(wording)
   if not starts_with_word(phrase) { fail Problem.bad_phrase }
-  if @simpler_by_phrase.has(phrase) { fail Problem.repeated_phrase }
+  if @entry_by_phrase.has(phrase) { fail Problem.repeated_phrase }
 
   simpler = if suggestions is some(listed) {
     listed.split('|').map(each => words.on_one_line(each))
@@ -132,8 +137,29 @@ fn Style.add_phrase(edit self, line: Str) {
 
   if simpler.any(each => each.is_empty()) { fail Problem.blank_suggestion }
 
-  @simpler_by_phrase[phrase] = simpler
+  @mark(phrase, Entry { listed: phrase, simpler })
+}
+
+fn Style.mark(edit self, phrase: Str, take entry: Entry) {
+  require phrase.size > 0
+
+  @entry_by_phrase[phrase] = entry
   @phrases_by_first_word.get_or_insert(first_word(phrase), []).push(phrase)
+}
+
+// Words that are taken stay so, by a phrase that's listed outright or else by an earlier one's
+// form.
+fn Style.add_forms(edit self) {
+  for listed, entry in copy @entry_by_phrase {
+    for form in Form.all {
+      phrase = @phrase_in(listed, form) else continue
+      if not @entry_by_phrase.has(phrase) { @mark(phrase, entry) }
+    }
+  }
+}
+
+fn Style.phrase_in(self, listed: Str, form: Form) -> Text? {
+  words.fold(try @verbs.in_form(listed, form))
 }
 
 fn Style.add_verb(edit self, line: Str) {
@@ -154,7 +180,7 @@ fn starts_with_word(text: Str) -> Bool {
 
 fn phrase_key(wording: Str) -> Text { words.fold(words.on_one_line(wording)) }
 
-pub spec fn Style.phrases(self) -> [Text] { @simpler_by_phrase.keys() }
+pub spec fn Style.phrases(self) -> [Text] { @entry_by_phrase.keys() }
 
 // The word and the phrases are in lower case, and the phrases have single spaces.
 pub fn Style.phrases_starting_with(self, word: Str) -> [Text] {
@@ -165,5 +191,7 @@ pub fn Style.phrases_starting_with(self, word: Str) -> [Text] {
 }
 
 pub fn Style.simpler_than(self, wording: Str) -> List<Text> {
-  @simpler_by_phrase.get(phrase_key(wording)) else []
+  phrase = phrase_key(wording)
+  entry = @entry_by_phrase.get(phrase) else return []
+  if entry.listed == phrase { entry.simpler } else { [] }
 }
