@@ -108,7 +108,20 @@ pub fn Document.dismissed_count(self) -> Size {
 }
 
 pub fn Document.suggestions(self, warning: Warning) -> List<Text> {
-  if warning.kind is :jargon { @house.value.simpler_than(warning.span.of(@text)) } else { [] }
+  if warning.kind is not :jargon { return [] }
+  @house.value.simpler_than(warning.span.of(@text), ends_passive: @ends_passive(warning))
+}
+
+// Says whether the warning's first word is the last of a likely passive, open or dismissed.
+fn Document.ends_passive(self, warning: Warning) -> Bool {
+  start = warning.span.start
+  word_end = start + words.find(warning.span.of(@text))[0].end
+  sentence = @sentence_of(warning)
+
+  // The report asks this of every warning, so only those earlier in the sentence are searched.
+  from = @found.warnings.partition_point(each => each.span.start < sentence.span.start)
+  to = @found.warnings.partition_point(each => each.span.start < start)
+  @found.warnings[from..to].any(each => each.kind is :passive and each.span.end == word_end)
 }
 
 pub fn Document.dismiss(edit self, warning: Warning, reason: Reason) {
@@ -126,4 +139,8 @@ pub fn Document.sentence_at(self, at: Size) -> Sentence? {
   } else {
     none
   }
+}
+
+pub fn Document.sentence_of(self, warning: Warning) -> Sentence {
+  @sentence_at(warning.span.start) else panic("every warning is in a sentence")
 }

@@ -674,3 +674,17 @@ test "changing a dismissed word's form brings its warning back, until it's put r
   for _ in 0..3 { pad.delete_to(pad.previous_char()) }
   expect marks(pad.draft) == "submit (Button label)"
 }
+
+// Replaces the last warning's words with the suggestion at this index.
+fn Editor.choose(edit self, index: Size) {
+  warning = @draft.found.warnings.last() else panic("nothing is marked")
+  @use_phrase(warning, @draft.suggestions(warning)[index])
+}
+
+test "replacing the end of a dismissed passive opens it, until that's undone" {
+  var pad = with_label("You have been notified. Next one.")
+  pad.choose(0)
+  expect marks(pad.draft) == "been told"
+  pad.undo()
+  expect marks(pad.draft) == "been notified (Button label)|notified"
+}

@@ -55,6 +55,26 @@ pub fn styled(text: Str, style_file: Str) -> Document {
   Document.new(text, Frozen.of(style.parse(style_file)))
 }
 
+// It has a verb whose forms are alike, and a form that's listed outright.
+pub const odd_style = """
+  [phrases]
+  put forward = suggest | table
+  obtain = get
+  obtained = received
+  sixty-minute = hour-long
+  advantageous = useful
+  [verbs]
+  put, puts, putting, put
+  suggest, suggests, suggesting, suggested
+  obtain, obtains, obtaining, obtained
+  get, gets, getting, got
+  """
+
+pub const six_sentences = """
+  We are commencing checks. She submitted an application. He resides here and utilises it.
+  We ascertained the facts. A resident resubmitted it. It says “submitted”.
+  """
+
 // The lengths that the report gives, which leaves out a sentence that's all quotation.
 pub fn lengths(draft: Document) -> List<Size> {
   draft.found.sentences.map(each => each.length).filter(length => length > 0)

@@ -112,7 +112,7 @@ fn warning_list(draft: Document, is_open: Bool) -> Text {
 }
 
 fn describe(draft: Document, warning: Warning) -> Text {
-  sentence = draft.sentence_at(warning.span.start) else panic("every warning is in a sentence")
+  sentence = draft.sentence_of(warning)
   flagged = words.on_one_line(warning.span.of(draft.text))
   var entry = "{warning.kind.title}: “{flagged}”"
   if warning.kind is :long { entry.add(" ({sentence.length} words)") }

@@ -190,8 +190,12 @@ pub fn Style.phrases_starting_with(self, word: Str) -> [Text] {
   @phrases_by_first_word.get(word) else []
 }
 
-pub fn Style.simpler_than(self, wording: Str) -> List<Text> {
+// Returns the suggestions in each form that the wording could be. If its first word `ends_passive`
+// and could be the participle, that's its only form.
+pub fn Style.simpler_than(self, wording: Str, ends_passive: Bool = false) -> List<Text> {
   phrase = phrase_key(wording)
   entry = @entry_by_phrase.get(phrase) else return []
-  if entry.listed == phrase { entry.simpler } else { [] }
+  var forms = Form.all.filter(form => @phrase_in(entry.listed, form) == phrase)
+  if ends_passive and forms.has(:participle) { forms = [:participle] }
+  @verbs.in_forms(entry.simpler, forms)
 }

@@ -36,3 +36,15 @@ pub fn Verbs.in_form(self, phrase: Str, form: Form) -> Text? {
 
   "{phrase[..place.start]}{spelled}{phrase[place.end..]}"
 }
+
+// Returns each different result once, in the order of the phrases and then of the forms.
+pub fn Verbs.in_forms(self, phrases: [Text], forms: [Form]) -> List<Text> {
+  var found = List<Text>()
+  for phrase in phrases {
+    for form in forms {
+      if @in_form(phrase, form) is some(spelled) and not found.has(spelled) { found.push(spelled) }
+    }
+  }
+
+  found
+}

@@ -2,8 +2,9 @@
 import io
 import system { FakeDisk }
 import extra/tui { Frame }
-import ./helpers { test_style }
+import ./helpers { six_sentences, test_style }
 import ./storage
+import ./style
 
 with Fs, Disk, FileInfo, FileControl = FakeDisk.new()
 
@@ -22,6 +23,12 @@ fn Rig.new(text: Str, size: (Int, Int) = (80, 24)) -> Rig {
   io.save("guide.txt", text)
   (store, draft) = storage.open("guide.txt", test_style())
   Rig { state: App.new(store, draft), session: ui.Session.new(size) }
+}
+
+fn Rig.with_built_in_style(text: Str) -> Rig {
+  io.save("guide.txt", text)
+  (store, draft) = storage.open("guide.txt", Frozen.of(style.built_in()))
+  Rig { state: App.new(store, draft), session: ui.Session.new((80, 24)) }
 }
 
 fn Rig.press(edit self, typed: Str) -> Frame {
@@ -187,4 +194,23 @@ test "whatever keys are pressed, what's saved is what's opened next" (choices: L
   (_, reopened) = storage.open("guide.txt", test_style())
   draft = rig.state.pad.draft
   expect reopened.text == draft.text and helpers.marks(reopened) == helpers.marks(draft)
+}
+
+test "a verb's other forms are jargon on the screen, and in the report's first draft" {
+  var rig = Rig.with_built_in_style(six_sentences)
+  expect marked(rig.press(""), :jargon)
+    == "commencing|submitted an application|resides|utilises|ascertained"
+  _ = rig.press("\t{ctrl('r')}\r{"\t{ctrl('r')}".repeat(4)}{ctrl('s')}")
+  expect io.read_text("guide.txt") == """
+    We are starting checks. She applied. He lives here and uses it.
+    We found out the facts. A resident resubmitted it. It says “submitted”.
+    """
+  expect io.read_text("guide.txt.report.txt").contains("Jargon                      5    0      -5")
+}
+
+test "the panel, Ctrl-R and the report offer the same forms" {
+  var rig = Rig.with_built_in_style("Work was commenced in May.")
+  expect rig.screen_after("\t\t{ctrl('s')}").contains("“commenced”. Try “started” or “begun”.")
+  expect io.read_text("guide.txt.report.txt").contains("“commenced” (try: started, begun)")
+  expect rig.text_after("{ctrl('r')}{down}\r") == "Work was begun in May."
 }
