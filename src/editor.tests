@@ -688,3 +688,15 @@ test "replacing the end of a dismissed passive opens it, until that's undone" {
   pad.undo()
   expect marks(pad.draft) == "been notified (Button label)|notified"
 }
+
+test "a replacement is in capitals if the flagged words are" {
+  (text, expected) = each(
+    ("OBTAIN IT", "GET IT"),
+    ("Notifying us helps.", "Telling us helps."),
+    ("PRIOR TO May", "BEFORE May"),
+    ("Prior To May", "Before May"),
+  )
+  var pad = Editor.new(built_in(text))
+  pad.choose(0)
+  expect pad.draft.text == expected
+}

@@ -333,9 +333,15 @@ pub proof fn key_tells_words_apart(one: Str, other: Str) {
   }
 }
 
-// Returns `replacement` with a first capital if `original` has one. Phrases such as "FAQ" are often
-// all capitals, so the rest aren't copied.
+// One capital by itself may only be the start of a sentence, so it takes two letters.
+pub fn is_in_capitals(text: Str) -> Bool {
+  letters = text.char_list().filter(char => unicode.is_letter(char))
+  letters.size >= 2 and letters.all(letter => unicode.is_upper(letter))
+}
+
+// Returns `replacement` all in capitals if `original` is, or else with its first capital.
 pub fn with_capitals_of(original: Str, replacement: Str) -> Text {
+  if is_in_capitals(original) { return unicode.upper(replacement) }
   var rest = replacement
   first = rest.next_char() else return ""
   starts_with_capital = char_at(original, 0) is some(char) and unicode.is_upper(char)

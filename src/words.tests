@@ -101,3 +101,19 @@ test "any hyphen joins two words, and those that show are all the same letter" {
   expect listed("so {word}{hyphen} on") == "so|{word}|on"
   if hyphen != "\u{ad}" { expect key(word) == word.replace(hyphen, "-") }
 }
+
+test "a replacement is all capitals only for two or more letters that all are" {
+  (original, expected) = each(
+    ("OK", "CAFÉ FAQ"),
+    ("E.G.", "CAFÉ FAQ"),
+    ("ÉTÉ\n2027", "CAFÉ FAQ"),
+    ("X", "Café FAQ"),
+    ("P45", "Café FAQ"),
+    ("PRIOR to", "Café FAQ"),
+    ("FAQs", "Café FAQ"),
+    ("pRIOR TO", "café FAQ"),
+    ("24/7", "café FAQ"),
+    ("申請", "café FAQ"),
+  )
+  expect with_capitals_of(original, "café FAQ") == expected
+}
