@@ -110,6 +110,13 @@ try, tries, trying, tried
 use, uses, using, used
 utilise, utilises, utilising, utilised
 
+[articles]
+# Ctrl-R puts "an" before a, e, i, o or u, and otherwise "a". These are the exceptions, by how a
+# word starts. The longest start that matches wins.
+a use
+a using
+an hour
+
 [participles]
 # The editor knows those that end in -ed, and the common irregular ones. Add any others here.
 foregone

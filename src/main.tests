@@ -69,6 +69,22 @@ test "a file that can't be used is named, and left alone" with scenarios {
   })
 }
 
+test "a mistake in the verbs or the articles is named, and the editor doesn't start"
+    with scenarios {
+  scenarios.run(main, autostart: false, () => {
+    write_file(
+      "ours.txt",
+      each(
+        "[verbs]\nget, gets, getting",
+        "[verbs]\nfind out, finds out, finding out, found out",
+        "[articles]\nthe hour",
+      ),
+    )
+    result = run_command("-s ours.txt a.txt", has_terminal: true)
+    expect result.exit_code == 1 and (result.stdout + result.stderr).contains("ours.txt, line 2: ")
+  })
+}
+
 test "it says so if there's no terminal" with scenarios {
   scenarios.run(main, autostart: false, () => {
     write_file("guide.txt", "Apply online.")

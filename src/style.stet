@@ -1,5 +1,6 @@
 // The house style, and the file that it's read from. house-style.txt shows the format.
 import unicode
+import ./articles { Article, Articles }
 import ./verbs { Form, Verbs }
 import ./words
 
@@ -18,6 +19,7 @@ pub type Style {
   pub readonly participles: Set<Text> = Set(),
   pub readonly not_passive: Set<Text> = Set(),
   pub readonly verbs: Verbs = Verbs.new(),
+  pub readonly articles: Articles = Articles.new(),
   // These hold each phrase, in each of its forms, as `phrase_key` spells it.
   entry_by_phrase: Map<Text, Entry> = Map(),
   phrases_by_first_word: Map<Text, List<Text>> = Map(),
@@ -38,13 +40,14 @@ table Section   | heading: Str {
   abbreviations | "[abbreviations]"
   phrases       | "[phrases]"
   verbs         | "[verbs]"
+  articles      | "[articles]"
   participles   | "[participles]"
   not_passive   | "[not passive]"
 }
 
 pub table Problem  | message: Str {
   no_section       | "expected a heading such as [phrases] before this line"
-  unknown_section  | "expected [sentences], [abbreviations], [phrases], [verbs], [participles] or [not passive]"
+  unknown_section  | "expected [sentences], [abbreviations], [phrases], [verbs], [articles], [participles] or [not passive]"
   bad_limit        | "expected `max words = N`, where N is 1 or more"
   bad_abbreviation | "expected one abbreviation, such as e.g."
   bad_phrase       | "a phrase has to start with a letter or a digit"
@@ -52,6 +55,8 @@ pub table Problem  | message: Str {
   blank_suggestion | "a suggestion can't be blank"
   bad_verb         | "expected four or five forms of one word each, such as get, gets, getting, got"
   repeated_verb    | "this verb is already listed"
+  bad_article      | "expected `a` or `an` and then the start of a word, such as `an hour`"
+  repeated_start   | "this start is already listed"
   not_one_word     | "expected one word"
 }
 
@@ -93,6 +98,7 @@ fn Style.add(edit self, section: Section, line: Str) {
     :abbreviations => @add_abbreviation(line)
     :phrases => @add_phrase(line)
     :verbs => @add_verb(line)
+    :articles => @add_article(line)
     :participles => _ = @participles.add(one_word(line))
     :not_passive => _ = @not_passive.add(one_word(line))
   }
@@ -170,6 +176,15 @@ fn Style.add_verb(edit self, line: Str) {
   if not @verbs.add([forms[0], forms[1], forms[2], forms[3], forms[forms.size - 1]]) {
     fail Problem.repeated_verb
   }
+}
+
+fn Style.add_article(edit self, line: Str) {
+  [name, start] = unicode.words(line).list() else fail Problem.bad_article
+  article = Article.from_name(name.lower_ascii()) else fail Problem.bad_article
+
+  // A start needn't be a word by itself, as "one-" isn't, so long as a word can go on from it.
+  if not is_one_word("{start}0") { fail Problem.bad_article }
+  if not @articles.add(start, article) { fail Problem.repeated_start }
 }
 
 pub fn first_word(phrase: Str) -> Text { words.find(phrase)[0].of(phrase) }

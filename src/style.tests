@@ -51,6 +51,11 @@ test "a mistake is reported with its line" {
     ("[verbs]\nget, gets, getting, got.", Problem.bad_verb),
     ("[verbs]\nget gets getting got", Problem.bad_verb),
     ("[verbs]\nfind out, finds out, finding out, found out", Problem.bad_verb),
+    ("[articles]\nthe hour", Problem.bad_article),
+    ("[articles]\nan", Problem.bad_article),
+    ("[articles]\nan hour long", Problem.bad_article),
+    ("[articles]\nan hour,heir", Problem.bad_article),
+    ("[articles]\nan -", Problem.bad_article),
     ("[not passive]\nfed up", Problem.not_one_word),
   )
   expect parse(text) fails BadLine(bad) and bad == BadLine { number: 2, problem }
@@ -80,6 +85,13 @@ test "a plain form can't be listed twice, but it can be another verb's past" {
 
   expect parse("{find}\nfound, founds, founding, founded").verbs.in_form("found", :past)
     == "founded"
+}
+
+test "a start can't be listed twice, with either article" {
+  expect parse("[articles]\nan hour\n{each("a", "an")} HOUR") fails BadLine {
+    number: 3,
+    problem: :repeated_start,
+  }
 }
 
 test "the built-in style is valid" { expect built_in().simpler_than("purchase") == ["buy"] }
