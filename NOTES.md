@@ -35,7 +35,7 @@ None.
 - Each suggestion's first word takes the flagged word's form. The plain form offers them all, and the others leave out any that doesn't start with a listed verb's plain form.
 - A word that could be several forms offers each different result once, in the suggestions' order and then the forms'. If it could be the participle and ends a likely passive, open or dismissed, it's only the participle. The panel, Ctrl-R and the report offer the same.
 - A replacement is all capitals if the flagged words have two or more letters, all capitals. Otherwise it takes their first capital.
-- Ctrl-R makes "a" or "an" fit, if it's just before the flagged words in their sentence, with only spacing between. A capital "A" counts only as the sentence's first word. The article keeps its first capital, and "A" becomes "AN" before a replacement that's put in capitals.
+- Ctrl-R makes "a" or "an" fit, if it's just before the flagged words in their sentence, with only spacing between. A capital "A" counts only as the sentence's first word, and an "a" after a slash, as in "p/a", never does. The article keeps its first capital, and "A" becomes "AN" before a replacement that's put in capitals.
 - A line of `[verbs]` has four or five forms, each one word, and no plain form is listed twice. A line of `[articles]` has "a" or "an" and one start of a word, and no start is listed twice. Anything else there is a mistake.
 - A house style file replaces the built-in one. If it sets no limit, that's 25 words. A mistake in it stops the editor from starting, and its line is named.
 - A reason can't be blank.

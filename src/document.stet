@@ -1,6 +1,7 @@
 // A text, with its warnings and dismissals kept up to date as it changes.
 part proofs/document
 
+import ./articles
 import ./change { Change }
 import ./dismissals { Clipping, Dismissals, Reason }
 import ./findings { Excerpt, Findings, Kind, Sentence, Warning }
@@ -122,6 +123,20 @@ fn Document.ends_passive(self, warning: Warning) -> Bool {
   from = @found.warnings.partition_point(each => each.span.start < sentence.span.start)
   to = @found.warnings.partition_point(each => each.span.start < start)
   @found.warnings[from..to].any(each => each.kind is :passive and each.span.end == word_end)
+}
+
+// Returns the change that makes the article before the flagged words fit `simpler`, if it needs
+// one. It only adds or removes an "n", since a dismissal may be anchored at the first letter.
+pub fn Document.article_change(self, warning: Warning, simpler: Str) -> Change? {
+  sentence = @sentence_of(warning).span
+  article = (try articles.find_before(
+    sentence.of(@text),
+    warning.span.start - sentence.start,
+  )).shifted(sentence.start)
+  removed = Span { start: article.start + 1, end: article.end }
+  inserted = @house.articles.before(simpler)
+    .ending(article.of(@text), is_before_capitals: words.is_in_capitals(warning.span.of(@text)))
+  if inserted == removed.of(@text) { none } else { Change { removed, inserted } }
 }
 
 pub fn Document.dismiss(edit self, warning: Warning, reason: Reason) {

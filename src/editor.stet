@@ -180,7 +180,19 @@ pub fn Editor.jump(edit self, is_forward: Bool, to_dismissed: Bool) -> Bool {
 }
 
 pub fn Editor.use_phrase(edit self, warning: Warning, simpler: Str) {
-  @replace(warning.span, words.with_capitals_of(warning.span.of(@draft.text), simpler))
+  phrase = words.with_capitals_of(warning.span.of(@draft.text), simpler)
+  article = @draft.article_change(warning, simpler) else return @replace(warning.span, phrase)
+
+  // One undo takes back both changes.
+  both = Change {
+    removed: Span { start: article.removed.start, end: warning.span.end },
+    inserted: "{article.inserted}{@draft.text[article.removed.end..warning.span.start]}{phrase}",
+  }
+
+  @remember(both)
+  @draft.apply(Change { removed: warning.span, inserted: phrase })
+  @draft.apply(article)
+  @move_to(both.inserted_span().end)
 }
 
 pub fn Editor.dismiss(edit self, warning: Warning, reason: Reason) {

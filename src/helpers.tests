@@ -55,7 +55,7 @@ pub fn styled(text: Str, style_file: Str) -> Document {
   Document.new(text, Frozen.of(style.parse(style_file)))
 }
 
-// It has a verb whose forms are alike, and a form that's listed outright.
+// It has a verb whose forms are alike, a form that's listed outright, and exceptions for articles.
 pub const odd_style = """
   [phrases]
   put forward = suggest | table
@@ -68,6 +68,9 @@ pub const odd_style = """
   suggest, suggests, suggesting, suggested
   obtain, obtains, obtaining, obtained
   get, gets, getting, got
+  [articles]
+  a use
+  an hour
   """
 
 pub const six_sentences = """

@@ -214,3 +214,9 @@ test "the panel, Ctrl-R and the report offer the same forms" {
   expect io.read_text("guide.txt.report.txt").contains("“commenced” (try: started, begun)")
   expect rig.text_after("{ctrl('r')}{down}\r") == "Work was begun in May."
 }
+
+test "Ctrl-R makes the article fit, and one Ctrl-Z puts both words back" {
+  var rig = Rig.with_built_in_style("It is a terminated claim.")
+  expect rig.text_after("\t{ctrl('r')}\r") == "It is an ended claim."
+  expect rig.text_after(ctrl('z')) == "It is a terminated claim."
+}
