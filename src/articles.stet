@@ -1,4 +1,5 @@
 // Chooses between "a" and "an".
+import ./change { Change }
 import ./span { Span }
 import ./words
 
@@ -25,16 +26,23 @@ pub fn Articles.before(self, phrase: Str) -> Article {
   if spelled.get(0) is some('a' | 'e' | 'i' | 'o' | 'u') { :an } else { :a }
 }
 
-// Returns the article that's just before this offset, with only spacing between, if there is one.
-pub fn find_before(sentence: Str, at: Size) -> Span? {
-  end = words.skip_back_while(sentence, at, char => char.is_space())
-  all = words.find(sentence)
+// Returns the article that's just before this offset, with only spacing between, if its sentence
+// has one there.
+pub fn find_before(text: Str, sentence: Span, at: Size) -> Span? {
+  claim if result is some(place) {
+    place.end <= at <= text.size
+      and is_article(text.bytes, place.start, place.end)
+      and words.all_between(text, place.end, at, char => char.is_space())
+  }
+
+  end = words.skip_back_while(text, at, char => char.is_space())
+  all = words.find(sentence.of(text)).map(word => word.shifted(sentence.start))
   index = try all.find_where(word => word.end == end)
   place = all[index]
 
   // The "a" of "n/a" or "p/a" is part of an abbreviation, and a later "A" is a label: "Part A".
-  if sentence[..place.start].ends_with("/") { return none }
-  match place.of(sentence) {
+  if text[..place.start].ends_with("/") { return none }
+  match place.of(text) {
     "A" if index == 0 => place
     "a" | "an" | "An" | "aN" | "AN" => place
     else => none
@@ -50,3 +58,17 @@ pub fn Article.ending(self, typed: Str, is_before_capitals: Bool) -> Text {
     (:an, _) => typed[1..]
   }
 }
+
+// The change leaves "a" or "an" in place of one of those, which only spacing parts from `at`.
+pub spec fn changes_just_the_n(change: Change, text: Str, at: Int) -> Bool {
+  is_article(text.bytes, change.removed.start - 1, change.removed.end)
+    and is_ending(change.inserted.bytes)
+    and change.removed.end <= at <= text.size
+    and words.all_between(text, change.removed.end, at, char => char.is_space())
+}
+
+spec fn is_article(text: [u8], start: Int, end: Int) -> Bool {
+  0 <= start < end <= text.size and text[start] is 'a' | 'A' and is_ending(text[start + 1..end])
+}
+
+spec fn is_ending(text: [u8]) -> Bool { text is [] | ['n' | 'N'] }

@@ -128,11 +128,11 @@ fn Document.ends_passive(self, warning: Warning) -> Bool {
 // Returns the change that makes the article before the flagged words fit `simpler`, if it needs
 // one. It only adds or removes an "n", since a dismissal may be anchored at the first letter.
 pub fn Document.article_change(self, warning: Warning, simpler: Str) -> Change? {
-  sentence = @sentence_of(warning).span
-  article = (try articles.find_before(
-    sentence.of(@text),
-    warning.span.start - sentence.start,
-  )).shifted(sentence.start)
+  claim if result is some(change) {
+    articles.changes_just_the_n(change, @text, warning.span.start)
+  }
+
+  article = try articles.find_before(@text, @sentence_of(warning).span, warning.span.start)
   removed = Span { start: article.start + 1, end: article.end }
   inserted = @house.articles.before(simpler)
     .ending(article.of(@text), is_before_capitals: words.is_in_capitals(warning.span.of(@text)))

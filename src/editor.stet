@@ -1,5 +1,6 @@
 // The cursor, the selection, the clipboard and undo, around a document.
 import unicode
+import ./articles
 import ./change { Change }
 import ./dismissals { Clipping, Dismissals, Reason }
 import ./document { Document }
@@ -111,6 +112,11 @@ fn Editor.step_back_from(self, coming: Change) -> Frozen<Step> {
 }
 
 pub fn Editor.undo(edit self) {
+  claim if (old @undo_steps).last() is some(last) {
+    last.change.turns(old @draft.text, @draft.text)
+      and identical(@draft.dismissals, last.dismissals)
+  }
+
   step = @undo_steps.pop() else return
   @redo_steps.push(@step_back_from(step.change))
   @take_step(step.value)
@@ -180,6 +186,28 @@ pub fn Editor.jump(edit self, is_forward: Bool, to_dismissed: Bool) -> Bool {
 }
 
 pub fn Editor.use_phrase(edit self, warning: Warning, simpler: Str) {
+  spec before = old @draft.text
+  spec put = words.with_capitals_of(warning.span.of(before), simpler).bytes
+  require warning.span.start < warning.span.end
+
+  // Only the flagged words and their article change.
+  claim match (old @draft).article_change(warning, simpler) {
+    some(change) => articles.changes_just_the_n(change, before, warning.span.start)
+      and @draft.text.bytes
+        == before.bytes[..change.removed.start]
+          + change.inserted.bytes
+          + before.bytes[change.removed.end..warning.span.start]
+          + put
+          + before.bytes[warning.span.end..]
+    none => @draft.text.bytes
+      == before.bytes[..warning.span.start] + put + before.bytes[warning.span.end..]
+  }
+
+  // `undo` takes this step.
+  claim @undo_steps.last() is some(step)
+    and step.change.turns(@draft.text, before)
+    and identical(step.dismissals, old @draft.dismissals)
+
   phrase = words.with_capitals_of(warning.span.of(@draft.text), simpler)
   article = @draft.article_change(warning, simpler) else return @replace(warning.span, phrase)
 

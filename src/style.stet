@@ -148,6 +148,10 @@ fn Style.add_phrase(edit self, line: Str) {
 
 fn Style.mark(edit self, phrase: Str, take entry: Entry) {
   require phrase.size > 0
+  claim identical(@verbs, old @verbs) and @entry_by_phrase.get(phrase) == old entry
+  claim every other: Text {
+    other == phrase or @entry_by_phrase.get(other) == (old @entry_by_phrase).get(other)
+  }
 
   @entry_by_phrase[phrase] = entry
   @phrases_by_first_word.get_or_insert(first_word(phrase), []).push(phrase)
@@ -156,16 +160,67 @@ fn Style.mark(edit self, phrase: Str, take entry: Entry) {
 // Words that are taken stay so, by a phrase that's listed outright or else by an earlier one's
 // form.
 fn Style.add_forms(edit self) {
-  for listed, entry in copy @entry_by_phrase {
-    for form in Form.all {
-      phrase = @phrase_in(listed, form) else continue
-      if not @entry_by_phrase.has(phrase) { @mark(phrase, entry) }
+  spec outright = old @entry_by_phrase
+  claim identical(@verbs, old @verbs)
+  claim every listed, entry in outright { @entry_by_phrase.get(listed) == entry }
+
+  // Every form of every listed phrase is marked.
+  claim every listed, _ in outright { @has_forms_of(listed) }
+
+  // Nothing else is, and a form has its own phrase's suggestions.
+  claim every phrase, entry in @entry_by_phrase {
+    outright.has(phrase) or any listed, original in outright {
+      entry == original and is_form_of(@verbs, phrase, listed)
     }
+  }
+
+  entries = copy @entry_by_phrase
+  for listed, entry in entries {
+    invariant every done, _ in outright { _rest.has(done) or @has_forms_of(done) }
+    invariant every phrase, each in @entry_by_phrase {
+      outright.has(phrase) or any source, original in outright {
+        each == original and is_form_of(@verbs, phrase, source)
+      }
+    }
+
+    @add_forms_of(listed, entry)
   }
 }
 
-fn Style.phrase_in(self, listed: Str, form: Form) -> Text? {
-  words.fold(try @verbs.in_form(listed, form))
+fn Style.add_forms_of(edit self, listed: Str, entry: Entry) {
+  claim identical(@verbs, old @verbs) and @has_forms_of(listed)
+  claim every phrase, each in old @entry_by_phrase { @entry_by_phrase.get(phrase) == each }
+  claim every phrase, each in @entry_by_phrase {
+    (old @entry_by_phrase).has(phrase) or (each == entry and is_form_of(@verbs, phrase, listed))
+  }
+
+  forms = Form.all.filter_map(form => phrase_in(@verbs, listed, form))
+  for done, phrase in forms {
+    invariant every earlier in forms[..done] { @entry_by_phrase.has(earlier) }
+    invariant every other, each in old @entry_by_phrase { @entry_by_phrase.get(other) == each }
+    invariant every other, each in @entry_by_phrase {
+      (old @entry_by_phrase).has(other) or (each == entry and forms.has(other))
+    }
+
+    if not @entry_by_phrase.has(phrase) { @mark(phrase, entry) }
+  }
+}
+
+spec fn Style.has_forms_of(self, listed: Str) -> Bool {
+  every form in Form.all {
+    phrase_in(@verbs, listed, form) returns _
+      and if phrase_in(@verbs, listed, form) is some(phrase) { @entry_by_phrase.has(phrase) }
+  }
+}
+
+spec fn is_form_of(known: Verbs, phrase: Str, listed: Str) -> Bool {
+  any form in Form.all {
+    phrase_in(known, listed, form) returns _ and phrase_in(known, listed, form) == phrase
+  }
+}
+
+fn phrase_in(known: Verbs, listed: Str, form: Form) -> Text? {
+  words.fold(try known.in_form(listed, form))
 }
 
 fn Style.add_verb(edit self, line: Str) {
@@ -208,9 +263,37 @@ pub fn Style.phrases_starting_with(self, word: Str) -> [Text] {
 // Returns the suggestions in each form that the wording could be. If its first word `ends_passive`
 // and could be the participle, that's its only form.
 pub fn Style.simpler_than(self, wording: Str, ends_passive: Bool = false) -> List<Text> {
+  // What's offered is one of the phrase's own suggestions, in a form that the wording has.
+  claim every offered in result {
+    @entry_by_phrase.get(phrase_key(wording)) is some(entry) and any suggestion in entry.simpler {
+      any form in Form.all {
+        @verbs.in_form(suggestion, form) == offered
+          and phrase_in(@verbs, entry.listed, form) == phrase_key(wording)
+          and (form is :participle
+            or not ends_passive
+            or phrase_in(@verbs, entry.listed, :participle) != phrase_key(wording))
+      }
+    }
+  }
+
+  // None of those is left out.
+  claim if @entry_by_phrase.get(phrase_key(wording)) is some(entry) {
+    every suggestion in entry.simpler {
+      every form in Form.all {
+        if phrase_in(@verbs, entry.listed, form) == phrase_key(wording)
+            and (form is :participle
+              or not ends_passive
+              or phrase_in(@verbs, entry.listed, :participle) != phrase_key(wording))
+            and @verbs.in_form(suggestion, form) is some(offered) {
+          result.has(offered)
+        }
+      }
+    }
+  }
+
   phrase = phrase_key(wording)
   entry = @entry_by_phrase.get(phrase) else return []
-  var forms = Form.all.filter(form => @phrase_in(entry.listed, form) == phrase)
+  var forms = Form.all.filter(form => phrase_in(@verbs, entry.listed, form) == phrase)
   if ends_passive and forms.has(:participle) { forms = [:participle] }
   @verbs.in_forms(entry.simpler, forms)
 }

@@ -39,6 +39,22 @@ pub fn Verbs.in_form(self, phrase: Str, form: Form) -> Text? {
 
 // Returns each different result once, in the order of the phrases and then of the forms.
 pub fn Verbs.in_forms(self, phrases: [Text], forms: [Form]) -> List<Text> {
+  claim every each in result {
+    any phrase in phrases {
+      any form in forms { @in_form(phrase, form) == each }
+    }
+  }
+
+  claim every phrase in phrases {
+    every form in forms {
+      if @in_form(phrase, form) is some(spelled) { result.has(spelled) }
+    }
+  }
+
+  claim every i in 0..result.size {
+    every j in 0..i { result[i] != result[j] }
+  }
+
   var found = List<Text>()
   for phrase in phrases {
     for form in forms {
