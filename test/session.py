@@ -10,7 +10,7 @@ import termios
 import time
 
 DISMISS, QUIT, SIMPLIFY, CUT, PASTE = "\x04", "\x11", "\x12", "\x18", "\x16"
-TEXT_END, LEFT, BACKSPACE = "\x1b[1;5F", "\x1b[D", "\x7f"
+TEXT_END, LEFT, DOWN, BACKSPACE = "\x1b[1;5F", "\x1b[D", "\x1b[B", "\x7f"
 
 
 def run_session(name, keys):
@@ -94,7 +94,24 @@ def check_a_large_quotation(name, copies):
     assert ["Sentences", "0", "1", "+1"] in report and ["Jargon", "0", "1", "+1"] in report
 
 
+def check_a_large_text_of_forms(name, copies):
+    """Replaces the last form and its article. The report has to give each other one its own offer."""
+    paragraph = "Work was commenced in May, and we commenced checks. " * 5 + "It is a ceased claim."
+    text = "\n\n".join([paragraph] * copies)
+    typed = " You can apply online today."
+    write(name, text)
+    seconds = run_session(name, f"{TEXT_END}\x1b[Z{SIMPLIFY}{DOWN}\r{TEXT_END}{typed}")
+    print(f"{name}: {len(text.split()):,} words in {seconds:.2f} s")
+    assert contents(name) == f"{text.removesuffix('a ceased claim.')}an ended claim.{typed}"
+    report = contents(f"{name}.report.txt")
+    assert report.count("(try: started, begun)") == copies * 5
+    assert report.count("(try: started, began, begun)") == copies * 5
+    rows = [line.split() for line in report.splitlines()]
+    assert ["Jargon", f"{copies * 11}", f"{copies * 11 - 1}", "-1"] in rows
+
+
 check_a_rewrite()
 check_a_large_text("manual.txt", 4000, "\n\n")
 check_a_large_text("one-line.txt", 400, " ")
 check_a_large_quotation("act.txt", 4000)
+check_a_large_text_of_forms("forms.txt", 4000)
