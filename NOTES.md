@@ -36,7 +36,8 @@ None.
 - A word that could be several forms offers each different result once, in the suggestions' order and then the forms'. If it could be the participle and ends a likely passive, open or dismissed, it's only the participle. The panel, Ctrl-R and the report offer the same.
 - A replacement is all capitals if the flagged words have two or more letters, all capitals. Otherwise it takes their first capital.
 - Ctrl-R makes "a" or "an" fit, if it's just before the flagged words in their sentence, with only spacing between. A capital "A" counts only as the sentence's first word, and an "a" after a slash, as in "p/a", never does. The article keeps its first capital, and "A" becomes "AN" before a replacement that's put in capitals.
-- A line of `[verbs]` has four or five forms, each one word, and no plain form is listed twice. A line of `[articles]` has "a" or "an" and one start of a word, and no start is listed twice. Anything else there is a mistake.
+- A suggestion keeps its own capitals in each form. Those in `[verbs]`, as in "OKed", are used only if the suggestion spells the plain form the same way.
+- A suggestion's form and its article go by its first word, whatever marks come before that. A start in `[articles]` has to be one that a word could have, so `a one-` is allowed and `an £8` is a mistake.
 - A house style file replaces the built-in one. If it sets no limit, that's 25 words. A mistake in it stops the editor from starting, and its line is named.
 - A reason can't be blank.
 - A long sentence's flagged words are all of its words.

@@ -157,8 +157,7 @@ fn Style.mark(edit self, phrase: Str, take entry: Entry) {
   @phrases_by_first_word.get_or_insert(first_word(phrase), []).push(phrase)
 }
 
-// Words that are taken stay so, by a phrase that's listed outright or else by an earlier one's
-// form.
+// A form gives way to a phrase that's listed outright, or to an earlier phrase's form.
 fn Style.add_forms(edit self) {
   spec outright = old @entry_by_phrase
   claim identical(@verbs, old @verbs)
@@ -250,6 +249,7 @@ fn starts_with_word(text: Str) -> Bool {
 
 fn phrase_key(wording: Str) -> Text { words.fold(words.on_one_line(wording)) }
 
+// These are the listed phrases, and their other forms.
 pub spec fn Style.phrases(self) -> [Text] { @entry_by_phrase.keys() }
 
 // The word and the phrases are in lower case, and the phrases have single spaces.
@@ -289,6 +289,11 @@ pub fn Style.simpler_than(self, wording: Str, ends_passive: Bool = false) -> Lis
         }
       }
     }
+  }
+
+  // Nothing is offered twice.
+  claim every i in 0..result.size {
+    every j in 0..i { result[i] != result[j] }
   }
 
   phrase = phrase_key(wording)

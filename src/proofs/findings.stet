@@ -102,7 +102,7 @@ pub proof fn long_sentences_are_marked(found: Findings, text: Str, house: Style,
 }
 
 // Wherever a listed phrase is spelled out, and isn't quoted, a warning overlaps it. That warning is
-// for a listed phrase that's at least as long.
+// for a listed phrase that's at least as long. Each of a phrase's forms counts as listed.
 pub proof fn the_longest_phrase_is_marked(
   found: Findings,
   text: Str,
