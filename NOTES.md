@@ -13,6 +13,8 @@ None.
 7. After any edit, I see just the warnings that I'd see on saving and opening the text again.
 8. I'm offered only words that the house style spells out, in a form that the flagged word has.
 9. A replacement changes only the flagged words and their article, and one undo restores the text and my reasons.
+10. Rewrapping changes only the spacing, and only in that paragraph.
+11. After rewrapping, one undo puts my lines back as they were.
 
 ## Other rules
 - A blank line, a Markdown heading, rule or list item ends a sentence. A single line break doesn't.
@@ -38,6 +40,10 @@ None.
 - Ctrl-R makes "a" or "an" fit, if it's just before the flagged words in their sentence, with only spacing between. A capital "A" counts only as the sentence's first word, and an "a" after a slash, as in "p/a", never does. The article keeps its first capital, and "A" becomes "AN" before a replacement that's put in capitals.
 - A suggestion keeps its own capitals in each form. Those in `[verbs]`, as in "OKed", are used only if the suggestion spells the plain form the same way.
 - A suggestion's form and its article go by its first word, whatever marks come before that. A start in `[articles]` has to be one that a word could have, so `a one-` is allowed and `an £8` is a mistake.
+- Ctrl-L rewraps the paragraph or list item on the cursor's line, and drops any selection. It fills each line up to 72 characters, and breaks only at spaces, tabs and line breaks. A letter with its accents is one character, and so is a tab in the first line's indent.
+- Rewrapping never makes a line that would be taken for a list item, a heading, a rule, a table's row or a block quote, since that would end the sentence, against rules 1, 2 and 4. So a word such as "-", "12." or ">" takes the word before it down too, or stays on a line that's too long if there's no earlier break. A paragraph that starts with just "12." or "(a)" on a line keeps that break.
+- After Ctrl-L, a cursor that was on the spacing between words, even just after a word, is at the start of the next one. That's so even if the paragraph was already wrapped. From spaces after the last word, it goes to that word's end.
+- Prose with a line of `=` or `-` just under it is a heading, so it isn't rewrapped. Nor is a list item that has no words.
 - A house style file replaces the built-in one. If it sets no limit, that's 25 words. A mistake in it stops the editor from starting, and its line is named.
 - A reason can't be blank.
 - A long sentence's flagged words are all of its words.
