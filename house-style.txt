@@ -33,7 +33,7 @@ vs.
 # phrase = simpler phrase | another one
 # A phrase with no = is marked without a suggestion.
 a number of = some | several
-additional = more | extra
+additional = extra | more
 approximately = about
 ascertain = find out
 assist = help

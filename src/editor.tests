@@ -721,11 +721,19 @@ test "the article fits the replacement, and keeps its capitals" {
     ("IT IS AN ASSISTED MOVE", "IT IS A HELPED MOVE"),
     ("An TERMINATED claim", "An ENDED claim"),
     ("Find a utilised room.", "Find a used room."),
-    ("Pay an additional fee.", "Pay a more fee."),
+    ("Pay an additional fee.", "Pay an extra fee."),
     ("Go. (A\n  terminated claim.)", "Go. (An\n  ended claim.)"),
     ("(a) A terminated claim", "(a) An ended claim"),
   )
   expect replaced(built_in(text)) == expected
+}
+
+test "“extra” is offered before “more”, and the article fits either" {
+  var pad = Editor.new(built_in("Pay an additional fee."))
+  expect pad.draft.suggestions(pad.draft.found.warnings[0]) == ["extra", "more"]
+  (choice, expected) = each((0, "Pay an extra fee."), (1, "Pay a more fee."))
+  pad.choose(choice)
+  expect pad.draft.text == expected
 }
 
 test "a style's own exceptions decide the article, for any phrase" {
