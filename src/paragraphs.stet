@@ -144,9 +144,20 @@ pub fn are_running_text(text: Str, place: Span, next: Span) -> Bool {
     and is_running_text(text, next)
 }
 
+// Returns the prose or list item on the line that has this offset, in two parts. The first is its
+// indent, and any marker with the spacing after that.
+pub fn running_text_at(text: Str, at: Size) -> (Span, Span)? {
+  end = at + text[at..].find_or_end('\n')
+  place = try find(text).first_where(each => each.start <= end <= each.end)
+  if not is_running_text(text, place) { return none }
+  start = text[..place.end].skip(place.start, blanks)
+  (Span { start: start_of_line(text, place.start), end: start }, Span { start, end: place.end })
+}
+
+fn start_of_line(text: Str, at: Size) -> Size { (text[..at].find_last('\n') else -1) + 1 }
+
 fn is_running_text(text: Str, place: Span) -> Bool {
-  start = (text[..place.start].find_last('\n') else -1) + 1
-  match classify(text[start..].cut('\n').0) {
+  match classify(text[start_of_line(text, place.start)..].cut('\n').0) {
     :list_item(_) => true
     :prose => not is_underline(text[place.end..].trim_prefix("\n").cut('\n').0.trim())
     else => false

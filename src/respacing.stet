@@ -1,0 +1,39 @@
+// A change to nothing but the spacing between words. Here a word is all that's between spacing,
+// with its punctuation and any no-break spaces.
+import ./change { Change }
+import ./span { Span }
+
+const spacing = ascii_set(" \t\n")
+
+pub fn find_words(text: Str) -> List<Span> {
+  var found = List<Span>(), start = text.skip(0, spacing)
+  while start < text.size {
+    end = start + (text[start..].find_in(spacing) else text.size - start)
+    found.push(Span { start, end })
+    start = text.skip(end, spacing)
+  }
+
+  found
+}
+
+// `before` and `after` have where each word is, counting from the start of the change.
+pub type Respacing { pub readonly change: Change, before: List<Span>, after: List<Span> }
+
+// Puts one space between the words in `place`, or a line break and `indent` spaces in front of
+// those whose indexes are in `line_starts`.
+pub fn Respacing.new(text: Str, place: Span, line_starts: Set<Size>, indent: Size) -> Respacing {
+  removed = place.of(text)
+  before = find_words(removed)
+  line_break = "\n{" ".repeat(indent)}"
+  var inserted = "", after = List<Span>()
+  for index, word in before {
+    if index > 0 {
+      inserted.add(if line_starts.has(index) { line_break[..] } else { " " })
+    }
+
+    after.push(word.shifted(inserted.size - word.start))
+    inserted.add(word.of(removed))
+  }
+
+  Respacing { change: Change { removed: place, inserted }, before, after }
+}
