@@ -5,7 +5,7 @@ part proofs/paragraphs
 import unicode
 import ./span { Span }
 
-type Line =
+pub type Line =
   | blank
   | block_quote
   | heading(marker_size: Size)
@@ -13,7 +13,7 @@ type Line =
   | row
   | prose
 
-fn classify(line: Str) -> Line {
+pub fn classify(line: Str) -> Line {
   claim if result is :heading(marker_size) | :list_item(marker_size) {
     marker_size < line.size and line.is_boundary(marker_size)
   }

@@ -1,45 +1,73 @@
 // Chooses where a paragraph's lines break in the file. layout.stet does that for the screen.
 import unicode
-import ./paragraphs
+import ./paragraphs { Line, classify }
 import ./respacing { Respacing }
+import ./span { Span }
 
 const max_line_chars = 72
 
 // Rewraps the paragraph or list item on the line that has this offset, if there is one.
 pub fn rewrap(text: Str, at: Size) -> Respacing? {
+  require text.is_boundary(at)
+
   (lead, place) = try paragraphs.running_text_at(text, at)
   words = respacing.find_words(place.of(text)).map(word => word.of(place.of(text)))
   if words.is_empty() { return none }
-  flow = Flow.new(lead.of(text), words)
+  flow = Flow.new(lead.of(text), words, classify(text[lead.start..].cut('\n').0))
   Respacing.new(text, place, flow.line_starts(), flow.indent)
 }
 
-// `columns` has where each word would start if they were all on one line, and where one more would.
-type Flow { indent: Size, columns: List<Size> }
+// A paragraph, all on one line. `columns` has the characters before each word, and before one
+// more. `kind` is what its first line has to remain.
+type Flow { text: Text, words: List<Span>, columns: List<Size>, indent: Size, kind: Line }
 
-fn Flow.new(lead: Str, words: [Str]) -> Flow {
-  var columns: List<Size> = [0]
+fn Flow.new(lead: Str, words: [Str], kind: Line) -> Flow {
+  indent = unicode.grapheme_count(lead)
+  var flow = Flow { text: lead, words: [], columns: [indent], indent, kind }
   for index, word in words {
-    columns.push(columns[index] + unicode.grapheme_count(word) + 1)
+    flow.words.push(Span { start: flow.text.size, end: flow.text.size + word.size })
+    flow.columns.push(flow.columns[index] + unicode.grapheme_count(word) + 1)
+    flow.text.add("{word} ")
   }
 
-  Flow { indent: unicode.grapheme_count(lead), columns }
+  flow
 }
-
-fn Flow.word_count(self) -> Size { @columns.size - 1 }
 
 // A line has the words from index `first` up to `end`.
 fn Flow.fits(self, first: Size, end: Size) -> Bool {
   @indent + @columns[end] - @columns[first] - 1 <= max_line_chars
 }
 
+// It's false of a line that would be taken for a new list item, heading, rule, row or block quote.
+fn Flow.is_read_right(self, first: Size, end: Size) -> Bool {
+  line = @text[..@words[end - 1].end]
+  if first == 0 { classify(line) == @kind } else { classify(line[@words[first].start..]) is :prose }
+}
+
+// Returns where a line may end, in order. That depends on the line that would follow, so it's
+// worked out from the last word back.
+fn Flow.breaks(self) -> List<Size> {
+  var found: List<Size> = [@words.size]
+  for first in reverse 1..@words.size {
+    furthest = min(found.partition_point(end => not @fits(first, end)), found.size - 1)
+    if @is_read_right(first, found[furthest]) { found.push(first) }
+  }
+
+  found.reversed()
+}
+
 fn Flow.line_starts(self) -> Set<Size> {
+  breaks = @breaks()
   var starts = Set<Size>(), first = 0
-  for index in 1..@word_count() {
-    if not @fits(first, index + 1) {
-      starts.add(index)
-      first = index
-    }
+  while first < @words.size {
+    starts.add(first)
+    later = breaks[breaks.partition_point(end => end <= first)..]
+    fitting = later.partition_point(end => @fits(first, end))
+
+    // If no break will do, the word is one such as "12." that already had a line to itself.
+    first = later[..fitting].last_where(end => @is_read_right(first, end))
+      else later[fitting..].first_where(end => @is_read_right(first, end))
+      else first + 1
   }
 
   starts
