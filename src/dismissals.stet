@@ -17,6 +17,7 @@ import ./change { Change }
 import ./findings { Kind, Sentence, Warning }
 import ./pairing
 import ./passages { Identity, Passage }
+import ./respacing { Respacing }
 import ./span { Span }
 import ./words
 
@@ -324,6 +325,23 @@ pub fn Dismissals.follow(
       @place(each, arrivals[index], each.word)
     }
   }
+}
+
+// The words are all still there, so each dismissal just goes where its first byte does.
+pub fn Dismissals.respace(edit self, respacing: Respacing) {
+  var moved = Map<Anchor, Dismissal>()
+  for anchor, dismissal in @by_anchor {
+    if respacing.destination(anchor.at) is some(at) {
+      moved[Anchor { kind: anchor.kind, at }] = dismissal
+    }
+  }
+
+  @by_anchor = moved
+  @parted = @parted.filter_map(each => Loose {
+    ..each,
+    anchor: Anchor { ..each.anchor, at: try respacing.destination(each.anchor.at) },
+    rest: try respacing.destination(each.rest),
+  })
 }
 
 // A sentence with no dismissals is kept too if its twin is already there, or it would come back

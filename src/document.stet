@@ -6,6 +6,7 @@ import ./change { Change }
 import ./dismissals { Clipping, Dismissals, Reason }
 import ./findings { Excerpt, Findings, Kind, Sentence, Warning }
 import ./passages { Passage }
+import ./respacing { Respacing }
 import ./span { Span }
 import ./style { Style }
 import ./words
@@ -73,6 +74,11 @@ pub fn Document.paste(edit self, at: Size, clipping: Clipping) {
   @dismissals.paste(at, clipping)
   @change_text(change)
   @dismissals.rejoin(loose, change, @text)
+}
+
+pub fn Document.respace(edit self, respacing: Respacing) {
+  @dismissals.respace(respacing)
+  @change_text(respacing.change)
 }
 
 // Makes a change that leads back to another version, whose dismissals are known.

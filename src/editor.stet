@@ -7,6 +7,7 @@ import ./document { Document }
 import ./findings { Warning }
 import ./span { Span }
 import ./words { is_word_char, skip_while }
+import ./wrapping
 
 // What leads back to another version.
 type Step { change: Change, dismissals: Dismissals, cursor: Size }
@@ -156,6 +157,19 @@ pub fn Editor.paste(edit self) {
   if @has_selection() { @draft.apply(Change.deletion(change.removed)) }
   @draft.paste(change.removed.start, @clipboard.value)
   @move_to(change.inserted_span().end)
+}
+
+// Returns false if there's no paragraph or list item at the cursor.
+pub fn Editor.rewrap(edit self) -> Bool {
+  respacing = wrapping.rewrap(@draft.text, @cursor) else return false
+  change = respacing.change
+  if change.inserted != change.removed.of(@draft.text) {
+    @remember(change)
+    @draft.respace(respacing)
+  }
+
+  @move_to(respacing.cursor_after(@cursor))
+  true
 }
 
 // Returns the warning that was jumped to, or else the innermost one at the cursor.

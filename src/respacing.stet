@@ -37,3 +37,20 @@ pub fn Respacing.new(text: Str, place: Span, line_starts: Set<Size>, indent: Siz
 
   Respacing { change: Change { removed: place, inserted }, before, after }
 }
+
+// Returns where the byte at this offset ends up, or none if it's spacing that's replaced.
+pub fn Respacing.destination(self, at: Size) -> Size? {
+  place = @change.removed
+  if not place.has(at) { return @change.destination(at) }
+  index = @before.partition_point(word => place.start + word.end <= at)
+  word = try @before.get(index)
+  if at < place.start + word.start { none } else { at - word.start + @after[index].start }
+}
+
+// A cursor in the spacing goes to the next word, or to the end of the last.
+pub fn Respacing.cursor_after(self, at: Size) -> Size {
+  if @destination(at) is some(moved) { return moved }
+  start = @change.removed.start
+  next = @before.find_where(word => at < start + word.start) else return @change.inserted_span().end
+  start + @after[next].start
+}
