@@ -64,6 +64,10 @@ pub fn App.simplify(edit self) {
   }
 }
 
+pub fn App.rewrap(edit self) {
+  if not @pad.rewrap() { @notice = "There's no paragraph to rewrap here." }
+}
+
 pub fn App.dismiss_or_restore(edit self) {
   warning = @pad.current_warning() else return @notice.add(no_warning_here)
   if @pad.draft.is_open(warning) {

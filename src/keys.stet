@@ -8,6 +8,7 @@ pub const guide = [
   ("Ctrl-R", "replace jargon with a simpler phrase"),
   ("Ctrl-D", "dismiss a warning with a reason, or restore it"),
   ("Ctrl-E", "go to the next dismissed warning"),
+  ("Ctrl-L", "rewrap the paragraph or list item"),
   ("Ctrl-P", "preview the report"),
   ("Ctrl-S, Ctrl-Q", "save the text and the report, quit"),
   ("Arrows, Home, End", "move: with Ctrl further, with Shift selecting"),
@@ -67,6 +68,7 @@ fn run_command(edit state: App, key: Key, mods: Mods) -> Bool {
     (:char('e'), :ctrl) => state.jump(is_forward: true, to_dismissed: true)
     (:char('r'), :ctrl) => state.simplify()
     (:char('d'), :ctrl) => state.dismiss_or_restore()
+    (:char('l'), :ctrl) => state.rewrap()
     (:char('s'), :ctrl) => state.save()
     (:char('p'), :ctrl) => state.open_report()
     (:char('g'), :ctrl) | (:function(1), _) => state.dialog = :help

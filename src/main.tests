@@ -19,6 +19,7 @@ fn press(app: HostProcess, keys: Str, expected: Str) {
 const dismiss = "\x04"
 const next_dismissed = "\x05"
 const quit = "\x11"
+const rewrap = "\x0c"
 const simplify = "\x12"
 
 test "a session's text, report and reasons are saved, and the next one picks them up"
@@ -38,6 +39,17 @@ test "a session's text, report and reasons are saved, and the next one picks the
     press(second, next_dismissed, "Dismissed because: Many offices send it")
     second.type_text(quit)
     expect second.wait_for_exit(1s) == 0
+  })
+}
+
+test "Ctrl-L rewraps a paragraph, which is saved with the file's own line endings" with scenarios {
+  scenarios.run(main, autostart: false, () => {
+    line = "{"word ".repeat(13)}and see"
+    write_file("guide.txt", "{line} it\r\nnow.\r\n")
+    editor = start_command("guide.txt", has_terminal: true)
+    press(editor, rewrap, "it now.")
+    editor.type_text("{quit}y")
+    expect editor.wait_for_exit(1s) == 0 and read_file("guide.txt") == "{line}\r\nit now.\r\n"
   })
 }
 

@@ -183,7 +183,7 @@ test "Ctrl-G lists the keys" {
 const any_keys: List<Text> = [
   "\t", "\x1b[Z", "\r", "\x7f", "\x1b[3~", "\x1b", "\x1b[A", "\x1b[B", "\x1b[D", "\x1b[1;6C",
   "\x1b[F", "\x01", "\x03", "\x04", "\x05", "\x07", "\x10", "\x12", "\x13", "\x16", "\x18", "\x19",
-  "\x1a", "é", " ", ".", "\"", "\x04why\r",
+  "\x1a", "é", " ", ".", "\"", "\x04why\r", "\x0c",
 ]
 
 test "whatever keys are pressed, what's saved is what's opened next" (choices: List<u8>) {
@@ -219,4 +219,55 @@ test "Ctrl-R makes the article fit, and one Ctrl-Z puts both words back" {
   var rig = Rig.with_built_in_style("It is a terminated claim.")
   expect rig.text_after("\t{ctrl('r')}\r") == "It is an ended claim."
   expect rig.text_after(ctrl('z')) == "It is a terminated claim."
+}
+
+const ragged = """
+  You can claim if you live
+  in England or Wales and   you have cared for someone for at least 35 hours a week
+  since the start
+  of the tax year.
+
+  Next
+  paragraph.
+  """
+
+const rewrapped = """
+  You can claim if you live in England or Wales and you have cared for
+  someone for at least 35 hours a week since the start of the tax year.
+
+  Next
+  paragraph.
+  """
+
+fn rig_before_cared() -> Rig {
+  var rig = Rig.with_built_in_style(ragged)
+  rig.state.pad.move_to(ragged.find_bytes("cared") else panic("the text has it"))
+  rig
+}
+
+test "Ctrl-L rewraps the paragraph at the cursor, and one Ctrl-Z puts its lines back" {
+  var rig = rig_before_cared()
+  for (key, expected) in [(ctrl('l'), rewrapped), (ctrl('z'), ragged), (ctrl('y'), rewrapped)] {
+    expect rig.text_after(key) == expected and rig.state.pad.cursor == expected.find_bytes("cared")
+  }
+}
+
+test "Ctrl-L on a wrapped paragraph leaves nothing new to save or undo" {
+  var rig = rig_before_cared()
+  _ = rig.press("{ctrl('l')}{ctrl('s')}{ctrl('l')}")
+  if each(true, false) {
+    _ = rig.press(ctrl('q'))
+    expect rig.session.has_quit() and io.read_text("guide.txt") == rewrapped
+  } else {
+    expect rig.text_after(ctrl('z')) == ragged
+  }
+}
+
+test "Ctrl-L says so if there's no paragraph to rewrap" {
+  travel =
+    "You can get help with the cost of travel to work if you are self-employed or on a low income."
+  text = each("## {travel}", "> {travel}", "| {travel}", "{travel}\n=====", "")
+  var rig = Rig.with_built_in_style(text)
+  expect rig.screen_after(ctrl('l')).contains("There's no paragraph to rewrap")
+  expect rig.state.pad.draft.text == text and not rig.state.has_unsaved()
 }
