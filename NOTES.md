@@ -22,7 +22,7 @@ None.
 - A list's marker starts its line, after any spaces, and has a space or tab after it. It's -, *, + or •; a number of up to three digits, as "1.", "1)" or "(1)"; a letter from a to z, or a small Roman numeral up to xx, as "a)" or "(a)"; or a paragraph's number with its last stop, as "1.2." or "1.2.3.".
 - A line that starts with `|`, after any spaces, is a table's row, and each cell is checked as a paragraph of its own. `\|` doesn't end a cell.
 - A stop ends a sentence only before a space or the paragraph's end, and never in the middle of a quotation. After a closing mark or an ellipsis, a small letter carries the sentence on.
-- A footnote's mark, `[1]` or `[^1]` with up to three digits, and a link's target in round brackets count as closing marks after a stop, alone or among others. Such a footnote's mark isn't a word, though one anywhere else is. `[text][ref]` isn't a link.
+- A footnote's mark, `[1]` or `[^1]` with up to three digits, and a link's target in round brackets count as closing marks after a stop, alone or among others. Such a footnote's mark isn't a word, though one anywhere else is. `[text][ref]` isn't a link. Nor is a target a closing mark if it holds a stop before a space, a tab or a line break, so rewrapping never changes where a sentence ends.
 - A listed abbreviation ends no sentence even where it really is last, as "etc." can be. It also matches in capitals, after a digit, and at each stop of "op. cit." by itself.
 - A space in an abbreviation stands for any spacing, such as a no-break space or an indented new line. Its apostrophe may be straight or curly.
 - Quoted words don't count towards a sentence's length, and a sentence that's all quotation is left out of the report's figures.

@@ -938,3 +938,11 @@ test "rewrapping keeps each sentence, warning and reason, and one undo restores 
   pad.redo()
   expect pad.draft.text == last.text and pad.draft.dismissals == last.dismissals
 }
+
+test "a reason outlasts a rewrap that adds or removes a line break in a link's title" {
+  (lead, gap) =
+    each(("Read what we say about how to pay it in", " "), ("Read what we say in", "\n"))
+  first = with_dismissed("{lead} [the guide.](/guide \"Paying.{gap}Read it\") Then go.", 0)
+  var pad = Editor.new(first)
+  expect pad.rewrap() and pad.draft.text != first.text and review(pad.draft) == review(first)
+}

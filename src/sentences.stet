@@ -152,7 +152,7 @@ fn target_size(text: [u8], start: Size) -> Size? {
   var depth = 0
   for at in start..text.size {
     match text[at..] {
-      [']', '(', ..] | ['.' | '?' | '!', ' ', ..] => return none
+      [']', '(', ..] | ['.' | '?' | '!', ' ' | '\t' | '\n', ..] => return none
       [')', ..] if depth == 1 => return at + 1 - start
       [')', ..] => depth -= 1
       ['(', ..] => depth += 1
