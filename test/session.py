@@ -7,9 +7,11 @@ import select
 import struct
 import subprocess
 import termios
+import textwrap
 import time
 
 DISMISS, QUIT, SIMPLIFY, CUT, PASTE = "\x04", "\x11", "\x12", "\x18", "\x16"
+REWRAP, UNDO, REDO = "\x0c", "\x1a", "\x19"
 TEXT_END, LEFT, DOWN, BACKSPACE = "\x1b[1;5F", "\x1b[D", "\x1b[B", "\x7f"
 
 
@@ -110,8 +112,24 @@ def check_a_large_text_of_forms(name, copies):
     assert ["Jargon", f"{copies * 11}", f"{copies * 11 - 1}", "-1"] in rows
 
 
+def check_a_large_rewrap(name, copies, separator):
+    """Rewraps the last paragraph, which has a dismissed warning, and then undoes and redoes that."""
+    paragraph = "You must obtain a licence  if you are\nself-employed, e.g. at a café. " * 4
+    text = separator.join([paragraph] * copies)
+    write(name, text)
+    seconds = run_session(name, f"{TEXT_END}\x1b[Z{DISMISS}Legal\r{REWRAP}{UNDO}{REDO}{REWRAP}")
+    print(f"{name}: {len(text.split()):,} words in {seconds:.2f} s")
+    earlier, gap, last = text.rpartition("\n\n")
+    wrapped = textwrap.fill(" ".join(last.split()), 72, break_on_hyphens=False)
+    assert contents(name) == f"{earlier}{gap}{wrapped}"
+    report = [line.split() for line in contents(f"{name}.report.txt").splitlines()]
+    assert ["Jargon", f"{copies * 4}", f"{copies * 4 - 1}", "-1"] in report
+
+
 check_a_rewrite()
 check_a_large_text("manual.txt", 4000, "\n\n")
 check_a_large_text("one-line.txt", 400, " ")
 check_a_large_quotation("act.txt", 4000)
 check_a_large_text_of_forms("forms.txt", 4000)
+check_a_large_rewrap("ragged.txt", 4000, "\n\n")
+check_a_large_rewrap("one-paragraph.txt", 4000, "\n")
