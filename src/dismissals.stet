@@ -329,6 +329,8 @@ pub fn Dismissals.follow(
 
 // The words are all still there, so each dismissal just goes where its first byte does.
 pub fn Dismissals.respace(edit self, respacing: Respacing) {
+  claim @are_respaced(old self, respacing)
+
   var moved = Map<Anchor, Dismissal>()
   for anchor, dismissal in @by_anchor {
     if respacing.destination(anchor.at) is some(at) {
@@ -342,6 +344,15 @@ pub fn Dismissals.respace(edit self, respacing: Respacing) {
     anchor: Anchor { ..each.anchor, at: try respacing.destination(each.anchor.at) },
     rest: try respacing.destination(each.rest),
   })
+}
+
+// Each byte that's kept has just the dismissals that it had.
+pub spec fn Dismissals.are_respaced(self, before: Dismissals, respacing: Respacing) -> Bool {
+  every from: Anchor {
+    every to: Size {
+      if respacing.moves(from.at, to) { @at(from.kind, to) == before.at(from.kind, from.at) }
+    }
+  }
 }
 
 // A sentence with no dismissals is kept too if its twin is already there, or it would come back

@@ -77,6 +77,9 @@ pub fn Document.paste(edit self, at: Size, clipping: Clipping) {
 }
 
 pub fn Document.respace(edit self, respacing: Respacing) {
+  claim respacing.change.turns(old @text, @text)
+  claim @dismissals.are_respaced(old @dismissals, respacing)
+
   @dismissals.respace(respacing)
   @change_text(respacing.change)
 }

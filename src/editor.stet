@@ -5,6 +5,7 @@ import ./change { Change }
 import ./dismissals { Clipping, Dismissals, Reason }
 import ./document { Document }
 import ./findings { Warning }
+import ./paragraphs
 import ./span { Span }
 import ./words { is_word_char, skip_while }
 import ./wrapping
@@ -161,6 +162,26 @@ pub fn Editor.paste(edit self) {
 
 // Returns false if there's no paragraph or list item at the cursor.
 pub fn Editor.rewrap(edit self) -> Bool {
+  spec before = old @draft.text
+
+  // Only the spacing changes, and only in that paragraph. Each word keeps its reasons.
+  claim if @draft.text != before {
+    wrapping.rewrap(before, old @cursor) is some(made)
+      and made.change.turns(before, @draft.text)
+      and made.keeps_words_of(before)
+      and paragraphs.is_in_paragraph_at(before, made.change.removed, old @cursor)
+      and @draft.dismissals.are_respaced(old @draft.dismissals, made)
+  }
+
+  // `undo` takes this step. If the text is the same, there's nothing new to save or undo.
+  claim if @draft.text != before {
+    @undo_steps.last() is some(step)
+      and step.change.turns(@draft.text, before)
+      and identical(step.dismissals, old @draft.dismissals)
+  } else {
+    identical(@draft.dismissals, old @draft.dismissals) and identical(@undo_steps, old @undo_steps)
+  }
+
   respacing = wrapping.rewrap(@draft.text, @cursor) else return false
   change = respacing.change
   if change.inserted != change.removed.of(@draft.text) {

@@ -18,6 +18,7 @@ pub fn classify(line: Str) -> Line {
     marker_size < line.size and line.is_boundary(marker_size)
   }
 
+  claim if result is :list_item(marker_size) { line[marker_size] is ' ' | '\t' }
   claim line.size > 0 or result is :blank
   claim if line.starts_with(">") { result is :block_quote }
   claim if line.starts_with("|") { result is :row }
@@ -147,11 +148,25 @@ pub fn are_running_text(text: Str, place: Span, next: Span) -> Bool {
 // Returns the prose or list item on the line that has this offset, in two parts. The first is its
 // indent, and any marker with the spacing after that.
 pub fn running_text_at(text: Str, at: Size) -> (Span, Span)? {
+  claim if result is some((_, rest)) { is_in_paragraph_at(text, rest, at) }
+
   end = at + text[at..].find_or_end('\n')
   place = try find(text).first_where(each => each.start <= end <= each.end)
   if not is_running_text(text, place) { return none }
   start = text[..place.end].skip(place.start, blanks)
   (Span { start: start_of_line(text, place.start), end: start }, Span { start, end: place.end })
+}
+
+// `place` runs from after some spacing to the end of the prose or list item on the line at `at`.
+pub spec fn is_in_paragraph_at(text: Str, place: Span, at: Int) -> Bool {
+  any whole: Span {
+    is_paragraph(text, whole.start, whole.end)
+      and kind_at(text, whole.start) is :prose | :list_item(_)
+      and whole.start <= line_end(text, at) <= whole.end
+      and whole.start <= place.start <= place.end
+      and place.end == whole.end
+      and (place.start == 0 or text[place.start - 1] is ' ' | '\t' | '\n')
+  }
 }
 
 fn start_of_line(text: Str, at: Size) -> Size { (text[..at].find_last('\n') else -1) + 1 }

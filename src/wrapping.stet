@@ -9,6 +9,9 @@ const max_line_chars = 72
 // Rewraps the paragraph or list item on the line that has this offset, if there is one.
 pub fn rewrap(text: Str, at: Size) -> Respacing? {
   require text.is_boundary(at)
+  claim if result is some(made) {
+    made.keeps_words_of(text) and paragraphs.is_in_paragraph_at(text, made.change.removed, at)
+  }
 
   (lead, place) = try paragraphs.running_text_at(text, at)
   words = respacing.find_words(place.of(text)).map(word => word.of(place.of(text)))
