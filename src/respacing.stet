@@ -23,7 +23,6 @@ pub fn find_words(text: Str) -> List<Span> {
   while start < text.size {
     invariant 0 <= start <= text.size and span.are_in_order(found, start)
     invariant start == text.size or not is_spacing(text[start])
-    invariant every word in found { word.end == text.size or is_spacing(text[word.end]) }
     invariant every at in 0..start {
       is_spacing(text[at]) != any word in found { word.start <= at < word.end }
     }
@@ -67,7 +66,6 @@ pub fn Respacing.new(text: Str, place: Span, line_starts: Set<Size>, indent: Siz
   var inserted = "", after = List<Span>()
   for index, word in before {
     invariant after.size == index and are_words(inserted.bytes, after)
-    invariant index > 0 or inserted.size == 0
     invariant every done in 0..index {
       inserted.bytes[after[done].start..after[done].end]
         == removed.bytes[before[done].start..before[done].end]
