@@ -18,6 +18,7 @@ The margin shows L for a long sentence, J for jargon and P for a likely passive,
 | Ctrl-R | Replace jargon with a simpler phrase, and make "a" or "an" fit it |
 | Ctrl-D | Dismiss the warning with a reason, or restore it |
 | Ctrl-E | Go to the next dismissed warning |
+| Ctrl-L | Rewrap the paragraph or list item at the cursor, at 72 characters. Its first line keeps its indent and marker, and the others start under its first word |
 | Ctrl-X, Ctrl-V | Cut the selection, or else the whole sentence, and paste it. This is how to move a sentence |
 | Ctrl-Z, Ctrl-Y | Undo and redo |
 | Ctrl-P | Preview the report |
@@ -63,6 +64,11 @@ Sentences:
 - A wrapped line that starts with "12.", "1.2." or "a)" is taken for a list item. "a.", "(A)" and "(xxi)" aren't markers, and a table's rows have to start with `|`.
 - A footnote's mark has to be a number, as `[1]` and `[^1]` are, and a link's target has to be in round brackets. A stop before `[^note]` or `[ref]` ends nothing.
 
+Rewrapping:
+- A line break that you meant, as in an address, is lost too. So are those in a block of code, which is taken for prose. Ctrl-Z brings them back.
+- Headings, tables and block quotes aren't rewrapped.
+- No line is made to start with a word such as "-", "12." or ">" if that would end the paragraph. The line before is broken sooner, or passes 72 characters if it has nowhere else to break.
+
 Quotations:
 - Only double marks carry a quotation on, and each paragraph has to start with one. If you leave a quotation open by mistake, and the next paragraph starts with one that's closed, the warnings in between are hidden.
 - An apostrophe can be taken for a closing mark. Warnings are hidden between the first mark and the last in `'benefits' and the parents', carers' consent`, and in `Budget '24 and claimants' rights`. In `'my parents' benefits'`, the quotation ends early, as one in straight marks can at the inch mark in `5"`.
@@ -90,6 +96,7 @@ Each item says where its proof stops. The proofs are about calls that return, so
 - **Phrases.** Each form of a listed phrase counts as a phrase here. Wherever a sentence has a phrase's first word, and spells out the phrase from there in whole, unquoted words, a warning overlaps it for a phrase that's at least as long. Nothing else is marked as jargon, and no two such warnings overlap. A phrase that's listed outright is never displaced by another's form. Who wins a tie, spelling a phrase in a form, and reading the house style file are only tested.
 - **Suggestions.** The house style offers just a phrase's own suggestions, in the forms that the flagged words could be, and each result once. A word that could be the participle, and was found to end a passive, has only that form. Only tested are finding that passive, spelling a suggestion in a form, the order, and which of two phrases gets a form that they share.
 - **Replacing.** Apart from the flagged words, a replacement can only change the "n" of an "a" or "an" that's just before them, with only spacing between. One undo then restores the text and the dismissals. Only tested are that the "a" is a whole word and an article, which one fits, and the capitals.
+- **Rewrapping.** It changes only the spaces, tabs and line breaks in the paragraph or list item on the cursor's line, and never joins or splits a word. Each dismissal stays with its first letter. One undo restores the text and the dismissals, and if the text is unchanged there's nothing new to save or undo. Only tested are where the lines break, their indent, the cursor, that an underlined heading is left alone, and that the text has the same paragraphs, sentences and warnings afterwards.
 - **Moving a sentence.** If whole sentences are cut and pasted, each of their warnings that still flags the same words is dismissed afterwards just if it was before, and for the same reason. That holds whatever was done before the cut, and whatever is deleted between the cut and the paste. The one exception is a one-letter warning that's last in what's pasted, which could complete dismissed words after it. Where an abbreviation divides a sentence, a part that's cut and pasted keeps its jargon and passive reasons, though finding the parts is only tested. No edit alters the dismissals outside the text that it replaces, apart from one whose first letter is being retyped, and dismissing one warning doesn't affect another. Only tested are the keys and clipboard that ask for the cut and the paste, typing between the two, copies, undo, and recognising text that comes from outside the editor.
 - **Changing the words.** After an edit that leaves its first letter, and doesn't come between that and the second, a dismissed warning keeps its reason if it flags the same words, and comes back if it doesn't. Words are compared letter by letter, apart from capitals. Only tested are matching capitals outside ASCII, and retyping the first letter, which includes keeping track of the words that are waiting for one.
 - **Saving.** A save that succeeds has written the text, and before that the review file with the dismissals. It never alters a first draft that it has loaded or saved with any text, and replaces either file only through a check that it still holds what the editor last saw. Another program that writes in the instant after that check can still lose its change. The files' names, encoding and permissions, reading them back, and undoing a save that fails halfway are only tested.
@@ -104,6 +111,7 @@ Everything else is only tested, including passives, the report, the screen, open
 | style, verbs, phrases, passives, findings | Check it against the house style |
 | dismissals, first_letters, passages, pairing | Keep each reason with its sentence |
 | span, change, document, articles, editor | Edit the text, with undo |
+| wrapping, respacing | Rewrap a paragraph |
 | report, storage | Write the report, and load and save |
 | layout, page, view, dialogs, keys, app, main | The screen and the keys |
 | proofs/ | State the rules for a whole text (findings) and across edits (document), with the lemmas that they need |
