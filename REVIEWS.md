@@ -1,0 +1,45 @@
+# Reviews
+
+## 2027-01-07, at 48c9ec7
+
+I drove the built program on a terminal. I tried quotations, abbreviations, overlaps and replacements; moving, copying and undoing; edits in another program; two editors, signals, links and files cut short; tiny screens, a 20 MB paste and texts of 190,000 words. 3,000 random rewraps kept their words, sentences and warnings, and the 1,000 plain ones matched an independent wrapper. 800 random sessions all undid to their first text. Nothing crashed or hung. I didn't try a power cut or a full disk.
+
+### Bugs, worst first
+
+All use the built-in style. "Elsewhere" means to save and quit, edit the file in another program, and open it again.
+
+1. **Rewording elsewhere loses a reason whose words haven't changed.** Dismiss "notify" in `You must notify us if you move to a new home.` Elsewhere, make it `If you move to a new home, you must notify us.` It should stay dismissed, by rule 4 and README.md's "keeps its reasons if over half of its words match". The warning comes back, and the next save erases the reason from the review file. The warning also comes back if `You must apply in order to get a licence.` gains "in writing" after "apply", elsewhere or by a paste from outside, or if `Your form is checked by the council.` gains "is free and" after "form".
+2. **Rewording elsewhere gives a reason to the wrong words.** Dismiss only the first "notify" in `You must notify the council and notify your landlord today.`, and elsewhere delete "notify the council and". The warning that's left was never dismissed, so it should be open. It's hidden, with the other's reason.
+3. **Moving a sentence twice can lose its reason.** Dismiss "Obtain" in `Obtain it. Go now.` Press Ctrl-X, Ctrl-End and Ctrl-V, which pastes it against the last stop. Select what was pasted, with Shift-Left 11 times, and press Ctrl-X, Ctrl-Home and Ctrl-V. The text is as it began, so the warning should be dismissed, by SPEC.md and rule 4. It's open, and a save erases the reason. A long sentence's goes too. With a space typed before the first paste, it's kept.
+4. **One list item's reason hides another's warning.** Dismiss only the first "purchase" in
+
+       - You must purchase a licence. Rods cost £5.
+       - You must purchase a licence. Boats cost £9.
+
+   Elsewhere, swap the lines, or delete the first. The boats' warning should stay open, by rule 4, and it does if the items are paragraphs. README.md's limit on identical sentences needs a rewording. The boats' warning is hidden with the rods' reason, and after the swap the rods' is open.
+5. **A quotation that's never closed hides warnings.** `He said “you must obtain a form. We will notify you. Send a ".pdf" file.` should have three sentences, with "obtain" and "notify" marked, by rule 2. It's one sentence with no warnings. The same goes for a straight opening mark, and for `"*"`, but not for `"pdf"`.
+6. **Some quotations in straight marks are warned about.** `The Act says ". . . you must obtain a licence".` should be one sentence with no warnings, by SPEC.md, as it is with curly marks or "...". It's two, and "obtain" is marked. Quoted words are also marked in `"x","submit","y"`, `It says…"you must obtain it".` and `| Law<br>"You must obtain a licence" |`.
+
+### For the owner to decide
+
+These follow from a stated limit or could be meant, but each could hurt a user.
+
+Files:
+- The report is written through a link, without asking. If guide.txt.report.txt links to another file, even in another folder or guide.txt itself, a save replaces that file with the report.
+- If a file is saved blank, filled in elsewhere and then edited here, the edited text becomes the first draft, and the original is kept nowhere. A new file with a deleted one's name takes the old first draft.
+- Making the text private after its first save leaves the review file readable by all, and later saves put the new text in it.
+- A file that's opened through a link doesn't have the reasons that were given under its own name.
+
+Text:
+- Ctrl-L runs together whatever it takes for prose: an address, a block of code, an "a." or "2.1" list, a table without leading bars, `##Heading` and its next line, and definitions such as `[1]: https://…` or `[^1]: …`. It also rewraps a block quote in a list item, `- > …`.
+- Ctrl-R gives `a **ended** claim` for `a **terminated** claim`, and "IT IS A ENDED CLAIM". It offers "buys" for "your purchases". With `etc. = and so on` in the style, it takes away a sentence's last stop.
+- On a terminal that doesn't announce pastes, a pasted tab jumps to the next warning, and the rest of the paste lands there.
+
+Warnings:
+- A later apostrophe or inch mark can hide whole sentences. There are no warnings in `Select 'Yes' to obtain a form. We will notify you. See Sanchez' case.`, `Select ‘Yes’ to obtain it if the home is your parents’.` or `Choose "Option 1" to obtain a photo (6"x4").` An unclosed “ does the same if the next paragraph starts with a quotation.
+- Quoted words are marked in a quotation that holds a list, in one of several paragraphs in single marks, after `- >`, and on a block quote's later line that has no `>`.
+- Two sentences are measured as one after "etc.", "…", ".¹" or `.[^note]`. A "12." that starts a wrapped line isn't counted as a word.
+
+Reasons:
+- Moving a clause within its sentence, or retyping two letters at the start of the flagged words, loses the reason.
+- A reason outlasts a change of meaning, as from "£50" to "50%" in a long sentence, or from "purchase a licence" to "purchase a ticket" elsewhere.
