@@ -86,20 +86,20 @@ Files:
 
 ## What's proved
 
-Each item says where its proof stops. The proofs are about calls that return, so they don't rule out a crash.
+Each item says where its proof stops. Three gaps apply to them all. The proofs don't rule out a crash. That each key asks for the right action is only tested. So is what counts as a letter or a capital outside ASCII.
 
-- **The warnings are up to date.** After any edit or undo, a document has just the sentences and warnings that checking it afresh would give, even where a quotation runs over several paragraphs. So the next five items hold for a whole text. That the warnings are listed in order and only once, and how they're drawn, are only tested.
-- **Paragraphs.** All of the prose, headings, list items and tables' cells are checked, and no line that starts with `>` is. A line that starts with `|` is split at just the bars that have no `\` in front. Telling headings, list items, rules, blank lines, and indented rows and block quotes from prose is only tested.
-- **Sentences.** Only spaces are left out of a paragraph's sentences. One that ends before its paragraph does ends at a stop, which is never a decimal point or the last stop of a listed abbreviation, however that's spaced. Any other single stop between a word and a plain space does end one, outside a quotation, unless it looks like an abbreviation's, as in "MS." when "Ms." is listed. What happens after an ellipsis, a closing mark, a footnote's mark or a link's target, or before a line break, is only tested, and so is a stop in the middle of an abbreviation such as "op. cit.".
-- **Quotations.** No jargon or passive warning covers any part of a quotation that was found. Within a paragraph, all that's between a “ and its own ” is found, even with other quotations inside, unless it holds a straight `"`. Nothing is taken as quoted unless there's an opening mark before it and a closing mark after it, and single marks have to be in its own paragraph. Which paragraphs a quotation runs over, and which straight or single marks make a pair, are only tested, on texts that are built from known quotations. That pairing is a guess, and a wrong one hides the warnings between the marks.
-- **Long sentences.** A sentence's length is the number of its words that don't start in a quotation, and it's marked long just when that passes the limit. Words have no spaces, and leave out no letter or digit except in a link's target, or in a footnote's mark after a stop. Which punctuation joins two words into one, and what counts as a letter outside ASCII, are only tested.
-- **Phrases.** Each form of a listed phrase counts as a phrase here. Wherever a sentence has a phrase's first word, and spells out the phrase from there in whole, unquoted words, a warning overlaps it for a phrase that's at least as long. Nothing else is marked as jargon, and no two such warnings overlap. A phrase that's listed outright is never displaced by another's form. Who wins a tie, spelling a phrase in a form, and reading the house style file are only tested.
-- **Suggestions.** The house style offers just a phrase's own suggestions, in the forms that the flagged words could be, and each result once. A word that could be the participle, and was found to end a passive, has only that form. Only tested are finding that passive, spelling a suggestion in a form, the order, and which of two phrases gets a form that they share.
-- **Replacing.** Apart from the flagged words, a replacement can only change the "n" of an "a" or "an" that's just before them, with only spacing between. One undo then restores the text and the dismissals. Only tested are that the "a" is a whole word and an article, which one fits, and the capitals.
-- **Rewrapping.** It changes only the spaces, tabs and line breaks in the paragraph or list item on the cursor's line, and never joins or splits a word. Each dismissal stays with its first letter. One undo restores the text and the dismissals, and if the text is unchanged there's nothing new to save or undo. Only tested are where the lines break, their indent, the cursor, that an underlined heading is left alone, and that the text has the same paragraphs, sentences and warnings afterwards.
-- **Moving a sentence.** If whole sentences are cut and pasted, each of their warnings that still flags the same words is dismissed afterwards just if it was before, and for the same reason. That holds whatever was done before the cut, and whatever is deleted between the cut and the paste. The one exception is a one-letter warning that's last in what's pasted, which could complete dismissed words after it. Where an abbreviation divides a sentence, a part that's cut and pasted keeps its jargon and passive reasons, though finding the parts is only tested. No edit alters the dismissals outside the text that it replaces, apart from one whose first letter is being retyped, and dismissing one warning doesn't affect another. Only tested are the keys and clipboard that ask for the cut and the paste, typing between the two, copies, undo, and recognising text that comes from outside the editor.
-- **Changing the words.** After an edit that leaves its first letter, and doesn't come between that and the second, a dismissed warning keeps its reason if it flags the same words, and comes back if it doesn't. Words are compared letter by letter, apart from capitals. Only tested are matching capitals outside ASCII, and retyping the first letter, which includes keeping track of the words that are waiting for one.
-- **Saving.** A save that succeeds has written the text, and before that the review file with the dismissals. It never alters a first draft that it has loaded or saved with any text, and replaces either file only through a check that it still holds what the editor last saw. Another program that writes in the instant after that check can still lose its change. The files' names, encoding and permissions, reading them back, and undoing a save that fails halfway are only tested.
+- **The warnings are up to date.** After any edit or undo, you have just the sentences and warnings that checking the whole text afresh would give. That they're listed in order, and only once, is only tested.
+- **Paragraphs.** All prose, headings, list items and tables' cells are checked, and no line that starts with `>` is. A line that starts with `|` is split into cells at each bar but `\|`. Recognising any other kind of line is only tested, and so is where a list's marker or a heading's number ends.
+- **Sentences.** A decimal point or a listed abbreviation's last stop never splits a sentence. Any other single stop between a word and a plain space ends one, outside a quotation. A paragraph is split only at stops, and only its spaces are left out. Only tested are an ellipsis, the middle stop of "op. cit.", and a stop before a closing mark, a footnote's mark, a link's target or a line break.
+- **Quotations.** No jargon or passive warning covers any part of a quotation that was found. Within a paragraph, all that's between a “ and its own ” is found, unless it holds a straight `"`. Nothing is taken as quoted without some opening mark before it and some closing mark after it, in the same paragraph if they're single. Finding any other quotation is only tested. So is that a quotation, even a curly one, stops at its own closing mark, and that an unclosed one hides nothing. A wrong guess hides the warnings between the marks.
+- **Long sentences.** A sentence is marked long just when its unquoted words pass the limit. A word has no spaces, and every letter and digit is in one, except in a link's target or a footnote's mark after a stop. Which punctuation joins two words into one is only tested.
+- **Phrases.** Wherever a sentence has a listed phrase, in any form and in whole, unquoted words, it's marked, or else an overlapping phrase that's at least as long is. Nothing else is marked as jargon, and no two such warnings overlap. A phrase that's listed outright wins over another's form with the same words. Other ties, how each form is spelled, and reading the house style file are only tested.
+- **Suggestions.** The house style gives just a phrase's own suggestions, each once, in the forms that the flagged words could be. A participle that was found to end a passive gets only participles. Finding that passive, how each form is spelled, and the order are only tested.
+- **Replacing.** A replacement changes only the flagged words, and the "n" of an "a" or "an" just before them. One undo restores the text and the reasons. Only tested are that the new words are your chosen suggestion with the right capitals, that the "a" really is an article, and which article fits.
+- **Rewrapping.** It changes only the spacing in the paragraph or list item at the cursor, and never joins or splits a word. Each reason stays with its first word. One undo restores the text and the reasons, and if the text is unchanged there's nothing new to save or undo. Only tested are where the lines break, their indent, the cursor, that an underlined heading is left alone, and that the paragraphs, sentences and warnings stay the same.
+- **Moving a sentence.** If you cut and paste whole sentences, each warning that flags the same words keeps its reason, even if you delete something in between. An open one stays open, unless it's a single letter that's last in what's pasted. This covers only what the editor sees as a sentence, so not one that's joined to the last with no space, as in `Go now.Obtain it.` Where an abbreviation divides a sentence, each part keeps its jargon and passive reasons. Finding those parts is only tested, and so are copying, and typing or undoing between the cut and the paste.
+- **Changing the words.** After an edit, a dismissed warning keeps its reason if it flags the same words, and comes back if it doesn't. Capitals don't count, and nor do the punctuation and symbols between words. Reasons outside the edit stay with their words, and dismissing one warning doesn't affect another. An edit that removes the flagged words' first letter, or comes just after it, is only tested, and so is putting that right. So is keeping reasons through an edit in another program or a paste from outside the editor.
+- **Saving.** A save that succeeds has written the review file first, and then the text. It never alters a first draft that has any text. It replaces either file only after checking that it still holds what the editor last saw, though a change in the instant after that check can be lost. The report is replaced without asking. Only tested are that the right bytes go to the right files and read back, their permissions, asking you before overwriting someone's changes, and undoing a save that fails halfway.
 
 Everything else is only tested, including passives, the report, the screen, opening an earlier version's review file, and saves that meet a power cut, a full disk or another editor. Passives are a guess from word lists, so some are missed and some adjectives are marked. test/session.py types into the built program, with texts of up to 200,000 words.
 
