@@ -43,3 +43,63 @@ Warnings:
 Reasons:
 - Moving a clause within its sentence, or retyping two letters at the start of the flagged words, loses the reason.
 - A reason outlasts a change of meaning, as from "£50" to "50%" in a long sentence, or from "purchase a licence" to "purchase a ticket" elsewhere.
+
+## 2027-01-07, at dfda425
+
+A second look at the same code, in the built program, where the review above didn't go. I tried house style files with slips and odd phrases; copied and reordered sections under each kind of heading; the dialogs and the report's preview; odd file names and control characters; and a full disk, an I/O error and a kill, injected at each rename and sync of a save. None of those faults lost saved text, the first draft or the test's one reason. 1,500 random texts each had three sessions, with odd characters, an odd style and edits elsewhere in between. None panicked, and each reopened with the same report, but for three that lost a stray byte-order mark at the start. 500 reasons outlasted shuffling and rewording 50,000 words, which opened in under a second. I didn't try a real power cut, or a user other than root.
+
+### Bugs, worst first
+
+All use the built-in style, and "elsewhere" is as above. The six above are still open.
+
+1. **A new copy of a sentence takes the original's reason.** Dismiss "purchase" in
+
+       ## Rods
+
+       You must purchase a licence.
+
+   Elsewhere, or by a paste from outside over it all, make that
+
+       ## Rods
+
+       You must purchase a licence. It costs £5.
+
+       ## Boats
+
+       You must purchase a licence.
+
+   The rods' sentence hasn't moved or changed, so it should stay dismissed, and the boats' should be open, by rule 4 and README.md's "A copy of a sentence has no reasons". The rods' warning is open, and the boats' is hidden with the rods' reason. Either addition by itself gives the right answer.
+2. **Under underlined headings, reordering sections passes a reason to another section.** Make three sections, Rods, Boats and Nets, each like this, with a blank line between them:
+
+       Rods
+       ----
+
+       You must purchase a licence.
+
+   Dismiss only the nets' "purchase". Elsewhere, delete Nets, and put Boats before Rods. Both warnings should be open, by rule 4 and NOTES.md's "each go with their section", and they are with `## Rods`. The rods' is hidden with the nets' reason. Reordering is enough: with four such sections, each with its own reason, 11 of the 24 orders mix the reasons up, and none does with `##`. It's the same with `====`.
+3. **Part of a web address with brackets is checked as prose, and Ctrl-R breaks the link.** `Use [the form](https://example.org/forms(2)/submit).` should have three words and no warning, since NOTES.md says that a link's target isn't words. It has four, "submit" is marked, and Ctrl-R makes the address end in `/send`. A bare address, `https://example.org/Carers_(Scotland)/obtain`, is changed too. A sentence of 25 words is marked long if it links to `https://example.org/Carers_(Scotland)_Act`.
+4. **A quotation in single marks that starts with a word like "60s" is warned about.** `The sign says ‘60s and over must obtain a pass’.` should have three counted words and no warning, by rule 2, as it does in double marks. It has ten, and "obtain" is marked, though the quotation is closed.
+
+### For the owner to decide
+
+These follow from a stated rule or could be meant, but each could hurt a user.
+
+Keys and files:
+- A question takes the next letter that's typed as its answer. Ctrl-C with nothing selected, and then typing "and", quits and discards the unsaved work, with no rescued copy. If a colleague has changed the file, Ctrl-S and then typing "and so" overwrites their changes.
+- If the folder is renamed while the editor is open, Ctrl-S blames another program's save, and then fails. There's no way to save anywhere else, and closing the terminal rescues nothing.
+- Ctrl-X on a sentence that fills a line in the middle of a paragraph leaves a blank line, which splits the paragraph.
+- A file whose lines end in CR alone is read as one line. If it starts with `>`, nothing in it is checked.
+
+House styles, where NOTES.md says that a mistake stops the editor:
+- `e.g. i.e.` on one line is accepted, and "i.e." still ends a sentence. `obtain: get` and `utilise | utilize = use` are accepted, and mark neither word. A style with CR line endings that starts with a comment is read as empty.
+- A comment after an entry is part of it. With `obtain = get # agreed in May`, Ctrl-R gives "You must get # agreed in May it."
+- A name's capital passes to its replacement in mid-sentence. `P45 = leaving form` gives "Leaving form", and `Biometric residence permit = eVisa` gives "EVisa".
+- Listing `s.` or `p.`, for section or page, stops "the 1990s." or "50p." from ending a sentence.
+
+Reasons, after an edit elsewhere:
+- Replacing "licence" with "permit" throughout brings back the warnings of two identical dismissed sentences, though README.md says that a sentence keeps its reasons if over half of its words match.
+- Adding a blank line between `Telling us about a change` and `You must notify us.` erases the reason for "notify", though no word has changed. So does putting `##` before that title. Joining a short sentence to a longer one brings its warning back too.
+- Moving on the years in `In 2026 you must submit a return.` and `In 2027 you must submit a return.` passes the first one's reason to the second.
+
+Warnings:
+- Words are marked between «» or „“, and in `[the form][submit]` and `[a]: /forms/submit`, where Ctrl-R breaks the link.
