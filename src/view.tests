@@ -17,6 +17,8 @@ const select_word_left = "\x1b[1;6D"
 
 fn ctrl(letter: u8) -> Text { "{Char(letter - 96)}" }
 
+fn pasted(text: Str) -> Text { "\x1b[200~{text}\x1b[201~" }
+
 type Rig { state: App, session: ui.Session }
 
 fn Rig.new(text: Str, size: (Int, Int) = (80, 24)) -> Rig {
@@ -164,6 +166,30 @@ test "a save asks before it overwrites someone else's changes" {
   expect io.read_text("guide.txt") == "Theirs."
   _ = rig.press("{ctrl('s')}o")
   expect io.read_text("guide.txt") == "Now Go." and not rig.session.has_quit()
+}
+
+test "typing on after Ctrl-S doesn't overwrite someone else's changes, and Ctrl-O does" {
+  var rig = Rig.with_built_in_style("Old.")
+  _ = rig.press("Mine ")
+  io.save("guide.txt", "Theirs.")
+  screen = rig.screen_after("{ctrl('s')}and so On\r{pasted("o")}{ctrl('s')}")
+  expect io.read_text("guide.txt") == "Theirs."
+  expect screen.contains("Ctrl-O overwrite them") and screen.contains("Esc don't save")
+  _ = rig.press(ctrl('o'))
+  expect io.read_text("guide.txt") == "Mine Old." and not rig.session.has_quit()
+}
+
+test "typing on after Ctrl-C or Ctrl-Q neither discards nor saves, as Ctrl-N and Ctrl-S do" {
+  var rig = Rig.with_built_in_style("Old.")
+  screen = rig.screen_after("Mine {ctrl(each('c', 'q'))}and you Need\r")
+  expect not rig.session.has_quit() and io.list_names(".") == ["guide.txt"]
+  expect screen.contains("Ctrl-S save   Ctrl-N discard them   Esc keep editing")
+
+  (key, quits, file) =
+    each(("{escape}", false, "Old."), (ctrl('n'), true, "Old."), (ctrl('s'), true, "Mine Old."))
+  expect rig.text_after(key) == "Mine Old."
+  expect rig.session.has_quit() == quits and io.read_text("guide.txt") == file
+  expect quits or (rig.state.dialog is none and rig.state.has_unsaved())
 }
 
 test "Ctrl-P shows the report for the text as it is now, and it scrolls" {
