@@ -192,6 +192,33 @@ test "typing on after Ctrl-C or Ctrl-Q neither discards nor saves, as Ctrl-N and
   expect quits or (rig.state.dialog is none and rig.state.has_unsaved())
 }
 
+table Asking      | keys: Str | title: Str {
+  quitting        | "q"       | "Save your changes"
+  copying_nothing | "c"       | "Save your changes"
+  saving          | "s"       | "Someone else has changed"
+}
+
+// Enter, Tab and Backspace are part of typing, and so is the LF of a paste that isn't announced.
+fn is_typed(char: Char) -> Bool { Int(char) >= 32 or char is '\r' | '\n' | '\t' }
+
+test "nothing that's typed or pasted answers a question, or changes the text behind it" (
+  asking: Asking,
+  drawn: Text?,
+  is_pasted: Bool,
+) {
+  var rig = Rig("Old.")
+  io.save("guide.txt", "Theirs.")
+  files = Fs.files
+  _ = rig.press("Mine {asking.keys.bytes.map(ctrl).join("")}")
+
+  all_of_ascii = List.filled_by(128, code => "{Char(u8(code))}").join("")
+  text = drawn else all_of_ascii
+  typed = text.char_list().filter(is_typed).map(char => "{char}").join("")
+  screen = rig.screen_after(if is_pasted { pasted(text) } else { typed })
+  expect not rig.session.has_quit() and Fs.files == files
+  expect screen.contains(asking.title) and rig.state.pad.draft.text == "Mine Old."
+}
+
 test "Ctrl-P shows the report for the text as it is now, and it scrolls" {
   var rig = Rig("Purchase it.")
   expect rig.screen_after("Go. {ctrl('p')}")
