@@ -15,6 +15,7 @@ None.
 9. A replacement changes only the flagged words and their article, and one undo restores the text and my reasons.
 10. Rewrapping changes only the spacing, and only in that paragraph.
 11. After rewrapping, one undo puts my lines back as they were.
+12. Nothing that I type as text answers a question that would discard my work or overwrite someone else's.
 
 ## Other rules
 - A blank line, a Markdown heading, rule or list item ends a sentence. A single line break doesn't.

@@ -25,6 +25,8 @@ The margin shows L for a long sentence, J for jargon and P for a likely passive,
 | Ctrl-S, Ctrl-Q | Save, and quit |
 | Ctrl-G or F1 | List these keys, and those for moving and selecting |
 
+If you quit with unsaved work, you're asked about it: Ctrl-S saves and quits, and Ctrl-N discards it and quits. If someone else has changed the file, a save asks first, and Ctrl-O overwrites their changes. Esc, Ctrl-C or Ctrl-Z closes either question. Letters, Enter and pastes do nothing while it's open.
+
 A save writes three files. Keep them together, and rename them together.
 
 | File | What it has |

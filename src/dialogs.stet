@@ -56,11 +56,12 @@ fn reason(edit state: App, warning: Warning) {
   )
 }
 
+// This question and the next can open while the user is typing on, so their answers take Ctrl.
 fn unsaved(edit state: App) {
-  ui.dialog("unsaved", "Save your changes before you go?", () => {
-    if is_letter_pressed('y') { state.save(then_quit: true) }
-    if is_letter_pressed('n') { state.is_done = true }
-    closing_keys(edit state, "Y save   N discard them   Esc keep editing")
+  ui.dialog("unsaved", "Save your changes before you go?", width: :fixed(56), () => {
+    if is_ctrl_pressed('s') { state.save(then_quit: true) }
+    if is_ctrl_pressed('n') { state.is_done = true }
+    closing_keys(edit state, "Ctrl-S save   Ctrl-N discard them   Esc keep editing")
   })
 }
 
@@ -69,8 +70,8 @@ fn overwrite(edit state: App, then_quit: Bool) {
     ui.text(
       "It has been saved by another program since you opened it. If you save, those changes will be lost."
     )
-    if is_letter_pressed('o') { state.save(then_quit, overwrites: true) }
-    closing_keys(edit state, "O overwrite them   Esc don't save")
+    if is_ctrl_pressed('o') { state.save(then_quit, overwrites: true) }
+    closing_keys(edit state, "Ctrl-O overwrite them   Esc don't save")
   })
 }
 
@@ -97,17 +98,11 @@ fn help(edit state: App) {
   })
 }
 
-fn is_letter_pressed(letter: Char) -> Bool {
-  ui.is_pressed(:char(letter)) or ui.is_pressed(:char(letter.upper_ascii()))
-}
+fn is_ctrl_pressed(letter: Char) -> Bool { ui.is_pressed(:char(letter), mods: :ctrl) }
 
 fn closing_keys(edit state: App, hint: Str) {
-  ui.label(hint, style: Style { dim: true })
+  ui.text(hint, style: Style { dim: true })
 
   // Left alone, Ctrl-C would end the program, and Ctrl-Z would suspend it.
-  if ui.is_pressed(:escape)
-      or ui.is_pressed(:char('c'), mods: :ctrl)
-      or ui.is_pressed(:char('z'), mods: :ctrl) {
-    state.dialog = none
-  }
+  if ui.is_pressed(:escape) or is_ctrl_pressed('c') or is_ctrl_pressed('z') { state.dialog = none }
 }

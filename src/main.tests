@@ -16,10 +16,12 @@ fn press(app: HostProcess, keys: Str, expected: Str) {
   expect becomes_true(1s, () => screen(app).contains(expected))
 }
 
+const discard = "\x0e"
 const dismiss = "\x04"
 const next_dismissed = "\x05"
 const quit = "\x11"
 const rewrap = "\x0c"
+const save = "\x13"
 const simplify = "\x12"
 
 test "a session's text, report and reasons are saved, and the next one picks them up"
@@ -29,7 +31,7 @@ test "a session's text, report and reasons are saved, and the next one picks the
     first = start_command("guide.txt", has_terminal: true)
     press(first, "", "Try “get”.")
     press(first, "{simplify}\t{dismiss}Many offices send it\r", "1 dismissed")
-    first.type_text("{quit}y")
+    first.type_text("{quit}{save}")
     expect first.wait_for_exit(1s) == 0
     expect read_file("guide.txt") == "Get a form. It is sent by post."
     expect read_file("guide.txt.report.txt") is some(report)
@@ -48,7 +50,7 @@ test "Ctrl-L rewraps a paragraph, which is saved with the file's own line ending
     write_file("guide.txt", "{line} it\r\nnow.\r\n")
     editor = start_command("guide.txt", has_terminal: true)
     press(editor, rewrap, "it now.")
-    editor.type_text("{quit}y")
+    editor.type_text("{quit}{save}")
     expect editor.wait_for_exit(1s) == 0 and read_file("guide.txt") == "{line}\r\nit now.\r\n"
   })
 }
@@ -58,7 +60,7 @@ test "a house style file takes the place of the built-in one" with scenarios {
     write_file("ours.txt", "[sentences]\nmax words = 3\n[phrases]\nportal = website")
     editor = start_command("--style ours.txt new.txt", has_terminal: true)
     press(editor, "Obtain it by portal", "1 long, 1 jargon")
-    editor.type_text("{quit}n")
+    editor.type_text("{quit}{discard}")
     expect editor.wait_for_exit(1s) == 0 and read_file("new.txt") is none
   })
 }

@@ -141,15 +141,15 @@ test "quitting asks about unsaved changes, which include a dismissal" {
   expect not rig.screen_after(ctrl('c')).contains("Save your changes")
     and not rig.session.has_quit()
 
-  answer = each("Y", "n")
-  _ = rig.press("{ctrl('q')}{answer}")
-  expect rig.session.has_quit() and io.exists("guide.txt.review.json") == (answer == "Y")
+  answer: u8 = each('s', 'n')
+  _ = rig.press("{ctrl('q')}{ctrl(answer)}")
+  expect rig.session.has_quit() and io.exists("guide.txt.review.json") == (answer == 's')
 }
 
 test "a save that fails says why, and doesn't quit" {
   var rig = Rig("Go.")
   Fs.free_bytes = 0
-  screen = rig.screen_after("Now {ctrl('q')}y")
+  screen = rig.screen_after("Now {ctrl('q')}{ctrl('s')}")
   expect screen.contains("Can't save guide.txt") and screen.contains("[unsaved]")
   expect not rig.session.has_quit()
 
@@ -164,7 +164,7 @@ test "a save asks before it overwrites someone else's changes" {
   expect rig.screen_after("Now {ctrl('s')}").contains("Someone else has changed")
   _ = rig.press(escape)
   expect io.read_text("guide.txt") == "Theirs."
-  _ = rig.press("{ctrl('s')}o")
+  _ = rig.press("{ctrl('s')}{ctrl('o')}")
   expect io.read_text("guide.txt") == "Now Go." and not rig.session.has_quit()
 }
 
@@ -192,10 +192,17 @@ test "typing on after Ctrl-C or Ctrl-Q neither discards nor saves, as Ctrl-N and
   expect quits or (rig.state.dialog is none and rig.state.has_unsaved())
 }
 
+test "a question names all of its keys on a narrow screen too" {
+  var rig = Rig("Old.", size: (30, 24))
+  screen = rig.screen_after("Mine {ctrl('q')}")
+  expect ["Ctrl-S", "Ctrl-N", "discard", "Esc"].all(key => screen.contains(key))
+}
+
 table Asking      | keys: Str | title: Str {
   quitting        | "q"       | "Save your changes"
   copying_nothing | "c"       | "Save your changes"
   saving          | "s"       | "Someone else has changed"
+  saving_to_quit  | "qs"      | "Someone else has changed"
 }
 
 // Enter, Tab and Backspace are part of typing, and so is the LF of a paste that isn't announced.

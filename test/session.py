@@ -11,7 +11,7 @@ import textwrap
 import time
 
 DISMISS, QUIT, SIMPLIFY, CUT, PASTE = "\x04", "\x11", "\x12", "\x18", "\x16"
-REWRAP, UNDO, REDO = "\x0c", "\x1a", "\x19"
+REWRAP, UNDO, REDO, SAVE = "\x0c", "\x1a", "\x19", "\x13"
 TEXT_END, LEFT, DOWN, BACKSPACE = "\x1b[1;5F", "\x1b[D", "\x1b[B", "\x7f"
 
 
@@ -36,7 +36,7 @@ def run_session(name, keys):
             output = read()
             assert output, "the program ended before it drew the screen"
             screen += output
-        os.write(keyboard, (keys + QUIT + "y").encode())
+        os.write(keyboard, (keys + QUIT + SAVE).encode())
         while read():
             pass
         assert program.wait(60) == 0
