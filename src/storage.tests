@@ -412,6 +412,39 @@ test "a passive and the form that ends it both keep their reasons through a move
   }
 }
 
+test "a reason outlasts a rewording elsewhere, or a paste over it, unless its words change" {
+  notify = "You must notify us if you move to a new home."
+  (before, after, expected) = each(
+    (notify, "If you move to a new home, you must notify us.", "notify (legal)"),
+    (
+      "You must apply in order to get a licence.",
+      "You must apply in writing in order to get a licence.",
+      "in order to (legal)",
+    ),
+    (
+      "Your form is checked by the council.",
+      "Your form is free and is checked by the council.",
+      "is checked (legal)",
+    ),
+    (notify, "If you move to a new home, you must keep notifying us.", "notifying"),
+  )
+  io.save("guide.txt", before)
+  var (store, draft) = opened_with_verbs()
+  draft.dismiss(draft.found.warnings[0], "legal")
+  store.save(draft)
+  if each(true, false) {
+    io.save("guide.txt", after)
+    (store, draft) = opened_with_verbs()
+  } else {
+    rewrite(edit draft, before, after)
+  }
+
+  expect marks(draft) == expected
+  store.save(draft)
+  expect marks(opened_with_verbs().1) == expected
+  expect io.read_text("guide.txt.report.txt").contains("Reason: legal") == expected.has('(')
+}
+
 test "a review from before verbs were listed keeps its reasons, and the new warnings are open" {
   io.save("guide.txt", "It was submitted. Submit it.")
   var (store, draft) = open("guide.txt", Frozen.of(style.parse("[phrases]\nsubmit = send")))
