@@ -28,6 +28,48 @@ test "a dismissal survives rewording, unless that's of the flagged words" {
   expect after_rewriting(before, 0, "Go. Your form was sent by post.") == "was sent"
 }
 
+// No two have the same flagged words, though many have the same first one.
+table Clause    | text: Str            | flagged: Str {
+  verb          | "purchase it"        | "purchase"
+  noun          | "the Purchase price" | "Purchase price"
+  quoted        | "say “purchase”"     | ""
+  phrase        | "in order to go"     | "in order to"
+  like_phrase   | "in order of age"    | ""
+  passive       | "it is sent"         | "is sent"
+  other_passive | "it is paid"         | "is paid"
+  like_passive  | "it is free"         | ""
+}
+
+// It shares so many words with any other of these that it's always recognised.
+fn sentence_of(clauses: Set<Clause>) -> Text {
+  "{clauses.map(each => "{each.text}, ").join("")}a b c d e f g h i j k l m n o p q r s t."
+}
+
+test "words that are flagged once keep their own reason, however their sentence is reworded" (
+  before: Set<Clause>,
+  after: Set<Clause>,
+  left_open: Clause,
+  is_pasted: Bool,
+) {
+  var draft = Document.new("Go. Now {sentence_of(before)} Stop.", test_style())
+  for warning in copy draft.found.warnings {
+    flagged = "{warning.span.of(draft.text)}"
+    if flagged != left_open.flagged { draft.dismiss(warning, "for {flagged}") }
+  }
+
+  if is_pasted {
+    helpers.rewrite(edit draft, "Now {sentence_of(before)}", "Then {sentence_of(after)}")
+  } else {
+    draft.replace_all("Stop. Go. Then {sentence_of(after)}")
+  }
+
+  expected = after.keys()
+    .filter(each => not each.flagged.is_empty())
+    .map(each => if before.has(each) and each != left_open { "for {each.flagged}" } else { "" })
+  wording = draft.found.warnings.filter(each => each.kind is not :long)
+  expect wording.map(each => draft.reason(each) else "") == expected
+}
+
 test "a dismissal doesn't go to a different sentence" {
   expect after_rewriting("You must purchase a licence.", 0, "Traders can purchase stock.")
     == "purchase"
