@@ -16,6 +16,7 @@ None.
 10. Rewrapping changes only the spacing, and only in that paragraph.
 11. After rewrapping, one undo puts my lines back as they were.
 12. Nothing that I type as text answers a question that would discard my work or overwrite someone else's.
+13. When a reworded sentence is recognised, unchanged words that are flagged just once in it, before and after, keep my reason.
 
 ## Other rules
 - A blank line, a Markdown heading, rule or list item ends a sentence. A single line break doesn't.

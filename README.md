@@ -79,7 +79,7 @@ Reasons:
 - Changing any word of a long sentence brings its warning back.
 - You can retype the first letter of dismissed words, but deleting more of their start than that loses the reason. Ctrl-Z brings it back.
 - A copy of a sentence has no reasons, so move a sentence by cutting it.
-- A sentence that's reworded in another program keeps its reasons if over half of its words match. So "You must purchase a ticket" keeps the one for "You must purchase a licence".
+- A sentence that's reworded in another program keeps its reasons if over half of its words match. So "You must purchase a ticket" keeps the one for "You must purchase a licence". The same goes for a paste over it from outside the editor. A jargon or passive reason stays wherever its words go in the sentence, if they're flagged just once there, both before and after. If they're flagged more than once, a reason can be lost or go to the wrong one.
 - One of two identical sentences can get the other's reason, if another program both moves and rewords its section and its paragraph, or if one is cut there and the other is deleted before the paste.
 
 Files:

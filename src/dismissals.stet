@@ -305,10 +305,7 @@ pub fn Dismissals.follow(
   @shift(change)
 
   for from, to in pairs {
-    for each in lifted[from] {
-      word = pairing.word_after(each.word, removed[from], inserted[to]) else continue
-      @place(each, inserted[to], word)
-    }
+    for each in reworded(lifted[from], removed[from], inserted[to]) { @place(each, inserted[to]) }
   }
 
   arrivals = passages.except(inserted, Set.of(pairs.values()))
@@ -322,9 +319,25 @@ pub fn Dismissals.follow(
     for each in @set_aside.remove(latest).lifted {
       invariant @are_shifted(old self, change)
 
-      @place(each, arrivals[index], each.word)
+      @place(each, arrivals[index])
     }
   }
+}
+
+// Finds each dismissal's word after a rewording. Words that are flagged once, before and after,
+// leave no doubt. They come last, so that a guess at another's place can't displace them.
+fn reworded(lifted: [Lifted], before: Passage, after: Passage) -> List<Lifted> {
+  var guessed = List<Lifted>(), certain = List<Lifted>()
+  for each in lifted {
+    if before.only_flagged_at(each.kind, each.dismissal.flagged) == each.word
+        and after.only_flagged_at(each.kind, each.dismissal.flagged) is some(word) {
+      certain.push(Lifted { ..each, word })
+    } else if pairing.word_after(each.word, before, after) is some(word) {
+      guessed.push(Lifted { ..each, word })
+    }
+  }
+
+  guessed + certain
 }
 
 // The words are all still there, so each dismissal just goes where its first byte does.
@@ -408,8 +421,8 @@ spec fn Dismissals.are_lifted(self, lifted: [Lifted], sentence: Passage) -> Bool
     }
 }
 
-fn Dismissals.place(edit self, lifted: Lifted, sentence: Passage, word: Size) {
-  @by_anchor[Anchor { kind: lifted.kind, at: sentence.word_starts[word] }] = lifted.dismissal
+fn Dismissals.place(edit self, lifted: Lifted, sentence: Passage) {
+  @by_anchor[Anchor { kind: lifted.kind, at: sentence.word_starts[lifted.word] }] = lifted.dismissal
 }
 
 fn Dismissals.shift(edit self, change: Change) {

@@ -32,7 +32,7 @@ pub fn Document.apply(edit self, change: Change) {
   claim change.turns(old @text, @text) and @has_followed(old self, change)
   claim if change.inserted.is_empty() { @dismissals.awaits_as_much_as(old @dismissals) }
 
-  removed = passages.within(@text, @found.sentences, change.removed)
+  removed = passages.within(@text, @found, change.removed)
   parts = passages.parts_within(@text, @found.sentences, change.removed, @house.value)
   inserted = passages.inserted_by(change, @text, @found, @house.value)
   loose = @dismissals.loose_at(@text, change.removed.end)
@@ -43,7 +43,7 @@ pub fn Document.apply(edit self, change: Change) {
 
 // Returns the sentences, and the parts of sentences, that take their reasons along from `place`.
 fn Document.movable(self, place: Span) -> List<Passage> {
-  passages.within(@text, @found.sentences, place)
+  passages.within(@text, @found, place)
     + passages.parts_within(@text, @found.sentences, place, @house.value)
 }
 

@@ -116,7 +116,8 @@ fn closest(sentence: Candidate, candidates: [Candidate]) -> read Candidate? {
   candidates[try best]
 }
 
-// Returns where a word of a sentence is after rewording, or none if it was taken out.
+// Guesses from the words' order where one is after rewording. Returns none if it was taken out, and
+// may if it moved.
 pub fn word_after(word: Size, before: Passage, after: Passage) -> Size? {
   for step in diff.items(before.words(), after.words()) {
     if step is :same(from, to) and from == word { return to }

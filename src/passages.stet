@@ -1,6 +1,6 @@
 // Recognises a sentence by its words, after it has been taken out of the text and put back.
 import ./change { Change }
-import ./findings { Findings, Kind, Sentence }
+import ./findings { Findings, Kind, Sentence, Warning }
 import ./sentences { parts }
 import ./span { Span }
 import ./style { Style }
@@ -13,14 +13,29 @@ const lowest_heading_rank = 6
 pub const paragraph_rank = 7
 const sentence_rank = 8
 
+// A jargon or passive warning. `key` is that of its words, and `word` counts up to the first.
+pub data Flag { kind: Kind, key: Text, word: Size }
+
 // A sentence's words, as `words.key` spells them, and where each starts in the document. If it
 // `is_part`, it's only what comes before or after an abbreviation in one.
-pub data Passage { key: Text, word_starts: List<Size>, rank: Rank, is_part: Bool = false }
+pub data Passage {
+  key: Text,
+  word_starts: List<Size>,
+  rank: Rank,
+  flags: List<Flag> = [],
+  is_part: Bool = false,
+}
 
 // A long sentence's reason is about all of its words.
 pub fn Passage.takes_reasons(self, kind: Kind) -> Bool { not @is_part or kind is not :long }
 
 pub fn Passage.words(self) -> List<Str> { @key.split(' ').list() }
+
+// Returns which word the warning starts at, if these words are flagged just once.
+pub fn Passage.only_flagged_at(self, kind: Kind, key: Str) -> Size? {
+  [only] = @flags.filter(each => each.kind == kind and each.key == key) else return none
+  only.word
+}
 
 pub spec fn Passage.is_inside(self, from: Int, to: Int) -> Bool {
   every at in @word_starts { from <= at < to }
@@ -50,10 +65,20 @@ fn rank_after(text: Str, gap: Span) -> Rank {
   if line_breaks > 1 { paragraph_rank } else { sentence_rank }
 }
 
+fn flags_in(text: Str, warnings: [Warning], sentence: Span, word_spans: [Span]) -> List<Flag> {
+  from = warnings.partition_point(each => each.span.start < sentence.start)
+  to = warnings.partition_point(each => each.span.start < sentence.end)
+  warnings[from..to].filter(each => each.kind is not :long).map(each => Flag {
+    kind: each.kind,
+    key: words.key(each.span.of(text)),
+    word: word_spans.partition_point(word => word.start < each.span.start),
+  })
+}
+
 // Returns the sentences that have all of their words inside `place`.
-pub fn within(text: Str, sentences: [Sentence], place: Span) -> List<Passage> {
+pub fn within(text: Str, checked: Findings, place: Span) -> List<Passage> {
   claim every each in result { each.is_inside(place.start, place.end) and not each.is_part }
-  claim every sentence in sentences {
+  claim every sentence in checked.sentences {
     if place.start <= sentence.span.start < sentence.span.end <= place.end {
       any each in result {
         every word in words.find(sentence.span.of(text)) {
@@ -64,13 +89,15 @@ pub fn within(text: Str, sentences: [Sentence], place: Span) -> List<Passage> {
   }
 
   var found = List<Passage>()
+  sentences = checked.sentences
   for index, sentence in sentences {
     if not sentence.span.overlaps(place) { continue }
     wording = sentence.span.of(text)
     spans = words.find(wording).map(word => word.shifted(sentence.span.start))
     if spans.all(word => place.start <= word.start and word.end <= place.end) {
       gap = Span { start: sentences.get(index - 1)?.span.end else 0, end: sentence.span.start }
-      found.push(passage(wording, sentence.span.start, rank_after(text, gap)))
+      flags = flags_in(text, checked.warnings, sentence.span, spans)
+      found.push(Passage { ..passage(wording, sentence.span.start, rank_after(text, gap)), flags })
     }
   }
 
@@ -113,7 +140,7 @@ pub fn inserted_by(change: Change, text: Str, found: Findings, house: Style) -> 
   var after: Text = text
   spaced.apply(edit after)
   place = change.inserted_span().shifted(1)
-  within(after, found.after(spaced, after, house).sentences, place)
+  within(after, found.after(spaced, after, house), place)
     .map(each => Passage { ..each, word_starts: each.word_starts.map(at => at - 1) })
 }
 
