@@ -412,6 +412,26 @@ test "a passive and the form that ends it both keep their reasons through a move
   }
 }
 
+test "a file that was saved blank takes its first text as its first draft, wherever that's written" {
+  var (store, draft) = opened_with_verbs()
+  store.save(draft)
+  is_elsewhere = each(true, false)
+  if is_elsewhere { io.save("guide.txt", "You must obtain a licence.") }
+  (store, draft) = opened_with_verbs()
+  var pad = Editor.new(draft)
+  if is_elsewhere {
+    pad.use_phrase(draft.found.warnings[0], "get")
+  } else {
+    pad.insert("Get a licence.")
+  }
+
+  store.save(pad.draft)
+
+  expect first_draft() == if is_elsewhere { "You must obtain a licence." } else { "Get a licence." }
+  figures = io.read_text("guide.txt.report.txt").words().list().join(" ")
+  expect figures.contains(if is_elsewhere { "Jargon 1 0 -1" } else { "Jargon 0 0 0" })
+}
+
 test "a reason outlasts a rewording elsewhere, or a paste over it, unless its words change" {
   notify = "You must notify us if you move to a new home."
   (before, after, expected) = each(
