@@ -44,6 +44,8 @@ pub type Store {
   text_file: Snapshot,
   review_file: Snapshot,
 }
+  // Once any text has been opened or saved, there's a first draft, which no save then alters.
+  claim is_blank(@review.text) or not is_blank(@review.first_draft)
 
 pub type Damaged = not_utf8 | review(detail: Text)
 

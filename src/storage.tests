@@ -52,6 +52,30 @@ test "a new document's first draft is the first text that's saved" {
   expect first_draft() == "One."
 }
 
+type Writer = saved_here | discarded_here | elsewhere
+
+test "the first draft is the first text that was opened or saved, whoever wrote it" (
+  steps: List<(Writer, Bool)>,
+) {
+  // The model has each text that a save wrote or replaced.
+  var file = "", history = List<Text>()
+  for index, (writer, has_words) in steps.first_items(8) {
+    text = if has_words { "Draft {index}." } else { " \n".repeat(index) }
+    if writer is :elsewhere {
+      io.save("guide.txt", text)
+    } else {
+      var (store, draft) = opened()
+      draft.replace_all(text)
+      if writer is :discarded_here { continue }
+      store.save(draft)
+      history.append([file, text])
+      expect first_draft() == (history.first_where(each => each.has('.')) else text)
+    }
+
+    file = text
+  }
+}
+
 test "a reason follows its sentence through edits in another program" {
   io.save("guide.txt", original)
   dismiss_first()
