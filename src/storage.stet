@@ -24,6 +24,11 @@ fn Review.new(first_draft: Str, text: Str, take known: Dismissals) -> Review {
   Review { first_draft, text, dismissals: known, counts_marks_as_words: false }
 }
 
+// A document that began blank has no first draft until it's opened or saved with some text.
+fn Review.first_draft_or(self, text: Str) -> Text {
+  if is_blank(@first_draft) { text } else { @first_draft }
+}
+
 Review is Json { is_saved = true }
 
 const byte_order_mark = "\u{feff}"
@@ -67,7 +72,7 @@ pub fn open(path: Path, house: Frozen<Style>) -> (Store, Document) {
   var draft = Document.new(saved.text, house, saved.dismissals)
   if saved.counts_marks_as_words { draft.leave_marks_out_of_dismissals() }
   if text != saved.text { draft.replace_all(text) }
-  review = Review.new(saved.first_draft, text, draft.dismissals)
+  review = Review.new(saved.first_draft_or(text), text, draft.dismissals)
   readers = readers_of(path)
   (Store { path, review, encoding, readers, text_file, review_file }, draft)
 }
@@ -102,10 +107,7 @@ pub fn Store.has_unsaved(self, draft: Document) -> Bool {
   draft.text != @review.text or draft.dismissals != @review.dismissals
 }
 
-// A document that began blank has no first draft until it's saved with some text.
-pub fn Store.first_draft(self, draft: Document) -> Text {
-  if is_blank(@review.first_draft) { draft.text } else { @review.first_draft }
-}
+pub fn Store.first_draft(self, draft: Document) -> Text { @review.first_draft_or(draft.text) }
 
 fn is_blank(text: Str) -> Bool { unicode.trim(text).is_empty() }
 
