@@ -1,4 +1,5 @@
 // A Session runs the view with no terminal.
+import file_details
 import io
 import system { FakeDisk }
 import extra/tui { Frame }
@@ -156,6 +157,23 @@ test "a save that fails says why, and doesn't quit" {
   Fs.free_bytes = 1_000_000
   expect rig.screen_after(ctrl('s')).contains("Saved. The report is in guide.txt.report.txt")
   expect io.read_text("guide.txt") == "Now Go."
+}
+
+test "if the report's name is a link, the text is saved, and the editor stays open to say so" {
+  io.save("notes.txt", "Keep this.")
+  target = each("notes.txt", "guide.txt", "missing.txt")
+  file_details.make_symlink_below(io.Folder.open_to_edit("."), "guide.txt.report.txt", target)
+  var rig = Rig.with_built_in_style("Old.")
+  screen = rig.screen_after("Mine {each("", ctrl('q'))}{ctrl('s')}")
+  expect io.read_text("notes.txt") == "Keep this." and not io.exists("missing.txt")
+  expect file_details.link_target("guide.txt.report.txt") == target.bytes
+  (store, draft) = storage.open("guide.txt", test_style())
+  expect draft.text == "Mine Old." and store.first_draft(draft) == "Old."
+
+  expect screen.contains("The text is saved") and screen.contains("link")
+  expect not rig.session.has_quit()
+  _ = rig.press(ctrl('q'))
+  expect rig.session.has_quit()
 }
 
 test "a save asks before it overwrites someone else's changes" {
