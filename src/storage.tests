@@ -297,6 +297,65 @@ test "a power cut during the first save loses neither the text nor the first dra
   }
 }
 
+fn link(name: Str, target: Str) {
+  file_details.make_symlink_below(io.Folder.open_to_edit("."), name, target)
+}
+
+test "whatever the report's name is linked to, a save or a rescue changes no other file" {
+  io.save("guide.txt", original)
+  io.make_folders("other")
+  io.save("other/notes.txt", "Keep this.")
+  var (store, draft) = opened()
+  draft.replace_all("Mine.")
+  name = each("guide.txt", "guide.txt.rescued-1")
+  (review, report_name) = ("{name}.review.json", "{name}.report.txt")
+  targets: List<Text> = [
+    "other/notes.txt",
+    "other/missing.txt",
+    "other",
+    "guide.txt",
+    name,
+    review,
+    report_name,
+  ]
+  target = each(targets)
+  link(report_name, target)
+
+  var expected = copy Fs.files
+  if name == "guide.txt" {
+    expect store.save(draft) fails _
+    expect not store.has_unsaved(draft)
+  } else {
+    expect store.rescue(draft).display().ends_with(name)
+  }
+
+  (reopened, found) = open("./{name}", test_style())
+  expect found.text == "Mine." and reopened.first_draft(found) == original
+  for saved in [name, review[..]] { expected[saved] = io.read("./{saved}") }
+  expect Fs.files == expected and file_details.link_target("./{report_name}") == target.bytes
+}
+
+test "a text or a review that's a link is saved through it, and the report never replaces that" {
+  target = each("real.txt", "guide.txt.report.txt")
+  name = each("guide.txt", "guide.txt.review.json")
+  link(name, target)
+  io.save("guide.txt", original)
+  var (store, draft) = opened()
+  draft.replace_all("Mine.")
+  if target == "real.txt" { store.save(draft) } else { expect store.save(draft) fails _ }
+  expect opened().1.text == "Mine." and first_draft() == original
+  expect file_details.link_target("./{name}") == target.bytes
+}
+
+test "a file that's hard-linked to the report keeps its contents" {
+  io.save("guide.txt", original)
+  io.save("notes.txt", "Keep this.")
+  file_details.make_hard_link("notes.txt", "guide.txt.report.txt")
+  revise("Purchase", "Buy")
+  expect io.read_text("notes.txt") == "Keep this."
+  expect io.read_text("guide.txt.report.txt").starts_with("Plain language report")
+}
+
 table Leftover | suffix: Str {
   text         | ""
   review       | ".review.json"
