@@ -17,6 +17,7 @@ None.
 11. After rewrapping, one undo puts my lines back as they were.
 12. Nothing that I type as text answers a question that would discard my work or overwrite someone else's.
 13. When a reworded sentence is recognised, unchanged words that are flagged just once in it, before and after, keep my reason.
+14. Writing the report changes no other file.
 
 ## Other rules
 - A blank line, a Markdown heading, rule or list item ends a sentence. A single line break doesn't.
@@ -62,6 +63,7 @@ None.
 - A save that can't write the text puts the review file back as it was.
 - A power cut during a save keeps the text and the first draft, but needn't keep the reasons for words that the save was changing.
 - A file that's opened through a link has its review and report beside the link, with a first draft and reasons of their own.
+- No report is written if the text or the review file is a link to the report's name, either. A rescued copy whose report's name is a link has no report, and nothing is said about that.
 - A file that isn't UTF-8, or whose review file is damaged, is refused and left alone.
 - A save keeps a byte-order mark. If any line ended in CR LF, they all do afterwards.
 - A new review file, report or rescued copy is no more readable to others than the text is, going by its mode and its group. An access control list isn't copied.

@@ -1,4 +1,5 @@
 // The state of the interface, and what the user can do to it.
+import io
 import unicode
 import ./dismissals { Reason }
 import ./document { Document }
@@ -100,6 +101,7 @@ pub fn App.quit(edit self) {
 // After a failure the editor stays open, so that the user can put it right and try again.
 pub fn App.save(edit self, then_quit: Bool = false, overwrites: Bool = false) {
   @dialog = none
+  report_name = storage.report_path(@store.path).display()
   var store = copy @store.value
   {
     if overwrites { store.accept_overwriting() }
@@ -107,16 +109,17 @@ pub fn App.save(edit self, then_quit: Bool = false, overwrites: Bool = false) {
   } catch e {
     // It may have written some of the files.
     @store = Frozen.of(store)
-    if e.reason is :changed {
-      @dialog = :overwrite(then_quit)
-    } else {
-      @notice = "Can't save {e.unquoted()}"
+    match e {
+      io.Error(problem) if problem.reason is :changed => @dialog = :overwrite(then_quit)
+      io.Error(problem) => @notice = "Can't save {problem.unquoted()}"
+      storage.NoReport(why) =>
+        @notice = "The text is saved, but not the report: {report_name} {why.message}."
     }
 
     return
   }
 
   @store = Frozen.of(store)
-  @notice = "Saved. The report is in {storage.report_path(@store.path).display()}"
+  @notice = "Saved. The report is in {report_name}"
   @is_done = then_quit
 }

@@ -5,6 +5,7 @@ import file_details
 import io
 import json { Json }
 import unicode
+import unix { Metadata }
 import ./dismissals { Dismissals }
 import ./document { Document }
 import ./report
@@ -53,6 +54,12 @@ pub type Store {
   claim is_blank(@review.text) or not is_blank(@review.first_draft)
 
 pub type Damaged = not_utf8 | review(detail: Text)
+
+// Why a save wrote the text and the review, but left the report's name alone.
+pub table NoReport | message: Str {
+  link             | "is a symbolic link"
+  linked_to        | "holds the text or its review, through a link"
+}
 
 fn review_path(path: Path) -> Path { "{path}.review.json" }
 
@@ -111,7 +118,8 @@ pub fn Store.first_draft(self, draft: Document) -> Text { @review.first_draft_or
 
 fn is_blank(text: Str) -> Bool { unicode.trim(text).is_empty() }
 
-// Fails with `changed` if someone else has changed the text or the review since they were read.
+// Fails with `changed` if someone else has changed the text or the review since they were read,
+// and with a `NoReport` if writing the report would change another file.
 pub fn Store.save(edit self, draft: Document) {
   // The text on disk is never replaced before the first draft is safe.
   claim before Store.write_text(_, _) { Store.write_review returned _ }
@@ -164,9 +172,7 @@ pub fn Store.save(edit self, draft: Document) {
   }
 
   @review = review
-
-  summary = report.write(review.first_draft, draft)
-  write(report_path(@path), file_changes.snapshot(report_path(@path)), summary, @readers)
+  @write_report(report.write(review.first_draft, draft))
 }
 
 // Lets the next save replace whatever the files hold now.
@@ -193,7 +199,8 @@ pub fn Store.rescue(self, draft: Document) -> Path {
     review_file: missing,
   }
 
-  spare.save(draft)
+  // The work is safe without a report.
+  spare.save(draft) catch NoReport(_) {}
   spare.path
 }
 
@@ -254,6 +261,24 @@ fn Store.write_text(edit self, text: Str) {
   bytes = encode(text, @encoding).into_bytes()
   write(@path, @text_file, bytes, @readers)
   @text_file.bytes = bytes
+}
+
+fn Store.write_report(self, summary: Str) {
+  claim before write(_, _, _, _) {
+    last file_details.metadata(_, false) returned found and found?.kind != :link
+  }
+
+  path = report_path(@path)
+  if file_details.metadata(path, follow: false) is some(there) {
+    if there.kind is :link { fail NoReport.link }
+    if leads_to(@path, there) or leads_to(review_path(@path), there) { fail NoReport.linked_to }
+  }
+
+  write(path, file_changes.snapshot(path), summary, @readers)
+}
+
+fn leads_to(path: Path, file: Metadata) -> Bool {
+  file_details.metadata(path, follow: true) is some(reached) and reached.is_same_file(file)
 }
 
 // Replaces the file if it's still as it was `seen`. A new one is given to `readers`.

@@ -1,6 +1,5 @@
 import system { FakeDisk }
 import tasks
-import unix { Metadata }
 import ./editor { Editor }
 import ./style
 import ./helpers { marks, rewrite, test_style }
@@ -323,7 +322,7 @@ test "whatever the report's name is linked to, a save or a rescue changes no oth
 
   var expected = copy Fs.files
   if name == "guide.txt" {
-    expect store.save(draft) fails _
+    expect store.save(draft) fails NoReport.link
     expect not store.has_unsaved(draft)
   } else {
     expect store.rescue(draft).display().ends_with(name)
@@ -342,7 +341,12 @@ test "a text or a review that's a link is saved through it, and the report never
   io.save("guide.txt", original)
   var (store, draft) = opened()
   draft.replace_all("Mine.")
-  if target == "real.txt" { store.save(draft) } else { expect store.save(draft) fails _ }
+  if target == "real.txt" {
+    store.save(draft)
+  } else {
+    expect store.save(draft) fails NoReport.linked_to
+  }
+
   expect opened().1.text == "Mine." and first_draft() == original
   expect file_details.link_target("./{name}") == target.bytes
 }
