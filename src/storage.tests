@@ -519,6 +519,21 @@ test "a file that was saved blank takes its first text as its first draft, where
   expect figures.contains(if is_elsewhere { "Jargon 1 0 -1" } else { "Jargon 0 0 0" })
 }
 
+// Dismisses the first warning, and then has another program or a paste replace all of the text.
+fn rewritten_outside(before: Str, after: Str, is_pasted: Bool) -> (Store, Document) {
+  io.save("guide.txt", before)
+  var (store, draft) = opened_with_verbs()
+  draft.dismiss(draft.found.warnings[0], "legal")
+  store.save(draft)
+  if is_pasted {
+    rewrite(edit draft, before, after)
+    return (store, draft)
+  }
+
+  io.save("guide.txt", after)
+  opened_with_verbs()
+}
+
 test "a reason outlasts a rewording elsewhere, or a paste over it, unless its words change" {
   notify = "You must notify us if you move to a new home."
   (before, after, expected) = each(
@@ -535,21 +550,21 @@ test "a reason outlasts a rewording elsewhere, or a paste over it, unless its wo
     ),
     (notify, "If you move to a new home, you must keep notifying us.", "notifying"),
   )
-  io.save("guide.txt", before)
-  var (store, draft) = opened_with_verbs()
-  draft.dismiss(draft.found.warnings[0], "legal")
-  store.save(draft)
-  if each(true, false) {
-    io.save("guide.txt", after)
-    (store, draft) = opened_with_verbs()
-  } else {
-    rewrite(edit draft, before, after)
-  }
-
+  var (store, draft) = rewritten_outside(before, after, is_pasted: each(false, true))
   expect marks(draft) == expected
   store.save(draft)
   expect marks(opened_with_verbs().1) == expected
   expect io.read_text("guide.txt.report.txt").contains("Reason: legal") == expected.has('(')
+}
+
+test "a copy in a new section doesn't take the reason from a paragraph that has grown" {
+  before = "## Rods\n\nYou must purchase a licence."
+  (rods, boats) = ("{before} It costs £5.", "## Boats\n\nYou must purchase a licence.")
+  (after, expected) = each(
+    ("{rods}\n\n{boats}", "purchase (legal)|purchase"),
+    ("{boats}\n\n{rods}", "purchase|purchase (legal)"),
+  )
+  expect marks(rewritten_outside(before, after, is_pasted: each(false, true)).1) == expected
 }
 
 test "a review from before verbs were listed keeps its reasons, and the new warnings are open" {
