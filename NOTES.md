@@ -57,6 +57,8 @@ None.
 - A deleted sentence's reasons are kept, even between sessions, and return if the same sentence is pasted from outside the editor, or put back by another program. Such text is known only by its words, so it's taken for the latest sentence with those words that was deleted. It has to be a whole sentence where it lands, and typing never brings a deleted sentence's reasons back.
 - If another program rewords a sentence, or text from outside the editor is pasted over it, it keeps its reasons only if one new sentence clearly matches it, with more than half of their words in common.
 - Identical sentences that are moved outside the editor each go with their section or paragraph, if that has kept all of its words. Otherwise they go by their order, or the latest one that was deleted is taken.
+- If a sentence gains a copy, in another program or by a paste from outside, and just one of the two is under its old heading, that one keeps the reasons. A heading is known by its words, whatever its level, and may be underlined. If both are under it, the one that's directly under it wins, and then the one with more of its old headings above that. What comes before the first heading counts as a section too.
+- A paragraph or list item of several sentences that moves whole takes its reasons along, even if a copy of one sentence stays behind. If all of its sentences are still under the old heading, it was copied, and they keep the reasons.
 - The first draft is the text that the file held before this editor first saved it. While that's blank, any text that the file has when it's opened takes its place, or else the first text that's saved.
 - The report checks the first draft against today's house style, and counts dismissed warnings apart from open ones.
 - If another program has changed the text or the review file since it was opened, a save asks before it overwrites them.

@@ -82,7 +82,12 @@ Reasons:
 - You can retype the first letter of dismissed words, but deleting more of their start than that loses the reason. Ctrl-Z brings it back.
 - A copy of a sentence has no reasons, so move a sentence by cutting it.
 - A sentence that's reworded in another program keeps its reasons if over half of its words match. So "You must purchase a ticket" keeps the one for "You must purchase a licence". The same goes for a paste over it from outside the editor. A jargon or passive reason stays wherever its words go in the sentence, if they're flagged just once there, both before and after. If they're flagged more than once, a reason can be lost or go to the wrong one.
-- One of two identical sentences can get the other's reason, if another program both moves and rewords its section and its paragraph, or if one is cut there and the other is deleted before the paste.
+- If a sentence gains a copy in another program, or by a paste over it from outside, the one under its old heading keeps the reasons. But a paragraph of several sentences that moves whole takes its reasons along.
+- After such an edit, identical sentences can still get each other's reasons:
+  - if a sentence gains a copy, and both are under its old heading or one with the same words, or neither is, as when the heading is reworded too
+  - if one is copied and another is deleted, so that there are no more of them than before. Likewise, an exact copy takes the reasons if the original is reworded
+  - if one's section and paragraph are both moved and reworded, or they're in the same list or table and that's reordered or loses one of them
+  - if they're deleted and then put back in a later edit, or one is cut in another program and the other is deleted before the paste.
 
 Files:
 - A file that's opened through a link has a first draft and reasons of its own.
@@ -113,7 +118,7 @@ Everything else is only tested, including passives, the report, the screen, open
 |-|-|
 | words, paragraphs, quotes, long_quotes, sentences | Take a text apart |
 | style, verbs, phrases, passives, findings | Check it against the house style |
-| dismissals, first_letters, passages, pairing | Keep each reason with its sentence |
+| dismissals, first_letters, passages, pairing, headings | Keep each reason with its sentence |
 | span, change, document, articles, editor | Edit the text, with undo |
 | wrapping, respacing | Rewrap a paragraph |
 | report, storage | Write the report, and load and save |

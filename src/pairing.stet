@@ -1,6 +1,7 @@
 // Works out which sentence became which when a whole stretch is replaced, as it is when the file
 // has been edited in another program.
 import diff
+import ./headings
 import ./passages { Passage, Rank }
 
 // `partner` is the index afterwards of a sentence that's paired already, so it matches no other.
@@ -9,7 +10,7 @@ data Label { key: Text, partner: Size? }
 // Maps an index in `before` to one in `after`. Looking for a sentence that was reworded is slow, so
 // it's only done for those that are `wanted`.
 pub fn pair(before: [Passage], after: [Passage], wanted: fn(Size) -> Bool) -> Map<Size, Size> {
-  var pairs = pair_intact_parts(before, after)
+  var pairs = pair_by_surroundings(before, after)
 
   // Those stay in the comparison, since they help to tell the twins around them apart.
   taken = Set.of(pairs.values())
@@ -50,18 +51,61 @@ pub fn pair(before: [Passage], after: [Passage], wanted: fn(Size) -> Bool) -> Ma
   pairs
 }
 
-// Pairs the sentences of each section or paragraph that has kept all of its words, wherever it has
-// moved. It needs a sentence that has no twin, to be known by. The largest go first.
-fn pair_intact_parts(before: [Passage], after: [Passage]) -> Map<Size, Size> {
-  var pairs = Map<Size, Size>(), counts = Map<Text, Int>()
-  for each in before { counts.increment(each.key) }
+// A sentence goes with a part that's intact, or else, if it has gained a copy, with its heading.
+fn pair_by_surroundings(before: [Passage], after: [Passage]) -> Map<Size, Size> {
+  counts = tally(before)
+  var copied = tally(after)
+  copied.retain((key, now) => counts.get(key) is some(count) and now > count)
+  if copied.is_empty() {
+    return pair_intact_parts(before, after, counts, stayed: Map())
+  }
 
+  var pairs = pair_intact_parts(before, after, counts, stayed: headings.pair(before, after, Map()))
+  for from, to in headings.pair(before, after, pairs) {
+    if copied.has(before[from].key) { pairs[from] = to }
+  }
+
+  pairs
+}
+
+fn tally(sentences: [Passage]) -> Map<Text, Int> {
+  var counts = Map<Text, Int>()
+  for each in sentences { counts.increment(each.key) }
+  counts
+}
+
+// Pairs the sentences of each part that has kept all of its words, wherever it has moved. The
+// largest go first. `counts` tallies `before`, and `stayed` pairs by the headings alone, if any
+// sentence has gained a copy.
+fn pair_intact_parts(
+  before: [Passage],
+  after: [Passage],
+  counts: Map<Text, Int>,
+  stayed: Map<Size, Size>,
+) -> Map<Size, Size> {
+  var pairs = Map<Size, Size>()
   for rank in 1..=passages.paragraph_rank {
     later = unpaired_parts(after, rank, Set.of(pairs.values()))
     for keys, starts in unpaired_parts(before, rank, Set.of(pairs.keys())) {
-      if starts is [from]
-          and later.get(keys) is some([to])
-          and keys.any(key => counts.get(key) == 1) {
+      [from] = starts else continue
+      some([to]) = later.get(keys) else continue
+      var left_behind = 0
+      for offset in 0..keys.size {
+        if stayed.get(from + offset) is some(twin) and twin != to + offset { left_behind += 1 }
+      }
+
+      // If all of its sentences are still under their heading, it was copied and not moved.
+      if left_behind == keys.size { continue }
+
+      // A section or a block needs a sentence that had no twin, to be known by. Any paragraph holds
+      // on to a sentence that its old heading would otherwise take.
+      is_known = if rank <= passages.block_rank {
+        keys.any(key => counts.get(key) == 1)
+      } else {
+        left_behind > 0
+      }
+
+      if is_known {
         for offset in 0..keys.size { pairs[from + offset] = to + offset }
       }
     }

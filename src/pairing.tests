@@ -205,11 +205,9 @@ fn after_adding(before: Str, old_section: Str, new_section: Str, is_new_first: B
     return after_rewriting(before, 0, "{old_section}\n\n{new_section}")
   }
 
-  after_rewriting(before, 0, "{new_section}\n\n{old_section}")
-    .split('|')
-    .list()
-    .reversed()
-    .join("|")
+  all = after_rewriting(before, 0, "{new_section}\n\n{old_section}")
+  (new_mark, old_marks) = all.cut('|')
+  "{old_marks else ""}|{new_mark}"
 }
 
 test "a sentence is still under its heading if that changes its level, or others come around it" {
@@ -226,6 +224,12 @@ test "a copy under a new subheading, or under a text's first heading, has no rea
   (title, retitled) = each(("", ""), ("## Rods", "## Rods"), ("## Rods", "# Fishing\n## Rods"))
   after = "{retitled}\n\nPurchase it. Pay £5.\n\n### Boats\n\nPurchase it."
   expect after_rewriting("{title}\n\nPurchase it.", 0, after) == "Purchase (legal)|Purchase"
+}
+
+test "a copy under a subheading has no reason, even if there's another beside the original" {
+  after = "## Rods\n\nPurchase it. Go. Purchase it.\n\n### Boats\n\nWait. Purchase it."
+  expect after_rewriting("## Rods\n\nPurchase it.", 0, after)
+    == "Purchase (legal)|Purchase|Purchase"
 }
 
 test "a paste that leaves the heading alone keeps the reason under it" {

@@ -179,6 +179,21 @@ fn is_running_text(text: Str, place: Span) -> Bool {
   }
 }
 
+// Says whether the line that starts here is in the same paragraph as the one above it.
+pub fn continues_at(text: Str, start: Size) -> Bool {
+  start > 0
+    and classify(text[start..].cut('\n').0) is :prose
+    and classify(text[start_of_line(text, start - 1)..start - 1]) is :prose | :list_item(_)
+}
+
+// Returns none unless the text starts with an underlined heading.
+pub fn underlined_level(text: Str) -> Size? {
+  if classify(text.cut('\n').0) is not :prose { return none }
+  below = (try text.split('\n').first_where(line => classify(line) is not :prose)).trim()
+  if not is_underline(below) { return none }
+  if below.starts_with("=") { 1 } else { 2 }
+}
+
 // It makes a heading of the prose above it.
 fn is_underline(line: Str) -> Bool {
   line.bytes is ['=' | '-', ..] and line.bytes.all(byte => byte == line[0])

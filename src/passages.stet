@@ -1,17 +1,20 @@
 // Recognises a sentence by its words, after it has been taken out of the text and put back.
 import ./change { Change }
 import ./findings { Findings, Kind, Sentence, Warning }
+import ./paragraphs
 import ./sentences { parts }
 import ./span { Span }
 import ./style { Style }
 import ./words
 
-// The largest part of the text that a sentence is first in. From 1 to 6, it's a heading's level.
+// The largest part of the text that a sentence is first in. From 1 to 6, it's a heading's level. A
+// block is all that's between blank lines, and a list item or a cell is a paragraph in one.
 pub type Rank = Int where 1 <= it <= sentence_rank
 
-const lowest_heading_rank = 6
-pub const paragraph_rank = 7
-const sentence_rank = 8
+pub const lowest_heading_rank = 6
+pub const block_rank = 7
+pub const paragraph_rank = 8
+const sentence_rank = 9
 
 // A jargon or passive warning. `key` is that of its words, and `word` counts up to the first.
 pub data Flag { kind: Kind, key: Text, word: Size }
@@ -62,7 +65,9 @@ fn rank_after(text: Str, gap: Span) -> Rank {
   line_start = gap.start + (gap.of(text).find_last('\n') else -1) + 1
   level = text[line_start..].trim_start().skip(0, "#")
   if 1 <= level <= lowest_heading_rank { return level }
-  if line_breaks > 1 { paragraph_rank } else { sentence_rank }
+  if paragraphs.continues_at(text, line_start) { return sentence_rank }
+  if paragraphs.underlined_level(text[line_start..]) is some(underlined) { return underlined }
+  if line_breaks > 1 { block_rank } else { paragraph_rank }
 }
 
 fn flags_in(text: Str, warnings: [Warning], sentence: Span, word_spans: [Span]) -> List<Flag> {
