@@ -946,3 +946,19 @@ test "a reason outlasts a rewrap that adds or removes a line break in a link's t
   var pad = Editor.new(first)
   expect pad.rewrap() and pad.draft.text != first.text and review(pad.draft) == review(first)
 }
+
+test "typing on after a rewrap doesn't make a list's marker of the last word" {
+  lines = [
+    "If you look after a child who lives with you for most of the week and",
+    "you do not get any other help, you can keep claiming until the child",
+    "is 18.",
+  ]
+  var pad = Editor.new(built_in(lines.join(" ")))
+  pad.dismiss(pad.draft.found.warnings[0], "legal")
+  expect pad.rewrap()
+  wrapped = pad.draft.text
+  pad.move_to(wrapped.size)
+  for char in " Then tell us.".chars { pad.type_char(char) }
+  expect lengths(pad.draft) == [32, 3] and pad.draft.dismissed_count() == 1
+  expect wrapped == lines.join("\n")
+}
