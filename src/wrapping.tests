@@ -78,7 +78,8 @@ const full_line = "{"word ".repeat(13)}and see"
 
 test "a word that would start something new takes the word before it down too" {
   word = each("-", "*", "+", "•", "12.", "1.2.", "(a)", "ii)", "#", ">", ">5", "|")
-  expect wrapped("{full_line} {word} more") == "{full_line.trim_suffix(" see")}\nsee {word} more"
+  rest = "{word}{each(" more", "")}"
+  expect wrapped("{full_line} {rest}") == "{full_line.trim_suffix(" see")}\nsee {rest}"
 }
 
 test "a last line isn't made into a rule, or a heading's underline" {
@@ -87,12 +88,13 @@ test "a last line isn't made into a rule, or a heading's underline" {
 }
 
 test "a word that's harmless at the start of a line is put there" {
-  rest = each("12.", "(a)", "2024. Then", "-2 more", "-- more", "#3 more")
+  rest = each("2024.", "2024. Then", "-2 more", "-- more", "#3 more")
   expect wrapped("{full_line} {rest}") == "{full_line}\n{rest}"
 }
 
 test "a line is left too long sooner than start a list, or be a rule" {
   expect wrapped("{address} - see it") == "{address} -\nsee it"
+  expect wrapped("{address} 18.") == "{address} 18."
   expect wrapped("** {address} now") == "** {address}\nnow"
   expect wrapped("- ** {address} now") == "- ** {address}\n  now"
 }
@@ -179,10 +181,14 @@ test "a paragraph stays one, and is wrapped as the plain rule says unless that w
   expect after.starts_with(head) and after.ends_with(tail) and outline(after) == outline(text)
   expect after.words().list() == text.words().list() and wrapped_at(after, head.size) == after
 
+  // Typing on at the end does just what it would have done before.
+  expect outline("{after.trim_suffix(tail)} more") == outline("{head}{paragraph} more")
+
   plain = plainly_wrapped(lead, all)
   if outline(plain) is [(_, kept)]
       and kept == all.map(word => word.text).join(" ")
-      and outline(plain) == outline(paragraph) {
+      and outline(plain) == outline(paragraph)
+      and outline("{plain} more") == outline("{paragraph} more") {
     expect after == "{head}{plain}{tail}"
   }
 }
