@@ -44,7 +44,7 @@ None.
 - A suggestion keeps its own capitals in each form. Those in `[verbs]`, as in "OKed", are used only if the suggestion spells the plain form the same way.
 - A suggestion's form and its article go by its first word, whatever marks come before that. A start in `[articles]` has to be one that a word could have, so `a one-` is allowed and `an £8` is a mistake.
 - Ctrl-L rewraps the paragraph or list item on the cursor's line, and drops any selection. It fills each line up to 72 characters, and breaks only at spaces, tabs and line breaks. A letter with its accents is one character, and so is a tab in the first line's indent.
-- Rewrapping never makes a line that would be taken for a list item, a heading, a rule, a table's row or a block quote, since that would end the sentence, against rules 1, 2 and 4. So a word such as "-", "12." or ">" takes the word before it down too, or stays on a line that's too long if there's no earlier break. A paragraph that starts with just "12." or "(a)" on a line keeps that break.
+- Rewrapping never makes a line that would be taken for a list item, a heading, a rule, a table's row or a block quote, since that would end the sentence, against rules 1, 2 and 4. So a word such as "-", "12." or ">" takes the word before it down too, or stays on a line that's too long if there's no earlier break. The last word is treated as if more followed it, so "is 18." goes down together. A paragraph that starts with just "12." or "(a)" on a line keeps that break.
 - After Ctrl-L, a cursor that was on the spacing between words, even just after a word, is at the start of the next one. That's so even if the paragraph was already wrapped. From spaces after the last word, it goes to that word's end.
 - Prose with a line of `=` or `-` just under it is a heading, so it isn't rewrapped. Nor is a list item that has no words.
 - A house style file replaces the built-in one. If it sets no limit, that's 25 words. A mistake in it stops the editor from starting, and its line is named.

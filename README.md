@@ -71,7 +71,7 @@ Sentences:
 Rewrapping:
 - A line break that you meant, as in an address, is lost too. So are those in a block of code, which is taken for prose. Ctrl-Z brings them back.
 - Headings, tables and block quotes aren't rewrapped.
-- No line is made to start with a word such as "-", "12." or ">" if that would end the paragraph. The line before is broken sooner, or passes 72 characters if it has nowhere else to break.
+- No line is made to start with a word such as "-", "12." or ">" if that would end the paragraph, at once or when you type on after its last word. The line before is broken sooner, or passes 72 characters if it has nowhere else to break.
 
 Quotations:
 - Only double marks carry a quotation on, and each paragraph has to start with one. If you leave a quotation open by mistake, and the next paragraph starts with one that's closed, the warnings in between are hidden.

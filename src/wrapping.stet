@@ -42,9 +42,11 @@ fn Flow.fits(self, first: Size, end: Size) -> Bool {
 }
 
 // It's false of a line that would be taken for a new list item, heading, rule, row or block quote.
+// The last line mustn't become one when the user types on, either.
 fn Flow.is_read_right(self, first: Size, end: Size) -> Bool {
-  line = @text[..@words[end - 1].end]
-  if first == 0 { classify(line) == @kind } else { classify(line[@words[first].start..]) is :prose }
+  (start, kind) = if first == 0 { (0, @kind) } else { (@words[first].start, Line.prose) }
+  line = @text[start..@words[end - 1].end]
+  classify(line) == kind and (end < @words.size or classify("{line} more") == kind)
 }
 
 // Returns where a line may end, in order. That depends on the line that would follow, so it's
