@@ -219,6 +219,17 @@ test "a phrase is marked in each form of its verb, unless it's quoted" {
     == "commencing|submitted an application|resides|utilises|ascertained"
 }
 
+test "a quotation can start straight after a comma, and hides nothing unless it's closed" {
+  (text, length, expected) = each(
+    (`He said,"obtain it" now.`, 3, ""),
+    (`He said,'obtain it' now.`, 3, ""),
+    (`He said,"obtain it now.`, 5, "obtain"),
+    (`He said,'obtain it now.`, 5, "obtain"),
+    (`"Pay it," he said, and obtain a "form".`, 5, "obtain"),
+  )
+  expect lengths(built_in(text)) == [length] and marks(built_in(text)) == expected
+}
+
 test "a style with no verbs marks only what it lists" {
   expect marks(styled("We submitted it. Submit it.", "[phrases]\nsubmit = send")) == "Submit"
 }
