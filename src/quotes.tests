@@ -79,6 +79,13 @@ test "a possessive after a bracket, or a curly mark for feet, doesn't stretch a 
   expect quoted("Select ‘Yes’ and submit it. Build a 6’ fence.") == "‘Yes’"
 }
 
+test "a mark after a comma can open a quotation or close one, whatever marks touch it" {
+  expect quoted(`Use "x","submit","é" here.`) == `"x"|"submit"|"é"`
+  expect quoted(`He said,"*obtain* it" and,"'go' now" too.`) == `"*obtain* it"|"'go' now"`
+  expect quoted(`*"Obtain it,"*he said.`) == `"Obtain it,"`
+  expect quoted("In '24,'25 obtain the parents form.") == ""
+}
+
 test "a mark that's never closed hides nothing" {
   expect quoted(`Say "one and so on.`) == ""
   expect quoted(`Say "one and then "two".`) == `"two"`
@@ -108,6 +115,8 @@ table Setting | before: Str | after: Str {
   bold        | "**"        | "**"
   dashes      | "so—"       | "—then"
   prefix      | "non-"      | ""
+  after_comma | "said,"     | ""
+  bold_comma  | "said,**"   | "**"
   new_line    | "says:\n"   | "\u{a0}"
 }
 
@@ -120,6 +129,7 @@ table Wording | text: Str {
   sentences   | "Stop. Wait."
   plural      | "terms"
   number      | "box 5"
+  clause      | "pay it,"
   optional    | "form(s)"
 }
 
