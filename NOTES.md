@@ -30,6 +30,7 @@ None.
 - A space in an abbreviation stands for any spacing, such as a no-break space or an indented new line. Its apostrophe may be straight or curly.
 - Quoted words don't count towards a sentence's length, and a sentence that's all quotation is left out of the report's figures.
 - A quotation is in double or single marks, straight or curly, and has to be closed. It may hold another, even in the same marks, or just a symbol, as '*' does. Lines that start with `>` are quotations too.
+- A straight mark between a comma and a letter can open a quotation. One between a comma and a digit can't.
 - A quotation in double marks that's open at a paragraph's end carries on if the next paragraph or list item starts with an opening double mark, and so on, provided that one of them closes it. Only spaces or a list's marker may come before that mark, so `*“` carries nothing on. If several are open, a closing mark ends the innermost. It can cross a rule, but not a block quote, and never runs into or out of a heading, even an underlined one, or a table. One in single marks has to close in its paragraph.
 - At a paragraph's end, a quotation that an inch mark could have closed counts as closed, so "box 5" is never carried on. But one that opened with “ is still open, unless a ” follows that inch mark in the paragraph.
 - A mark that could be a plural's apostrophe, as in parent(s)', or stand for feet or inches, closes a quotation only if no clearer one does. If there are several, it's the first, unless a later one in the same sentence has punctuation after it. So where the marks can't show which, as in `Tick 'my parents' benefits' here`, it's the shorter quotation.

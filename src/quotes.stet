@@ -1,4 +1,5 @@
 // Finds what's between quotation marks in a paragraph.
+import unicode
 import ./span { Span }
 import ./words { char_at, char_before, char_starting, is_word_char }
 
@@ -244,6 +245,12 @@ fn can_open(before: Str, after: Str, is_inside: Bool) -> Bool {
   (earlier, later) = (before.trim_end_chars(neutral_marks), after.trim_start_chars(neutral_marks))
   previous = char_before(earlier, earlier.size) else ' '
   next = char_at(later, 0) else ' '
+
+  // A comma will do before a letter, unless the mark is closing, as the second in *"Go,"*he is.
+  if previous == ',' {
+    return unicode.is_letter(next) and (later.size == after.size or not is_inside)
+  }
+
   has_gap = previous.is_space() or previous is '(' | '[' | '-' | '—' | '–' | '/' | ':' | '“' | '‘'
   has_gap and match next {
     '.' => later.starts_with("...")

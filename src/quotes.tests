@@ -1,5 +1,3 @@
-import unicode
-
 fn quoted(text: Str) -> Text { shown(text, quoted_bytes(text)) }
 
 // Returns only the quoted characters, with | between the quotations.
