@@ -126,6 +126,28 @@ def check_a_large_rewrap(name, copies, separator):
     assert ["Jargon", f"{copies * 4}", f"{copies * 4 - 1}", "-1"] in report
 
 
+def check_a_large_edit_elsewhere(name, copies):
+    """Dismisses the last two warnings. Another program then edits every section, and adds one."""
+    twin = "You must purchase a licence."
+    filler = "It is free for anyone who is under 13. " * 3
+
+    def text(addition, rule):
+        return "".join(
+            f"# Area {number}\n\n## Fees\n\n{filler}\n\n{twin}{addition}\n\n" for number in range(copies)
+        ) + rule
+
+    write(name, text("", "You must notify us if you move."))
+    run_session(name, f"{TEXT_END}\x1b[Z{DISMISS}Moving\r\x1b[Z{DISMISS}Legal\r")
+    edited = text(" It costs £5.", "If you move, you must notify us.")
+    write(name, f"{edited}\n\n# Boats\n\n## Fees\n\n{twin}")
+    seconds = run_session(name, f"{TEXT_END} Go.")
+    print(f"{name}: {len(edited.split()):,} words in {seconds:.2f} s")
+    line = edited[: edited.rindex(twin)].count("\n") + 1
+    dismissed = contents(f"{name}.report.txt").rpartition("Dismissed warnings\n")[2]
+    assert dismissed.startswith(f"Line {line}: Jargon: “purchase”"), dismissed
+    assert dismissed.count("Reason: ") == 2 and dismissed.endswith("Reason: Moving\n"), dismissed
+
+
 check_a_rewrite()
 check_a_large_text("manual.txt", 4000, "\n\n")
 check_a_large_text("one-line.txt", 400, " ")
@@ -133,3 +155,4 @@ check_a_large_quotation("act.txt", 4000)
 check_a_large_text_of_forms("forms.txt", 4000)
 check_a_large_rewrap("ragged.txt", 4000, "\n\n")
 check_a_large_rewrap("one-paragraph.txt", 4000, "\n")
+check_a_large_edit_elsewhere("areas.txt", 5000)
