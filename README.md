@@ -108,9 +108,9 @@ Each item says where its proof stops. Three gaps apply to them all. The proofs d
 - **Rewrapping.** It changes only the spacing in the paragraph or list item at the cursor, and never joins or splits a word. Each reason stays with its first word. One undo restores the text and the reasons, and if the text is unchanged there's nothing new to save or undo. Only tested are where the lines break, their indent, the cursor, that an underlined heading is left alone, and that the paragraphs, sentences and warnings stay the same.
 - **Moving a sentence.** If you cut and paste whole sentences, each warning that flags the same words keeps its reason, even if you delete something in between. An open one stays open, unless it's a single letter that's last in what's pasted. This covers only what the editor sees as a sentence, so not one that's joined to the last with no space, as in `Go now.Obtain it.` Where an abbreviation divides a sentence, each part keeps its jargon and passive reasons. Finding those parts is only tested, and so are copying, and typing or undoing between the cut and the paste.
 - **Changing the words.** After an edit, a dismissed warning keeps its reason if it flags the same words, and comes back if it doesn't. Capitals don't count, and nor do the punctuation and symbols between words. Reasons outside the edit stay with their words, and dismissing one warning doesn't affect another. An edit that removes the flagged words' first letter, or comes just after it, is only tested, and so is putting that right. So is keeping reasons through an edit in another program or a paste from outside the editor.
-- **Saving.** A save that succeeds has written the review file first, and then the text. It never alters a first draft that has any text. It replaces either file only after checking that it still holds what the editor last saw, though a change in the instant after that check can be lost. The report is replaced without asking, but only after a check for a symbolic link has found none, though a link that's made in the instant after that can be followed. Only tested are that the right names are checked, that the right bytes go to the right files and read back, their permissions, asking you before overwriting someone's changes, and undoing a save that fails halfway.
+- **Saving.** A save that succeeds has written the review file first, then the text, and only then turned to the report. Once any text has been opened or saved, the first draft isn't blank, though choosing its text is only tested. A save never alters a first draft that has any text. It replaces either file only after checking that it still holds what the editor last saw, though a change in the instant after that check can be lost. The report is replaced without asking, but only after a check for a symbolic link has found none, though a link that's made in the instant after that can be followed. Only tested are that the right names are checked, that the right bytes go to the right files and read back, their permissions, asking you before overwriting someone's changes, and undoing a save that fails halfway.
 
-Everything else is only tested, including passives, the report, the screen, opening an earlier version's review file, and saves that meet a power cut, a full disk or another editor. Passives are a guess from word lists, so some are missed and some adjectives are marked. test/session.py types into the built program, with texts of up to 200,000 words.
+Everything else is only tested, including passives, the report, the screen, that typing answers no question, opening an earlier version's review file, and saves that meet a power cut, a full disk or another editor. Passives are a guess from word lists, so some are missed and some adjectives are marked. test/session.py types into the built program, with texts of up to 200,000 words.
 
 ## The code
 

@@ -67,6 +67,8 @@ pub fn report_path(path: Path) -> Path { "{path}.report.txt" }
 
 // A missing file is a new, empty document. Nothing is written until the first save.
 pub fn open(path: Path, house: Frozen<Style>) -> (Store, Document) {
+  claim if succeeds { result.0.review.text == result.1.text }
+
   text_file = file_changes.snapshot(path)
   review_file = file_changes.snapshot(review_path(path))
   (text, encoding) = decode(text_file.bytes else [])
@@ -133,10 +135,14 @@ pub fn Store.save(edit self, draft: Document) {
 
   // A save that succeeds has written the text that's being edited, and its dismissals.
   claim if succeeds { Store.write_text returned _ }
+  claim if succeeds { @review.text == draft.text }
   claim before Store.write_text(_, written) { written == draft.text }
   claim before Store.write_review(_, written) {
     written.text == draft.text and identical(written.dismissals, draft.dismissals)
   }
+
+  // One that gets as far as the report has saved the text.
+  claim before Store.write_report(_, _) { Store.write_text returned _ }
 
   // One that fails can only put the review back as it was.
   claim before Store.take_back(_, _, earlier) { earlier == old @review_file }
