@@ -160,8 +160,8 @@ fn closest(sentence: Candidate, candidates: [Candidate]) -> read Candidate? {
   candidates[try best]
 }
 
-// Guesses from the words' order where one is after rewording. Returns none if it was taken out, and
-// may if it moved.
+// Guesses from the words' order where one is after rewording. Returns none if it was taken out,
+// and sometimes if it only moved.
 pub fn word_after(word: Size, before: Passage, after: Passage) -> Size? {
   for step in diff.items(before.words(), after.words()) {
     if step is :same(from, to) and from == word { return to }

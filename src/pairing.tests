@@ -112,6 +112,7 @@ test "a twin that's left alone in its paragraph isn't taken for one that used to
 table Layout | text: Str {
   heading    | "# ?\n\nPurchase it.\n\n"
   nested     | "# ?\n\n## How to apply\n\nPurchase it.\n\nPurchase it.\n\n"
+  underlined | "\n?\n====\n\nFees\n----\nPurchase it.\n\n"
   list       | "# ?\n- Purchase it\n- Purchase it\n"
 }
 
