@@ -1,5 +1,8 @@
 import ./findings { Kind }
-import ./helpers { built_in, lengths, marks, odd_style, styled, test_style, with_dismissed }
+import ./helpers {
+  Gap, built_in, built_in_style, lengths, marks, odd_style, place_of, styled, test_style,
+  with_dismissed,
+}
 import ./style
 
 fn typed(text: Str) -> Editor {
@@ -381,15 +384,8 @@ test "a new sentence has no reasons, however others were deleted and however it'
   }
 }
 
-// The first warning is dismissed, in the built-in house style.
-fn with_label(text: Str) -> Editor {
-  var pad = Editor.new(built_in(text))
-  pad.dismiss(pad.draft.found.warnings[0], "Button label")
-  pad
-}
-
-fn Editor.select_first(edit self, part: Str) {
-  @select(@draft.text.find_bytes(part) else panic("the text has no {part}"), part.size)
+fn Editor.select_first(edit self, wording: Str) {
+  @select(place_of(@draft.text, wording).start, wording.size)
 }
 
 fn Editor.type_text(edit self, text: Str) {
@@ -399,7 +395,7 @@ fn Editor.type_text(edit self, text: Str) {
 type Order = delete_then_type | type_over | type_then_delete
 
 test "splitting a sentence just before dismissed words keeps their reason" {
-  var pad = with_label("Fill it in and submit the form.")
+  var pad = Editor.new(with_dismissed("Fill it in and submit the form.", 0, built_in_style()))
   pad.select_first(" and")
   pad.type_char('.')
   pad.select_first("s")
@@ -410,16 +406,16 @@ test "splitting a sentence just before dismissed words keeps their reason" {
   if order is :type_then_delete { pad.delete_to(pad.next_char()) }
 
   expect pad.draft.text == "Fill it in. Submit the form." and lengths(pad.draft) == [3, 3]
-  expect marks(pad.draft) == "Submit (Button label)"
+  expect marks(pad.draft) == "Submit (legal)"
 }
 
 test "putting the first letter back hides a warning again, but typing all of its words doesn't" {
   (text, deleted, retyped, expected) = each(
-    ("Submit the form.", "S", "Then s", "submit (Button label)"),
-    ("We have a number of forms.", "We have a", "A", "A number of (Button label)"),
+    ("Submit the form.", "S", "Then s", "submit (legal)"),
+    ("We have a number of forms.", "We have a", "A", "A number of (legal)"),
     ("Submit the form.", "Submit", "Submit", "Submit"),
   )
-  var pad = with_label(text)
+  var pad = Editor.new(with_dismissed(text, 0, built_in_style()))
   pad.select_first(deleted)
   pad.insert("")
   pad.type_text(retyped)
@@ -531,7 +527,7 @@ test "words that are all deleted, in any order, and typed again have no reason" 
 }
 
 test "a slip just after the first letter is put right from either side, even after a move" {
-  var pad = with_label("Submit it. Go. ")
+  var pad = Editor.new(with_dismissed("Submit it. Go. ", 0, built_in_style()))
   pad.move_to(1)
   pad.type_char('u')
   is_moved = each(true, false)
@@ -543,18 +539,18 @@ test "a slip just after the first letter is put right from either side, even aft
 
   pad.select(each(1, 2) + if is_moved { "Go. ".size } else { 0 }, 1)
   pad.insert("")
-  expect marks(pad.draft) == "Submit (Button label)"
+  expect marks(pad.draft) == "Submit (legal)"
 }
 
 test "a sentence that's moved without its first letter has its reason when that's put back" {
-  var pad = with_label("Submit it. Go. ")
+  var pad = Editor.new(with_dismissed("Submit it. Go. ", 0, built_in_style()))
   pad.delete_to(pad.next_char())
   pad.cut()
   pad.move_to(pad.draft.text.size)
   pad.paste()
   pad.move_to("Go. ".size)
   pad.type_text("So s")
-  expect marks(pad.draft) == "submit (Button label)"
+  expect marks(pad.draft) == "submit (legal)"
 }
 
 test "a quotation of several paragraphs is exempt for as long as it's closed" {
@@ -589,15 +585,18 @@ fn Editor.move_to_end(edit self, part: Str) {
 }
 
 test "a sentence beside an abbreviation keeps its reasons when it's moved" {
-  var pad = with_label("Bring forms etc. You obtain it. Next one.")
+  var pad =
+    Editor.new(with_dismissed("Bring forms etc. You obtain it. Next one.", 0, built_in_style()))
   pad.move_to_end("You obtain it. ")
-  expect lengths(pad.draft) == [5, 3] and marks(pad.draft) == "obtain (Button label)"
+  expect lengths(pad.draft) == [5, 3] and marks(pad.draft) == "obtain (legal)"
 
-  var first = with_label("Submit forms etc. You wait. Next one.")
+  var first =
+    Editor.new(with_dismissed("Submit forms etc. You wait. Next one.", 0, built_in_style()))
   first.move_to_end("Submit forms etc. ")
-  expect marks(first.draft) == "Submit (Button label)"
+  expect marks(first.draft) == "Submit (legal)"
 
-  var phrase = with_label("Bring forms etc. You obtain it. Next one")
+  var phrase =
+    Editor.new(with_dismissed("Bring forms etc. You obtain it. Next one", 0, built_in_style()))
   phrase.move_to_end("obtain it")
   expect marks(phrase.draft) == "obtain"
 }
@@ -646,14 +645,15 @@ test "each part of a sentence takes its own reasons along, and a second paste ha
 }
 
 test "a copy of a part has its reasons only once the part has gone" {
-  var pad = with_label("Bring forms etc. You obtain it. Next one. ")
+  var pad =
+    Editor.new(with_dismissed("Bring forms etc. You obtain it. Next one. ", 0, built_in_style()))
   pad.select_first("You obtain it. ")
   pad.copy_selection()
   is_deleted = each(true, false)
   if is_deleted { pad.insert("") }
   pad.move_to(pad.draft.text.size)
   pad.paste()
-  expect marks(pad.draft) == "obtain (Button label){if is_deleted { "" } else { "|obtain" }}"
+  expect marks(pad.draft) == "obtain (legal){if is_deleted { "" } else { "|obtain" }}"
 }
 
 test "a part doesn't take a long sentence's reason to another with the same words" {
@@ -667,12 +667,12 @@ test "a part doesn't take a long sentence's reason to another with the same word
 }
 
 test "changing a dismissed word's form brings its warning back, until it's put right" {
-  var pad = with_label("You submit it.")
+  var pad = Editor.new(with_dismissed("You submit it.", 0, built_in_style()))
   pad.move_to("You submit".size)
   pad.type_text("ted")
   expect marks(pad.draft) == "submitted"
   for _ in 0..3 { pad.delete_to(pad.previous_char()) }
-  expect marks(pad.draft) == "submit (Button label)"
+  expect marks(pad.draft) == "submit (legal)"
 }
 
 // Replaces the last warning's words with the suggestion at this index.
@@ -682,11 +682,11 @@ fn Editor.choose(edit self, index: Size) {
 }
 
 test "replacing the end of a dismissed passive opens it, until that's undone" {
-  var pad = with_label("You have been notified. Next one.")
+  var pad = Editor.new(with_dismissed("You have been notified. Next one.", 0, built_in_style()))
   pad.choose(0)
   expect marks(pad.draft) == "been told"
   pad.undo()
-  expect marks(pad.draft) == "been notified (Button label)|notified"
+  expect marks(pad.draft) == "been notified (legal)|notified"
 }
 
 test "a replacement is in capitals if the flagged words are" {
@@ -771,12 +771,12 @@ test "an “a” that isn't the flagged words' article is left alone" {
 
 test "a reason that's anchored at the article outlasts its change" {
   rest = "claim{" goes on".repeat(12)}."
-  var pad = with_label("An ended {rest}")
+  var pad = Editor.new(with_dismissed("An ended {rest}", 0, built_in_style()))
   pad.select_first("n ended")
   pad.insert(" terminated")
   expect pad.draft.dismissed_count() == 0
   pad.choose(0)
-  expect marks(pad.draft) == "An ended {rest} (Button label)"
+  expect marks(pad.draft) == "An ended {rest} (legal)"
 }
 
 // What comes before the flagged words, and what it has to become before each kind of replacement.
@@ -833,7 +833,7 @@ test "a replacement changes just its words and their article, and one undo resto
 // The cursor is at the ‸, before and after.
 fn rewrapped(text: Str) -> Text {
   var pad = Editor.new(built_in(text.replace("‸", "")))
-  pad.move_to(text.find_bytes("‸") else panic("the text has a cursor"))
+  pad.move_to(place_of(text, "‸").start)
   expect pad.rewrap()
   "{pad.draft.text[..pad.cursor]}‸{pad.draft.text[pad.cursor..]}"
 }
@@ -896,13 +896,6 @@ table Snippet | text: Str {
   greater     | ">"
   opening     | "“Commence"
   closing     | "now”"
-}
-
-table Gap | text: Str {
-  space   | " "
-  wide    | " \t "
-  newline | "\n"
-  ragged  | " \n  "
 }
 
 // Each warning's kind, words and reason.

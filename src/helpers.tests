@@ -19,9 +19,11 @@ pub fn test_style() -> Frozen<Style> {
     """))
 }
 
+pub fn built_in_style() -> Frozen<Style> { Frozen.of(style.built_in()) }
+
 // Returns a document in which the warning at that index is dismissed because it's "legal".
-pub fn with_dismissed(text: Str, index: Size) -> Document {
-  var draft = Document.new(text, test_style())
+pub fn with_dismissed(text: Str, index: Size, house: Frozen<Style> = test_style()) -> Document {
+  var draft = Document.new(text, house)
   draft.dismiss(draft.found.warnings[index], "legal")
   draft
 }
@@ -36,20 +38,22 @@ pub fn marks(draft: Document) -> Text {
     .join("|")
 }
 
-// Changes the first occurrence of `part`.
-pub fn rewrite(edit draft: Document, part: Str, inserted: Str) {
-  start = draft.text.find_bytes(part) else panic("the text has no {part}")
-  draft.apply(Change { removed: Span { start, end: start + part.size }, inserted })
+// Returns where the text first has this wording.
+pub fn place_of(text: Str, wording: Str) -> Span {
+  start = text.find_bytes(wording) else panic("the text has no {wording}")
+  Span { start, end: start + wording.size }
 }
 
-// Inserts text in front of the first occurrence of `part`.
-pub fn insert_before(edit draft: Document, part: Str, inserted: Str) {
-  start = draft.text.find_bytes(part) else panic("the text has no {part}")
-  draft.apply(Change { removed: Span { start, end: start }, inserted })
+pub fn rewrite(edit draft: Document, wording: Str, inserted: Str) {
+  draft.apply(Change { removed: place_of(draft.text, wording), inserted })
+}
+
+pub fn insert_before(edit draft: Document, wording: Str, inserted: Str) {
+  draft.apply(Change.insertion(place_of(draft.text, wording).start, inserted))
 }
 
 // Returns a document that has the built-in house style.
-pub fn built_in(text: Str) -> Document { Document.new(text, Frozen.of(style.built_in())) }
+pub fn built_in(text: Str) -> Document { Document.new(text, built_in_style()) }
 
 pub fn styled(text: Str, style_file: Str) -> Document {
   Document.new(text, Frozen.of(style.parse(style_file)))
@@ -81,4 +85,12 @@ pub const six_sentences = """
 // The lengths that the report gives, which leaves out a sentence that's all quotation.
 pub fn lengths(draft: Document) -> List<Size> {
   draft.found.sentences.map(each => each.length).filter(length => length > 0)
+}
+
+// What may come between two words of a paragraph that needs rewrapping.
+pub table Gap | text: Str {
+  space       | " "
+  wide        | " \t "
+  newline     | "\n"
+  ragged      | " \n  "
 }

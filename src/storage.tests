@@ -2,18 +2,18 @@ import system { FakeDisk }
 import tasks
 import ./editor { Editor }
 import ./style
-import ./helpers { marks, rewrite, test_style }
+import ./helpers { built_in_style, marks, place_of, rewrite, test_style }
 
 with Fs, Disk, FileInfo, FileControl = FakeDisk.new()
 
 const original = "Purchase it. It is sent."
 
-fn opened() -> (Store, Document) { open("guide.txt", test_style()) }
+fn opened(house: Frozen<Style> = test_style()) -> (Store, Document) { open("guide.txt", house) }
 
 // Opens the file, changes some words in it and saves it.
-fn revise(part: Str, inserted: Str) {
+fn revise(wording: Str, inserted: Str) {
   var (store, draft) = opened()
-  rewrite(edit draft, part, inserted)
+  rewrite(edit draft, wording, inserted)
   store.save(draft)
 }
 
@@ -93,7 +93,7 @@ test "a reason outlasts a session in which its sentence is cut and not yet paste
 test "a reason outlasts a session with a house style that doesn't flag its words" {
   io.save("guide.txt", original)
   dismiss_first()
-  var (store, draft) = open("guide.txt", Frozen.of(style.parse("")))
+  var (store, draft) = opened(Frozen.of(style.parse("")))
   rewrite(edit draft, "sent", "free")
   store.save(draft)
   expect marks(opened().1) == "Purchase (legal)"
@@ -426,7 +426,7 @@ test "a review whose first letter and rest are parted outside the text is refuse
 // Writes the files as they were before lettered lists and footnotes were recognised. The review
 // has one dismissal, of the long sentence that starts with this word.
 fn save_as_before(text: Str, first_word: Str, flagged: Str) {
-  at = text.find_bytes(first_word) else panic("the text has no {first_word}")
+  at = place_of(text, first_word).start
   entry = `[{"kind": "long", "at": AT}, {"flagged": WORDS, "reason": "legal"}]`
   review =
     `{"first_draft": "", "text": TEXT, "dismissals": {"by_anchor": [ENTRY], "set_aside": []}}`
@@ -480,11 +480,9 @@ test "a warning that an edit has brought back isn't hidden again by reopening" {
   expect opened().1.open_count(:long) == 1
 }
 
-fn opened_with_verbs() -> (Store, Document) { open("guide.txt", Frozen.of(style.built_in())) }
-
 test "a passive and the form that ends it both keep their reasons through a move and a save" {
   io.save("guide.txt", "You have been notified. Next one.")
-  var (store, draft) = opened_with_verbs()
+  var (store, draft) = opened(built_in_style())
   var pad = Editor.new(draft)
   pad.dismiss(pad.draft.found.warnings[0], "by post")
   pad.dismiss(pad.draft.found.warnings[1], "legal")
@@ -493,18 +491,18 @@ test "a passive and the form that ends it both keep their reasons through a move
   pad.type_char(' ')
   pad.paste()
   store.save(pad.draft)
-  for moved in [pad.draft, opened_with_verbs().1] {
+  for moved in [pad.draft, opened(built_in_style()).1] {
     expect moved.text == "Next one. You have been notified. "
     expect marks(moved) == "been notified (by post)|notified (legal)"
   }
 }
 
 test "a file that was saved blank takes its first text as its first draft, wherever that's written" {
-  var (store, draft) = opened_with_verbs()
+  var (store, draft) = opened(built_in_style())
   store.save(draft)
   is_elsewhere = each(true, false)
   if is_elsewhere { io.save("guide.txt", "You must obtain a licence.") }
-  (store, draft) = opened_with_verbs()
+  (store, draft) = opened(built_in_style())
   var pad = Editor.new(draft)
   if is_elsewhere {
     pad.use_phrase(draft.found.warnings[0], "get")
@@ -522,7 +520,7 @@ test "a file that was saved blank takes its first text as its first draft, where
 // Dismisses the first warning, and then has another program or a paste replace all of the text.
 fn rewritten_outside(before: Str, after: Str, is_pasted: Bool) -> (Store, Document) {
   io.save("guide.txt", before)
-  var (store, draft) = opened_with_verbs()
+  var (store, draft) = opened(built_in_style())
   draft.dismiss(draft.found.warnings[0], "legal")
   store.save(draft)
   if is_pasted {
@@ -531,7 +529,7 @@ fn rewritten_outside(before: Str, after: Str, is_pasted: Bool) -> (Store, Docume
   }
 
   io.save("guide.txt", after)
-  opened_with_verbs()
+  opened(built_in_style())
 }
 
 test "a reason outlasts a rewording elsewhere, or a paste over it, unless its words change" {
@@ -553,7 +551,7 @@ test "a reason outlasts a rewording elsewhere, or a paste over it, unless its wo
   var (store, draft) = rewritten_outside(before, after, is_pasted: each(false, true))
   expect marks(draft) == expected
   store.save(draft)
-  expect marks(opened_with_verbs().1) == expected
+  expect marks(opened(built_in_style()).1) == expected
   expect io.read_text("guide.txt.report.txt").contains("Reason: legal") == expected.has('(')
 }
 
@@ -569,8 +567,8 @@ test "a copy in a new section doesn't take the reason from a paragraph that has 
 
 test "a review from before verbs were listed keeps its reasons, and the new warnings are open" {
   io.save("guide.txt", "It was submitted. Submit it.")
-  var (store, draft) = open("guide.txt", Frozen.of(style.parse("[phrases]\nsubmit = send")))
+  var (store, draft) = opened(Frozen.of(style.parse("[phrases]\nsubmit = send")))
   for warning in copy draft.found.warnings { draft.dismiss(warning, "legal") }
   store.save(draft)
-  expect marks(opened_with_verbs().1) == "was submitted (legal)|submitted|Submit (legal)"
+  expect marks(opened(built_in_style()).1) == "was submitted (legal)|submitted|Submit (legal)"
 }

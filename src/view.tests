@@ -3,7 +3,7 @@ import file_details
 import io
 import system { FakeDisk }
 import extra/tui { Frame }
-import ./helpers { six_sentences, test_style }
+import ./helpers { built_in_style, place_of, six_sentences, test_style }
 import ./storage
 import ./style
 
@@ -22,16 +22,14 @@ fn pasted(text: Str) -> Text { "\x1b[200~{text}\x1b[201~" }
 
 type Rig { state: App, session: ui.Session }
 
-fn Rig.new(text: Str, size: (Int, Int) = (80, 24)) -> Rig {
+fn Rig.new(
+  text: Str,
+  house: Frozen<style.Style> = test_style(),
+  size: (Int, Int) = (80, 24),
+) -> Rig {
   io.save("guide.txt", text)
-  (store, draft) = storage.open("guide.txt", test_style())
+  (store, draft) = storage.open("guide.txt", house)
   Rig { state: App.new(store, draft), session: ui.Session.new(size) }
-}
-
-fn Rig.with_built_in_style(text: Str) -> Rig {
-  io.save("guide.txt", text)
-  (store, draft) = storage.open("guide.txt", Frozen.of(style.built_in()))
-  Rig { state: App.new(store, draft), session: ui.Session.new((80, 24)) }
 }
 
 fn Rig.press(edit self, typed: Str) -> Frame {
@@ -163,7 +161,7 @@ test "if the report's name is a link, the text is saved, and the editor stays op
   io.save("notes.txt", "Keep this.")
   target = each("notes.txt", "guide.txt", "missing.txt")
   file_details.make_symlink_below(io.Folder.open_to_edit("."), "guide.txt.report.txt", target)
-  var rig = Rig.with_built_in_style("Old.")
+  var rig = Rig("Old.", built_in_style())
   screen = rig.screen_after("Mine {each("", ctrl('q'))}{ctrl('s')}")
   expect io.read_text("notes.txt") == "Keep this." and not io.exists("missing.txt")
   expect file_details.link_target("guide.txt.report.txt") == target.bytes
@@ -187,7 +185,7 @@ test "a save asks before it overwrites someone else's changes" {
 }
 
 test "typing on after Ctrl-S doesn't overwrite someone else's changes, and Ctrl-O does" {
-  var rig = Rig.with_built_in_style("Old.")
+  var rig = Rig("Old.", built_in_style())
   _ = rig.press("Mine ")
   io.save("guide.txt", "Theirs.")
   screen = rig.screen_after("{ctrl('s')}and so On\r{pasted("o")}{ctrl('s')}")
@@ -198,7 +196,7 @@ test "typing on after Ctrl-S doesn't overwrite someone else's changes, and Ctrl-
 }
 
 test "typing on after Ctrl-C or Ctrl-Q neither discards nor saves, as Ctrl-N and Ctrl-S do" {
-  var rig = Rig.with_built_in_style("Old.")
+  var rig = Rig("Old.", built_in_style())
   screen = rig.screen_after("Mine {ctrl(each('c', 'q'))}and you Need\r")
   expect not rig.session.has_quit() and io.list_names(".") == ["guide.txt"]
   expect screen.contains("Ctrl-S save   Ctrl-N discard them   Esc keep editing")
@@ -275,7 +273,7 @@ test "whatever keys are pressed, what's saved is what's opened next" (choices: L
 }
 
 test "a verb's other forms are jargon on the screen, and in the report's first draft" {
-  var rig = Rig.with_built_in_style(six_sentences)
+  var rig = Rig(six_sentences, built_in_style())
   expect marked(rig.press(""), :jargon)
     == "commencing|submitted an application|resides|utilises|ascertained"
   _ = rig.press("\t{ctrl('r')}\r{"\t{ctrl('r')}".repeat(4)}{ctrl('s')}")
@@ -287,14 +285,14 @@ test "a verb's other forms are jargon on the screen, and in the report's first d
 }
 
 test "the panel, Ctrl-R and the report offer the same forms" {
-  var rig = Rig.with_built_in_style("Work was commenced in May.")
+  var rig = Rig("Work was commenced in May.", built_in_style())
   expect rig.screen_after("\t\t{ctrl('s')}").contains("“commenced”. Try “started” or “begun”.")
   expect io.read_text("guide.txt.report.txt").contains("“commenced” (try: started, begun)")
   expect rig.text_after("{ctrl('r')}{down}\r") == "Work was begun in May."
 }
 
 test "Ctrl-R makes the article fit, and one Ctrl-Z puts both words back" {
-  var rig = Rig.with_built_in_style("It is a terminated claim.")
+  var rig = Rig("It is a terminated claim.", built_in_style())
   expect rig.text_after("\t{ctrl('r')}\r") == "It is an ended claim."
   expect rig.text_after(ctrl('z')) == "It is a terminated claim."
 }
@@ -318,8 +316,8 @@ const rewrapped = """
   """
 
 fn rig_before_cared() -> Rig {
-  var rig = Rig.with_built_in_style(ragged)
-  rig.state.pad.move_to(ragged.find_bytes("cared") else panic("the text has it"))
+  var rig = Rig(ragged, built_in_style())
+  rig.state.pad.move_to(place_of(ragged, "cared").start)
   rig
 }
 
@@ -345,7 +343,7 @@ test "Ctrl-L says so if there's no paragraph to rewrap" {
   travel =
     "You can get help with the cost of travel to work if you are self-employed or on a low income."
   text = each("## {travel}", "> {travel}", "| {travel}", "{travel}\n=====", "")
-  var rig = Rig.with_built_in_style(text)
+  var rig = Rig(text, built_in_style())
   expect rig.screen_after(ctrl('l')).contains("There's no paragraph to rewrap")
   expect rig.state.pad.draft.text == text and not rig.state.has_unsaved()
 }

@@ -1,13 +1,13 @@
+import ./helpers { Gap, place_of }
+
 fn wrapped_at(text: Str, at: Size) -> Text {
   var after: Text = text
   (rewrap(text, at) else panic("there's a paragraph")).change.apply(edit after)
   after
 }
 
-// Returns the text after it's rewrapped at the first occurrence of `part`.
-fn wrapped(text: Str, part: Str = "") -> Text {
-  wrapped_at(text, text.find_bytes(part) else panic("the text has no {part}"))
-}
+// Returns the text after it's rewrapped at the first occurrence of `wording`.
+fn wrapped(text: Str, wording: Str = "") -> Text { wrapped_at(text, place_of(text, wording).start) }
 
 test "a list item is rewrapped by itself, and its lines start under its first word" {
   long = "  (a) Tell us if you go into hospital, move to a care home or leave the"
@@ -126,14 +126,7 @@ table Word | text: Str                        | width: Size {
   bar      | "|"                              | 1
 }
 
-table Gap | text: Str {
-  space   | " "
-  wide    | " \t "
-  newline | "\n"
-  ragged  | " \n  "
-}
-
-// The ticket's rule, which knows nothing of markers.
+// The plain rule fills each line up to 72 characters, and knows nothing of markers.
 fn plainly_wrapped(lead: Lead, all: [Word]) -> Text {
   var text = "{lead.text}{all[0].text}", used = lead.width + all[0].width
   for word in all[1..] {
