@@ -3,6 +3,7 @@ import extra/tui
 import server/scenarios {
   HostProcess, becomes_true, read_file, run_command, set_disk_fault, start_command, write_file,
 }
+import ./keystrokes { ctrl, enter, tab }
 
 fn screen(app: HostProcess) -> Text {
   var pane = tui.Pane.new(80, 24, 0)
@@ -16,13 +17,13 @@ fn press(app: HostProcess, keys: Str, expected: Str) {
   expect becomes_true(1s, () => screen(app).contains(expected))
 }
 
-const discard = "\x0e"
-const dismiss = "\x04"
-const next_dismissed = "\x05"
-const quit = "\x11"
-const rewrap = "\x0c"
-const save = "\x13"
-const simplify = "\x12"
+const discard = ctrl('n')
+const dismiss = ctrl('d')
+const next_dismissed = ctrl('e')
+const quit = ctrl('q')
+const rewrap = ctrl('l')
+const save = ctrl('s')
+const simplify = ctrl('r')
 
 test "a session's text, report and reasons are saved, and the next one picks them up"
     with scenarios {
@@ -30,7 +31,7 @@ test "a session's text, report and reasons are saved, and the next one picks the
     write_file("guide.txt", "Obtain a form. It is sent by post.")
     first = start_command("guide.txt", has_terminal: true)
     press(first, "", "Try “get”.")
-    press(first, "{simplify}\t{dismiss}Many offices send it\r", "1 dismissed")
+    press(first, "{simplify}{tab}{dismiss}Many offices send it{enter}", "1 dismissed")
     first.type_text("{quit}{save}")
     expect first.wait_for_exit(1s) == 0
     expect read_file("guide.txt") == "Get a form. It is sent by post."
@@ -113,7 +114,7 @@ test "unsaved work is kept beside the file each time that the terminal closes" w
     for number in 1..=2 {
       editor = start_command("guide.txt", has_terminal: true)
       if number == 2 { press(editor, "", "unsaved work in ./guide.txt.rescued-1") }
-      press(editor, "{dismiss}Legal\rTry {number}. ", "Try {number}. Obtain")
+      press(editor, "{dismiss}Legal{enter}Try {number}. ", "Try {number}. Obtain")
       editor.signal(:hup)
       expect editor.wait_for_exit(10s) is not none
     }
@@ -144,7 +145,7 @@ test "rescued work is pointed out, though an earlier copy has left its review be
 test "work that can't even be rescued is printed" with scenarios {
   scenarios.run(main, autostart: false, () => {
     editor = start_command("guide.txt", has_terminal: true)
-    press(editor, "One.\rTwo.", "Two.")
+    press(editor, "One.{enter}Two.", "Two.")
     set_disk_fault(:full)
     editor.signal(:term)
     expect editor.wait_for_exit(10s) is not none

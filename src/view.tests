@@ -4,21 +4,14 @@ import io
 import system { FakeDisk }
 import extra/tui { Frame }
 import ./helpers { built_in_style, place_of, six_sentences, test_style }
+import ./keystrokes {
+  backspace, ctrl, ctrl_end, ctrl_shift_left, ctrl_shift_right, delete, down, end, enter, escape,
+  home, left, page_down, page_up, pasted, shift_tab, tab, up,
+}
 import ./storage
 import ./style
 
 with Fs, Disk, FileInfo, FileControl = FakeDisk.new()
-
-const up = "\x1b[A"
-const down = "\x1b[B"
-const home = "\x1b[H"
-const end = "\x1b[F"
-const escape = "\x1b"
-const select_word_left = "\x1b[1;6D"
-
-fn ctrl(letter: u8) -> Text { "{Char(letter - 96)}" }
-
-fn pasted(text: Str) -> Text { "\x1b[200~{text}\x1b[201~" }
 
 type Rig { state: App, session: ui.Session }
 
@@ -54,11 +47,11 @@ fn marked(frame: Frame, kind: Kind) -> Text {
 
 test "warnings are marked in the text and the margin as they're typed" {
   var rig = Rig("")
-  frame = rig.press("It is sent if you purchase a b c d.\r\rGo.")
+  frame = rig.press("It is sent if you purchase a b c d.{enter}{enter}Go.")
   expect frame.text().contains("LJP It is sent if you purchase a b c d.\n\n    Go.")
   expect marked(frame, :passive) == "is sent" and marked(frame, :jargon) == "purchase"
   expect marked(frame, :long) == "It | if you | a b c d."
-  expect marked(rig.press("{up}{up}{end}\x7f\x7f\x7f\x7f\x7f"), :long) == ""
+  expect marked(rig.press("{up}{up}{end}{backspace.repeat(5)}"), :long) == ""
 }
 
 test "Up and Down follow the wrapped rows, and keep their column" {
@@ -70,14 +63,14 @@ test "Up and Down follow the wrapped rows, and keep their column" {
 test "the text scrolls to the cursor" {
   var rig = Rig("{"top\n".repeat(50)}bottom")
   expect not rig.screen_after("").contains("bottom")
-  frame = rig.press("\x1b[1;5F")
+  frame = rig.press(ctrl_end)
   expect frame.text().contains("bottom") and frame.cursor?.0 == 10
-  expect not rig.screen_after("\x1b[5~\x1b[5~").contains("bottom")
+  expect not rig.screen_after("{page_up}{page_up}").contains("bottom")
 }
 
 test "a selection is shown, and can be cut, copied, pasted and undone" {
   var rig = Rig("one two")
-  expect ui.highlighted_text(rig.press("{end}{select_word_left}")).contains("two")
+  expect ui.highlighted_text(rig.press("{end}{ctrl_shift_left}")).contains("two")
   expect rig.text_after("{ctrl('x')}{home}{ctrl('v')}") == "twoone "
   expect rig.text_after("{ctrl('a')}{ctrl('c')}{end}{ctrl('v')}") == "twoone twoone "
   expect rig.text_after("{ctrl('z')}{ctrl('z')}{ctrl('y')}") == "twoone "
@@ -85,12 +78,12 @@ test "a selection is shown, and can be cut, copied, pasted and undone" {
 
 test "a paste from the terminal keeps its line breaks" {
   var rig = Rig("")
-  expect rig.text_after("\x1b[200~a\rb\r\nc\td\x1b[201~") == "a\nb\nc\td"
+  expect rig.text_after(pasted("a\rb\r\nc\td")) == "a\nb\nc\td"
 }
 
 test "any text can be drawn on a screen of any size" (text: Text, columns: u8, rows: u8) {
   var rig = Rig(text, size: (Int(columns % 40), Int(rows % 20)))
-  _ = rig.press("{down}{end}x{up}\x1b[6~")
+  _ = rig.press("{down}{end}x{up}{page_down}")
 }
 
 test "the panel measures the sentence at the cursor, and explains its warning" {
@@ -98,27 +91,27 @@ test "the panel measures the sentence at the cursor, and explains its warning" {
   first = rig.screen_after("")
   expect first.contains("Sentence 1 of 2: 2 words") and first.contains("No warning here.")
   expect first.contains("1 long, 1 jargon, 1 passive, 0 dismissed")
-  expect rig.screen_after("\t").contains("Long sentence: the limit is 8 words.")
-  expect rig.screen_after("\t").contains("Likely passive: “is sent”.")
-  expect rig.screen_after("\t").contains("Jargon: “stakeholders”.")
+  expect rig.screen_after(tab).contains("Long sentence: the limit is 8 words.")
+  expect rig.screen_after(tab).contains("Likely passive: “is sent”.")
+  expect rig.screen_after(tab).contains("Jargon: “stakeholders”.")
   expect rig.screen_after(ctrl('r')).contains("no simpler phrase")
-  expect rig.screen_after("\x1b[Z").contains("Likely passive")
+  expect rig.screen_after(shift_tab).contains("Likely passive")
 }
 
 test "Ctrl-R uses the simpler phrase, and asks which if there are several" {
   var rig = Rig("Now purchase it. Commence.")
-  expect rig.screen_after("\t").contains("Jargon: “purchase”. Try “buy”.")
-  expect rig.text_after("{ctrl('r')}\t{ctrl('r')}x{escape}") == "Now buy it. Commence."
-  expect rig.text_after("{ctrl('r')}{down}\r") == "Now buy it. Begin."
-  expect rig.screen_after("\t").contains("There are no open warnings.")
+  expect rig.screen_after(tab).contains("Jargon: “purchase”. Try “buy”.")
+  expect rig.text_after("{ctrl('r')}{tab}{ctrl('r')}x{escape}") == "Now buy it. Commence."
+  expect rig.text_after("{ctrl('r')}{down}{enter}") == "Now buy it. Begin."
+  expect rig.screen_after(tab).contains("There are no open warnings.")
 }
 
 test "Ctrl-D dismisses a warning only with a reason, and then restores it" {
   var rig = Rig("Go. Purchase it.")
   expect rig.screen_after(ctrl('d')).contains("There's no warning here.")
-  expect rig.screen_after("\t{ctrl('d')}  \r").contains("Give a reason first.")
+  expect rig.screen_after("{tab}{ctrl('d')}  {enter}").contains("Give a reason first.")
 
-  frame = rig.press("It's the law\r")
+  frame = rig.press("It's the law{enter}")
   expect frame.text().contains("Dismissed because: It's the law") and marked(frame, :jargon) == ""
   expect frame.text().contains(" j  Go. Purchase it.") and frame.text().contains("0 jargon")
   expect rig.screen_after("{home}{ctrl('e')}{ctrl('d')}")
@@ -127,15 +120,15 @@ test "Ctrl-D dismisses a warning only with a reason, and then restores it" {
 
 test "a dismissed sentence can be moved, and its warning is back if the words change" {
   var rig = Rig("It is sent. Go. ")
-  _ = rig.press("\t{ctrl('d')}Nobody knows who\r{ctrl('x')}{end}{ctrl('v')}")
+  _ = rig.press("{tab}{ctrl('d')}Nobody knows who{enter}{ctrl('x')}{end}{ctrl('v')}")
   expect rig.state.pad.draft.text == "Go. It is sent. "
   expect rig.screen_after(ctrl('e')).contains("Dismissed because: Nobody knows who")
-  expect rig.screen_after("{end}\x7f\x7f\x7f\x7f\x7fet.").contains("1 passive, 0 dismissed")
+  expect rig.screen_after("{end}{backspace.repeat(5)}et.").contains("1 passive, 0 dismissed")
 }
 
 test "quitting asks about unsaved changes, which include a dismissal" {
   var rig = Rig("Purchase it.")
-  expect rig.screen_after("{ctrl('d')}Legal\r").contains("[unsaved] guide.txt")
+  expect rig.screen_after("{ctrl('d')}Legal{enter}").contains("[unsaved] guide.txt")
   expect rig.screen_after(ctrl(each('q', 'c'))).contains("Save your changes")
   expect not rig.screen_after(ctrl('c')).contains("Save your changes")
     and not rig.session.has_quit()
@@ -188,7 +181,7 @@ test "typing on after Ctrl-S doesn't overwrite someone else's changes, and Ctrl-
   var rig = Rig("Old.", built_in_style())
   _ = rig.press("Mine ")
   io.save("guide.txt", "Theirs.")
-  screen = rig.screen_after("{ctrl('s')}and so On\r{pasted("o")}{ctrl('s')}")
+  screen = rig.screen_after("{ctrl('s')}and so On{enter}{pasted("o")}{ctrl('s')}")
   expect io.read_text("guide.txt") == "Theirs."
   expect screen.contains("Ctrl-O overwrite them") and screen.contains("Esc don't save")
   _ = rig.press(ctrl('o'))
@@ -197,12 +190,12 @@ test "typing on after Ctrl-S doesn't overwrite someone else's changes, and Ctrl-
 
 test "typing on after Ctrl-C or Ctrl-Q neither discards nor saves, as Ctrl-N and Ctrl-S do" {
   var rig = Rig("Old.", built_in_style())
-  screen = rig.screen_after("Mine {ctrl(each('c', 'q'))}and you Need\r")
+  screen = rig.screen_after("Mine {ctrl(each('c', 'q'))}and you Need{enter}")
   expect not rig.session.has_quit() and io.list_names(".") == ["guide.txt"]
   expect screen.contains("Ctrl-S save   Ctrl-N discard them   Esc keep editing")
 
   (key, quits, file) =
-    each(("{escape}", false, "Old."), (ctrl('n'), true, "Old."), (ctrl('s'), true, "Mine Old."))
+    each((escape, false, "Old."), (ctrl('n'), true, "Old."), (ctrl('s'), true, "Mine Old."))
   expect rig.text_after(key) == "Mine Old."
   expect rig.session.has_quit() == quits and io.read_text("guide.txt") == file
   expect quits or (rig.state.dialog is none and rig.state.has_unsaved())
@@ -246,7 +239,7 @@ test "Ctrl-P shows the report for the text as it is now, and it scrolls" {
   var rig = Rig("Purchase it.")
   expect rig.screen_after("Go. {ctrl('p')}")
     .contains("Sentences                     1    2      +1")
-  expect rig.screen_after("\x1b[6~").contains("Line 1: Jargon: “Purchase”")
+  expect rig.screen_after(page_down).contains("Line 1: Jargon: “Purchase”")
   expect rig.text_after("x{escape}") == "Go. Purchase it." and rig.state.dialog is none
 }
 
@@ -257,9 +250,35 @@ test "Ctrl-G lists the keys" {
 }
 
 const any_keys: List<Text> = [
-  "\t", "\x1b[Z", "\r", "\x7f", "\x1b[3~", "\x1b", "\x1b[A", "\x1b[B", "\x1b[D", "\x1b[1;6C",
-  "\x1b[F", "\x01", "\x03", "\x04", "\x05", "\x07", "\x10", "\x12", "\x13", "\x16", "\x18", "\x19",
-  "\x1a", "é", " ", ".", "\"", "\x04why\r", "\x0c",
+  tab,
+  shift_tab,
+  enter,
+  backspace,
+  delete,
+  escape,
+  up,
+  down,
+  left,
+  ctrl_shift_right,
+  end,
+  ctrl('a'),
+  ctrl('c'),
+  ctrl('d'),
+  ctrl('e'),
+  ctrl('g'),
+  ctrl('p'),
+  ctrl('r'),
+  ctrl('s'),
+  ctrl('v'),
+  ctrl('x'),
+  ctrl('y'),
+  ctrl('z'),
+  "é",
+  " ",
+  ".",
+  "\"",
+  "{ctrl('d')}why{enter}",
+  ctrl('l'),
 ]
 
 test "whatever keys are pressed, what's saved is what's opened next" (choices: List<u8>) {
@@ -276,7 +295,7 @@ test "a verb's other forms are jargon on the screen, and in the report's first d
   var rig = Rig(six_sentences, built_in_style())
   expect marked(rig.press(""), :jargon)
     == "commencing|submitted an application|resides|utilises|ascertained"
-  _ = rig.press("\t{ctrl('r')}\r{"\t{ctrl('r')}".repeat(4)}{ctrl('s')}")
+  _ = rig.press("{tab}{ctrl('r')}{enter}{"{tab}{ctrl('r')}".repeat(4)}{ctrl('s')}")
   expect io.read_text("guide.txt") == """
     We are starting checks. She applied. He lives here and uses it.
     We found out the facts. A resident resubmitted it. It says “submitted”.
@@ -286,14 +305,15 @@ test "a verb's other forms are jargon on the screen, and in the report's first d
 
 test "the panel, Ctrl-R and the report offer the same forms" {
   var rig = Rig("Work was commenced in May.", built_in_style())
-  expect rig.screen_after("\t\t{ctrl('s')}").contains("“commenced”. Try “started” or “begun”.")
+  expect rig.screen_after("{tab}{tab}{ctrl('s')}")
+    .contains("“commenced”. Try “started” or “begun”.")
   expect io.read_text("guide.txt.report.txt").contains("“commenced” (try: started, begun)")
-  expect rig.text_after("{ctrl('r')}{down}\r") == "Work was begun in May."
+  expect rig.text_after("{ctrl('r')}{down}{enter}") == "Work was begun in May."
 }
 
 test "Ctrl-R makes the article fit, and one Ctrl-Z puts both words back" {
   var rig = Rig("It is a terminated claim.", built_in_style())
-  expect rig.text_after("\t{ctrl('r')}\r") == "It is an ended claim."
+  expect rig.text_after("{tab}{ctrl('r')}{enter}") == "It is an ended claim."
   expect rig.text_after(ctrl('z')) == "It is a terminated claim."
 }
 
