@@ -105,6 +105,14 @@ test "a file from Windows keeps its mark and its line endings" {
   expect io.read_text("guide.txt") == "\u{feff}A.\r\nB.\r\nTwo.\r\n"
 }
 
+test "if any line ends in CR LF, they all do after a save" {
+  io.save("guide.txt", "One.\r\nTwo.\nThree.")
+  var (store, draft) = opened(built_in_style())
+  helpers.insert_before(edit draft, "One", "Go. ")
+  store.save(draft)
+  expect io.read_text("guide.txt") == "Go. One.\r\nTwo.\r\nThree."
+}
+
 test "any text is saved exactly, and is still the first draft after a rewrite" (
   lines: List<Text>,
   has_crlf: Bool,
@@ -517,11 +525,16 @@ test "a file that was saved blank takes its first text as its first draft, where
   expect figures.contains(if is_elsewhere { "Jargon 1 0 -1" } else { "Jargon 0 0 0" })
 }
 
-// Dismisses the first warning, and then has another program or a paste replace all of the text.
-fn rewritten_outside(before: Str, after: Str, is_pasted: Bool) -> (Store, Document) {
+// Dismisses one warning, and then has another program or a paste replace all of the text.
+fn rewritten_outside(
+  before: Str,
+  after: Str,
+  dismissed: Size = 0,
+  is_pasted: Bool = false,
+) -> (Store, Document) {
   io.save("guide.txt", before)
   var (store, draft) = opened(built_in_style())
-  draft.dismiss(draft.found.warnings[0], "legal")
+  draft.dismiss(draft.found.warnings[dismissed], "legal")
   store.save(draft)
   if is_pasted {
     rewrite(edit draft, before, after)
@@ -553,6 +566,20 @@ test "a reason outlasts a rewording elsewhere, or a paste over it, unless its wo
   store.save(draft)
   expect marks(opened(built_in_style()).1) == expected
   expect io.read_text("guide.txt.report.txt").contains("Reason: legal") == expected.has('(')
+}
+
+test "words that are flagged twice in a reworded sentence keep their own reasons" {
+  before = "You must notify the council and notify your landlord."
+  after = "Then you must notify the council and notify your landlord today."
+  (dismissed, expected) = each((1, "notify|notify (legal)"), (0, "notify (legal)|notify"))
+  expect marks(rewritten_outside(before, after, dismissed).1) == expected
+}
+
+test "a long sentence's reason outlasts new capitals and a comma elsewhere, but not a new word" {
+  before = "If you look after a child who lives with you for most of the week and you do not get any other help, you can keep claiming until the child is 18."
+  (wording, reason) = each(("WEEK, and", " (legal)"), ("year and", ""))
+  sentence = before.replace("week and", wording)
+  expect marks(rewritten_outside(before, "Read this.\n\n{sentence}").1) == "{sentence}{reason}"
 }
 
 test "a copy in a new section doesn't take the reason from a paragraph that has grown" {

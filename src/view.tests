@@ -5,8 +5,8 @@ import system { FakeDisk }
 import extra/tui { Frame }
 import ./helpers { built_in_style, place_of, six_sentences, test_style }
 import ./keystrokes {
-  backspace, ctrl, ctrl_end, ctrl_shift_left, ctrl_shift_right, delete, down, end, enter, escape,
-  home, left, page_down, page_up, pasted, shift_tab, tab, up,
+  alt_backspace, backspace, ctrl, ctrl_end, ctrl_shift_left, ctrl_shift_right, delete, down, end,
+  enter, escape, f1, home, left, page_down, page_up, pasted, shift_tab, tab, up,
 }
 import ./storage
 import ./style
@@ -76,6 +76,13 @@ test "a selection is shown, and can be cut, copied, pasted and undone" {
   expect rig.text_after("{ctrl('z')}{ctrl('z')}{ctrl('y')}") == "twoone "
 }
 
+test "Ctrl-W and Alt-Backspace delete a word, Ctrl-H a character, and Ctrl-J starts a line" {
+  var rig = Rig("Pay the fee today.", built_in_style())
+  expect rig.text_after("{end}{each(ctrl('w'), alt_backspace)}") == "Pay the fee "
+  expect rig.text_after(ctrl('h')) == "Pay the fee"
+  expect rig.text_after("{ctrl('j')}now") == "Pay the fee\nnow"
+}
+
 test "a paste from the terminal keeps its line breaks" {
   var rig = Rig("")
   expect rig.text_after(pasted("a\rb\r\nc\td")) == "a\nb\nc\td"
@@ -116,6 +123,15 @@ test "Ctrl-D dismisses a warning only with a reason, and then restores it" {
   expect frame.text().contains(" j  Go. Purchase it.") and frame.text().contains("0 jargon")
   expect rig.screen_after("{home}{ctrl('e')}{ctrl('d')}")
     .contains("1 jargon, 0 passive, 0 dismissed")
+}
+
+test "Ctrl-E says if nothing is dismissed, and Ctrl-Z brings a restored warning's reason back" {
+  var rig = Rig("Obtain it.", built_in_style())
+  expect rig.screen_after(ctrl('e')).contains("No warnings are dismissed.")
+  expect rig.screen_after("{ctrl('d')}Legal{enter}{ctrl('d')}")
+    .contains("The warning is open again. Ctrl-Z brings its reason back.")
+  expect rig.screen_after(ctrl('z')).contains("Dismissed because: Legal")
+  expect rig.screen_after(f1).contains("Keys and marks")
 }
 
 test "a dismissed sentence can be moved, and its warning is back if the words change" {
@@ -167,6 +183,16 @@ test "if the report's name is a link, the text is saved, and the editor stays op
   expect rig.session.has_quit()
 }
 
+test "if the report's name is a folder, the text is saved, and quitting doesn't ask" {
+  io.make_folders("guide.txt.report.txt")
+  var rig = Rig("Old.", built_in_style())
+  expect rig.screen_after("Mine {ctrl('s')}")
+    .contains("Can't save guide.txt.report.txt: it's a folder")
+  expect io.read_text("guide.txt") == "Mine Old."
+  _ = rig.press(ctrl('q'))
+  expect rig.session.has_quit()
+}
+
 test "a save asks before it overwrites someone else's changes" {
   var rig = Rig("Go.")
   io.save("guide.txt", "Theirs.")
@@ -175,6 +201,19 @@ test "a save asks before it overwrites someone else's changes" {
   expect io.read_text("guide.txt") == "Theirs."
   _ = rig.press("{ctrl('s')}{ctrl('o')}")
   expect io.read_text("guide.txt") == "Now Go." and not rig.session.has_quit()
+}
+
+test "a save on quitting asks about someone else's changes, and quits only if it overwrites them" {
+  var rig = Rig("Old.", built_in_style())
+  _ = rig.press("Mine ")
+  io.save("guide.txt", "Theirs.")
+  expect rig.screen_after("{ctrl('q')}{ctrl('s')}").contains("Someone else has changed")
+  expect io.read_text("guide.txt") == "Theirs." and not rig.session.has_quit()
+
+  (key, quits, file) = each((ctrl('o'), true, "Mine Old."), (ctrl('z'), false, "Theirs."))
+  expect rig.text_after(key) == "Mine Old." and rig.state.dialog is none
+  expect rig.session.has_quit() == quits and io.read_text("guide.txt") == file
+  expect rig.state.has_unsaved() != quits
 }
 
 test "typing on after Ctrl-S doesn't overwrite someone else's changes, and Ctrl-O does" {
