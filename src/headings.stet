@@ -1,5 +1,6 @@
 // Tells identical sentences apart by the headings that they're under.
-import ./passages { Passage, Rank, lowest_heading_rank }
+import ./divisions { Level, deepest_level }
+import ./passages { Passage }
 
 // The headings that a sentence is under, with the nearest last. Those with the same words have the
 // same number, whatever their level.
@@ -13,8 +14,8 @@ pub fn pair(before: [Passage], after: [Passage], known: Map<Size, Size>) -> Map<
   var later = trails(after, Set.of(known.values()), edit numbers)
 
   // The closest matches go first, since subheadings may have been added, or higher ones changed.
-  for added in 0..lowest_heading_rank {
-    for compared in reverse 1..=lowest_heading_rank {
+  for added in 0..deepest_level {
+    for compared in reverse 1..=deepest_level {
       candidates = grouped(after, later, added, compared)
       if candidates.is_empty() { return pairs }
       for place, twins in grouped(before, earlier, 0, compared) {
@@ -37,17 +38,17 @@ fn trails(
   paired: Set<Size>,
   edit numbers: Map<List<Text>, Size>,
 ) -> Map<Size, Trail> {
-  var found = Map<Size, Trail>(), open = List<(Rank, Size)>()
+  var found = Map<Size, Trail>(), open = List<(Level, Size)>()
   for index, sentence in sentences {
-    open.retain(((rank, _)) => rank < sentence.rank)
+    if sentence.first_in is some(:section(level)) { open.retain(((above, _)) => above < level) }
     if not paired.has(index) { found[index] = open.map(((_, number)) => number) }
-    if sentence.rank > lowest_heading_rank { continue }
+    some(:section(level)) = sentence.first_in else continue
 
     // A heading may have several sentences.
     rest = sentences[index + 1..]
-    more = rest.find_where(each => each.rank <= passages.paragraph_rank) else rest.size
+    more = rest.find_where(each => each.starts(:paragraph)) else rest.size
     title = sentences[index..index + 1 + more].map(each => each.key)
-    open.push((sentence.rank, numbers.get_or_insert(title, numbers.size)))
+    open.push((level, numbers.get_or_insert(title, numbers.size)))
   }
 
   found

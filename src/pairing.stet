@@ -1,8 +1,9 @@
 // Works out which sentence became which when a whole stretch is replaced, as it is when the file
 // has been edited in another program.
 import diff
+import ./divisions { Division, deepest_level }
 import ./headings
-import ./passages { Passage, Rank }
+import ./passages { Passage }
 
 // `partner` is the index afterwards of a sentence that's paired already, so it matches no other.
 data Label { key: Text, partner: Size? }
@@ -51,16 +52,18 @@ pub fn pair(before: [Passage], after: [Passage], wanted: fn(Size) -> Bool) -> Ma
   pairs
 }
 
-// A sentence goes with a part that's intact, or else, if it has gained a copy, with its heading.
+// A sentence goes with a division that's intact, or else, if it has gained a copy, with its
+// heading.
 fn pair_by_surroundings(before: [Passage], after: [Passage]) -> Map<Size, Size> {
   counts = tally(before)
   var copied = tally(after)
   copied.retain((key, now) => counts.get(key) is some(count) and now > count)
   if copied.is_empty() {
-    return pair_intact_parts(before, after, counts, stayed: Map())
+    return pair_intact_divisions(before, after, counts, stayed: Map())
   }
 
-  var pairs = pair_intact_parts(before, after, counts, stayed: headings.pair(before, after, Map()))
+  var pairs =
+    pair_intact_divisions(before, after, counts, stayed: headings.pair(before, after, Map()))
   for from, to in headings.pair(before, after, pairs) {
     if copied.has(before[from].key) { pairs[from] = to }
   }
@@ -74,19 +77,20 @@ fn tally(sentences: [Passage]) -> Map<Text, Int> {
   counts
 }
 
-// Pairs the sentences of each part that has kept all of its words, wherever it has moved. The
+// Pairs the sentences of each division that has kept all of its words, wherever it has moved. The
 // largest go first. `counts` tallies `before`, and `stayed` pairs by the headings alone, if any
 // sentence has gained a copy.
-fn pair_intact_parts(
+fn pair_intact_divisions(
   before: [Passage],
   after: [Passage],
   counts: Map<Text, Int>,
   stayed: Map<Size, Size>,
 ) -> Map<Size, Size> {
   var pairs = Map<Size, Size>()
-  for rank in 1..=passages.paragraph_rank {
-    later = unpaired_parts(after, rank, Set.of(pairs.values()))
-    for keys, starts in unpaired_parts(before, rank, Set.of(pairs.keys())) {
+  sections = List.filled_by(deepest_level, above => Division.section(above + 1))
+  for division in sections + [:block, :paragraph] {
+    later = unpaired_divisions(after, division, Set.of(pairs.values()))
+    for keys, starts in unpaired_divisions(before, division, Set.of(pairs.keys())) {
       [from] = starts else continue
       some([to]) = later.get(keys) else continue
       var left_behind = 0
@@ -99,7 +103,7 @@ fn pair_intact_parts(
 
       // A section or a block needs a sentence that had no twin, to be known by. Any paragraph holds
       // on to a sentence that its old heading would otherwise take.
-      is_known = if rank <= passages.block_rank {
+      is_known = if division is not :paragraph {
         keys.any(key => counts.get(key) == 1)
       } else {
         left_behind > 0
@@ -114,23 +118,23 @@ fn pair_intact_parts(
   pairs
 }
 
-// Maps the sentences of a part to the index at which each part with those sentences starts.
-fn unpaired_parts(
+// Maps the sentences of a division to the index at which each division with those sentences starts.
+fn unpaired_divisions(
   sentences: [Passage],
-  rank: Rank,
+  division: Division,
   paired: Set<Size>,
 ) -> Map<List<Text>, List<Size>> {
-  var parts = Map<List<Text>, List<Size>>(), start = 0
+  var found = Map<List<Text>, List<Size>>(), start = 0
   for end in 1..=sentences.size {
-    if end < sentences.size and sentences[end].rank > rank { continue }
+    if end < sentences.size and not sentences[end].starts(division) { continue }
     if not paired.has(start) {
-      parts.get_or_insert(sentences[start..end].map(each => each.key), []).push(start)
+      found.get_or_insert(sentences[start..end].map(each => each.key), []).push(start)
     }
 
     start = end
   }
 
-  parts
+  found
 }
 
 type Candidate { index: Size, words: Set<Str> }

@@ -108,7 +108,7 @@ test "a twin that's left alone in its paragraph isn't taken for one that used to
   ) == "Purchase (legal)|Purchase"
 }
 
-// `?` stands for a name that no other part of the text has.
+// `?` stands for a name that no other section or paragraph has.
 table Layout | text: Str {
   heading    | "# ?\n\nPurchase it.\n\n"
   nested     | "# ?\n\n## How to apply\n\nPurchase it.\n\nPurchase it.\n\n"
@@ -122,14 +122,14 @@ table Prose | text: Str {
   both      | "Purchase it. ? need one.\nPurchase it.\n\n"
 }
 
-type Parts = sections(List<Layout>) | paragraphs(List<Prose>)
+type Divisions = sections(List<Layout>) | paragraphs(List<Prose>)
 
-// Every warning has a reason of its own, so the model is just the list of each part's reasons.
+// Every warning has a reason of its own, so the model is just the list of each division's reasons.
 test "every twin keeps its own reason, however sections or paragraphs are reordered or dropped" (
-  parts: Parts,
+  drawn: Divisions,
   picks: List<u8>,
 ) {
-  layouts = match parts {
+  layouts = match drawn {
     :sections(all) => all.first_items(6).map(each => each.text)
     :paragraphs(all) => all.first_items(6).map(each => each.text)
   }
@@ -137,7 +137,7 @@ test "every twin keeps its own reason, however sections or paragraphs are reorde
   var model = List<(Text, List<Text>)>()
   for index, layout in layouts {
     reasons = List.filled_by(layout.count("Purchase"), twin => "{index}.{twin}")
-    model.push((layout.replace("?", "Part{index}"), reasons))
+    model.push((layout.replace("?", "Name{index}"), reasons))
   }
 
   var draft = Document.new(model.map(each => each.0).join(""), test_style())

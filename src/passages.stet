@@ -1,20 +1,11 @@
 // Recognises a sentence by its words, after it has been taken out of the text and put back.
 import ./change { Change }
+import ./divisions { Division }
 import ./findings { Findings, Kind, Sentence, Warning }
-import ./paragraphs
 import ./sentences { parts }
 import ./span { Span }
 import ./style { Style }
 import ./words
-
-// The largest part of the text that a sentence is first in. From 1 to 6, it's a heading's level. A
-// block is all that's between blank lines, and a list item or a cell is a paragraph in one.
-pub type Rank = Int where 1 <= it <= sentence_rank
-
-pub const lowest_heading_rank = 6
-pub const block_rank = 7
-pub const paragraph_rank = 8
-const sentence_rank = 9
 
 // A jargon or passive warning. `key` is that of its words, and `word` counts up to the first.
 pub data Flag { kind: Kind, key: Text, word: Size }
@@ -24,7 +15,8 @@ pub data Flag { kind: Kind, key: Text, word: Size }
 pub data Passage {
   key: Text,
   word_starts: List<Size>,
-  rank: Rank,
+  // The largest division that it starts, unless it's in the middle of a paragraph.
+  first_in: Division? = none,
   flags: List<Flag> = [],
   is_part: Bool = false,
 }
@@ -33,6 +25,10 @@ pub data Passage {
 pub fn Passage.takes_reasons(self, kind: Kind) -> Bool { not @is_part or kind is not :long }
 
 pub fn Passage.words(self) -> List<Str> { @key.split(' ').list() }
+
+pub fn Passage.starts(self, division: Division) -> Bool {
+  @first_in is some(largest) and largest.also_starts(division)
+}
 
 // Returns which word the warning starts at, if these words are flagged just once.
 pub fn Passage.only_flagged_at(self, kind: Kind, key: Str) -> Size? {
@@ -47,27 +43,14 @@ pub spec fn Passage.is_inside(self, from: Int, to: Int) -> Bool {
 // `repeat` tells identical sentences apart if they're moved together. It's 0 for the first.
 pub data Identity { key: Text, repeat: Size, is_part: Bool = false }
 
-fn passage(sentence: Str, start: Size, rank: Rank) -> Passage {
+fn passage(sentence: Str, start: Size) -> Passage {
   claim result.word_starts == words.find(sentence).map(word => start + word.start)
   claim result.is_inside(start, start + sentence.size) and not result.is_part
 
   Passage {
     key: words.key(sentence),
     word_starts: words.find(sentence).map(word => start + word.start),
-    rank,
   }
-}
-
-// `gap` is what's between the sentence and the one before it.
-fn rank_after(text: Str, gap: Span) -> Rank {
-  line_breaks = gap.of(text).count("\n")
-  if gap.start > 0 and line_breaks == 0 { return sentence_rank }
-  line_start = gap.start + (gap.of(text).find_last('\n') else -1) + 1
-  level = text[line_start..].trim_start().skip(0, "#")
-  if 1 <= level <= lowest_heading_rank { return level }
-  if paragraphs.continues_at(text, line_start) { return sentence_rank }
-  if paragraphs.underlined_level(text[line_start..]) is some(underlined) { return underlined }
-  if line_breaks > 1 { block_rank } else { paragraph_rank }
 }
 
 fn flags_in(text: Str, warnings: [Warning], sentence: Span, word_spans: [Span]) -> List<Flag> {
@@ -101,8 +84,9 @@ pub fn within(text: Str, checked: Findings, place: Span) -> List<Passage> {
     spans = words.find(wording).map(word => word.shifted(sentence.span.start))
     if spans.all(word => place.start <= word.start and word.end <= place.end) {
       gap = Span { start: sentences.get(index - 1)?.span.end else 0, end: sentence.span.start }
+      first_in = divisions.started_after(text, gap)
       flags = flags_in(text, checked.warnings, sentence.span, spans)
-      found.push(Passage { ..passage(wording, sentence.span.start, rank_after(text, gap)), flags })
+      found.push(Passage { ..passage(wording, sentence.span.start), first_in, flags })
     }
   }
 
@@ -122,7 +106,7 @@ pub fn parts_within(text: Str, sentences: [Sentence], place: Span, house: Style)
     inside = all.filter(part => place.start <= part.start and part.end <= place.end)
     if inside.size == all.size { continue }
     for part in inside {
-      found.push(Passage { ..passage(part.of(text), part.start, sentence_rank), is_part: true })
+      found.push(Passage { ..passage(part.of(text), part.start), is_part: true })
     }
   }
 
