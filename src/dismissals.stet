@@ -18,6 +18,7 @@ import ./findings { Kind, Sentence, Warning }
 import ./pairing
 import ./passages { Identity, Passage }
 import ./respacing { Respacing }
+import ./rewording
 import ./span { Span }
 import ./words
 
@@ -332,7 +333,7 @@ fn reworded(lifted: [Lifted], before: Passage, after: Passage) -> List<Lifted> {
     if before.only_flagged_at(each.kind, each.dismissal.flagged) == each.word
         and after.only_flagged_at(each.kind, each.dismissal.flagged) is some(word) {
       certain.push(Lifted { ..each, word })
-    } else if pairing.word_after(each.word, before, after) is some(word) {
+    } else if rewording.word_after(each.word, before, after) is some(word) {
       guessed.push(Lifted { ..each, word })
     }
   }

@@ -1,124 +1,122 @@
 // Works out which sentence became which when a whole stretch is replaced, as it is when the file
-// has been edited in another program.
+// has been edited in another program. Sentences that have the same words are called twins.
 import diff
 import ./divisions { Division, deepest_level }
 import ./headings
 import ./passages { Passage }
+import ./rewording
 
-// `partner` is the index afterwards of a sentence that's paired already, so it matches no other.
-data Label { key: Text, partner: Size? }
+// `pairs` maps an index in `before` to one in `after`.
+type Pairing { before: [Passage], after: [Passage], pairs: Map<Size, Size> = Map() }
 
 // Maps an index in `before` to one in `after`. Looking for a sentence that was reworded is slow, so
 // it's only done for those that are `wanted`.
 pub fn pair(before: [Passage], after: [Passage], wanted: fn(Size) -> Bool) -> Map<Size, Size> {
-  var pairs = pair_by_surroundings(before, after)
+  var pairing = Pairing { before, after }
+  counts = tally(before)
+  copies = Copies.find(before, after, counts)
 
-  // Those stay in the comparison, since they help to tell the twins around them apart.
-  taken = Set.of(pairs.values())
+  // The strongest evidence comes first, and each stage pairs only what those above it have left.
+  pairing.by_intact_section_or_block(counts, copies)
+  if copies is some(found) {
+    pairing.by_moved_paragraph(found)
+    pairing.by_heading(found)
+  }
+
+  pairing.by_order()
+  pairing.by_same_words()
+  pairing.by_similar_words(wanted)
+  pairing.pairs
+}
+
+// A section or a block that has kept all of its words takes its sentences along, wherever it goes.
+// It needs a sentence that had no twin, to be known by. The largest go first.
+fn Pairing.by_intact_section_or_block(edit self, counts: Map<Text, Int>, copies: Copies?) {
+  sections = List.filled_by(deepest_level, above => Division.section(above + 1))
+  for division in sections + [:block] {
+    for intact in @intact(division) {
+      if copies is some(found) and found.all_stay_behind(intact) { continue }
+      if intact.any(each => counts.get(@before[each.from].key) == 1) { @join(intact) }
+    }
+  }
+}
+
+// A paragraph that moves whole holds on to a sentence that its old heading would otherwise take.
+fn Pairing.by_moved_paragraph(edit self, copies: Copies) {
+  for intact in @intact(:paragraph) {
+    if copies.all_stay_behind(intact) { continue }
+    if intact.any(each => copies.stays_behind(each)) { @join(intact) }
+  }
+}
+
+// A sentence that has gained a copy is the one that's still under its heading. `Copies` has its own
+// answer to that, but it's from before any twins had left with their sections or paragraphs.
+fn Pairing.by_heading(edit self, copies: Copies) {
+  for from, to in headings.pair(@before, @after, @pairs) {
+    if copies.keys.has(@before[from].key) { @pairs[from] = to }
+  }
+}
+
+// `partner` is the index afterwards of a sentence that's paired already, so it matches no other.
+data Label { key: Text, partner: Size? }
+
+// Pairs the sentences that are in the same order as before. Those that are paired already stay in
+// the comparison, since they help to tell the twins around them apart.
+fn Pairing.by_order(edit self) {
+  taken = Set.of(@pairs.values())
   old_labels =
-    List.filled_by(before.size, at => Label { key: before[at].key, partner: pairs.get(at) })
-  new_labels = List.filled_by(after.size, at => Label {
-    key: after[at].key,
+    List.filled_by(@before.size, at => Label { key: @before[at].key, partner: @pairs.get(at) })
+  new_labels = List.filled_by(@after.size, at => Label {
+    key: @after[at].key,
     partner: if taken.has(at) { at } else { none },
   })
 
-  var gone = List<Size>(), arrivals = Map<Label, Deque<Size>>()
   for step in diff.items(old_labels, new_labels) {
-    match step {
-      :same(from, to) => pairs[from] = to
-      :removed(from) => gone.push(from)
-      :added(to) => arrivals.get_or_insert(new_labels[to], Deque()).push_back(to)
+    if step is :same(from, to) { @pairs[from] = to }
+  }
+}
+
+// Pairs the sentences that have moved by themselves, and kept their words.
+fn Pairing.by_same_words(edit self) {
+  taken = Set.of(@pairs.values())
+  var arrivals = Map<Text, Deque<Size>>()
+  for to, sentence in @after {
+    if not taken.has(to) { arrivals.get_or_insert(sentence.key, Deque()).push_back(to) }
+  }
+
+  for from, sentence in @before {
+    if @pairs.has(from) { continue }
+    if edit arrivals.get(sentence.key) is some(places) and places.pop_front() is some(to) {
+      @pairs[from] = to
+    }
+  }
+}
+
+fn Pairing.by_similar_words(edit self, wanted: fn(Size) -> Bool) {
+  for from, to in rewording.pair(@before, @after, @pairs, wanted) { @pairs[from] = to }
+}
+
+// A sentence's index in `before`, and one in `after` that it may have become.
+data Move { from: Size, to: Size }
+
+fn Pairing.join(edit self, moves: [Move]) {
+  for each in moves { @pairs[each.from] = each.to }
+}
+
+// Lists the sentences of each unpaired division whose words are in just one, before and after.
+fn Pairing.intact(self, division: Division) -> List<List<Move>> {
+  var found = List<List<Move>>()
+  later = unpaired_divisions(@after, division, Set.of(@pairs.values()))
+  for keys, starts in unpaired_divisions(@before, division, Set.of(@pairs.keys())) {
+    if starts is [from] and later.get(keys) is some([to]) {
+      found.push(List.filled_by(keys.size, offset => Move { from: from + offset, to: to + offset }))
     }
   }
 
-  // These sentences moved, and kept their words.
-  for from in gone {
-    if edit arrivals.get(old_labels[from]) is some(places) and places.pop_front() is some(to) {
-      pairs[from] = to
-    }
-  }
-
-  // Two sentences are one that was reworded only if each is the other's closest.
-  earlier = unpaired(before, Set.of(pairs.keys()))
-  later = unpaired(after, Set.of(pairs.values()))
-  for source in earlier {
-    if wanted(source.index)
-        and closest(source, later) is some(target)
-        and closest(target, earlier)?.index == source.index {
-      pairs[source.index] = target.index
-    }
-  }
-
-  pairs
+  found
 }
 
-// A sentence goes with a division that's intact, or else, if it has gained a copy, with its
-// heading.
-fn pair_by_surroundings(before: [Passage], after: [Passage]) -> Map<Size, Size> {
-  counts = tally(before)
-  var copied = tally(after)
-  copied.retain((key, now) => counts.get(key) is some(count) and now > count)
-  if copied.is_empty() {
-    return pair_intact_divisions(before, after, counts, stayed: Map())
-  }
-
-  var pairs =
-    pair_intact_divisions(before, after, counts, stayed: headings.pair(before, after, Map()))
-  for from, to in headings.pair(before, after, pairs) {
-    if copied.has(before[from].key) { pairs[from] = to }
-  }
-
-  pairs
-}
-
-fn tally(sentences: [Passage]) -> Map<Text, Int> {
-  var counts = Map<Text, Int>()
-  for each in sentences { counts.increment(each.key) }
-  counts
-}
-
-// Pairs the sentences of each division that has kept all of its words, wherever it has moved. The
-// largest go first. `counts` tallies `before`, and `stayed` pairs by the headings alone, if any
-// sentence has gained a copy.
-fn pair_intact_divisions(
-  before: [Passage],
-  after: [Passage],
-  counts: Map<Text, Int>,
-  stayed: Map<Size, Size>,
-) -> Map<Size, Size> {
-  var pairs = Map<Size, Size>()
-  sections = List.filled_by(deepest_level, above => Division.section(above + 1))
-  for division in sections + [:block, :paragraph] {
-    later = unpaired_divisions(after, division, Set.of(pairs.values()))
-    for keys, starts in unpaired_divisions(before, division, Set.of(pairs.keys())) {
-      [from] = starts else continue
-      some([to]) = later.get(keys) else continue
-      var left_behind = 0
-      for offset in 0..keys.size {
-        if stayed.get(from + offset) is some(twin) and twin != to + offset { left_behind += 1 }
-      }
-
-      // If all of its sentences are still under their heading, it was copied and not moved.
-      if left_behind == keys.size { continue }
-
-      // A section or a block needs a sentence that had no twin, to be known by. Any paragraph holds
-      // on to a sentence that its old heading would otherwise take.
-      is_known = if division is not :paragraph {
-        keys.any(key => counts.get(key) == 1)
-      } else {
-        left_behind > 0
-      }
-
-      if is_known {
-        for offset in 0..keys.size { pairs[from + offset] = to + offset }
-      }
-    }
-  }
-
-  pairs
-}
-
-// Maps the sentences of a division to the index at which each division with those sentences starts.
+// Maps the sentences of a division to the index at which each with those sentences starts.
 fn unpaired_divisions(
   sentences: [Passage],
   division: Division,
@@ -137,39 +135,28 @@ fn unpaired_divisions(
   found
 }
 
-type Candidate { index: Size, words: Set<Str> }
+// `keys` has the sentences that have gained a copy. `by_heading` is how all of the sentences would
+// pair if only their headings counted, which shows whether a division was moved or copied.
+type Copies { keys: Set<Text>, by_heading: Map<Size, Size> }
 
-fn unpaired(sentences: [Passage], paired: Set<Size>) -> List<Candidate> {
-  var left = List<Candidate>()
-  for index, sentence in sentences {
-    if not paired.has(index) {
-      left.push(Candidate { index, words: Set.of(sentence.words()) })
-    }
-  }
-
-  left
+// Returns none if no sentence has gained a copy. `counts` tallies `before`.
+fn Copies.find(before: [Passage], after: [Passage], counts: Map<Text, Int>) -> Copies? {
+  var copied = tally(after)
+  copied.retain((key, now) => counts.get(key) is some(count) and now > count)
+  if copied.is_empty() { return none }
+  Copies { keys: Set.of(copied.keys()), by_heading: headings.pair(before, after, known: Map()) }
 }
 
-// Returns the candidate that shares most words with the sentence. They have to be more than half of
-// each one's, and a tie gives none, since it's better to show a warning again than to hide one.
-fn closest(sentence: Candidate, candidates: [Candidate]) -> read Candidate? {
-  var best: Size? = none, most = 0
-  for position, other in candidates {
-    shared = sentence.words.count(word => other.words.has(word))
-    if shared * 2 <= max(sentence.words.size, other.words.size) or shared < most { continue }
-    best = if shared == most { none } else { position }
-    most = shared
-  }
-
-  candidates[try best]
+// Says whether the sentence is still under its old heading, and not where the move would take it.
+fn Copies.stays_behind(self, move: Move) -> Bool {
+  @by_heading.get(move.from) is some(twin) and twin != move.to
 }
 
-// Guesses from the words' order where one is after rewording. Returns none if it was taken out,
-// and sometimes if it only moved.
-pub fn word_after(word: Size, before: Passage, after: Passage) -> Size? {
-  for step in diff.items(before.words(), after.words()) {
-    if step is :same(from, to) and from == word { return to }
-  }
+// If so, the division was copied and not moved.
+fn Copies.all_stay_behind(self, moves: [Move]) -> Bool { moves.all(each => @stays_behind(each)) }
 
-  none
+fn tally(sentences: [Passage]) -> Map<Text, Int> {
+  var counts = Map<Text, Int>()
+  for each in sentences { counts.increment(each.key) }
+  counts
 }
