@@ -14,7 +14,7 @@ part first_letters, proofs/dismissals
 import json { Json }
 import unicode
 import ./change { Change }
-import ./findings { Kind, Sentence, Warning }
+import ./findings { Kind, Warning }
 import ./pairing
 import ./passages { Identity, Passage }
 import ./respacing { Respacing }
@@ -24,10 +24,10 @@ import ./words
 
 pub type Reason = Text where not unicode.trim(it).is_empty()
 
-data Anchor { kind: Kind, at: Size }
+pub data Anchor { kind: Kind, at: Size }
 
 // `flagged` is the key of the flagged words.
-data Dismissal { flagged: Text, reason: Reason }
+pub data Dismissal { flagged: Text, reason: Reason }
 
 // A dismissal that's out of the text. `word` counts from the start of its sentence.
 data Lifted { kind: Kind, word: Size, dismissal: Dismissal }
@@ -40,7 +40,7 @@ fn SetAside.is_like(self, other: SetAside) -> Bool {
 }
 
 pub type Dismissals {
-  by_anchor: Map<Anchor, Dismissal> = Map(),
+  pub readonly by_anchor: Map<Anchor, Dismissal> = Map(),
   set_aside: List<SetAside> = [],
   // Those that have had something typed between their first letter and the rest.
   parted: List<Loose> = [],
@@ -101,26 +101,6 @@ pub fn Dismissals.are_inside(self, text: Str) -> Bool {
     and @set_aside.all(
       each => each.lifted.all(lifted => lifted.word <= each.sentence.key.count(" "))
     )
-}
-
-// An earlier version counted a list's marker such as "(a)", and a footnote's mark, among a long
-// sentence's words. This dismisses each such sentence again, by the words that it has now.
-pub fn Dismissals.leave_marks_out(edit self, text: Str, sentences: [Sentence]) {
-  for anchor, dismissal in copy @by_anchor {
-    if anchor.kind is not :long or not text.is_boundary(anchor.at) { continue }
-    index = sentences.partition_point(each => each.span.end <= anchor.at)
-    sentence = (sentences.get(index) else continue).span
-
-    // With a brace in place of its bracket, a footnote's mark is read as it was then.
-    earlier_key = words.key(text[anchor.at..sentence.end].replace("[", "\{"))
-    if earlier_key != dismissal.flagged.replace("[", "\{") { continue }
-
-    start = max(anchor.at, sentence.start)
-    first = words.find(text[start..sentence.end]).first() else continue
-    _ = @by_anchor.swap_remove(anchor)
-    flagged = Span { start: start + first.start, end: sentence.end }
-    @dismiss(Warning { kind: :long, span: flagged }, text, dismissal.reason)
-  }
 }
 
 fn anchor_of(warning: Warning) -> Anchor { Anchor { kind: warning.kind, at: warning.span.start } }

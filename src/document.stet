@@ -99,11 +99,6 @@ pub fn Document.replace_all(edit self, text: Str) {
   @apply(Change { removed: Span { start: 0, end: @text.size }, inserted: text })
 }
 
-// For dismissals that an earlier version saved.
-pub fn Document.leave_marks_out_of_dismissals(edit self) {
-  @dismissals.leave_marks_out(@text, @found.sentences)
-}
-
 // Returns none unless the warning is dismissed.
 pub fn Document.reason(self, warning: Warning) -> Reason? { @dismissals.reason(warning, @text) }
 

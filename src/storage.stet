@@ -3,34 +3,13 @@
 import file_changes { Snapshot }
 import file_details
 import io
-import json { Json }
-import unicode
+import json
 import unix { Metadata }
 import ./dismissals { Dismissals }
 import ./document { Document }
 import ./report
+import ./reviews { Review, is_blank }
 import ./style { Style }
-
-// `text` is the version that the dismissals are anchored in. If FILE has been edited since, they're
-// carried over from that.
-data Review {
-  first_draft: Text,
-  text: Text,
-  dismissals: Dismissals,
-  // It's only true of files from before "(a)" and a footnote's mark stopped counting as words.
-  counts_marks_as_words: Bool = true,
-}
-
-fn Review.new(first_draft: Str, text: Str, take known: Dismissals) -> Review {
-  Review { first_draft, text, dismissals: known, counts_marks_as_words: false }
-}
-
-// A document that began blank has no first draft until it's opened or saved with some text.
-fn Review.first_draft_or(self, text: Str) -> Text {
-  if is_blank(@first_draft) { text } else { @first_draft }
-}
-
-Review is Json { is_saved = true }
 
 const byte_order_mark = "\u{feff}"
 
@@ -78,8 +57,7 @@ pub fn open(path: Path, house: Frozen<Style>) -> (Store, Document) {
     Review.new(text, text, Dismissals.new())
   }
 
-  var draft = Document.new(saved.text, house, saved.dismissals)
-  if saved.counts_marks_as_words { draft.leave_marks_out_of_dismissals() }
+  var draft = saved.document(house)
   if text != saved.text { draft.replace_all(text) }
   review = Review.new(saved.first_draft_or(text), text, draft.dismissals)
   readers = readers_of(path)
@@ -117,8 +95,6 @@ pub fn Store.has_unsaved(self, draft: Document) -> Bool {
 }
 
 pub fn Store.first_draft(self, draft: Document) -> Text { @review.first_draft_or(draft.text) }
-
-fn is_blank(text: Str) -> Bool { unicode.trim(text).is_empty() }
 
 // Fails with `changed` if someone else has changed the text or the review since they were read,
 // and with a `NoReport` if writing the report would change another file.
