@@ -29,35 +29,40 @@ pub data Anchor { kind: Kind, at: Size }
 // `flagged` is the key of the flagged words.
 pub data Dismissal { flagged: Text, reason: Reason }
 
-// A dismissal that's out of the text. `word` counts from the start of its sentence.
-data Lifted { kind: Kind, word: Size, dismissal: Dismissal }
+// A dismissal that's placed by its word, which counts from the start of its sentence, and not by an
+// anchor. So it can leave the text and come back.
+data WordDismissal { kind: Kind, word: Size, dismissal: Dismissal }
 
-data SetAside { sentence: Identity, lifted: List<Lifted> }
+// A sentence's words, and all of its dismissals.
+data SentenceDismissals { sentence: Identity, by_word: List<WordDismissal> }
+
+SentenceDismissals is Json { by_word as "lifted" }
 
 // It doesn't matter which other sentences each was removed with.
-fn SetAside.is_like(self, other: SetAside) -> Bool {
-  @sentence.key == other.sentence.key and @lifted == other.lifted
+fn SentenceDismissals.is_like(self, other: SentenceDismissals) -> Bool {
+  @sentence.key == other.sentence.key and @by_word == other.by_word
 }
 
 pub type Dismissals {
   pub readonly by_anchor: Map<Anchor, Dismissal> = Map(),
-  set_aside: List<SetAside> = [],
-  // Those that have had something typed between their first letter and the rest.
-  parted: List<Loose> = [],
+  // The sentences that have left the text, with the latest last.
+  set_aside: List<SentenceDismissals> = [],
+  // These have had something typed between their first letter and the rest.
+  unfinished_retypings: List<Retyping> = [],
 }
 
-pub Dismissals is Json
+pub Dismissals is Json { unfinished_retypings as "parted" }
 
-// `sentence` is what will be set aside if the dismissal's sentence is removed.
-data Carried { dismissal: Dismissal, sentence: SetAside }
+// A dismissal on the clipboard. `sentence` is what will be set aside if its sentence is removed.
+data ClippedDismissal { dismissal: Dismissal, sentence: SentenceDismissals }
 
 // What was cut or copied. Its anchors count from the start of its own text.
 pub type Clipping {
   pub readonly text: Text = "",
-  sentences: List<SetAside> = [],
-  carried: Map<Anchor, Carried> = Map(),
+  sentences: List<SentenceDismissals> = [],
+  by_anchor: Map<Anchor, ClippedDismissal> = Map(),
 }
-  claim every anchor, _ in @carried { anchor.at < @text.size }
+  claim every anchor, _ in @by_anchor { anchor.at < @text.size }
 
 pub fn Clipping.empty() -> Clipping { Clipping {} }
 
@@ -67,12 +72,12 @@ pub spec fn Dismissals.at(self, kind: Kind, at: Int) -> Dismissal? {
 }
 
 pub spec fn Clipping.at(self, kind: Kind, at: Int) -> Dismissal? {
-  if 0 <= at <= Size.largest() { @carried.get(Anchor { kind, at })?.dismissal } else { none }
+  if 0 <= at <= Size.largest() { @by_anchor.get(Anchor { kind, at })?.dismissal } else { none }
 }
 
 // Every sentence that the clipping has a dismissal for is out of the text.
 pub spec fn Dismissals.awaits(self, clipping: Clipping) -> Bool {
-  every _, each in clipping.carried {
+  every _, each in clipping.by_anchor {
     any removed in @set_aside { removed.is_like(each.sentence) }
   }
 }
@@ -97,10 +102,10 @@ pub fn Dismissals.new() -> Dismissals { Dismissals {} }
 // For dismissals that were read from a file, which may have been edited by hand.
 pub fn Dismissals.are_inside(self, text: Str) -> Bool {
   @by_anchor.all((anchor, _) => anchor.at < text.size)
-    and @parted.all(each => text.is_boundary(each.anchor.at) and text.is_boundary(each.rest))
-    and @set_aside.all(
-      each => each.lifted.all(lifted => lifted.word <= each.sentence.key.count(" "))
+    and @unfinished_retypings.all(
+      each => text.is_boundary(each.anchor.at) and text.is_boundary(each.rest)
     )
+    and @set_aside.all(each => each.by_word.all(held => held.word <= each.sentence.key.count(" ")))
 }
 
 fn anchor_of(warning: Warning) -> Anchor { Anchor { kind: warning.kind, at: warning.span.start } }
@@ -138,56 +143,59 @@ pub fn Dismissals.restore(edit self, warning: Warning) {
 pub fn Dismissals.clip(self, text: Str, place: Span, sentences: [Passage]) -> Clipping {
   proved require every each in sentences { each.is_inside(place.start, place.end) }
   claim result.is_from(self, text, place, sentences)
-  claim every _, each in result.carried {
-    result.sentences.has(each.sentence) and not each.sentence.lifted.is_empty()
+  claim every _, each in result.by_anchor {
+    result.sentences.has(each.sentence) and not each.sentence.by_word.is_empty()
   }
 
-  lifted = @lift_all(sentences)
-  var carried = Map<Anchor, Carried>()
+  held = @in_sentences(sentences)
+  var by_anchor = Map<Anchor, ClippedDismissal>()
   for index, sentence in sentences {
-    invariant every anchor, each in carried {
+    invariant every anchor, each in by_anchor {
       anchor.at < place.end - place.start
         and @at(anchor.kind, place.start + anchor.at) == each.dismissal
-        and lifted.has(each.sentence)
-        and not each.sentence.lifted.is_empty()
+        and held.has(each.sentence)
+        and not each.sentence.by_word.is_empty()
     }
 
     invariant every done in 0..index {
-      every each in lifted[done].lifted {
-        carried.has(Anchor {
+      every each in held[done].by_word {
+        by_anchor.has(Anchor {
           kind: each.kind,
           at: sentences[done].word_starts[each.word] - place.start,
         })
       }
     }
 
-    for count, each in lifted[index].lifted {
-      invariant every anchor, other in carried {
+    for count, each in held[index].by_word {
+      invariant every anchor, other in by_anchor {
         anchor.at < place.end - place.start
           and @at(anchor.kind, place.start + anchor.at) == other.dismissal
-          and lifted.has(other.sentence)
-          and not other.sentence.lifted.is_empty()
+          and held.has(other.sentence)
+          and not other.sentence.by_word.is_empty()
       }
 
       invariant every done in 0..index {
-        every other in lifted[done].lifted {
-          carried.has(Anchor {
+        every other in held[done].by_word {
+          by_anchor.has(Anchor {
             kind: other.kind,
             at: sentences[done].word_starts[other.word] - place.start,
           })
         }
       }
 
-      invariant every other in lifted[index].lifted[..count] {
-        carried.has(Anchor { kind: other.kind, at: sentence.word_starts[other.word] - place.start })
+      invariant every other in held[index].by_word[..count] {
+        by_anchor.has(Anchor {
+          kind: other.kind,
+          at: sentence.word_starts[other.word] - place.start,
+        })
       }
 
       anchor = Anchor { kind: each.kind, at: sentence.word_starts[each.word] - place.start }
-      carried[anchor] = Carried { dismissal: each.dismissal, sentence: lifted[index] }
+      by_anchor[anchor] = ClippedDismissal { dismissal: each.dismissal, sentence: held[index] }
     }
   }
 
-  Clipping { text: place.of(text), sentences: lifted, carried }
+  Clipping { text: place.of(text), sentences: held, by_anchor }
 }
 
 // It has the text of `place`, the dismissals of each word of `sentences`, and none from elsewhere.
@@ -200,7 +208,7 @@ pub spec fn Clipping.is_from(
 ) -> Bool {
   place.end <= text.size
     and @text.bytes == text.bytes[place.start..place.end]
-    and (every anchor, each in @carried {
+    and (every anchor, each in @by_anchor {
       source.at(anchor.kind, place.start + anchor.at) == each.dismissal
     })
     and every sentence in sentences {
@@ -231,7 +239,7 @@ pub fn Dismissals.paste(edit self, at: Size, clipping: Clipping) {
   claim @have_pasted(old self, at, clipping)
 
   @shift(Change.insertion(at, clipping.text))
-  for anchor, each in clipping.carried {
+  for anchor, each in clipping.by_anchor {
     invariant @are_shifted(old self, Change.insertion(at, clipping.text))
     invariant every other: Anchor {
       if other.at < clipping.text.size {
@@ -280,13 +288,13 @@ pub fn Dismissals.follow(
   // A deletion between a cut and its paste doesn't cost the clipboard its reasons.
   claim if inserted.is_empty() { @awaits_as_much_as(old self) }
 
-  lifted = removed.map(sentence => @lift(sentence))
-  pairs = pairing.pair(removed, inserted, index => not lifted[index].is_empty())
-  @put_aside(@lift_all(passages.except(removed, Set.of(pairs.keys())) + parts))
+  held = removed.map(sentence => @in_sentence(sentence))
+  pairs = pairing.pair(removed, inserted, index => not held[index].is_empty())
+  @put_aside(@in_sentences(passages.except(removed, Set.of(pairs.keys())) + parts))
   @shift(change)
 
   for from, to in pairs {
-    for each in reworded(lifted[from], removed[from], inserted[to]) { @place(each, inserted[to]) }
+    for each in reworded(held[from], removed[from], inserted[to]) { @place(each, inserted[to]) }
   }
 
   arrivals = passages.except(inserted, Set.of(pairs.values()))
@@ -297,7 +305,7 @@ pub fn Dismissals.follow(
     }
 
     latest = @set_aside.find_last_where(each => each.sentence == sentence) else continue
-    for each in @set_aside.remove(latest).lifted {
+    for each in @set_aside.remove(latest).by_word {
       invariant @are_shifted(old self, change)
 
       @place(each, arrivals[index])
@@ -307,14 +315,14 @@ pub fn Dismissals.follow(
 
 // Finds each dismissal's word after a rewording. Words that are flagged once, before and after,
 // leave no doubt. They come last, so that a guess at another's place can't displace them.
-fn reworded(lifted: [Lifted], before: Passage, after: Passage) -> List<Lifted> {
-  var guessed = List<Lifted>(), certain = List<Lifted>()
-  for each in lifted {
+fn reworded(held: [WordDismissal], before: Passage, after: Passage) -> List<WordDismissal> {
+  var guessed = List<WordDismissal>(), certain = List<WordDismissal>()
+  for each in held {
     if before.only_flagged_at(each.kind, each.dismissal.flagged) == each.word
         and after.only_flagged_at(each.kind, each.dismissal.flagged) is some(word) {
-      certain.push(Lifted { ..each, word })
+      certain.push(WordDismissal { ..each, word })
     } else if rewording.word_after(each.word, before, after) is some(word) {
-      guessed.push(Lifted { ..each, word })
+      guessed.push(WordDismissal { ..each, word })
     }
   }
 
@@ -333,7 +341,7 @@ pub fn Dismissals.respace(edit self, respacing: Respacing) {
   }
 
   @by_anchor = moved
-  @parted = @parted.filter_map(each => Loose {
+  @unfinished_retypings = @unfinished_retypings.filter_map(each => Retyping {
     ..each,
     anchor: Anchor { ..each.anchor, at: try respacing.destination(each.anchor.at) },
     rest: try respacing.destination(each.rest),
@@ -351,59 +359,59 @@ pub spec fn Dismissals.are_respaced(self, before: Dismissals, respacing: Respaci
 
 // A sentence with no dismissals is kept too if its twin is already there, or it would come back
 // with the twin's.
-fn Dismissals.put_aside(edit self, sentences: [SetAside]) {
+fn Dismissals.put_aside(edit self, sentences: [SentenceDismissals]) {
   claim every each in old @set_aside { @set_aside.has(each) }
-  claim every each in sentences { each.lifted.is_empty() or @set_aside.has(each) }
+  claim every each in sentences { each.by_word.is_empty() or @set_aside.has(each) }
 
   for each in sentences {
-    if not each.lifted.is_empty() or @set_aside.any(twin => twin.sentence == each.sentence) {
+    if not each.by_word.is_empty() or @set_aside.any(twin => twin.sentence == each.sentence) {
       @set_aside.push(each)
     }
   }
 }
 
-fn Dismissals.lift_all(self, sentences: [Passage]) -> List<SetAside> {
+fn Dismissals.in_sentences(self, sentences: [Passage]) -> List<SentenceDismissals> {
   claim result.size == sentences.size
-  claim every index, sentence in sentences { @are_lifted(result[index].lifted, sentence) }
+  claim every index, sentence in sentences { @are_in_sentence(result[index].by_word, sentence) }
 
   identities = passages.identify(sentences)
-  List.filled_by(sentences.size, index => SetAside {
+  List.filled_by(sentences.size, index => SentenceDismissals {
     sentence: identities[index],
-    lifted: @lift(sentences[index]),
+    by_word: @in_sentence(sentences[index]),
   })
 }
 
-fn Dismissals.lift(self, sentence: Passage) -> List<Lifted> {
-  claim @are_lifted(result, sentence)
+fn Dismissals.in_sentence(self, sentence: Passage) -> List<WordDismissal> {
+  claim @are_in_sentence(result, sentence)
 
-  var lifted = List<Lifted>()
+  var held = List<WordDismissal>()
   for word, at in sentence.word_starts {
     for kind in Kind.all {
       if sentence.takes_reasons(kind) and @by_anchor.get(Anchor { kind, at }) is some(dismissal) {
-        lifted.push(Lifted { kind, word, dismissal })
+        held.push(WordDismissal { kind, word, dismissal })
       }
     }
   }
 
-  lifted
+  held
 }
 
 // The list has just the dismissals of the sentence's words.
-spec fn Dismissals.are_lifted(self, lifted: [Lifted], sentence: Passage) -> Bool {
-  (every each in lifted {
+spec fn Dismissals.are_in_sentence(self, held: [WordDismissal], sentence: Passage) -> Bool {
+  (every each in held {
     sentence.word_starts.get(each.word) is some(at) and @at(each.kind, at) == each.dismissal
   })
     and every word, at in sentence.word_starts {
       every kind: Kind {
         @at(kind, at) is none
           or not sentence.takes_reasons(kind)
-          or any each in lifted { each.kind == kind and each.word == word }
+          or any each in held { each.kind == kind and each.word == word }
       }
     }
 }
 
-fn Dismissals.place(edit self, lifted: Lifted, sentence: Passage) {
-  @by_anchor[Anchor { kind: lifted.kind, at: sentence.word_starts[lifted.word] }] = lifted.dismissal
+fn Dismissals.place(edit self, held: WordDismissal, sentence: Passage) {
+  @by_anchor[Anchor { kind: held.kind, at: sentence.word_starts[held.word] }] = held.dismissal
 }
 
 fn Dismissals.shift(edit self, change: Change) {

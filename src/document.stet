@@ -35,10 +35,10 @@ pub fn Document.apply(edit self, change: Change) {
   removed = passages.within(@text, @found, change.removed)
   parts = passages.parts_within(@text, @found.sentences, change.removed, @house.value)
   inserted = passages.inserted_by(change, @text, @found, @house.value)
-  loose = @dismissals.loose_at(@text, change.removed.end)
+  retypings = @dismissals.retypings_at(@text, change.removed.end)
   @dismissals.follow(change, removed, parts, inserted)
   @change_text(change)
-  @dismissals.rejoin(loose, change, @text)
+  @dismissals.reanchor(retypings, change, @text)
 }
 
 // Returns the sentences, and the parts of sentences, that take their reasons along from `place`.
@@ -57,10 +57,10 @@ pub fn Document.cut(edit self, place: Span) -> Clipping {
   claim result.is_from(old @dismissals, old @text, place, (old self).movable(place))
   claim (old self).movable(place) returns _
 
-  loose = @dismissals.loose_at(@text, place.end)
+  retypings = @dismissals.retypings_at(@text, place.end)
   clipping = @dismissals.cut(@text, place, @movable(place))
   @change_text(Change.deletion(place))
-  @dismissals.rejoin(loose, Change.deletion(place), @text)
+  @dismissals.reanchor(retypings, Change.deletion(place), @text)
   clipping
 }
 
@@ -70,10 +70,10 @@ pub fn Document.paste(edit self, at: Size, clipping: Clipping) {
   claim @dismissals.have_pasted_into(@text, old @dismissals, at, clipping)
 
   change = Change.insertion(at, clipping.text)
-  loose = @dismissals.loose_at(@text, at)
+  retypings = @dismissals.retypings_at(@text, at)
   @dismissals.paste(at, clipping)
   @change_text(change)
-  @dismissals.rejoin(loose, change, @text)
+  @dismissals.reanchor(retypings, change, @text)
 }
 
 pub fn Document.respace(edit self, respacing: Respacing) {

@@ -4,22 +4,24 @@
 // once the letter in front completes the words again.
 part of dismissals
 
-// A dismissal that may have to move. `rest` is where the second letter of its words is.
-pub data Loose { anchor: Anchor, rest: Size, dismissal: Dismissal }
+// A dismissal whose first letter an edit may delete or retype. `rest` is where its second letter
+// is.
+pub data Retyping { anchor: Anchor, rest: Size, dismissal: Dismissal }
 
-pub spec fn Loose.is_at(self, warning: Warning) -> Bool { @anchor == anchor_of(warning) }
+pub spec fn Retyping.is_at(self, warning: Warning) -> Bool { @anchor == anchor_of(warning) }
 
 // Returns the dismissals that may have to move after a change to `text` that ends at `end`.
-pub fn Dismissals.loose_at(self, text: Str, end: Size) -> List<Loose> {
+pub fn Dismissals.retypings_at(self, text: Str, end: Size) -> List<Retyping> {
   claim every each in result { @by_anchor.get(each.anchor) == each.dismissal }
   claim every each in result {
-    @parted.has(each)
+    @unfinished_retypings.has(each)
       or each.anchor.at == words.letter_before(text, end)
       or (each.anchor.at == words.letter_from(text, end)
         and not words.spells(text[each.anchor.at..], each.dismissal.flagged))
   }
 
-  var loose = @parted.filter(each => @by_anchor.get(each.anchor) == each.dismissal)
+  var retypings =
+    @unfinished_retypings.filter(each => @by_anchor.get(each.anchor) == each.dismissal)
   rest = words.letter_from(text, end)
   previous = words.letter_before(text, end)
   for anchor, dismissal in @by_anchor {
@@ -28,11 +30,11 @@ pub fn Dismissals.loose_at(self, text: Str, end: Size) -> List<Loose> {
     // The words are whole and start at the previous letter, or else they lack their first.
     is_whole = words.spells(text[anchor.at..], dismissal.flagged)
     if is_whole == (anchor.at == previous) and dismissal.has_rest_at(text, rest) {
-      loose.push(Loose { anchor, rest, dismissal })
+      retypings.push(Retyping { anchor, rest, dismissal })
     }
   }
 
-  loose
+  retypings
 }
 
 fn Dismissal.has_rest_at(self, text: Str, at: Size) -> Bool {
@@ -41,12 +43,12 @@ fn Dismissal.has_rest_at(self, text: Str, at: Size) -> Bool {
 }
 
 // Call this after `follow`, `cut` or `paste`, with the text as the change has left it.
-pub fn Dismissals.rejoin(edit self, loose: [Loose], change: Change, text: Str) {
+pub fn Dismissals.reanchor(edit self, retypings: [Retyping], change: Change, text: Str) {
   claim @set_aside == old @set_aside
-  claim every anchor: Anchor { @is_rejoined(old self, anchor, loose, change, text) }
+  claim every anchor: Anchor { @is_reanchored(old self, anchor, retypings, change, text) }
 
-  @parted.clear()
-  for each in loose {
+  @unfinished_retypings.clear()
+  for each in retypings {
     rest = change.destination(each.rest) else continue
     (kind, flagged) = (each.anchor.kind, each.dismissal.flagged)
     anchored = change.destination(each.anchor.at)
@@ -58,23 +60,23 @@ pub fn Dismissals.rejoin(edit self, loose: [Loose], change: Change, text: Str) {
     } else if anchored is some(at) and at < rest and not words.spells(text[at..], flagged) {
       // What's been typed after the first letter may be a slip, or the start of other words.
       anchor.at = at
-      @parted.push(Loose { ..each, anchor, rest })
+      @unfinished_retypings.push(Retyping { ..each, anchor, rest })
     }
 
     if not @by_anchor.has(anchor) { @by_anchor[anchor] = each.dismissal }
   }
 }
 
-// Only a loose dismissal leaves its place, and it only goes to a free one at the edge of its rest.
-spec fn Dismissals.is_rejoined(
+// Only a retyping's dismissal leaves its place, and only for a free one at the edge of its rest.
+spec fn Dismissals.is_reanchored(
   self,
   before: Dismissals,
   anchor: Anchor,
-  loose: [Loose],
+  retypings: [Retyping],
   change: Change,
   text: Str,
 ) -> Bool {
-  @by_anchor.get(anchor) == before.by_anchor.get(anchor) or any each in loose {
+  @by_anchor.get(anchor) == before.by_anchor.get(anchor) or any each in retypings {
     each.anchor.kind == anchor.kind
       and (goes_to(change, each.anchor.at, anchor.at)
         or (not before.by_anchor.has(anchor)
@@ -97,17 +99,18 @@ pub spec fn is_letter_before(text: Str, at: Int, end: Int) -> Bool {
 }
 
 // Outside the inserted text, each byte has just the dismissals that it had before the change,
-// unless one of `loose` has left it, or has come to it while it was free.
+// unless one of `retypings` has left it, or has come to it while it was free.
 pub spec fn Dismissals.have_followed(
   self,
   before: Dismissals,
   change: Change,
-  loose: [Loose],
+  retypings: [Retyping],
 ) -> Bool {
   growth = change.inserted.size - (change.removed.end - change.removed.start)
   every anchor: Anchor {
-    (anchor.at >= change.removed.start or @has_kept(before, anchor, anchor.at, loose))
-      and (anchor.at < change.removed.end or @has_kept(before, anchor, anchor.at + growth, loose))
+    (anchor.at >= change.removed.start or @has_kept(before, anchor, anchor.at, retypings))
+      and (anchor.at < change.removed.end
+        or @has_kept(before, anchor, anchor.at + growth, retypings))
   }
 }
 
@@ -116,9 +119,9 @@ spec fn Dismissals.has_kept(
   before: Dismissals,
   anchor: Anchor,
   at: Int,
-  loose: [Loose],
+  retypings: [Retyping],
 ) -> Bool {
-  @at(anchor.kind, at) == before.at(anchor.kind, anchor.at) or any each in loose {
+  @at(anchor.kind, at) == before.at(anchor.kind, anchor.at) or any each in retypings {
     each.anchor == anchor
       or (before.at(anchor.kind, anchor.at) is none
         and each.anchor.kind == anchor.kind

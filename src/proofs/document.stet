@@ -3,11 +3,11 @@ part of document
 
 // Outside the changed text, only a dismissal whose first letter is being retyped has moved.
 pub spec fn Document.has_followed(self, before: Document, change: Change) -> Bool {
-  before.dismissals.loose_at(before.text, change.removed.end) returns _
+  before.dismissals.retypings_at(before.text, change.removed.end) returns _
     and @dismissals.have_followed(
       before.dismissals,
       change,
-      before.dismissals.loose_at(before.text, change.removed.end),
+      before.dismissals.retypings_at(before.text, change.removed.end),
     )
 }
 
@@ -135,7 +135,7 @@ pub proof fn changed_words_bring_a_warning_back(
   later: Warning,
 ) {
   require after.has_followed(draft, change)
-  require every each in draft.dismissals.loose_at(draft.text, change.removed.end) {
+  require every each in draft.dismissals.retypings_at(draft.text, change.removed.end) {
     not each.is_at(warning)
   }
 
