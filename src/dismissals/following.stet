@@ -20,29 +20,47 @@ pub fn Dismissals.follow(
   // A deletion between a cut and its paste doesn't cost the clipboard its reasons.
   claim if inserted.is_empty() { @awaits_as_much_as(old self) }
 
+  turnover = @turnover(removed, inserted)
+  @put_aside(@in_sentences(turnover.gone + parts))
+  @shift(change)
+  @pass_on(turnover.heirs)
+  @bring_back(turnover.arrived)
+}
+
+// A sentence that has taken the place of one with dismissals, and those that it inherits.
+type Heir { sentence: Passage, by_word: List<WordDismissal> }
+
+// What becomes of the whole sentences in a change. Those that are `gone` or have `arrived` weren't
+// paired with any other.
+type Turnover { gone: List<Passage>, heirs: List<Heir>, arrived: List<Passage> }
+
+fn Dismissals.turnover(self, removed: [Passage], inserted: [Passage]) -> Turnover {
+  claim every each in result.heirs { inserted.has(each.sentence) }
+  claim every each in result.arrived { inserted.has(each) }
+
   held = removed.map(sentence => @in_sentence(sentence))
   pairs = pairing.pair(removed, inserted, index => not held[index].is_empty())
-  @put_aside(@in_sentences(passages.except(removed, Set.of(pairs.keys())) + parts))
-  @shift(change)
-
+  var heirs = List<Heir>()
   for from, to in pairs {
-    for each in reworded(held[from], removed[from], inserted[to]) { @place(each, inserted[to]) }
+    by_word = reworded(held[from], removed[from], inserted[to])
+    if not by_word.is_empty() { heirs.push(Heir { sentence: inserted[to], by_word }) }
   }
 
-  arrivals = passages.except(inserted, Set.of(pairs.values()))
-  for index, sentence in passages.identify(arrivals) {
-    invariant @are_shifted(old self, change)
-    invariant if inserted.is_empty() {
-      every each in old @set_aside { @set_aside.has(each) }
-    }
-
-    latest = @set_aside.find_last_where(each => each.sentence == sentence) else continue
-    for each in @set_aside.remove(latest).by_word {
-      invariant @are_shifted(old self, change)
-
-      @place(each, arrivals[index])
-    }
+  Turnover {
+    gone: passages.except(removed, Set.of(pairs.keys())),
+    heirs,
+    arrived: passages.except(inserted, Set.of(pairs.values())),
   }
+}
+
+fn Dismissals.pass_on(edit self, heirs: [Heir]) {
+  claim @set_aside == old @set_aside
+  claim every anchor: Anchor {
+    @by_anchor.get(anchor) == (old @by_anchor).get(anchor)
+      or any each in heirs { each.sentence.word_starts.has(anchor.at) }
+  }
+
+  for each in heirs { @place(each.by_word, each.sentence) }
 }
 
 // Finds each dismissal's word after a rewording. Words that are flagged once, before and after,

@@ -35,6 +35,21 @@ fn Dismissals.put_aside(edit self, sentences: [SentenceDismissals]) {
   }
 }
 
+// Gives each sentence the dismissals of the latest with its words that was set aside, if any was.
+fn Dismissals.bring_back(edit self, sentences: [Passage]) {
+  claim if sentences.is_empty() { @set_aside == old @set_aside }
+  claim every anchor: Anchor {
+    @by_anchor.get(anchor) == (old @by_anchor).get(anchor)
+      or any each in sentences { each.word_starts.has(anchor.at) }
+  }
+
+  for index, identity in passages.identify(sentences) {
+    latest = @set_aside.find_last_where(each => each.sentence == identity) else continue
+    returning = @set_aside.remove(latest)
+    @place(returning.by_word, sentences[index])
+  }
+}
+
 fn Dismissals.in_sentences(self, sentences: [Passage]) -> List<SentenceDismissals> {
   claim result.size == sentences.size
   claim every index, sentence in sentences { @are_in_sentence(result[index].by_word, sentence) }
@@ -75,6 +90,13 @@ spec fn Dismissals.are_in_sentence(self, held: [WordDismissal], sentence: Passag
     }
 }
 
-fn Dismissals.place(edit self, held: WordDismissal, sentence: Passage) {
-  @by_anchor[Anchor { kind: held.kind, at: sentence.word_starts[held.word] }] = held.dismissal
+fn Dismissals.place(edit self, held: [WordDismissal], sentence: Passage) {
+  claim @set_aside == old @set_aside
+  claim every anchor: Anchor {
+    @by_anchor.get(anchor) == (old @by_anchor).get(anchor) or sentence.word_starts.has(anchor.at)
+  }
+
+  for each in held {
+    @by_anchor[Anchor { kind: each.kind, at: sentence.word_starts[each.word] }] = each.dismissal
+  }
 }
