@@ -35,10 +35,21 @@ pub fn Document.apply(edit self, change: Change) {
   removed = passages.within(@text, @found, change.removed)
   parts = passages.parts_within(@text, @found.sentences, change.removed, @house.value)
   inserted = passages.inserted_by(change, @text, @found, @house.value)
+  @make(change, (edit known, _) => known.follow(change, removed, parts, inserted))
+}
+
+// Makes a change, and has `move_dismissals` take them along, given the text as it was. That could
+// drop one whose first letter is being retyped, so those are noted first, and anchored again last.
+fn Document.make<R: Owned>(
+  edit self,
+  change: Change,
+  move_dismissals: fn(edit Dismissals, Str) -> R,
+) -> R {
   retypings = @dismissals.retypings_at(@text, change.removed.end)
-  @dismissals.follow(change, removed, parts, inserted)
+  outcome = move_dismissals(edit @dismissals, @text)
   @change_text(change)
   @dismissals.reanchor(retypings, change, @text)
+  outcome
 }
 
 // Returns the sentences, and the parts of sentences, that take their reasons along from `place`.
@@ -57,11 +68,8 @@ pub fn Document.cut(edit self, place: Span) -> Clipping {
   claim result.is_from(old @dismissals, old @text, place, (old self).movable(place))
   claim (old self).movable(place) returns _
 
-  retypings = @dismissals.retypings_at(@text, place.end)
-  clipping = @dismissals.cut(@text, place, @movable(place))
-  @change_text(Change.deletion(place))
-  @dismissals.reanchor(retypings, Change.deletion(place), @text)
-  clipping
+  movable = @movable(place)
+  @make(Change.deletion(place), (edit known, text) => known.cut(text, place, movable))
 }
 
 pub fn Document.paste(edit self, at: Size, clipping: Clipping) {
@@ -69,11 +77,7 @@ pub fn Document.paste(edit self, at: Size, clipping: Clipping) {
   claim @has_followed(old self, Change.insertion(at, clipping.text))
   claim @dismissals.have_pasted_into(@text, old @dismissals, at, clipping)
 
-  change = Change.insertion(at, clipping.text)
-  retypings = @dismissals.retypings_at(@text, at)
-  @dismissals.paste(at, clipping)
-  @change_text(change)
-  @dismissals.reanchor(retypings, change, @text)
+  @make(Change.insertion(at, clipping.text), (edit known, _) => known.paste(at, clipping))
 }
 
 pub fn Document.respace(edit self, respacing: Respacing) {

@@ -42,7 +42,8 @@ fn Dismissal.has_rest_at(self, text: Str, at: Size) -> Bool {
   second < @flagged.size and words.spells(text[at..], @flagged[second..])
 }
 
-// Call this after `follow`, `cut` or `paste`, with the text as the change has left it.
+// Anchors each at its first letter if that's there, and otherwise at its rest. `text` is as the
+// change has left it.
 pub fn Dismissals.reanchor(edit self, retypings: [Retyping], change: Change, text: Str) {
   claim @set_aside == old @set_aside
   claim every anchor: Anchor { @is_reanchored(old self, anchor, retypings, change, text) }
