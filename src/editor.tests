@@ -3,12 +3,32 @@ import ./helpers {
   Gap, built_in, built_in_style, lengths, marks, odd_style, place_of, styled, test_style,
   with_dismissed,
 }
-import ./style
 
-fn typed(text: Str) -> Editor {
+pub fn typed(text: Str) -> Editor {
   var pad = Editor.new(Document.new("", test_style()))
-  for char in text.chars { pad.type_char(char) }
+  type_text(edit pad, text)
   pad
+}
+
+pub fn type_text(edit pad: Editor, text: Str) {
+  for char in text.chars { pad.type_char(char) }
+}
+
+pub fn select(edit pad: Editor, start: Size, size: Size) {
+  pad.move_to(start)
+  pad.move_to(start + size, selects: true)
+}
+
+pub fn select_first(edit pad: Editor, wording: Str) {
+  select(edit pad, place_of(pad.draft.text, wording).start, wording.size)
+}
+
+// Puts the text on the clipboard, as if it had been copied from somewhere with no dismissals.
+pub fn fill_clipboard(edit pad: Editor, text: Str) {
+  var source = typed(text)
+  select(edit source, 0, text.size)
+  source.copy_selection()
+  pad.clipboard = source.clipboard
 }
 
 test "warnings appear as the words are typed" {
@@ -38,65 +58,6 @@ test "undo takes back a word at a time, and redo lasts until the next edit" {
   pad.type_char('x')
   pad.redo()
   expect pad.draft.text == "Pay the x"
-}
-
-test "cutting and pasting a sentence moves its dismissal, and a copy has its own warning" {
-  var pad = Editor.new(with_dismissed("Purchase it. Go. End.", 0))
-  pad.cut()
-  pad.move_to(4)
-  pad.paste()
-  expect pad.draft.text == "Go. Purchase it. End." and marks(pad.draft) == "Purchase (legal)"
-
-  pad.move_to(4, selects: true)
-  pad.copy_selection()
-  pad.move_to(0)
-  pad.paste()
-  expect marks(pad.draft) == "Purchase|Purchase (legal)"
-}
-
-// The first of two identical sentences has its warning dismissed.
-fn with_twins() -> Editor {
-  Editor.new(with_dismissed("You purchase it. Mid. You purchase it. End.", 0))
-}
-
-fn Editor.select(edit self, start: Size, size: Size) {
-  @move_to(start)
-  @move_to(start + size, selects: true)
-}
-
-const twin_size = "You purchase it. ".size
-
-test "a sentence that's moved or copied doesn't take the dismissal of a twin that was cut" {
-  var pad = with_twins()
-  pad.cut()
-  pad.select("Mid. ".size, twin_size)
-  if each(true, false) { pad.cut() } else { pad.copy_selection() }
-  for _ in 0..2 {
-    pad.move_to(0)
-    pad.paste()
-    expect pad.draft.text.starts_with("You purchase it. ") and pad.draft.dismissed_count() == 0
-  }
-}
-
-test "a sentence keeps its own warning if its twin is deleted or replaced before it's pasted" {
-  var pad = with_twins()
-  (moved, twin, expected) =
-    each((0, "Mid. ".size, "purchase (legal)"), (twin_size + "Mid. ".size, 0, "purchase"))
-  pad.move_to(moved)
-  pad.cut()
-  pad.select(twin, twin_size)
-  if each(true, false) { pad.insert("") }
-  pad.paste()
-  expect marks(pad.draft) == expected
-}
-
-test "a copy has the reasons once its original has gone" {
-  var pad = with_twins()
-  pad.select(0, each(twin_size, pad.draft.text.size))
-  pad.copy_selection()
-  if each(true, false) { pad.insert("") }
-  pad.paste()
-  expect marks(pad.draft) == "purchase (legal)|purchase"
 }
 
 test "there's nothing to cut on a blank line" {
@@ -202,109 +163,6 @@ test "any edits keep the warnings current, and can all be undone and redone" (
   expect pad.draft.text == last.text and pad.draft.dismissals == last.dismissals
 }
 
-// There are so few sentences that most texts have twins.
-table Wording | text: Str {
-  short       | "You purchase it. "
-  capitals    | "YOU PURCHASE IT! "
-  two         | "It is sent, e.g. to a café, in order to pay.\n\n"
-}
-
-type Few = Int where 0 <= it < 6
-
-// Some sentences in a row, perhaps none.
-data Run { first: Few, count: Few }
-
-type Move = dismiss(Few) | delete(Run) | cut(Run) | copy_run(Run) | paste_over(Run) | undo
-
-// In the model, a sentence simply holds its reason, which is "" if its warnings are open.
-data Written { text: Text, reason: Text = "" }
-
-// `removed` has the reasons that have left the text.
-data Version { sentences: List<Written>, removed: Set<Text> = Set() }
-
-type Model { now: Version, clipboard: List<Written> = [], past: List<Version> = [] }
-
-// Selects the run in the editor, and returns which of the model's sentences it has.
-fn Model.select(self, edit pad: Editor, run: Run) -> Span {
-  start = run.first % (@now.sentences.size + 1)
-  end = min(start + run.count % 3, @now.sentences.size)
-  pad.select(
-    @now.sentences[..start].sum(each => each.text.size),
-    @now.sentences[start..end].sum(each => each.text.size),
-  )
-  Span { start, end }
-}
-
-// A reason can only come back once, so any other paste of its sentence is a copy.
-fn Model.replace(edit self, place: Span, inserted: [Written]) {
-  @past.push(@now)
-  for each in @now.sentences[place.start..place.end] { _ = @now.removed.add(each.reason) }
-  @now.sentences.remove_range(place.start, place.end)
-  for index, each in inserted {
-    reason = if @now.removed.swap_remove(each.reason) { each.reason } else { "" }
-    @now.sentences.insert(place.start + index, Written { text: each.text, reason })
-  }
-}
-
-fn warnings_in(pad: Editor, place: Span) -> List<Warning> {
-  pad.draft.found.warnings.filter(each => place.has(each.span.start))
-}
-
-fn Model.perform(edit self, edit pad: Editor, move: Move, new_reason: Reason) {
-  match move {
-    :dismiss(first) => {
-      place = @select(edit pad, Run { first, count: 1 })
-      if place.start == place.end or @now.sentences[place.start].reason != "" { return }
-      pad.dismiss(warnings_in(pad, pad.selection()).last() else panic("it has one"), new_reason)
-      @past.push(@now)
-      @now.sentences[place.start].reason = new_reason
-    }
-    :delete(run) | :cut(run) | :copy_run(run) => {
-      place = @select(edit pad, run)
-      if place.start == place.end { return }
-      if move is not :delete(_) { @clipboard = @now.sentences[place.start..place.end] }
-      if move is :copy_run(_) { return pad.copy_selection() }
-      if move is :cut(_) { pad.cut() } else { pad.insert("") }
-      @replace(place, [])
-    }
-    :paste_over(run) => {
-      place = @select(edit pad, run)
-      if @clipboard.is_empty() { return }
-      pad.paste()
-      @replace(place, copy @clipboard)
-    }
-    :undo => if @past.pop() is some(earlier) {
-      pad.undo()
-      @now = earlier
-    }
-  }
-}
-
-test "each sentence has its own reason and no other, through any cuts, copies and deletions" (
-  wordings: [Wording; 4],
-  moves: List<Move>,
-) {
-  var model = Model {
-    now: Version { sentences: wordings.map(each => Written { text: each.text }) },
-  }
-
-  var pad = Editor.new(Document.new(wordings.map(each => each.text).join(""), test_style()))
-  first_moves: List<Move> = [:dismiss(0), :dismiss(2)]
-  for number, move in first_moves + moves.first_items(30) {
-    model.perform(edit pad, move, "reason {number}")
-    expect pad.draft.text == model.now.sentences.map(each => each.text).join("")
-
-    // Only a sentence's last warning is ever dismissed.
-    var start = 0
-    for sentence in model.now.sentences {
-      place = Span { start, end: start + sentence.text.size }
-      reasons = warnings_in(pad, place).map(each => pad.draft.reason(each) else "")
-      expect reasons.last() == sentence.reason and reasons.join("") == sentence.reason
-      start = place.end
-    }
-  }
-}
-
 test "a reason doesn't pass from a sentence that's rubbed out to a new one that's typed" {
   var pad = Editor.new(with_dismissed("Purchase it.", 0))
   pad.move_to(pad.draft.text.size)
@@ -384,175 +242,6 @@ test "a new sentence has no reasons, however others were deleted and however it'
   }
 }
 
-fn Editor.select_first(edit self, wording: Str) {
-  @select(place_of(@draft.text, wording).start, wording.size)
-}
-
-fn Editor.type_text(edit self, text: Str) {
-  for char in text.chars { @type_char(char) }
-}
-
-type Order = delete_then_type | type_over | type_then_delete
-
-test "splitting a sentence just before dismissed words keeps their reason" {
-  var pad = Editor.new(with_dismissed("Fill it in and submit the form.", 0, built_in_style()))
-  pad.select_first(" and")
-  pad.type_char('.')
-  pad.select_first("s")
-  order = each(Order.all)
-  if order is :delete_then_type { pad.insert("") }
-  if order is :type_then_delete { pad.move_to(pad.selection().start) }
-  pad.type_char('S')
-  if order is :type_then_delete { pad.delete_to(pad.next_char()) }
-
-  expect pad.draft.text == "Fill it in. Submit the form." and lengths(pad.draft) == [3, 3]
-  expect marks(pad.draft) == "Submit (legal)"
-}
-
-test "putting the first letter back hides a warning again, but typing all of its words doesn't" {
-  (text, deleted, retyped, expected) = each(
-    ("Submit the form.", "S", "Then s", "submit (legal)"),
-    ("We have a number of forms.", "We have a", "A", "A number of (legal)"),
-    ("Submit the form.", "Submit", "Submit", "Submit"),
-  )
-  var pad = Editor.new(with_dismissed(text, 0, built_in_style()))
-  pad.select_first(deleted)
-  pad.insert("")
-  pad.type_text(retyped)
-  expect marks(pad.draft) == expected
-}
-
-// Dismissed words, as their first letter and the rest.
-table Flagged | first: Str | rest: Str {
-  one_word    | "s"        | "ubmit"
-  one_letter  | "a"        | " number of"
-  passive     | "i"        | "s paid"
-  apostrophe  | "i"        | "'m told"
-  accent      | "é"        | "tude"
-  two_chars   | "e\u{301}" | "lan"
-  long        | "w"        | "e go on and on and on and on"
-}
-
-// The middle one of three identical sentences has its warning dismissed.
-fn between_twins(flagged: Flagged) -> Editor {
-  house =
-    style.parse("[sentences]\nmax words = 8\n[phrases]\nsubmit\na number of\nétude\ne\u{301}lan")
-  sentence = "{flagged.first}{flagged.rest}."
-  var pad = Editor.new(Document.new("{sentence} {sentence} {sentence}", Frozen.of(house)))
-  pad.dismiss(pad.draft.found.warnings[1], "legal")
-  pad
-}
-
-type Piece = nothing | small | capital | other_letter | space | stop | whole_twin | the_rest
-
-fn Piece.spelled(self, flagged: Flagged) -> Text {
-  match self {
-    :nothing => ""
-    :small => flagged.first
-    :capital => unicode.upper(flagged.first)
-    :other_letter => "o"
-    :space => " "
-    :stop => ". "
-    :whole_twin => "{flagged.first}{flagged.rest}. "
-    :the_rest => "{flagged.rest}. "
-  }
-}
-
-type Way = keys | outside_paste | cut_then_keys | clipboard
-
-// Puts the text in place of the selection.
-fn Editor.put(edit self, text: Str, way: Way) {
-  if way is :cut_then_keys and @has_selection() { @cut() }
-  if text.is_empty() or way is :outside_paste { return @insert(text) }
-  if way is not :clipboard { return @type_text(text) }
-
-  var source = typed(text)
-  source.select(0, text.size)
-  source.copy_selection()
-  @clipboard = source.clipboard
-  @paste()
-}
-
-test "a reason goes with the rest of its words, whatever is done to the text in front of that" (
-  flagged: Flagged,
-  edits: List<(Few, Few, Piece, Way)>,
-  is_capital: Bool,
-  last_way: Way,
-) {
-  var pad = between_twins(flagged)
-  start = "{flagged.first}{flagged.rest}. ".size
-  tail_size = "{flagged.rest}. {flagged.first}{flagged.rest}.".size
-
-  // The model is the pieces between the first sentence and the rest of the dismissed words.
-  var pieces: List<Text> = [flagged.first]
-  for (back, count, piece, way) in edits.first_items(12) {
-    to = pieces.size - back % (pieces.size + 1)
-    from = max(to - count % 3, 0)
-    pad.select(start + pieces[..from].join("").size, pieces[from..to].join("").size)
-    pad.put(piece.spelled(flagged), way)
-    pieces.remove_range(from, to)
-    if piece is not :nothing { pieces.insert(from, piece.spelled(flagged)) }
-
-    rest = pad.draft.text.size - tail_size
-    for warning in pad.draft.found.warnings {
-      is_the_same = warning.span.has(rest)
-        and words.key(warning.span.of(pad.draft.text)) == "{flagged.first}{flagged.rest}"
-      expect pad.draft.is_open(warning) != is_the_same
-    }
-  }
-
-  pad.move_to(pad.draft.text.size - tail_size)
-  pad.put(". {(if is_capital { Piece.capital } else { Piece.small }).spelled(flagged)}", last_way)
-  warnings = pad.draft.found.warnings
-  expect pad.draft.reason(warnings[warnings.size - 2]) == "legal"
-  expect pad.draft.dismissed_count() == 1
-}
-
-test "words that are all deleted, in any order, and typed again have no reason" (
-  flagged: Flagged,
-  picks: List<u8>,
-) {
-  var pad = between_twins(flagged)
-  wording = "{flagged.first}{flagged.rest}"
-  start = "{wording}. ".size
-  var left: List<Size> = unicode.graphemes(wording).map(each => each.size)
-  for step in 0..left.size {
-    index = Int(picks.get(step) else 0) % left.size
-    pad.select(start + left[..index].sum(), left.remove(index))
-    pad.insert("")
-  }
-
-  pad.type_text(wording)
-  expect marks(pad.draft).split('|').count() == 3 and pad.draft.dismissed_count() == 0
-}
-
-test "a slip just after the first letter is put right from either side, even after a move" {
-  var pad = Editor.new(with_dismissed("Submit it. Go. ", 0, built_in_style()))
-  pad.move_to(1)
-  pad.type_char('u')
-  is_moved = each(true, false)
-  if is_moved {
-    pad.cut()
-    pad.move_to(pad.draft.text.size)
-    pad.paste()
-  }
-
-  pad.select(each(1, 2) + if is_moved { "Go. ".size } else { 0 }, 1)
-  pad.insert("")
-  expect marks(pad.draft) == "Submit (legal)"
-}
-
-test "a sentence that's moved without its first letter has its reason when that's put back" {
-  var pad = Editor.new(with_dismissed("Submit it. Go. ", 0, built_in_style()))
-  pad.delete_to(pad.next_char())
-  pad.cut()
-  pad.move_to(pad.draft.text.size)
-  pad.paste()
-  pad.move_to("Go. ".size)
-  pad.type_text("So s")
-  expect marks(pad.draft) == "submit (legal)"
-}
-
 test "a quotation of several paragraphs is exempt for as long as it's closed" {
   (opening, closing) = each(("“", "”"), ("\"", "\""))
   var pad = Editor.new(built_in("""
@@ -576,100 +265,10 @@ test "a quotation of several paragraphs is exempt for as long as it's closed" {
   expect pad.draft.found == exempt
 }
 
-fn Editor.move_to_end(edit self, part: Str) {
-  @select_first(part)
-  @cut()
-  @move_to(@draft.text.size)
-  @type_char(' ')
-  @paste()
-}
-
-test "a sentence beside an abbreviation keeps its reasons when it's moved" {
-  var pad =
-    Editor.new(with_dismissed("Bring forms etc. You obtain it. Next one.", 0, built_in_style()))
-  pad.move_to_end("You obtain it. ")
-  expect lengths(pad.draft) == [5, 3] and marks(pad.draft) == "obtain (legal)"
-
-  var first =
-    Editor.new(with_dismissed("Submit forms etc. You wait. Next one.", 0, built_in_style()))
-  first.move_to_end("Submit forms etc. ")
-  expect marks(first.draft) == "Submit (legal)"
-
-  var phrase =
-    Editor.new(with_dismissed("Bring forms etc. You obtain it. Next one", 0, built_in_style()))
-  phrase.move_to_end("obtain it")
-  expect marks(phrase.draft) == "obtain"
-}
-
-// Those that end in an abbreviation run on into the next.
-table Clause | text: Str {
-  ends       | "You purchase it. "
-  runs_on    | "You purchase it e.g. "
-  bracketed  | "Purchase it (E.G.) "
-  footnote   | "It is sent, e.g.[1] "
-  comma      | "it is sent, e.g., "
-  divided    | "To purchase, e.g. to commence, it is sent.\n\n"
-}
-
-test "each part of a sentence takes its own reasons along, and a second paste has none" (
-  clauses: [Clause; 5],
-  moves: List<(Run, Few, Bool)>,
-) {
-  var model = Model { now: Version { sentences: clauses.map(each => Written { text: each.text }) } }
-  var pad = Editor.new(Document.new(clauses.map(each => each.text).join(""), test_style()))
-  for first in [0, 1, 3, 4] {
-    place = model.select(edit pad, Run { first, count: 1 })
-    model.now.sentences[place.start].reason = "reason {first}"
-    for warning in warnings_in(pad, pad.selection()) {
-      if warning.kind is not :long { pad.dismiss(warning, "reason {first}") }
-    }
-  }
-
-  for (run, to, is_pasted_twice) in moves.first_items(10) {
-    _ = model.select(edit pad, run)
-    if not pad.has_selection() { continue }
-    target = Move.paste_over(Run { first: to, count: 0 })
-    for move in [:cut(run), target, target].first_items(if is_pasted_twice { 3 } else { 2 }) {
-      model.perform(edit pad, move, "unused")
-    }
-
-    var start = 0
-    for clause in model.now.sentences {
-      place = Span { start, end: start + clause.text.size }
-      warnings = warnings_in(pad, place).filter(each => each.kind is not :long)
-      expect not warnings.is_empty()
-      expect warnings.all(each => (pad.draft.reason(each) else "") == clause.reason)
-      start = place.end
-    }
-  }
-}
-
-test "a copy of a part has its reasons only once the part has gone" {
-  var pad =
-    Editor.new(with_dismissed("Bring forms etc. You obtain it. Next one. ", 0, built_in_style()))
-  pad.select_first("You obtain it. ")
-  pad.copy_selection()
-  is_deleted = each(true, false)
-  if is_deleted { pad.insert("") }
-  pad.move_to(pad.draft.text.size)
-  pad.paste()
-  expect marks(pad.draft) == "obtain (legal){if is_deleted { "" } else { "|obtain" }}"
-}
-
-test "a part doesn't take a long sentence's reason to another with the same words" {
-  rest = "c d e f g h i."
-  var pad = Editor.new(with_dismissed("A b e.g. {rest} {rest}", 0))
-  pad.select_first("A b e.g. ")
-  pad.cut()
-  pad.move_to("{rest} ".size)
-  pad.paste()
-  expect marks(pad.draft) == "A b e.g. {rest}"
-}
-
 test "changing a dismissed word's form brings its warning back, until it's put right" {
   var pad = Editor.new(with_dismissed("You submit it.", 0, built_in_style()))
   pad.move_to("You submit".size)
-  pad.type_text("ted")
+  type_text(edit pad, "ted")
   expect marks(pad.draft) == "submitted"
   for _ in 0..3 { pad.delete_to(pad.previous_char()) }
   expect marks(pad.draft) == "submit (legal)"
@@ -772,7 +371,7 @@ test "an “a” that isn't the flagged words' article is left alone" {
 test "a reason that's anchored at the article outlasts its change" {
   rest = "claim{" goes on".repeat(12)}."
   var pad = Editor.new(with_dismissed("An ended {rest}", 0, built_in_style()))
-  pad.select_first("n ended")
+  select_first(edit pad, "n ended")
   pad.insert(" terminated")
   expect pad.draft.dismissed_count() == 0
   pad.choose(0)
@@ -855,7 +454,7 @@ test "rewrapping keeps the cursor before its character, or takes it to the next 
 
 test "rewrapping ignores a selection, and takes its own undo step between typed letters" {
   var pad = typed("a\nb\n\nc\nd")
-  if each(true, false) { pad.select(0, pad.draft.text.size) }
+  if each(true, false) { select(edit pad, 0, pad.draft.text.size) }
   expect pad.rewrap()
   pad.type_char('e')
   expect pad.draft.text == "a\nb\n\nc de"
@@ -876,7 +475,7 @@ test "rewrapping what's already wrapped leaves redo as it was" {
 
 test "a reason whose first letter is being retyped outlasts a rewrap" {
   var pad = Editor.new(with_dismissed("Go  on\n  and purchase it.", 0))
-  pad.select_first("urchase")
+  select_first(edit pad, "urchase")
   pad.move_to(pad.selection().start)
   is_parted = each(true, false)
   if is_parted { pad.type_char('x') } else { pad.delete_to(pad.previous_char()) }
