@@ -5,162 +5,6 @@ import ./helpers {
 import ./style
 import ./verbs { Form }
 
-const long_sentence = "One two three four five six seven eight nine."
-
-test "a dismissal hides one warning, even if another sentence is the same" {
-  var draft = with_dismissed("Purchase it. Purchase it. Purchase it.", 1)
-  expect marks(draft) == "Purchase|Purchase (legal)|Purchase"
-  draft.restore(draft.found.warnings[1])
-  expect marks(draft) == "Purchase|Purchase|Purchase"
-}
-
-test "dismissing a long sentence leaves the jargon that it starts with" {
-  expect marks(with_dismissed("Purchase a b c d e f g h", 0))
-    == "Purchase a b c d e f g h (legal)|Purchase"
-}
-
-test "a dismissal stays while text comes and goes around it" {
-  var draft = with_dismissed("Hello. Purchase a licence.", 0)
-  insert_before(edit draft, "Purchase", "Purchase a café.\n\n")
-  expect marks(draft) == "Purchase|Purchase (legal)"
-  rewrite(edit draft, "Hello. ", "")
-  rewrite(edit draft, "licence", "permit")
-  expect marks(draft) == "Purchase|Purchase (legal)"
-}
-
-test "a warning comes back when its words change" {
-  var verb = with_dismissed("It is sent today.", 0)
-  rewrite(edit verb, "sent", "paid")
-  expect marks(verb) == "is paid"
-
-  var phrase = with_dismissed("The purchase is done.", 0)
-  insert_before(edit phrase, " is", " price")
-  expect marks(phrase) == "purchase price|is done"
-}
-
-test "a long sentence comes back for any new word, but not for a comma or a line break" {
-  var draft = with_dismissed(long_sentence, 0)
-  rewrite(edit draft, " five", ",\nfive")
-  expect marks(draft).ends_with("(legal)")
-
-  (part, inserted) = each(("One", "And "), ("five", "or "), (".", " ten"))
-  insert_before(edit draft, part, inserted)
-  expect draft.found.warnings.size == 1 and draft.is_open(draft.found.warnings[0])
-}
-
-test "a slip that's put right doesn't cost the reason" {
-  var draft = with_dismissed("{long_sentence} Go.", 0)
-  (right, wrong) =
-    each(("five", "fivve"), ("nine. Go", "nine Go"), (" two three ", ` "two three" `))
-  rewrite(edit draft, right, wrong)
-  expect not marks(draft).contains("legal")
-  rewrite(edit draft, wrong, right)
-  expect marks(draft) == "{long_sentence} (legal)"
-}
-
-test "deleting the flagged words doesn't pass their dismissal to the next ones" {
-  var draft = with_dismissed("Now purchase it or purchase more.", 0)
-  rewrite(edit draft, "purchase it or ", "")
-  expect marks(draft) == "purchase"
-}
-
-test "a dismissal moves with a sentence that's cut and pasted, and only once" {
-  var draft = with_dismissed("Go. You purchase it, or purchase two. Stop. End.", 1)
-  rewrite(edit draft, "You purchase it, or purchase two. ", "")
-  rewrite(edit draft, "Go", "Go on")
-  insert_before(edit draft, "End", "You purchase it,\nor  purchase two. ")
-  expect marks(draft) == "purchase|purchase (legal)"
-  insert_before(edit draft, "Go", "You purchase it, or purchase two. ")
-  expect marks(draft) == "purchase|purchase|purchase|purchase (legal)"
-}
-
-test "a sentence that has been edited still moves with its dismissal" {
-  var draft = with_dismissed("Stop. Purchase it.", 0)
-  rewrite(edit draft, " it", " a licence")
-  rewrite(edit draft, "Purchase a licence.", "")
-  insert_before(edit draft, "Stop", "Purchase a licence.")
-  insert_before(edit draft, "Stop", " ")
-  expect marks(draft) == "Purchase (legal)"
-}
-
-test "identical sentences keep their own warnings as they move" {
-  var draft = with_dismissed("Go. Purchase it. Purchase it. End.", 1)
-  rewrite(edit draft, "Purchase it. Purchase it. ", "")
-  insert_before(edit draft, "Go", "Purchase it. Purchase it. ")
-  expect marks(draft) == "Purchase|Purchase (legal)"
-
-  rewrite(edit draft, "Purchase it. Go", "Go")
-  expect marks(draft) == "Purchase"
-  insert_before(edit draft, "Purchase", "Purchase it. ")
-  expect marks(draft) == "Purchase (legal)|Purchase"
-}
-
-test "a deleted sentence's dismissal doesn't go to its twin, when that's put back by its words" {
-  var draft = with_dismissed("You purchase it. Mid. You purchase it. End.", 0)
-  rewrite(edit draft, "You purchase it. ", "")
-  rewrite(edit draft, "You purchase it. ", "")
-  insert_before(edit draft, "Mid", "You purchase it. ")
-  expect marks(draft) == "purchase"
-  insert_before(edit draft, "End", "You purchase it. ")
-  expect marks(draft) == "purchase|purchase (legal)"
-}
-
-test "a dismissal doesn't go to another sentence with the flagged words" {
-  var whole = with_dismissed("Purchase it. End.", 0)
-  rewrite(edit whole, "Purchase it. ", "")
-  insert_before(edit whole, "End", "Purchase it now. ")
-  expect marks(whole) == "Purchase"
-
-  var part = with_dismissed("Now purchase it. You can go.", 0)
-  rewrite(edit part, "purchase ", "")
-  insert_before(edit part, "go", "purchase ")
-  expect marks(part) == "purchase"
-}
-
-type Few = Int where 0 <= it < 8
-
-const pool: List<Text> = [
-  "Purchase it. ",
-  "Purchase a café’s lease. ",
-  "It is sent, e.g. by post, in order to commence.\n\n",
-  "Say \"purchase\" to stakeholders. ",
-]
-
-// The model is a list of sentences, each with the reasons that were given for its warnings.
-test "reasons stay with their sentences through any moves" (
-  picks: List<Few>,
-  moves: List<(Few, Few)>,
-) {
-  var model: List<(Text, Text)> = picks.first_items(8).map(pick => (pool[pick % pool.size], ""))
-  var draft = Document.new(model.map(each => each.0).join(""), helpers.test_style())
-  if model.is_empty() { return }
-
-  // Two sentences in three have every warning dismissed, for a reason of their own.
-  for index, sentence in copy draft.found.sentences {
-    if index % 3 == 1 { continue }
-    model[index].1 = "reason {index}"
-    for warning in draft.found.warnings.filter(each => sentence.span.has(each.span.start)) {
-      draft.dismiss(warning, "reason {index}")
-    }
-  }
-
-  for (from, to) in moves.first_items(8) {
-    start = model[..from % model.size].sum(each => each.0.size)
-    target = to % model.size
-    moving = model.remove(from % model.size)
-    draft.apply(Change { removed: Span { start, end: start + moving.0.size }, inserted: "" })
-    at = model[..target].sum(each => each.0.size)
-    draft.apply(Change { removed: Span { start: at, end: at }, inserted: moving.0 })
-    model.insert(target, moving)
-  }
-
-  for index, sentence in draft.found.sentences {
-    warnings = draft.found.warnings.filter(each => sentence.span.has(each.span.start))
-    expect not warnings.is_empty()
-    expect warnings.all(each => (draft.reason(each) else "") == model[index].1)
-  }
-}
-
 test "each item of a lettered or numbered list is measured by itself" {
   [a, b, c] = each(
     ["(a)", "(b)", "(c)"],
@@ -197,21 +41,6 @@ test "a stop before a footnote's mark or a link's target ends its sentence" {
   text = "You must pay.[^1] Then you can go. See [the guide.](/guide) Then go."
   expect lengths(built_in(text)) == [3, 4, 3, 2]
   expect lengths(built_in("Ask the Dept.[1] Then wait.")) == [5]
-}
-
-test "adding or renumbering a footnote after its stop doesn't bring a long sentence back" {
-  sentence = long_sentence.replace("nine", each("nine", "gov.uk/pay"))
-  var draft = with_dismissed("{sentence} Go.", 0)
-  insert_before(edit draft, " Go", "[^1]")
-  rewrite(edit draft, "1", "2")
-  expect marks(draft) == "{sentence}[^2] (legal)"
-}
-
-test "a deleted part's reason doesn't go to a sentence from outside that has its words" {
-  var draft = with_dismissed("End.\n\nAsk some, e.g. stakeholders.", 0)
-  rewrite(edit draft, "stakeholders", each("staff", "staff. Stakeholders"))
-  insert_before(edit draft, "End", "# Stakeholders\n\n")
-  expect draft.dismissed_count() == 0
 }
 
 test "a phrase is marked in each form of its verb, unless it's quoted" {

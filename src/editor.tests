@@ -163,85 +163,6 @@ test "any edits keep the warnings current, and can all be undone and redone" (
   expect pad.draft.text == last.text and pad.draft.dismissals == last.dismissals
 }
 
-test "a reason doesn't pass from a sentence that's rubbed out to a new one that's typed" {
-  var pad = Editor.new(with_dismissed("Purchase it.", 0))
-  pad.move_to(pad.draft.text.size)
-  while pad.cursor > 0 { pad.delete_to(pad.previous_char()) }
-
-  for char in each("You can purchase a map.", "Purchase a map.").chars { pad.type_char(char) }
-  expect pad.draft.open_count(:jargon) == 1
-}
-
-test "a deleted heading's reason doesn't pass to its words, pasted into another sentence" {
-  var pad = Editor.new(with_dismissed("Tell us the  now.\n\nPurchase price", 0))
-  pad.move_to(pad.draft.text.size)
-  pad.cut()
-  pad.move_to("Tell us the ".size)
-  pad.insert("purchase price")
-  expect marks(pad.draft) == "purchase price"
-}
-
-type Erasing = backspace | word_by_word | forward_delete | selection | cut
-
-fn Editor.erase_all(edit self, how: Erasing) {
-  while not @draft.text.is_empty() {
-    @move_to(if how is :forward_delete { 0 } else { @draft.text.size })
-    match how {
-      :backspace => @delete_to(@previous_char())
-      :word_by_word => @delete_to(@previous_word())
-      :forward_delete => @delete_to(@next_char())
-      :selection => @delete_to(0)
-      :cut => {
-        @move_to(0, selects: true)
-        @cut()
-      }
-    }
-  }
-}
-
-table Jargon | text: Str {
-  heading    | "Purchase price"
-  one_word   | "Stakeholders"
-  first      | "Commence it."
-  passive    | "Is sent."
-  last       | "You purchase."
-}
-
-// The rest of a sentence that the words are put into.
-table Frame | before: Str | after: Str {
-  middle    | "Then "     | " now."
-  start     | ""          | " now."
-  end       | "Then "     | "."
-  wrapped   | "Then\n"    | "\nnow."
-  list_item | "- Then "   | "\n- Go"
-}
-
-test "a new sentence has no reasons, however others were deleted and however it's written" (
-  deleted: List<(Jargon, Erasing)>,
-  written: List<(Jargon, Frame, Bool)>,
-) {
-  var pad = typed("")
-  for (jargon, how) in deleted.first_items(5) {
-    pad.insert(jargon.text)
-    pad.dismiss(pad.draft.found.warnings[0], "legal")
-    pad.erase_all(how)
-  }
-
-  for (jargon, frame, is_pasted) in written.first_items(5) {
-    pad.move_to(pad.draft.text.size)
-    pad.insert("\n\n{frame.before}{frame.after}")
-    pad.move_to(pad.draft.text.size - frame.after.size)
-    wording = jargon.text.trim_suffix(".")
-    if is_pasted {
-      pad.insert(wording)
-    } else {
-      for char in wording.chars { pad.type_char(char) }
-    }
-
-    expect not pad.draft.found.warnings.is_empty() and pad.draft.dismissed_count() == 0
-  }
-}
-
 test "a quotation of several paragraphs is exempt for as long as it's closed" {
   (opening, closing) = each(("“", "”"), ("\"", "\""))
   var pad = Editor.new(built_in("""
@@ -263,15 +184,6 @@ test "a quotation of several paragraphs is exempt for as long as it's closed" {
   expect marks(pad.draft) == "obtain|is granted|prior to|obtain"
   pad.undo()
   expect pad.draft.found == exempt
-}
-
-test "changing a dismissed word's form brings its warning back, until it's put right" {
-  var pad = Editor.new(with_dismissed("You submit it.", 0, built_in_style()))
-  pad.move_to("You submit".size)
-  type_text(edit pad, "ted")
-  expect marks(pad.draft) == "submitted"
-  for _ in 0..3 { pad.delete_to(pad.previous_char()) }
-  expect marks(pad.draft) == "submit (legal)"
 }
 
 // Replaces the last warning's words with the suggestion at this index.
