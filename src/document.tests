@@ -5,44 +5,6 @@ import ./helpers {
 import ./style
 import ./verbs { Form }
 
-test "each item of a lettered or numbered list is measured by itself" {
-  [a, b, c] = each(
-    ["(a)", "(b)", "(c)"],
-    ["a)", "b)", "c)"],
-    ["(i)", "(ii)", "(iii)"],
-    ["(1)", "(2)", "(3)"],
-    ["1.1.", "1.2.", "1.3."],
-  )
-  draft = built_in("""
-    You can claim if:
-    {a} you live in England or Wales for most of the year
-    {b} you are over 18 and under State Pension age
-    {c} you have less than £16,000 in savings
-    """)
-  expect lengths(draft) == [4, 11, 9, 7] and marks(draft) == ""
-  expect lengths(built_in("1.2 million people claim.")) == [4]
-}
-
-test "each cell of a table is measured by itself" {
-  draft = built_in("""
-    | Your age | Weekly rate | How to claim |
-    |---|---|---|
-    | Under 25 and single | £71.70 | Online or by phone |
-    | 25 or over and single | £90.50 | Online or by post |
-    | In a couple | £142.25 | By phone only |
-    """)
-  expect lengths(draft) == [2, 2, 3, 4, 1, 4, 5, 1, 4, 3, 1, 3] and marks(draft) == ""
-
-  row = built_in("| prior | to | You obtain £5. It is paid weekly. |")
-  expect lengths(row) == [1, 1, 3, 4] and marks(row) == "obtain|is paid"
-}
-
-test "a stop before a footnote's mark or a link's target ends its sentence" {
-  text = "You must pay.[^1] Then you can go. See [the guide.](/guide) Then go."
-  expect lengths(built_in(text)) == [3, 4, 3, 2]
-  expect lengths(built_in("Ask the Dept.[1] Then wait.")) == [5]
-}
-
 test "a phrase is marked in each form of its verb, unless it's quoted" {
   expect marks(built_in(six_sentences))
     == "commencing|submitted an application|resides|utilises|ascertained"

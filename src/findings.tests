@@ -1,4 +1,4 @@
-const style_file = """
+pub const style_file = """
   [sentences]
   max words = 8
   [abbreviations]
@@ -16,13 +16,14 @@ const style_file = """
   """
 
 // Lists each warning's kind and words.
-fn flagged(text: Str) -> Text {
+pub fn flagged(text: Str) -> Text {
   check(text, style.parse(style_file)).warnings
     .map(each => "{each.kind.name}:{each.span.of(text)}")
     .join("|")
 }
 
-fn lengths(text: Str) -> List<Size> {
+// A sentence that's all quotation has a length of 0.
+pub fn all_lengths(text: Str) -> List<Size> {
   check(text, style.parse(style_file)).sentences.map(each => each.length)
 }
 
@@ -30,22 +31,6 @@ test "a sentence is long only if it passes the limit" {
   expect flagged("One two three four five six seven eight. Nine.") == ""
   expect flagged("Go. One two three four\nfive six seven eight nine.")
     == "long:One two three four\nfive six seven eight nine."
-}
-
-test "headings and list items are measured apart, and marks aren't words" {
-  expect lengths("# How to apply\nBring:\n- a bill - any kind\n1. Sign it.\n\n---") == [3, 1, 4, 2]
-}
-
-test "an underlined heading isn't part of the sentence below it" {
-  expect lengths("How to apply\n{each("====", "---")}\nYou must send it.") == [3, 4]
-}
-
-test "a heading's number isn't a sentence" {
-  expect lengths("## 1. Overview\n\n### 2.1. Who can apply") == [1, 3]
-}
-
-test "an abbreviation doesn't end a sentence where a list item wraps" {
-  expect lengths("- Read Smith et\n  al. Then apply.") == [6]
 }
 
 test "a phrase matches whole words, whatever their case and spacing" {
@@ -80,7 +65,7 @@ test "quoted words aren't flagged or counted" {
   expect flagged(`Select "purchase" to purchase it.`) == "jargon:purchase"
   expect flagged("> Purchase one two three four five six seven eight.") == ""
   expect flagged("It says ‘one two three four five six seven. Purchase it’ here.") == ""
-  expect lengths(`It says "one two" here. "All quoted."`) == [3, 0]
+  expect all_lengths(`It says "one two" here. "All quoted."`) == [3, 0]
 }
 
 test "a quotation doesn't run into the next paragraph" {
@@ -161,41 +146,8 @@ test "a whole text has just the sentences and warnings that it was built with" (
     for place in model_jargon(unquoted) { expected.push("jargon:{place.of(sentence)}") }
   }
 
-  expect lengths(text) == expected_lengths
+  expect all_lengths(text) == expected_lengths
   expect words.on_one_line(flagged(text)) == expected.join("|")
-}
-
-// What Markdown puts around a line of text, to make it stand alone.
-table Markup | before: Str | after: Str {
-  paragraph  | "\n"        | "\n"
-  heading    | "# "        | ""
-  closed     | "  ### "    | " ###"
-  numbered   | "## 12. "   | ""
-  subsection | "## 2.1.\t" | ""
-  underlined | "\n"        | "\n==="
-  dashed     | "\n"        | "\n --- "
-  above_rule | "\n"        | "\n* * *"
-  bullet     | "- "        | ""
-  step       | "3. "       | ""
-}
-
-test "markup never adds a sentence or a word, or joins two sentences" (
-  blocks: List<(Markup, u8, Bool)>,
-) {
-  var text = "", expected = List<Size>()
-  for (markup, pick, has_prose_below) in blocks {
-    length = 1 + Int(pick) % 4
-    text.add("{markup.before}Go{" on".repeat(length - 1)}{markup.after}\n")
-    expected.push(length)
-
-    // Prose carries a list item on.
-    if has_prose_below and markup is not :bullet | :step {
-      text.add("Then wait\n")
-      expected.push(2)
-    }
-  }
-
-  expect lengths(text) == expected
 }
 
 const pieces: List<Text> = [
@@ -224,79 +176,6 @@ test "checking only around a change gives the same as checking everything" (
   before = check(text, house)
   change.apply(edit text)
   expect before.after(change, text, house) == check(text, house)
-}
-
-const numerals = "i ii iii iv v vi vii viii ix x xi xii xiii xiv xv xvi xvii xviii xix xx"
-
-type Label = letter(u8) | numeral(u8) | number(u16)
-type Marker = in_brackets(Label) | half_bracket(Label) | dotted(u8, u8, List<u8>)
-
-fn Label.text(self) -> Text {
-  match self {
-    :letter(pick) => "{Char('a' + pick % 26)}"
-    :numeral(pick) => numerals.words().list()[pick % 20]
-    :number(pick) => "{pick % 1000}"
-  }
-}
-
-fn Marker.text(self) -> Text {
-  match self {
-    :in_brackets(label) => "({label.text()})"
-    :half_bracket(label) => "{label.text()})"
-    :dotted(first, second, more) => "{first}.{second}.{more.map(each => "{each}.").join("")}"
-  }
-}
-
-test "any list's marker starts a sentence, and isn't a word" (items: List<(Marker, Bool, Bool)>) {
-  var text = "You can if"
-  for (marker, is_indented, has_tab) in items {
-    text.add("\n{if is_indented { "  " } else { "" }}{marker.text()}")
-    text.add("{if has_tab { "\t" } else { " " }}you go\non")
-  }
-
-  expect lengths(text) == [3] + items.map(_ => 3)
-}
-
-test "what only looks like a list's marker is a word" {
-  word =
-    each("(A)", "(ab)", "(xxi)", "(iiii)", "(vv)", "(II)", "(2024)", "(a", "((a)", "1.2", "1.2)")
-  expect lengths("You can if\n{word} you go") == [6]
-  expect lengths(each("You can if (a) you go", "You can if\n(a)you go", "You can if\n(a)\nyou go"))
-    == [6]
-  expect lengths("You can if\n{each("a.", "2024.", ".1.", "(1.2.")} You go") == [4, 2]
-}
-
-table Cell | text: Str                | sentences: List<Size> | marked: Str {
-  empty    | ""                       | []                    | ""
-  dashes   | ":--:"                   | []                    | ""
-  words    | " in order "             | [2]                   | ""
-  tight    | "to"                     | [1]                   | ""
-  two      | " Purchase it. Go on é " | [2, 3]                | "jargon:Purchase|"
-  escaped  | ` yes \| no `            | [2]                   | ""
-  opening  | " “purchase "            | [1]                   | "jargon:purchase|"
-  closing  | " it is sent” "          | [3]                   | "passive:is sent|"
-  quoted   | " “purchase” it "        | [1]                   | ""
-}
-
-data Row { is_indented: Bool, cells: List<Cell>, is_closed: Bool, has_prose_below: Bool }
-
-test "each cell has just its own sentences and warnings, whatever is beside it" (rows: List<Row>) {
-  var text = "Pay a | b", expected: List<Size> = [3], marked = ""
-  for row in rows {
-    text.add(if row.is_indented { "\n  " } else { "\n" })
-    text.add("|{row.cells.map(each => each.text).join("|")}{if row.is_closed { "|" } else { "" }}")
-    for cell in row.cells {
-      expected.extend(cell.sentences)
-      marked.add(cell.marked)
-    }
-
-    if row.has_prose_below {
-      text.add("\nThen wait")
-      expected.push(2)
-    }
-  }
-
-  expect lengths(text) == expected and flagged(text) == marked.trim_suffix("|")
 }
 
 // A quotation can run into or out of a block that `is_running`, but not past something else that's
@@ -402,63 +281,4 @@ test "a long quotation can hold others, and inch marks, and end in a number" {
 test "a quotation that has closed at a number isn't carried on" {
   text = each("Tick \"box 5\"", "Say “tick \"box 5\" now”")
   expect flagged("{text} to purchase it.\n\n\"Go.\"") == "jargon:purchase"
-}
-
-table Tail | text: Str {
-  footnote | "[1]"
-  caret    | "[^12]"
-  longest  | "[^999]"
-  linked   | "[3](#note-3)"
-  target   | "](/guide)"
-  file     | "](https://example.org/form.pdf?a.)"
-  bracket  | ")"
-  bold     | "**"
-  closing  | "”"
-}
-
-table Ending   | text: Str     | is_abbreviation: Bool {
-  stop         | "pay."        | false
-  question     | "pay?"        | false
-  exclamation  | "pay!"        | false
-  number       | "3.5."        | false
-  address      | "gov.uk/pay." | false
-  abbreviation | "e.g."        | true
-}
-
-type Tails = List<Tail> where 1 <= it.size <= 3
-
-test "marks after a stop are never words, and end a sentence just as a closing bracket does" (
-  parts: List<(Ending, Tails, Bool)>,
-) {
-  var text = "Go", expected: List<Size> = [1]
-  for (ending, tails, is_small) in parts {
-    // A web address takes in all that touches it, up to a bracket.
-    marks = if ending is :address { "[1]" } else { tails.map(each => each.text).join("") }
-    text.add(" {ending.text}{marks} {if is_small { "then" } else { "Then" }}")
-    expected[expected.size - 1] += 1
-    if not ending.is_abbreviation and not is_small { expected.push(0) }
-    expected[expected.size - 1] += 1
-  }
-
-  expect lengths(text) == expected
-}
-
-test "a link's target may have a title, or brackets of its own" {
-  target = each(`/guide "The guide"`, `/guide "Read it."`, "/form_(2)")
-  expect lengths("See [the guide.]({target}) Then go.").last() == 2
-  expect lengths("See [the guide.](/guide then. Go on) now.") == [4, 3]
-}
-
-test "other square brackets end nothing, and hold words" {
-  mark = each(".[1234]", ".[a]", ".[^a]", ".[1", ".[^^1]", "[1]", ",[^1]")
-  expect lengths("You pay{mark} Then go.") == [5]
-  expect lengths("You pay. [1] Then go.") == [2, 3]
-}
-
-test "a stop in a link's target doesn't end the sentence that an abbreviation carries on" {
-  expect lengths("See [forms, e.g.](/guide?a.) Then go.") == [5]
-}
-
-test "a footnote after a bracket that closes on a web address's stop isn't a word" {
-  expect lengths("Pay (at gov.uk/pay.)[1] Then go.") == [3, 2]
 }

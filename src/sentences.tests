@@ -1,3 +1,5 @@
+import ./findings { all_lengths }
+import ./helpers { built_in, lengths }
 import ./quotes
 
 const abbreviations: List<Text> = [
@@ -40,6 +42,10 @@ test "a space in an abbreviation stands for any spacing" {
   expect listed("Read etal. Then apply.") == "Read etal.|Then apply."
 }
 
+test "an abbreviation doesn't end a sentence where a list item wraps" {
+  expect all_lengths("- Read Smith et\n  al. Then apply.") == [6]
+}
+
 test "an abbreviation matches an accented capital, and a curly apostrophe" {
   text = each("See Éd. Two.", "Ask gov’t. Staff.")
   expect listed(text) == text
@@ -55,6 +61,71 @@ test "an abbreviation isn't found in another word, or without its capital" {
 test "closing marks stay with their sentence" {
   expect listed(`Say "stop." Wait (a day.) **Go.** Now.`)
     == `Say "stop."|Wait (a day.)|**Go.**|Now.`
+}
+
+test "a stop before a footnote's mark or a link's target ends its sentence" {
+  text = "You must pay.[^1] Then you can go. See [the guide.](/guide) Then go."
+  expect lengths(built_in(text)) == [3, 4, 3, 2]
+  expect lengths(built_in("Ask the Dept.[1] Then wait.")) == [5]
+}
+
+table Tail | text: Str {
+  footnote | "[1]"
+  caret    | "[^12]"
+  longest  | "[^999]"
+  linked   | "[3](#note-3)"
+  target   | "](/guide)"
+  file     | "](https://example.org/form.pdf?a.)"
+  bracket  | ")"
+  bold     | "**"
+  closing  | "”"
+}
+
+table Ending   | text: Str     | is_abbreviation: Bool {
+  stop         | "pay."        | false
+  question     | "pay?"        | false
+  exclamation  | "pay!"        | false
+  number       | "3.5."        | false
+  address      | "gov.uk/pay." | false
+  abbreviation | "e.g."        | true
+}
+
+type Tails = List<Tail> where 1 <= it.size <= 3
+
+test "marks after a stop are never words, and end a sentence just as a closing bracket does" (
+  parts: List<(Ending, Tails, Bool)>,
+) {
+  var text = "Go", expected: List<Size> = [1]
+  for (ending, tails, is_small) in parts {
+    // A web address takes in all that touches it, up to a bracket.
+    marks = if ending is :address { "[1]" } else { tails.map(each => each.text).join("") }
+    text.add(" {ending.text}{marks} {if is_small { "then" } else { "Then" }}")
+    expected[expected.size - 1] += 1
+    if not ending.is_abbreviation and not is_small { expected.push(0) }
+    expected[expected.size - 1] += 1
+  }
+
+  expect all_lengths(text) == expected
+}
+
+test "a link's target may have a title, or brackets of its own" {
+  target = each(`/guide "The guide"`, `/guide "Read it."`, "/form_(2)")
+  expect all_lengths("See [the guide.]({target}) Then go.").last() == 2
+  expect all_lengths("See [the guide.](/guide then. Go on) now.") == [4, 3]
+}
+
+test "other square brackets end nothing, and hold words" {
+  mark = each(".[1234]", ".[a]", ".[^a]", ".[1", ".[^^1]", "[1]", ",[^1]")
+  expect all_lengths("You pay{mark} Then go.") == [5]
+  expect all_lengths("You pay. [1] Then go.") == [2, 3]
+}
+
+test "a stop in a link's target doesn't end the sentence that an abbreviation carries on" {
+  expect all_lengths("See [forms, e.g.](/guide?a.) Then go.") == [5]
+}
+
+test "a footnote after a bracket that closes on a web address's stop isn't a word" {
+  expect all_lengths("Pay (at gov.uk/pay.)[1] Then go.") == [3, 2]
 }
 
 test "a sentence carries on through a quotation" {
