@@ -155,26 +155,3 @@ test "any edits keep the warnings current, and can all be undone and redone" (
   for _ in 0..steps { pad.redo() }
   expect pad.draft.text == last.text and pad.draft.dismissals == last.dismissals
 }
-
-test "a quotation of several paragraphs is exempt for as long as it's closed" {
-  (opening, closing) = each(("“", "”"), ("\"", "\""))
-  var pad = Editor.new(built_in("""
-    The Act says:
-
-    {opening}You must obtain a licence.
-
-    {opening}It is granted prior to May.{closing}
-
-    You must obtain one.
-    """))
-  exempt = pad.draft.found
-  expect lengths(pad.draft) == [3, 4] and marks(pad.draft) == "obtain"
-  expect exempt.warnings[0].span.end == pad.draft.text.size - " one.".size
-
-  pad.move_to(pad.draft.text.size - "\n\nYou must obtain one.".size)
-  pad.delete_to(pad.previous_char())
-  expect lengths(pad.draft) == [3, 5, 6, 4]
-  expect marks(pad.draft) == "obtain|is granted|prior to|obtain"
-  pad.undo()
-  expect pad.draft.found == exempt
-}

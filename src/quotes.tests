@@ -1,3 +1,5 @@
+import ./helpers { built_in, lengths, marks }
+
 fn quoted(text: Str) -> Text { shown(text, quoted_bytes(text)) }
 
 // Returns only the quoted characters, with | between the quotations.
@@ -82,6 +84,17 @@ test "a mark after a comma can open a quotation or close one, whatever marks tou
   expect quoted(`He said,"*obtain* it" and,"'go' now" too.`) == `"*obtain* it"|"'go' now"`
   expect quoted(`*"Obtain it,"*he said.`) == `"Obtain it,"`
   expect quoted("In '24,'25 obtain the parents form.") == ""
+}
+
+test "a quotation can start straight after a comma, and hides nothing unless it's closed" {
+  (text, length, expected) = each(
+    (`He said,"obtain it" now.`, 3, ""),
+    (`He said,'obtain it' now.`, 3, ""),
+    (`He said,"obtain it now.`, 5, "obtain"),
+    (`He said,'obtain it now.`, 5, "obtain"),
+    (`"Pay it," he said, and obtain a "form".`, 5, "obtain"),
+  )
+  expect lengths(built_in(text)) == [length] and marks(built_in(text)) == expected
 }
 
 test "a mark that's never closed hides nothing" {

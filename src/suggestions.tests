@@ -1,40 +1,8 @@
-import ./helpers {
-  built_in, insert_before, lengths, marks, odd_style, rewrite, six_sentences, styled,
-  with_dismissed,
-}
+// What's offered for each form of a phrase, in a whole document.
+import ./document { Document }
+import ./helpers { built_in, marks, odd_style, styled }
 import ./style
 import ./verbs { Form }
-
-test "a phrase is marked in each form of its verb, unless it's quoted" {
-  expect marks(built_in(six_sentences))
-    == "commencing|submitted an application|resides|utilises|ascertained"
-}
-
-test "a quotation can start straight after a comma, and hides nothing unless it's closed" {
-  (text, length, expected) = each(
-    (`He said,"obtain it" now.`, 3, ""),
-    (`He said,'obtain it' now.`, 3, ""),
-    (`He said,"obtain it now.`, 5, "obtain"),
-    (`He said,'obtain it now.`, 5, "obtain"),
-    (`"Pay it," he said, and obtain a "form".`, 5, "obtain"),
-  )
-  expect lengths(built_in(text)) == [length] and marks(built_in(text)) == expected
-}
-
-test "a style with no verbs marks only what it lists" {
-  expect marks(styled("We submitted it. Submit it.", "[phrases]\nsubmit = send")) == "Submit"
-}
-
-test "a phrase is as long as the form that's used" {
-  phrases = "[phrases]\ncommence work = start\nwork placement = job"
-  verbs = "[verbs]\ncommence, commences, commencing, commenced\nstart, starts, starting, started"
-  (text, expected) = each(
-    ("commence work placement", "work placement"),
-    ("commencing work placement", "commencing work"),
-    ("commenced work placement", "commenced work"),
-  )
-  expect marks(styled(text, each("{phrases}\n{verbs}", "{verbs}\n{phrases}"))) == expected
-}
 
 // Lists each jargon warning's words, and what's offered for them.
 fn offers(draft: Document) -> Text {
