@@ -2,27 +2,47 @@ import system { FakeDisk }
 import tasks
 import ./editor { Editor }
 import ./style
-import ./helpers { built_in_style, marks, place_of, rewrite, test_style }
+import ./helpers { built_in_style, insert_before, marks, rewrite, test_style }
 
 with Fs, Disk, FileInfo, FileControl = FakeDisk.new()
 
 const original = "Purchase it. It is sent."
 
-fn opened(house: Frozen<Style> = test_style()) -> (Store, Document) { open("guide.txt", house) }
+pub fn opened(house: Frozen<Style> = test_style()) -> (Store, Document) { open("guide.txt", house) }
 
 // Opens the file, changes some words in it and saves it.
-fn revise(wording: Str, inserted: Str) {
+pub fn revise(wording: Str, inserted: Str) {
   var (store, draft) = opened()
   rewrite(edit draft, wording, inserted)
   store.save(draft)
 }
 
-fn dismiss_first() {
+pub fn dismiss_first() {
   var (store, draft) = opened()
   draft.dismiss(draft.found.warnings[0], "legal")
   expect store.has_unsaved(draft)
   store.save(draft)
   expect not store.has_unsaved(draft)
+}
+
+// Dismisses one warning, and then has another program or a paste replace all of the text.
+pub fn rewritten_outside(
+  before: Str,
+  after: Str,
+  dismissed: Size = 0,
+  is_pasted: Bool = false,
+) -> (Store, Document) {
+  io.save("guide.txt", before)
+  var (store, draft) = opened(built_in_style())
+  draft.dismiss(draft.found.warnings[dismissed], "legal")
+  store.save(draft)
+  if is_pasted {
+    rewrite(edit draft, before, after)
+    return (store, draft)
+  }
+
+  io.save("guide.txt", after)
+  opened(built_in_style())
 }
 
 fn first_draft() -> Text {
@@ -49,6 +69,26 @@ test "a new document's first draft is the first text that's saved" {
   }
 
   expect first_draft() == "One."
+}
+
+test "a file that was saved blank takes its first text as its first draft, wherever that's written" {
+  var (store, draft) = opened(built_in_style())
+  store.save(draft)
+  is_elsewhere = each(true, false)
+  if is_elsewhere { io.save("guide.txt", "You must obtain a licence.") }
+  (store, draft) = opened(built_in_style())
+  var pad = Editor.new(draft)
+  if is_elsewhere {
+    pad.use_phrase(draft.found.warnings[0], "get")
+  } else {
+    pad.insert("Get a licence.")
+  }
+
+  store.save(pad.draft)
+
+  expect first_draft() == if is_elsewhere { "You must obtain a licence." } else { "Get a licence." }
+  figures = io.read_text("guide.txt.report.txt").words().list().join(" ")
+  expect figures.contains(if is_elsewhere { "Jargon 1 0 -1" } else { "Jargon 0 0 0" })
 }
 
 type Writer = saved_here | discarded_here | elsewhere
@@ -99,6 +139,47 @@ test "a reason outlasts a session with a house style that doesn't flag its words
   expect marks(opened().1) == "Purchase (legal)"
 }
 
+test "a deleted sentence's reason doesn't go to its twin that's moved in later sessions" {
+  io.save("guide.txt", "Purchase it. Mid. Purchase it. End.")
+  dismiss_first()
+  revise("Purchase it. ", "")
+  io.save("guide.txt", "Mid. End.")
+  revise("Mid", "Middle")
+  io.save("guide.txt", "Purchase it. Middle. End.")
+  expect marks(opened().1) == "Purchase"
+}
+
+test "a reason outlasts a new first letter, even if the session ends halfway" {
+  io.save("guide.txt", "Fill it in and purchase the form.")
+  dismiss_first()
+  revise(" and", ".")
+  if each(true, false) {
+    revise("p", "P")
+  } else {
+    revise(" p", " ")
+    revise(". ", ". P")
+  }
+
+  expect marks(opened().1) == "Purchase (legal)"
+}
+
+test "a passive and the form that ends it both keep their reasons through a move and a save" {
+  io.save("guide.txt", "You have been notified. Next one.")
+  var (store, draft) = opened(built_in_style())
+  var pad = Editor.new(draft)
+  pad.dismiss(pad.draft.found.warnings[0], "by post")
+  pad.dismiss(pad.draft.found.warnings[1], "legal")
+  pad.cut()
+  pad.move_to(pad.draft.text.size)
+  pad.type_char(' ')
+  pad.paste()
+  store.save(pad.draft)
+  for moved in [pad.draft, opened(built_in_style()).1] {
+    expect moved.text == "Next one. You have been notified. "
+    expect marks(moved) == "been notified (by post)|notified (legal)"
+  }
+}
+
 test "a file from Windows keeps its mark and its line endings" {
   io.save("guide.txt", "\u{feff}One.\r\nTwo.\r\n")
   revise("One.\n", "A.\nB.\n")
@@ -108,7 +189,7 @@ test "a file from Windows keeps its mark and its line endings" {
 test "if any line ends in CR LF, they all do after a save" {
   io.save("guide.txt", "One.\r\nTwo.\nThree.")
   var (store, draft) = opened(built_in_style())
-  helpers.insert_before(edit draft, "One", "Go. ")
+  insert_before(edit draft, "One", "Go. ")
   store.save(draft)
   expect io.read_text("guide.txt") == "Go. One.\r\nTwo.\r\nThree."
 }
@@ -125,16 +206,6 @@ test "any text is saved exactly, and is still the first draft after a rewrite" (
   revise("A", "B")
   expect io.read_text("guide.txt") == file.replace_first("A", "B")
   expect first_draft() == text
-}
-
-test "a deleted sentence's reason doesn't go to its twin that's moved in later sessions" {
-  io.save("guide.txt", "Purchase it. Mid. Purchase it. End.")
-  dismiss_first()
-  revise("Purchase it. ", "")
-  io.save("guide.txt", "Mid. End.")
-  revise("Mid", "Middle")
-  io.save("guide.txt", "Purchase it. Middle. End.")
-  expect marks(opened().1) == "Purchase"
 }
 
 test "a private text gets a private review and report" {
@@ -204,6 +275,17 @@ test "a damaged file is refused" {
   dismiss_first()
   (part, damage) = each(("first_draft", "draft"), (`"at": 0`, `"at": 99`), ("legal", " "))
   io.save("guide.txt.review.json", io.read_text("guide.txt.review.json").replace(part, damage))
+  expect opened() fails Damaged.review(_)
+}
+
+test "a review whose first letter and rest are parted outside the text is refused" {
+  io.save("guide.txt", original)
+  dismiss_first()
+  var (store, draft) = opened()
+  insert_before(edit draft, "urchase", "x")
+  store.save(draft)
+  review = io.read_text("guide.txt.review.json")
+  io.save("guide.txt.review.json", review.replace(`"rest": 2`, `"rest": 99`))
   expect opened() fails Damaged.review(_)
 }
 
@@ -404,198 +486,4 @@ test "a document opens in a folder that can't be listed" {
   io.save("drop/guide.txt", original)
   file_details.chmod("drop", 0o300)
   expect open("drop/guide.txt", test_style()).0.rescued_copies().is_empty()
-}
-
-test "a reason outlasts a new first letter, even if the session ends halfway" {
-  io.save("guide.txt", "Fill it in and purchase the form.")
-  dismiss_first()
-  revise(" and", ".")
-  if each(true, false) {
-    revise("p", "P")
-  } else {
-    revise(" p", " ")
-    revise(". ", ". P")
-  }
-
-  expect marks(opened().1) == "Purchase (legal)"
-}
-
-test "a review whose first letter and rest are parted outside the text is refused" {
-  io.save("guide.txt", original)
-  dismiss_first()
-  var (store, draft) = opened()
-  helpers.insert_before(edit draft, "urchase", "x")
-  store.save(draft)
-  review = io.read_text("guide.txt.review.json")
-  io.save("guide.txt.review.json", review.replace(`"rest": 2`, `"rest": 99`))
-  expect opened() fails Damaged.review(_)
-}
-
-// Writes the files as they were before lettered lists and footnotes were recognised. The review
-// has one dismissal, of the long sentence that starts with this word.
-fn save_as_before(text: Str, first_word: Str, flagged: Str) {
-  at = place_of(text, first_word).start
-  entry = `[{"kind": "long", "at": AT}, {"flagged": WORDS, "reason": "legal"}]`
-  review =
-    `{"first_draft": "", "text": TEXT, "dismissals": {"by_anchor": [ENTRY], "set_aside": []}}`
-  io.save("guide.txt", text)
-  io.save(
-    "guide.txt.review.json",
-    review
-      .replace("ENTRY", entry)
-      .replace("AT", "{at}")
-      .replace("WORDS", `"` + flagged + `"`)
-      .replace("TEXT", json.encode("{text}")),
-  )
-}
-
-const eight = "b c d e f g h i"
-
-test "an earlier version's review keeps a long sentence's reason, without its marker or footnote" {
-  (text, first_word, flagged) = each(
-    ("Go {eight}.", "Go", "go {eight}"),
-    ("Go {eight}.[^1]", "Go", "go {eight} 1"),
-    ("Go e.g.[1] {eight}.[2][3]", "Go", "go e.g 1 {eight} 2 3"),
-    ("Go {eight} gov.uk/pay.[1]", "Go", "go {eight} gov.uk/pay.[1"),
-    ("Wait.\n(ii) **Go** {eight}.", "ii", "ii go {eight}"),
-    ("| Wait. | Go {eight}. |", "Go", "go {eight}"),
-  )
-  save_as_before(text, first_word, flagged)
-  if each(true, false) { io.save("guide.txt", "Start.\n\n{text}") }
-  for _ in 0..2 {
-    var (store, draft) = opened()
-    expect draft.found.warnings.map(each => draft.reason(each) else "") == ["legal"]
-    expect not store.has_unsaved(draft)
-    store.save(draft)
-  }
-}
-
-test "an earlier version's reason doesn't go to part of what it flagged" {
-  (text, flagged) = each(
-    ("Go {eight}.[1] Then {eight}.", "go {eight} 1 then {eight}"),
-    ("Go {eight}\n(a) then {eight}", "go {eight} a then {eight}"),
-    ("| Go {eight} | Then {eight} |", "go {eight} then {eight}"),
-  )
-  save_as_before(text, "Go", flagged)
-  draft = opened().1
-  expect draft.open_count(:long) == 2
-}
-
-test "a warning that an edit has brought back isn't hidden again by reopening" {
-  io.save("guide.txt", "Go {eight} [1]")
-  dismiss_first()
-  revise(" [", ".[")
-  expect opened().1.open_count(:long) == 1
-}
-
-test "a passive and the form that ends it both keep their reasons through a move and a save" {
-  io.save("guide.txt", "You have been notified. Next one.")
-  var (store, draft) = opened(built_in_style())
-  var pad = Editor.new(draft)
-  pad.dismiss(pad.draft.found.warnings[0], "by post")
-  pad.dismiss(pad.draft.found.warnings[1], "legal")
-  pad.cut()
-  pad.move_to(pad.draft.text.size)
-  pad.type_char(' ')
-  pad.paste()
-  store.save(pad.draft)
-  for moved in [pad.draft, opened(built_in_style()).1] {
-    expect moved.text == "Next one. You have been notified. "
-    expect marks(moved) == "been notified (by post)|notified (legal)"
-  }
-}
-
-test "a file that was saved blank takes its first text as its first draft, wherever that's written" {
-  var (store, draft) = opened(built_in_style())
-  store.save(draft)
-  is_elsewhere = each(true, false)
-  if is_elsewhere { io.save("guide.txt", "You must obtain a licence.") }
-  (store, draft) = opened(built_in_style())
-  var pad = Editor.new(draft)
-  if is_elsewhere {
-    pad.use_phrase(draft.found.warnings[0], "get")
-  } else {
-    pad.insert("Get a licence.")
-  }
-
-  store.save(pad.draft)
-
-  expect first_draft() == if is_elsewhere { "You must obtain a licence." } else { "Get a licence." }
-  figures = io.read_text("guide.txt.report.txt").words().list().join(" ")
-  expect figures.contains(if is_elsewhere { "Jargon 1 0 -1" } else { "Jargon 0 0 0" })
-}
-
-// Dismisses one warning, and then has another program or a paste replace all of the text.
-fn rewritten_outside(
-  before: Str,
-  after: Str,
-  dismissed: Size = 0,
-  is_pasted: Bool = false,
-) -> (Store, Document) {
-  io.save("guide.txt", before)
-  var (store, draft) = opened(built_in_style())
-  draft.dismiss(draft.found.warnings[dismissed], "legal")
-  store.save(draft)
-  if is_pasted {
-    rewrite(edit draft, before, after)
-    return (store, draft)
-  }
-
-  io.save("guide.txt", after)
-  opened(built_in_style())
-}
-
-test "a reason outlasts a rewording elsewhere, or a paste over it, unless its words change" {
-  notify = "You must notify us if you move to a new home."
-  (before, after, expected) = each(
-    (notify, "If you move to a new home, you must notify us.", "notify (legal)"),
-    (
-      "You must apply in order to get a licence.",
-      "You must apply in writing in order to get a licence.",
-      "in order to (legal)",
-    ),
-    (
-      "Your form is checked by the council.",
-      "Your form is free and is checked by the council.",
-      "is checked (legal)",
-    ),
-    (notify, "If you move to a new home, you must keep notifying us.", "notifying"),
-  )
-  var (store, draft) = rewritten_outside(before, after, is_pasted: each(false, true))
-  expect marks(draft) == expected
-  store.save(draft)
-  expect marks(opened(built_in_style()).1) == expected
-  expect io.read_text("guide.txt.report.txt").contains("Reason: legal") == expected.has('(')
-}
-
-test "words that are flagged twice in a reworded sentence keep their own reasons" {
-  before = "You must notify the council and notify your landlord."
-  after = "Then you must notify the council and notify your landlord today."
-  (dismissed, expected) = each((1, "notify|notify (legal)"), (0, "notify (legal)|notify"))
-  expect marks(rewritten_outside(before, after, dismissed).1) == expected
-}
-
-test "a long sentence's reason outlasts new capitals and a comma elsewhere, but not a new word" {
-  before = "If you look after a child who lives with you for most of the week and you do not get any other help, you can keep claiming until the child is 18."
-  (wording, reason) = each(("WEEK, and", " (legal)"), ("year and", ""))
-  sentence = before.replace("week and", wording)
-  expect marks(rewritten_outside(before, "Read this.\n\n{sentence}").1) == "{sentence}{reason}"
-}
-
-test "a copy in a new section doesn't take the reason from a paragraph that has grown" {
-  before = "## Rods\n\nYou must purchase a licence."
-  (rods, boats) = ("{before} It costs £5.", "## Boats\n\nYou must purchase a licence.")
-  (after, expected) = each(
-    ("{rods}\n\n{boats}", "purchase (legal)|purchase"),
-    ("{boats}\n\n{rods}", "purchase|purchase (legal)"),
-  )
-  expect marks(rewritten_outside(before, after, is_pasted: each(false, true)).1) == expected
-}
-
-test "a review from before verbs were listed keeps its reasons, and the new warnings are open" {
-  io.save("guide.txt", "It was submitted. Submit it.")
-  var (store, draft) = opened(Frozen.of(style.parse("[phrases]\nsubmit = send")))
-  for warning in copy draft.found.warnings { draft.dismiss(warning, "legal") }
-  store.save(draft)
-  expect marks(opened(built_in_style()).1) == "was submitted (legal)|submitted|Submit (legal)"
 }

@@ -113,6 +113,83 @@ test "Ctrl-R uses the simpler phrase, and asks which if there are several" {
   expect rig.screen_after(tab).contains("There are no open warnings.")
 }
 
+test "a verb's other forms are jargon on the screen, and in the report's first draft" {
+  var rig = Rig(six_sentences, built_in_style())
+  expect marked(rig.press(""), :jargon)
+    == "commencing|submitted an application|resides|utilises|ascertained"
+  _ = rig.press("{tab}{ctrl('r')}{enter}{"{tab}{ctrl('r')}".repeat(4)}{ctrl('s')}")
+  expect io.read_text("guide.txt") == """
+    We are starting checks. She applied. He lives here and uses it.
+    We found out the facts. A resident resubmitted it. It says “submitted”.
+    """
+  expect io.read_text("guide.txt.report.txt").contains("Jargon                      5    0      -5")
+}
+
+test "the panel, Ctrl-R and the report offer the same forms" {
+  var rig = Rig("Work was commenced in May.", built_in_style())
+  expect rig.screen_after("{tab}{tab}{ctrl('s')}")
+    .contains("“commenced”. Try “started” or “begun”.")
+  expect io.read_text("guide.txt.report.txt").contains("“commenced” (try: started, begun)")
+  expect rig.text_after("{ctrl('r')}{down}{enter}") == "Work was begun in May."
+}
+
+test "Ctrl-R makes the article fit, and one Ctrl-Z puts both words back" {
+  var rig = Rig("It is a terminated claim.", built_in_style())
+  expect rig.text_after("{tab}{ctrl('r')}{enter}") == "It is an ended claim."
+  expect rig.text_after(ctrl('z')) == "It is a terminated claim."
+}
+
+const ragged = """
+  You can claim if you live
+  in England or Wales and   you have cared for someone for at least 35 hours a week
+  since the start
+  of the tax year.
+
+  Next
+  paragraph.
+  """
+
+const rewrapped = """
+  You can claim if you live in England or Wales and you have cared for
+  someone for at least 35 hours a week since the start of the tax year.
+
+  Next
+  paragraph.
+  """
+
+fn rig_before_cared() -> Rig {
+  var rig = Rig(ragged, built_in_style())
+  rig.state.pad.move_to(place_of(ragged, "cared").start)
+  rig
+}
+
+test "Ctrl-L rewraps the paragraph at the cursor, and one Ctrl-Z puts its lines back" {
+  var rig = rig_before_cared()
+  for (key, expected) in [(ctrl('l'), rewrapped), (ctrl('z'), ragged), (ctrl('y'), rewrapped)] {
+    expect rig.text_after(key) == expected and rig.state.pad.cursor == expected.find_bytes("cared")
+  }
+}
+
+test "Ctrl-L on a wrapped paragraph leaves nothing new to save or undo" {
+  var rig = rig_before_cared()
+  _ = rig.press("{ctrl('l')}{ctrl('s')}{ctrl('l')}")
+  if each(true, false) {
+    _ = rig.press(ctrl('q'))
+    expect rig.session.has_quit() and io.read_text("guide.txt") == rewrapped
+  } else {
+    expect rig.text_after(ctrl('z')) == ragged
+  }
+}
+
+test "Ctrl-L says so if there's no paragraph to rewrap" {
+  travel =
+    "You can get help with the cost of travel to work if you are self-employed or on a low income."
+  text = each("## {travel}", "> {travel}", "| {travel}", "{travel}\n=====", "")
+  var rig = Rig(text, built_in_style())
+  expect rig.screen_after(ctrl('l')).contains("There's no paragraph to rewrap")
+  expect rig.state.pad.draft.text == text and not rig.state.has_unsaved()
+}
+
 test "Ctrl-D dismisses a warning only with a reason, and then restores it" {
   var rig = Rig("Go. Purchase it.")
   expect rig.screen_after(ctrl('d')).contains("There's no warning here.")
@@ -328,81 +405,4 @@ test "whatever keys are pressed, what's saved is what's opened next" (choices: L
   (_, reopened) = storage.open("guide.txt", test_style())
   draft = rig.state.pad.draft
   expect reopened.text == draft.text and helpers.marks(reopened) == helpers.marks(draft)
-}
-
-test "a verb's other forms are jargon on the screen, and in the report's first draft" {
-  var rig = Rig(six_sentences, built_in_style())
-  expect marked(rig.press(""), :jargon)
-    == "commencing|submitted an application|resides|utilises|ascertained"
-  _ = rig.press("{tab}{ctrl('r')}{enter}{"{tab}{ctrl('r')}".repeat(4)}{ctrl('s')}")
-  expect io.read_text("guide.txt") == """
-    We are starting checks. She applied. He lives here and uses it.
-    We found out the facts. A resident resubmitted it. It says “submitted”.
-    """
-  expect io.read_text("guide.txt.report.txt").contains("Jargon                      5    0      -5")
-}
-
-test "the panel, Ctrl-R and the report offer the same forms" {
-  var rig = Rig("Work was commenced in May.", built_in_style())
-  expect rig.screen_after("{tab}{tab}{ctrl('s')}")
-    .contains("“commenced”. Try “started” or “begun”.")
-  expect io.read_text("guide.txt.report.txt").contains("“commenced” (try: started, begun)")
-  expect rig.text_after("{ctrl('r')}{down}{enter}") == "Work was begun in May."
-}
-
-test "Ctrl-R makes the article fit, and one Ctrl-Z puts both words back" {
-  var rig = Rig("It is a terminated claim.", built_in_style())
-  expect rig.text_after("{tab}{ctrl('r')}{enter}") == "It is an ended claim."
-  expect rig.text_after(ctrl('z')) == "It is a terminated claim."
-}
-
-const ragged = """
-  You can claim if you live
-  in England or Wales and   you have cared for someone for at least 35 hours a week
-  since the start
-  of the tax year.
-
-  Next
-  paragraph.
-  """
-
-const rewrapped = """
-  You can claim if you live in England or Wales and you have cared for
-  someone for at least 35 hours a week since the start of the tax year.
-
-  Next
-  paragraph.
-  """
-
-fn rig_before_cared() -> Rig {
-  var rig = Rig(ragged, built_in_style())
-  rig.state.pad.move_to(place_of(ragged, "cared").start)
-  rig
-}
-
-test "Ctrl-L rewraps the paragraph at the cursor, and one Ctrl-Z puts its lines back" {
-  var rig = rig_before_cared()
-  for (key, expected) in [(ctrl('l'), rewrapped), (ctrl('z'), ragged), (ctrl('y'), rewrapped)] {
-    expect rig.text_after(key) == expected and rig.state.pad.cursor == expected.find_bytes("cared")
-  }
-}
-
-test "Ctrl-L on a wrapped paragraph leaves nothing new to save or undo" {
-  var rig = rig_before_cared()
-  _ = rig.press("{ctrl('l')}{ctrl('s')}{ctrl('l')}")
-  if each(true, false) {
-    _ = rig.press(ctrl('q'))
-    expect rig.session.has_quit() and io.read_text("guide.txt") == rewrapped
-  } else {
-    expect rig.text_after(ctrl('z')) == ragged
-  }
-}
-
-test "Ctrl-L says so if there's no paragraph to rewrap" {
-  travel =
-    "You can get help with the cost of travel to work if you are self-employed or on a low income."
-  text = each("## {travel}", "> {travel}", "| {travel}", "{travel}\n=====", "")
-  var rig = Rig(text, built_in_style())
-  expect rig.screen_after(ctrl('l')).contains("There's no paragraph to rewrap")
-  expect rig.state.pad.draft.text == text and not rig.state.has_unsaved()
 }
