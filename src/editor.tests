@@ -1,8 +1,5 @@
-import ./findings { Kind }
-import ./helpers {
-  Gap, built_in, built_in_style, lengths, marks, odd_style, place_of, styled, test_style,
-  with_dismissed,
-}
+import ./findings
+import ./helpers { marks, place_of, test_style, with_dismissed }
 
 pub fn typed(text: Str) -> Editor {
   var pad = Editor.new(Document.new("", test_style()))
