@@ -1,7 +1,9 @@
 // Finds what's between quotation marks in a paragraph.
-import unicode
+part proofs/quotes
+
+import ./quote_marks { role }
 import ./span { Span }
-import ./words { char_at, char_before, char_starting, is_word_char }
+import ./words { char_at, char_starting }
 
 type Marks { straight: Char, opening: Char, closing: Char }
 
@@ -201,113 +203,6 @@ fn offer_end(edit opened: List<Opened>, edit endless: List<Size>, end: Size) {
 }
 
 fn is_space_at(text: Str, at: Size) -> Bool { char_at(text, at) is some(char) and char.is_space() }
-
-type Role = opens | opens_symbol(size: Size) | closes | may_close | not_a_mark
-
-fn role(mark: Char, before: Str, after: Str, is_inside: Bool) -> Role {
-  is_single = mark is '\'' | '‘' | '’'
-  is_straight = mark is '"' | '\''
-  if mark is '“' | '‘' or (is_straight and can_open(before, after, is_inside)) {
-    return if is_single and starts_with_decade(after) { :not_a_mark } else { :opens }
-  }
-
-  if is_straight and symbol_size(mark, before, after) is some(size) { return :opens_symbol(size) }
-  if mark == '”' { return :closes }
-
-  // A mark with a letter after it is an apostrophe.
-  if is_word_char(char_at(after, 0) else ' ') { return :not_a_mark }
-
-  // It may be a plural's apostrophe, or stand for feet or inches.
-  previous = char_before(before, before.size) else ' '
-  if previous.is_digit() or (is_single and ends_in_plural(before)) { :may_close } else { :closes }
-}
-
-const emphasis_marks = ascii_set("*_")
-
-// As "parents", "parent(s)" and "**parents**" do.
-fn ends_in_plural(text: Str) -> Bool {
-  text.trim_end_chars(emphasis_marks).bytes is [.., 's' | 'S'] | [.., '(', 's' | 'S', ')']
-}
-
-// For a mark that starts '*' or '.pdf', returns the size of what's between it and the next.
-fn symbol_size(mark: Char, before: Str, after: Str) -> Size? {
-  previous = char_before(before, before.size) else ' '
-  if not previous.is_space() and previous != '(' { return none }
-  size = words.skip_while(after, 0, char => char != mark and not char.is_space())
-  if size > 0 and char_at(after, size) == mark { size } else { none }
-}
-
-// Marks that touch this one, as in **"it's 'yes'"**, don't show which way it faces.
-const neutral_marks = ascii_set("\"'*_")
-
-// A straight mark opens a quotation if there's a gap before it, and text after it.
-fn can_open(before: Str, after: Str, is_inside: Bool) -> Bool {
-  (earlier, later) = (before.trim_end_chars(neutral_marks), after.trim_start_chars(neutral_marks))
-  previous = char_before(earlier, earlier.size) else ' '
-  next = char_at(later, 0) else ' '
-
-  // A comma will do before a letter, unless the mark is closing, as the second in *"Go,"*he is.
-  if previous == ',' {
-    return unicode.is_letter(next) and (later.size == after.size or not is_inside)
-  }
-
-  has_gap = previous.is_space() or previous is '(' | '[' | '-' | '—' | '–' | '/' | ':' | '“' | '‘'
-  has_gap and match next {
-    '.' => later.starts_with("...")
-    ',' | ';' | ':' | '!' | '?' | ')' | ']' | '”' | '’' => false
-    '—' | '–' => not is_inside
-    else => not next.is_space()
-  }
-}
-
-// As in "the '90s".
-fn starts_with_decade(text: Str) -> Bool { text.bytes is ['0'..='9', '0', 's', ..] }
-
-spec fn is_curly_pair(text: Str, start: Int, last: Int) -> Bool {
-  depth(text, start, last) == 1 and char_starting(text, last) == '”'
-}
-
-// Counts the “ marks from `start` that are still open at `at`. It's 0 unless there's one at
-// `start`, once that has closed, and after a straight " mark, which could face either way.
-spec fn depth(text: Str, start: Int, at: Int) -> Int {
-  decreases at - start
-  claim result >= 0
-
-  if at <= start { return 0 }
-  before = depth(text, start, at - 1)
-  if before == 0 and at - 1 != start { return 0 }
-  match char_starting(text, at - 1) {
-    some('“') => before + 1
-    some('”') => max(before - 1, 0)
-    some('"') => 0
-    else => before
-  }
-}
-
-// Nothing opens or closes in a stretch that has no double marks.
-proof fn depth_is_level(text: Str, from: Int, to: Int) {
-  require from <= to
-  require every at in from..to { char_starting(text, at) is not some('“' | '”' | '"') }
-  decreases to - from
-  claim every start in 0..to {
-    every at in from..=to { depth(text, start, at) == depth(text, start, from) }
-  }
-
-  if from < to { depth_is_level(text, from, to - 1) }
-}
-
-spec fn is_between(text: Str, at: Int, marks: Marks) -> Bool {
-  (any start in 0..=at { opens_at(text, start, marks) })
-    and any end in at + 1..=text.size { closes_by(text, end, marks) }
-}
-
-spec fn opens_at(text: Str, at: Int, marks: Marks) -> Bool {
-  char_starting(text, at) is some(mark) and (mark == marks.straight or mark == marks.opening)
-}
-
-spec fn closes_by(text: Str, end: Int, marks: Marks) -> Bool {
-  char_starting(text, end - 1) == marks.straight or char_starting(text, end - 3) == marks.closing
-}
 
 pub spec fn double_opens_at(text: Str, at: Int) -> Bool { opens_at(text, at, double_marks) }
 

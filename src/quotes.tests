@@ -1,3 +1,4 @@
+import unicode
 import ./helpers { built_in, lengths, marks }
 
 fn quoted(text: Str) -> Text { shown(text, quoted_bytes(text)) }
