@@ -1,6 +1,38 @@
 // The terms that the claims about quotations use.
 part of quotes
 
+// Each start is at an opening mark, and each end is just after a closing one.
+spec fn Quotations.are_at_marks(self, text: Str, marks: Marks) -> Bool {
+  (every each in @found {
+    opens_at(text, each.start, marks) and closes_by(text, each.end, marks)
+  })
+    and (every end in @unopened { closes_by(text, end, marks) })
+    and every each in @nesting.opened {
+      opens_at(text, each.start, marks)
+        and if each.possible_end is some(end) { closes_by(text, end, marks) }
+    }
+}
+
+// Each “ that has its own ” before `to` starts a quotation that reaches that far.
+spec fn has_curly_pairs(found: [Span], text: Str, to: Int) -> Bool {
+  every start in 0..to {
+    every last in start..to {
+      if is_curly_pair(text, start, last) {
+        any each in found { each.start == start and last < each.end }
+      }
+    }
+  }
+}
+
+// Each “ that's still open at `to` is in the list, as far from its end as it's deep.
+spec fn has_open_curly_marks(opened: [Opened], text: Str, to: Int) -> Bool {
+  every start in 0..to {
+    depth(text, start, to) == 0
+      or (depth(text, start, to) <= opened.size
+        and opened[opened.size - depth(text, start, to)].start == start)
+  }
+}
+
 spec fn is_curly_pair(text: Str, start: Int, last: Int) -> Bool {
   depth(text, start, last) == 1 and char_starting(text, last) == '”'
 }
