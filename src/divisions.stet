@@ -1,4 +1,5 @@
 // The sections, blocks and paragraphs that a text's sentences are grouped in.
+import ./lines
 import ./paragraphs
 import ./span { Span }
 
@@ -25,12 +26,16 @@ pub fn Division.also_starts(self, other: Division) -> Bool {
 pub fn started_after(text: Str, gap: Span) -> Division? {
   line_breaks = gap.of(text).count("\n")
   if gap.start > 0 and line_breaks == 0 { return none }
-  line_start = gap.start + (gap.of(text).find_last('\n') else -1) + 1
-  if Level.of(text[line_start..].trim_start().skip(0, "#")) is some(level) {
-    return :section(level)
-  }
-
+  line_start = lines.start(text, gap.end)
+  if hash_level(text[line_start..]) is some(level) { return :section(level) }
   if paragraphs.continues_at(text, line_start) { return none }
-  if paragraphs.underlined_level(text[line_start..]) is some(level) { return :section(level) }
+  if paragraphs.underlined_level(text, line_start) is some(level) { return :section(level) }
   if line_breaks > 1 { :block } else { :paragraph }
+}
+
+// This isn't `paragraphs.classify`'s rule, which needs a space after the "#" marks and allows any
+// number. So "##Fees" starts a section though it's checked as prose, and a heading with seven
+// doesn't. Using that rule here would change which of two identical sentences keeps a reason.
+fn hash_level(from_line_start: Str) -> Level? {
+  Level.of(from_line_start.trim_start().skip(0, "#"))
 }

@@ -15,6 +15,12 @@ test "a sentence starts the largest division that it's first in" {
   expect started_by_two("\n\n", rest: "\n --- ") == :section(2)
 }
 
+test "a section starts at up to six hashes, with or without a space after them" {
+  expect started_by_two("\n\n##") == :section(2)
+  expect started_by_two("\n\n###### ") == :section(6)
+  expect started_by_two("\n\n####### ") == :block
+}
+
 test "whatever starts a division starts each smaller one too" {
   largest_first: List<Division> = [:section(1), :section(2), :section(6), :block, :paragraph]
   (one, other) = (each(0..5), each(0..5))

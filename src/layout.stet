@@ -2,6 +2,7 @@
 // takes no longer in a long text.
 import unicode
 import extra/tui
+import ./lines
 import ./span { Span }
 
 // A row may take one more column than this, for the space that it breaks at or for the cursor.
@@ -39,8 +40,8 @@ pub fn offset_at(text: Str, row: Span, column: Int) -> Size {
 
 // Returns the rows of the line that has this offset.
 fn wrap_line(text: Str, inside: Size, width: Width) -> List<Span> {
-  line_start = (text.bytes[..inside].find_last('\n') else -1) + 1
-  line_end = inside + text.bytes[inside..].find_or_end('\n')
+  line_start = lines.start(text, inside)
+  line_end = lines.end(text, inside)
   var rows = List<Span>(), start = line_start, at = line_start, used = 0
   var word_start = line_start, word_width = 0
   for grapheme in unicode.graphemes(text[line_start..line_end]) {

@@ -3,6 +3,7 @@
 part proofs/paragraphs
 
 import unicode
+import ./lines
 import ./span { Span }
 
 pub type Line =
@@ -115,7 +116,7 @@ pub fn find(text: Str) -> List<Span> {
       }
     }
 
-    end = start + text[start..].find_or_end('\n')
+    end = lines.end(text, start)
     kind = classify(text[start..end])
     prove every at in start..=end { line_start(text, at) == start and line_end(text, at) == end }
     prove every at in start..=end { kind_at(text, at) == kind }
@@ -150,11 +151,11 @@ pub fn are_running_text(text: Str, place: Span, next: Span) -> Bool {
 pub fn running_text_at(text: Str, at: Size) -> (Span, Span)? {
   claim if result is some((_, rest)) { is_in_paragraph_at(text, rest, at) }
 
-  end = at + text[at..].find_or_end('\n')
+  end = lines.end(text, at)
   place = try find(text).first_where(each => each.start <= end <= each.end)
   if not is_running_text(text, place) { return none }
   start = text[..place.end].skip(place.start, blanks)
-  (Span { start: start_of_line(text, place.start), end: start }, Span { start, end: place.end })
+  (Span { start: lines.start(text, place.start), end: start }, Span { start, end: place.end })
 }
 
 // `place` runs from after some spacing to the end of the prose or list item on the line at `at`.
@@ -169,12 +170,10 @@ pub spec fn is_in_paragraph_at(text: Str, place: Span, at: Int) -> Bool {
   }
 }
 
-fn start_of_line(text: Str, at: Size) -> Size { (text[..at].find_last('\n') else -1) + 1 }
-
 fn is_running_text(text: Str, place: Span) -> Bool {
-  match classify(text[start_of_line(text, place.start)..].cut('\n').0) {
+  match classify(lines.at(text, place.start)) {
     :list_item(_) => true
-    :prose => not is_underline(text[place.end..].trim_prefix("\n").cut('\n').0.trim())
+    :prose => underline_below(text, place.end) is none
     else => false
   }
 }
@@ -182,21 +181,32 @@ fn is_running_text(text: Str, place: Span) -> Bool {
 // Says whether the line that starts here is in the same paragraph as the one above it.
 pub fn continues_at(text: Str, start: Size) -> Bool {
   start > 0
-    and classify(text[start..].cut('\n').0) is :prose
-    and classify(text[start_of_line(text, start - 1)..start - 1]) is :prose | :list_item(_)
+    and classify(lines.at(text, start)) is :prose
+    and classify(lines.at(text, start - 1)) is :prose | :list_item(_)
 }
 
-// Returns none unless the text starts with an underlined heading.
-pub fn underlined_level(text: Str) -> Size? {
-  if classify(text.cut('\n').0) is not :prose { return none }
-  below = (try text.split('\n').first_where(line => classify(line) is not :prose)).trim()
-  if not is_underline(below) { return none }
-  if below.starts_with("=") { 1 } else { 2 }
+// Returns none unless an underlined heading starts on the line that starts here.
+pub fn underlined_level(text: Str, start: Size) -> Size? {
+  if classify(lines.at(text, start)) is not :prose { return none }
+  var end = lines.end(text, start)
+  while end < text.size and classify(lines.at(text, end + 1)) is :prose {
+    end = lines.end(text, end + 1)
+  }
+
+  underline_below(text, end)
 }
 
-// It makes a heading of the prose above it.
-fn is_underline(line: Str) -> Bool {
-  line.bytes is ['=' | '-', ..] and line.bytes.all(byte => byte == line[0])
+// An underline makes a heading of the prose above it. If there's one below the line that ends here,
+// this returns that heading's level.
+fn underline_below(text: Str, end: Size) -> Size? {
+  if end == text.size { return none }
+  below = lines.at(text, end + 1).trim()
+  if not below.bytes.all(byte => byte == below[0]) { return none }
+  match below.get(0) {
+    some('=') => 1
+    some('-') => 2
+    else => none
+  }
 }
 
 // Returns each stretch of the row that's between its bars.

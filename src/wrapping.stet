@@ -1,5 +1,6 @@
 // Chooses where a paragraph's lines break in the file. layout.stet does that for the screen.
 import unicode
+import ./lines
 import ./paragraphs { Line, classify }
 import ./respacing { Respacing }
 import ./span { Span }
@@ -16,7 +17,7 @@ pub fn rewrap(text: Str, at: Size) -> Respacing? {
   (lead, place) = try paragraphs.running_text_at(text, at)
   words = respacing.find_words(place.of(text)).map(word => word.of(place.of(text)))
   if words.is_empty() { return none }
-  flow = Flow.new(lead.of(text), words, classify(text[lead.start..].cut('\n').0))
+  flow = Flow.new(lead.of(text), words, classify(lines.at(text, lead.start)))
   Respacing.new(text, place, flow.line_starts(), flow.indent)
 }
 
