@@ -181,26 +181,27 @@ fn is_running_text(text: Str, place: Span) -> Bool {
 // Says whether the line that starts here is in the same paragraph as the one above it.
 pub fn continues_at(text: Str, start: Size) -> Bool {
   start > 0
-    and classify(lines.at(text, start)) is :prose
+    and classify(lines.starting_at(text, start)) is :prose
     and classify(lines.at(text, start - 1)) is :prose | :list_item(_)
 }
 
 // Returns none unless an underlined heading starts on the line that starts here.
 pub fn underlined_level(text: Str, start: Size) -> Size? {
-  if classify(lines.at(text, start)) is not :prose { return none }
-  var end = lines.end(text, start)
-  while end < text.size and classify(lines.at(text, end + 1)) is :prose {
-    end = lines.end(text, end + 1)
+  var next = start
+  while next <= text.size {
+    line = lines.starting_at(text, next)
+    if classify(line) is not :prose { break }
+    next += line.size + 1
   }
 
-  underline_below(text, end)
+  if next == start { none } else { underline_below(text, next - 1) }
 }
 
 // An underline makes a heading of the prose above it. If there's one below the line that ends here,
 // this returns that heading's level.
 fn underline_below(text: Str, end: Size) -> Size? {
   if end == text.size { return none }
-  below = lines.at(text, end + 1).trim()
+  below = lines.starting_at(text, end + 1).trim()
   if not below.bytes.all(byte => byte == below[0]) { return none }
   match below.get(0) {
     some('=') => 1

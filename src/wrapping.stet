@@ -17,7 +17,7 @@ pub fn rewrap(text: Str, at: Size) -> Respacing? {
   (lead, place) = try paragraphs.running_text_at(text, at)
   words = respacing.find_words(place.of(text)).map(word => word.of(place.of(text)))
   if words.is_empty() { return none }
-  flow = Flow.new(lead.of(text), words, classify(lines.at(text, lead.start)))
+  flow = Flow.new(lead.of(text), words, classify(lines.starting_at(text, lead.start)))
   Respacing.new(text, place, flow.line_starts(), flow.indent)
 }
 
