@@ -1,14 +1,57 @@
 # Plain Language Editor
 
-A full-screen terminal editor for public guidance. As you type, it marks long sentences, jargon and likely passives, and offers the house style's simpler phrases. You can dismiss a warning with a reason, which stays with its sentence. Each save also writes a report that compares the text with its first draft.
+This is a full-screen terminal editor for people who rewrite public guidance so that anyone can follow it. As you type, it marks long sentences, jargon and likely passives, and offers simpler phrases from a house style. If a warning doesn't apply, you can dismiss it with a reason, which stays with its sentence. Each save also writes a report that compares the text with its first draft.
 
-## Running it
+## A first session
+
+In this folder, build the editor, make a short text and open it:
 
     stet build
+    echo 'You must obtain a licence. Your form is checked by the council.' > guide.txt
     tmp/main guide.txt
-    tmp/main --style house-style.txt guide.txt
 
-The file is plain text or Markdown, in UTF-8, and needn't exist yet. Without `--style`, the editor uses its built-in copy of [house-style.txt](house-style.txt). To make your own, copy that file, which explains its format. It has the sentence limit, the abbreviations, the phrases, the verbs, the exceptions for "a" and "an", and words that are or aren't to count as passives.
+The editor marks "obtain" as jargon, and "is checked" as a likely passive.
+
+1. Press Tab to go to "obtain", and Ctrl-R to replace it with "get".
+2. Press Tab to go to "is checked", and Ctrl-D to dismiss its warning.
+3. Type the reason, `The form matters most here`, and press Enter.
+4. Press Ctrl-S to save, and Ctrl-Q to quit.
+
+guide.txt now says "You must get a licence. Your form is checked by the council." The report is in guide.txt.report.txt. It compares the sentences' lengths in the two drafts, and ends like this. The three columns are the first draft, the text now, and the change.
+
+    Open warnings
+      Long sentence               0    0       0
+      Jargon                      1    0      -1
+      Likely passive              1    0      -1
+    Dismissed warnings            0    1      +1
+
+    Each sentence's length
+    First draft: 5, 7
+    Now: 5, 7
+
+    Open warnings
+    None.
+
+    Dismissed warnings
+    Line 1: Likely passive: “is checked”
+      Sentence: Your form is checked by the council.
+      Reason: The form matters most here
+
+## How far you can rely on it
+
+Some of the editor's rules are proved, which means that the compiler has checked them for every text. Among them are these:
+
+- The warnings are up to date after every edit.
+- A decimal point or a listed abbreviation's last stop never splits a sentence.
+- Where the house style's phrases overlap, the longest is marked.
+- A sentence that you cut and paste keeps its reasons.
+- A save never alters a first draft that has any text.
+
+Other jobs are only tested, on examples and on generated texts. They include spotting passives, finding most quotations, keeping reasons through an edit in another program, the report and the screen. [What's proved](#whats-proved) says where each proof stops, and [Limits that you could meet](#limits-that-you-could-meet) lists what's known to go wrong.
+
+## The screen and the keys
+
+The file is plain text or Markdown, in UTF-8, and needn't exist yet. Quoted words get no warnings and don't count towards a sentence's length. A line that starts with `>` is a quotation too.
 
 The margin shows L for a long sentence, J for jargon and P for a likely passive, and a small letter for a dismissed warning. The panel below the text gives the length of the sentence at the cursor, and explains the warning there.
 
@@ -27,6 +70,8 @@ The margin shows L for a long sentence, J for jargon and P for a likely passive,
 
 If you quit with unsaved work, you're asked about it: Ctrl-S saves and quits, and Ctrl-N discards it and quits. If someone else has changed the file, a save asks first, and Ctrl-O overwrites their changes. Esc, Ctrl-C or Ctrl-Z closes either question. Letters, Enter and pastes do nothing while it's open.
 
+## The files that it saves
+
 A save writes three files. Keep them together, and rename them together.
 
 | File | What it has |
@@ -39,7 +84,13 @@ If the report's name is a symbolic link, even to nothing, a save writes the othe
 
 If the terminal closes while there's unsaved work, that goes in guide.txt.rescued-1, or the next free number, which you can open like any other document. The editor points out each such copy when it starts, until you remove it.
 
-## Verbs and articles in a house style
+## Using your own house style
+
+    tmp/main --style our-style.txt guide.txt
+
+Without `--style`, the editor uses its built-in copy of [house-style.txt](house-style.txt). To make your own, copy that file, which explains its format. It has the sentence limit, the abbreviations, the phrases, the verbs, the exceptions for "a" and "an", and words that are or aren't to count as passives.
+
+Verbs and articles are listed like this:
 
     [phrases]
     commence = start | begin
@@ -116,13 +167,17 @@ Everything else is only tested, including passives, the report, the screen, that
 
 | In src/ | What it does |
 |-|-|
-| words, paragraphs, quotes, long_quotes, sentences | Take a text apart |
+| lines, words, paragraphs, sentences | Take a text apart |
+| quotes, quote_marks, nesting, long_quotes | Find its quotations |
 | style, verbs, phrases, passives, findings | Check it against the house style |
-| dismissals, first_letters, passages, pairing, headings | Keep each reason with its sentence |
+| dismissals, dismissals/ | Keep each reason with its words, through edits, deletions and the clipboard |
+| passages, divisions, pairing, headings, rewording | Work out which sentence became which, after an edit from outside. Start at `pairing.pair` |
 | span, change, document, articles, editor | Edit the text, with undo |
 | wrapping, respacing | Rewrap a paragraph |
-| report, storage | Write the report, and load and save |
-| layout, page, view, dialogs, keys, app, main | The screen and the keys |
-| proofs/ | State the rules for a whole text (findings) and across edits (document), with the lemmas that they need |
+| report, storage, reviews | Write the report, load and save, and upgrade an old review file |
+| layout, page, view, dialogs, keys, app, main | Draw the screen and handle the keys |
+| proofs/ | State the rules for a whole text (findings) and across edits (document), with the lemmas that the proofs need |
 
-NOTES.md has the rules, and any questions that are still open.
+Each .tests file is beside the code that it tests. suggestions.tests and replacing.tests span several modules, and helpers.tests and keystrokes.tests have what the tests share. To check a change, run `stet prove --thorough` and then `stet test --thorough --scripts`.
+
+[NOTES.md](NOTES.md) has the rules, and any questions that are still open.

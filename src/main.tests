@@ -25,6 +25,39 @@ const rewrap = ctrl('l')
 const save = ctrl('s')
 const simplify = ctrl('r')
 
+test "README.md's first session runs as it's shown" with scenarios {
+  scenarios.run(main, autostart: false, () => {
+    write_file("guide.txt", "You must obtain a licence. Your form is checked by the council.\n")
+    editor = start_command("guide.txt", has_terminal: true)
+    press(editor, "", "0 long, 1 jargon, 1 passive")
+    press(editor, "{tab}{simplify}{tab}{dismiss}The form matters most here{enter}{save}", "Saved.")
+    editor.type_text(quit)
+    expect editor.wait_for_exit(1s) == 0
+    expect read_file("guide.txt")
+      == "You must get a licence. Your form is checked by the council.\n"
+    expect read_file("guide.txt.report.txt") is some(report) and report.ends_with("""
+      Open warnings
+        Long sentence               0    0       0
+        Jargon                      1    0      -1
+        Likely passive              1    0      -1
+      Dismissed warnings            0    1      +1
+
+      Each sentence's length
+      First draft: 5, 7
+      Now: 5, 7
+
+      Open warnings
+      None.
+
+      Dismissed warnings
+      Line 1: Likely passive: “is checked”
+        Sentence: Your form is checked by the council.
+        Reason: The form matters most here
+
+      """)
+  })
+}
+
 test "a session's text, report and reasons are saved, and the next one picks them up"
     with scenarios {
   scenarios.run(main, autostart: false, () => {
