@@ -108,60 +108,140 @@ When Ctrl-R replaces words that come just after "a" or "an", it puts "an" before
 
 ## Limits that you could meet
 
-Jargon:
-- A noun that's spelled like a listed verb's form is taken for the verb, so "your purchases" is offered "buys". Other plurals still have to be listed as phrases.
-- The article goes by spelling, and not by sound, so you get "an unit" unless the style lists `a unit`.
-- A capital "A" is only an article at the start of a sentence. That leaves "Part A" alone, but also the one in "IT IS A TERMINATED CLAIM".
-- Jargon that's always in capitals, such as "FAQ", gets a replacement in capitals.
+### Jargon and Ctrl-R
+- **Nouns.** One that's spelled like a listed verb's form is taken for the verb, so "your purchases" is offered "buys". Other plurals have to be listed as phrases.
+- **"A" or "an".** The article goes by spelling, so you get "an unit" unless the style lists `a unit`. It's missed before emphasis, so you get `a **ended** claim`.
+- **A capital "A".** It's only an article at the start of a sentence. That leaves "Part A" alone, but also the one in "IT IS A TERMINATED CLAIM".
+- **Capitals.** Jargon that's always in capitals, such as "FAQ", gets a replacement in capitals. A name passes its capital on, so "P45" becomes "Leaving form" in mid-sentence.
+- **Links.** Ctrl-R can break a web address that has brackets in it, `[text][submit]` or `[a]: /forms/submit`, since parts of those are checked as prose.
+- **A last stop.** Replacing a phrase that ends in one, such as "etc.", can leave its sentence without a stop.
 
-Sentences:
-- A listed abbreviation never ends a sentence, so the one after "etc." is measured with it. That goes for "MS." and "NO." too, since they match "Ms." and "No.". To move either part with its jargon and passive reasons, select it before you press Ctrl-X.
-- A wrapped line that starts with "12.", "1.2." or "a)" is taken for a list item. "a.", "(A)" and "(xxi)" aren't markers, and a table's rows have to start with `|`.
-- A footnote's mark has to be a number, as `[1]` and `[^1]` are, and a link's target has to be in round brackets. A stop before `[^note]` or `[ref]` ends nothing.
+### House styles
+- **Slips are misread.** `obtain: get`, two phrases before one `=`, `e.g. i.e.` on one line and a comment after an entry are all accepted, but don't do what you meant.
+- **Short abbreviations.** Listing `p.` catches "50p." too, which then ends no sentence.
 
-Rewrapping:
-- A line break that you meant, as in an address, is lost too. So are those in a block of code, which is taken for prose. Ctrl-Z brings them back.
-- Headings, tables and block quotes aren't rewrapped.
-- No line is made to start with a word such as "-", "12." or ">" if that would end the paragraph, at once or when you type on after its last word. The line before is broken sooner, or passes 72 characters if it has nowhere else to break.
+### Sentences
+- **Abbreviations.** A listed one never ends a sentence, so the sentence after "etc." is measured with it. That goes for "MS." and "NO." too, since they match "Ms." and "No.". To move either part with its jargon and passive reasons, select it before you press Ctrl-X.
+- **Other endings.** No sentence ends at "…", or at a stop before "¹", `[^note]` or `[ref]`. A footnote's mark has to be a number, as `[1]` and `[^1]` are, and a link's target has to be in round brackets.
+- **Lists and tables.** A wrapped line that starts with "12.", "1.2." or "a)" is taken for a list item. "a.", "(A)" and "(xxi)" aren't markers, and a table's rows have to start with `|`.
 
-Quotations:
-- Only double marks carry a quotation on, and each paragraph has to start with one. If you leave a quotation open by mistake, and the next paragraph starts with one that's closed, the warnings in between are hidden.
-- An apostrophe can be taken for a closing mark. Warnings are hidden between the first mark and the last in `'benefits' and the parents', carers' consent`, and in `Budget '24 and claimants' rights`. In `'my parents' benefits'`, the quotation ends early, as one in straight marks can at the inch mark in `5"`.
+### Quotations
+Warnings are hidden by mistake in these cases:
+- **An unclosed quotation** hides them if something like `".pdf"` follows, or if the next paragraph starts with a quotation that's closed.
+- **An apostrophe or an inch mark** can be taken for a closing mark, even several sentences later. Warnings are hidden between the first mark and the last in `'benefits' and the parents', carers' consent`, and in `Budget '24 and claimants' rights`.
 
-Reasons:
-- Changing any word of a long sentence brings its warning back.
-- You can retype the first letter of dismissed words, but deleting more of their start than that loses the reason. Ctrl-Z brings it back.
-- A copy of a sentence has no reasons, so move a sentence by cutting it.
-- A sentence that's reworded in another program keeps its reasons if over half of its words match. So "You must purchase a ticket" keeps the one for "You must purchase a licence". The same goes for a paste over it from outside the editor. A jargon or passive reason stays wherever its words go in the sentence, if they're flagged just once there, both before and after. If they're flagged more than once, a reason can be lost or go to the wrong one.
-- If a sentence gains a copy in another program, or by a paste over it from outside, the one under its old heading keeps the reasons. But a paragraph of several sentences that moves whole takes its reasons along.
-- After such an edit, identical sentences can still get each other's reasons:
+Quoted words are marked by mistake in these:
+- **The opening mark is missed** in `". . .`, `…"`, `<br>"`, `,"£5` and `‘60s`. «» and „“ aren't known as quotation marks.
+- **The quotation ends early** in `'my parents' benefits'`, as one in straight marks can at the inch mark in `5"`.
+- **It has several paragraphs, or holds a list.** Only double marks carry a quotation on, and each paragraph or item has to start with one.
+- **A block quote** isn't seen after `- >`, or on a later line that has no `>`.
+
+### Rewrapping, cutting and pasting
+- **Ctrl-L joins whatever it takes for prose.** That includes an address, a block of code, lines of `[1]: https://…`, an "a." or "2.1" list, a table without leading bars, `##Heading` and a quotation after `- >`. Ctrl-Z brings the line breaks back.
+- **Headings, tables and block quotes** aren't rewrapped.
+- **A line can be short, or pass 72 characters.** Ctrl-L avoids starting a line with a word such as "-", "12." or ">" if that would end the paragraph, at once or when you type on after its last word. The line before is broken sooner, or runs over if it has nowhere else to break. But "18." can still be left alone before a very long word.
+- **Cutting a sentence that fills a line** leaves a blank line, which splits its paragraph.
+- **A pasted tab** jumps to the next warning on a terminal that doesn't announce pastes, and the rest of the paste lands there.
+
+### Reasons, as you edit here
+- **Long sentences.** Changing any word of one brings its warning back. Changing a symbol doesn't, as from "£50" to "50%".
+- **Retyping.** You can retype the first letter of dismissed words, but deleting more of their start than that loses the reason. Ctrl-Z brings it back.
+- **Moving.** A copy of a sentence has no reasons, so move a sentence by cutting it. A reason is lost if you move just its clause, or if its sentence is pasted against a stop and then moved again.
+
+### Reasons, after an edit in another program
+A paste over the text from outside the editor is treated in the same way.
+
+- **A reworded sentence** keeps its reasons if over half of its words match, whatever it now means. So "You must purchase a ticket" keeps the one for "You must purchase a licence". If sentences differ only by a year, moving the years on passes one's reason to another.
+- **Words that are flagged more than once** in a reworded sentence can lose a jargon or passive reason, or get the wrong one. If they're flagged just once, before and after, it stays wherever they go.
+- **A reason is lost** if a title is split from its short sentence, if that sentence is joined to a longer one, or if two identical sentences are reworded alike.
+- **If a sentence gains a copy,** the one under its old heading keeps the reasons. But a paragraph of several sentences that moves whole takes its reasons along.
+- **Identical sentences** can get each other's reasons:
   - if a sentence gains a copy, and both are under its old heading or one with the same words, or neither is, as when the heading is reworded too
   - if one is copied and another is deleted, so that there are no more of them than before. Likewise, an exact copy takes the reasons if the original is reworded
   - if one's section and paragraph are both moved and reworded, or they're in the same list or table and that's reordered or loses one of them
   - if they're deleted and then put back in a later edit, or one is cut in another program and the other is deleted before the paste.
 
-Files:
-- A file that's opened through a link has a first draft and reasons of its own.
-- A power cut during a save can lose the reasons for any words that the save was changing.
+### Files
+- **Privacy.** Making a text private after its first save leaves its review file and report readable, and both quote it.
+- **A renamed folder.** Saving fails if the folder is renamed while the editor is open, and there's no way to save anywhere else.
+- **Line endings.** CR alone isn't one, in a text or in a house style.
+- **Names and links.** A file that's opened through a link has a first draft and reasons of its own. A new file with a deleted one's name takes its first draft, unless you delete the review file too.
+- **A power cut** during a save can lose the reasons for any words that the save was changing.
 
 ## What's proved
 
-Each item says where its proof stops. Three gaps apply to them all. The proofs don't rule out a crash. That each key asks for the right action is only tested. So is what counts as a letter or a capital outside ASCII.
+Three gaps apply to everything below. The proofs don't rule out a crash. That each key asks for the right action is only tested. So is what counts as a letter or a capital outside ASCII.
 
-- **The warnings are up to date.** After any edit or undo, you have just the sentences and warnings that checking the whole text afresh would give. That they're listed in order, and only once, is only tested.
-- **Paragraphs.** All prose, headings, list items and tables' cells are checked, and no line that starts with `>` is. A line that starts with `|` is split into cells at each bar but `\|`. Recognising any other kind of line is only tested, and so is where a list's marker or a heading's number ends.
-- **Sentences.** A decimal point or a listed abbreviation's last stop never splits a sentence. Any other single stop between a word and a plain space ends one, outside a quotation. A paragraph is split only at stops, and only its spaces are left out. Only tested are an ellipsis, the middle stop of "op. cit.", and a stop before a closing mark, a footnote's mark, a link's target or a line break.
-- **Quotations.** No jargon or passive warning covers any part of a quotation that was found. Within a paragraph, all that's between a “ and its own ” is found, unless it holds a straight `"`. Nothing is taken as quoted without some opening mark before it and some closing mark after it, in the same paragraph if they're single. Finding any other quotation is only tested. So is that a quotation, even a curly one, stops at its own closing mark, and that an unclosed one hides nothing. A wrong guess hides the warnings between the marks.
-- **Long sentences.** A sentence is marked long just when its unquoted words pass the limit. A word has no spaces, and every letter and digit is in one, except in a link's target or a footnote's mark after a stop. Which punctuation joins two words into one is only tested.
-- **Phrases.** Wherever a sentence has a listed phrase, in any form and in whole, unquoted words, it's marked, or else an overlapping phrase that's at least as long is. Nothing else is marked as jargon, and no two such warnings overlap. A phrase that's listed outright wins over another's form with the same words. Other ties, how each form is spelled, and reading the house style file are only tested.
-- **Suggestions.** The house style gives just a phrase's own suggestions, each once, in the forms that the flagged words could be. A participle that was found to end a passive gets only participles. Finding that passive, how each form is spelled, and the order are only tested.
-- **Replacing.** A replacement changes only the flagged words, and the "n" of an "a" or "an" just before them. One undo restores the text and the reasons. Only tested are that the new words are your chosen suggestion with the right capitals, that the "a" really is an article, and which article fits.
-- **Rewrapping.** It changes only the spacing in the paragraph or list item at the cursor, and never joins or splits a word. Each reason stays with its first word. One undo restores the text and the reasons, and if the text is unchanged there's nothing new to save or undo. Only tested are where the lines break, their indent, the cursor, that an underlined heading is left alone, and that the paragraphs, sentences and warnings stay the same.
-- **Moving a sentence.** If you cut and paste whole sentences, each warning that flags the same words keeps its reason, even if you delete something in between. An open one stays open, unless it's a single letter that's last in what's pasted. This covers only what the editor sees as a sentence, so not one that's joined to the last with no space, as in `Go now.Obtain it.` Where an abbreviation divides a sentence, each part keeps its jargon and passive reasons. Finding those parts is only tested, and so are copying, and typing or undoing between the cut and the paste.
-- **Changing the words.** After an edit, a dismissed warning keeps its reason if it flags the same words, and comes back if it doesn't. Capitals don't count, and nor do the punctuation and symbols between words. Reasons outside the edit stay with their words, and dismissing one warning doesn't affect another. An edit that removes the flagged words' first letter, or comes just after it, is only tested, and so is putting that right. So is keeping reasons through an edit in another program or a paste from outside the editor.
-- **Saving.** A save that succeeds has written the review file first, then the text, and only then turned to the report. Once any text has been opened or saved, the first draft isn't blank, though choosing its text is only tested. A save never alters a first draft that has any text. It replaces either file only after checking that it still holds what the editor last saw, though a change in the instant after that check can be lost. The report is replaced without asking, but only after a check for a symbolic link has found none, though a link that's made in the instant after that can be followed. Only tested are that the right names are checked, that the right bytes go to the right files and read back, their permissions, asking you before overwriting someone's changes, and undoing a save that fails halfway.
+### Keeping the warnings up to date
+- **Proved:** After any edit or undo, you have just the sentences and warnings that checking the whole text afresh would give.
+- **Only tested:** They're listed in order, and only once.
 
-Everything else is only tested, including passives, the report, the screen, that typing answers no question, opening an earlier version's review file, and saves that meet a power cut, a full disk or another editor. Passives are a guess from word lists, so some are missed and some adjectives are marked. test/session.py types into the built program, with texts of up to 200,000 words.
+### Paragraphs
+- **Proved:** All prose, headings, list items and tables' cells are checked, and no line that starts with `>` is. A line that starts with `|` is split into cells at each bar but `\|`.
+- **Only tested:** Recognising any other kind of line, and where a list's marker or a heading's number ends.
+
+### Where sentences end
+- **Proved:** A decimal point or a listed abbreviation's last stop never splits a sentence. Any other single stop between a word and a plain space ends one, outside a quotation. A paragraph is split only at stops, and only its spaces are left out.
+- **Only tested:** An ellipsis, the middle stop of "op. cit.", and a stop before a closing mark, a footnote's mark, a link's target or a line break.
+
+### Quoted words
+- **Proved:**
+  - No jargon or passive warning covers any part of a quotation that was found.
+  - Within a paragraph, all that's between a “ and its own ” is found, unless it holds a straight `"`.
+  - Nothing is taken as quoted without some opening mark before it and some closing mark after it, in the same paragraph if they're single.
+- **Only tested:** Finding any other quotation. So is that a quotation, even a curly one, stops at its own closing mark, and that an unclosed one hides nothing. A wrong guess hides the warnings between the marks.
+
+### Long sentences
+- **Proved:** A sentence is marked long just when its unquoted words pass the limit. A word has no spaces, and every letter and digit is in one, except in a link's target or a footnote's mark after a stop.
+- **Only tested:** Which punctuation joins two words into one.
+
+### Phrases
+- **Proved:**
+  - Wherever a sentence has a listed phrase, in any form and in whole, unquoted words, it's marked, or else an overlapping phrase that's at least as long is.
+  - Nothing else is marked as jargon, and no two such warnings overlap.
+  - A phrase that's listed outright wins over another's form with the same words.
+- **Only tested:** Other ties, how each form is spelled, and reading the house style file.
+
+### Suggestions
+- **Proved:** The house style gives just a phrase's own suggestions, each once, in the forms that the flagged words could be. A participle that was found to end a passive gets only participles.
+- **Only tested:** Finding that passive, how each form is spelled, and the order.
+
+### Replacing
+- **Proved:** A replacement changes only the flagged words, and the "n" of an "a" or "an" just before them. One undo restores the text and the reasons.
+- **Only tested:** That the new words are your chosen suggestion with the right capitals, that the "a" really is an article, and which article fits.
+
+### Rewrapping
+- **Proved:**
+  - It changes only the spacing in the paragraph or list item at the cursor, and never joins or splits a word.
+  - Each reason stays with its first word.
+  - One undo restores the text and the reasons. If the text is unchanged, there's nothing new to save or undo.
+- **Only tested:** Where the lines break, their indent, the cursor, that an underlined heading is left alone, and that the paragraphs, sentences and warnings stay the same.
+
+### Moving a sentence
+This covers only what the editor sees as a sentence, so not one that's joined to the last with no space, as in `Go now.Obtain it.`
+
+- **Proved:**
+  - If you cut and paste whole sentences, each warning that flags the same words keeps its reason, even if you delete something in between.
+  - An open one stays open, unless it's a single letter that's last in what's pasted.
+  - Where an abbreviation divides a sentence, each part keeps its jargon and passive reasons.
+- **Only tested:** Finding those parts, copying, and typing or undoing between the cut and the paste.
+
+### Changing the words
+- **Proved:**
+  - After an edit, a dismissed warning keeps its reason if it flags the same words, and comes back if it doesn't. Capitals don't count, and nor do the punctuation and symbols between words.
+  - Reasons outside the edit stay with their words, and dismissing one warning doesn't affect another.
+- **Only tested:** An edit that removes the flagged words' first letter, or comes just after it, and putting that right. So is keeping reasons through an edit in another program or a paste from outside the editor.
+
+### Saving
+- **Proved:**
+  - A save that succeeds has written the review file first, then the text, and only then turned to the report.
+  - Once any text has been opened or saved, the first draft isn't blank. A save never alters a first draft that has any text.
+  - The text and the review file are replaced only after a check that they still hold what the editor last saw. A change in the instant after that check can be lost.
+  - The report is replaced without asking, but only after a check for a symbolic link has found none. A link that's made in the instant after that can be followed.
+- **Only tested:** Choosing the first draft's text, that the right names are checked, that the right bytes go to the right files and read back, their permissions, asking you before overwriting someone's changes, and undoing a save that fails halfway.
+
+### Everything else
+The rest is only tested, including passives, the report, the screen, that typing answers no question, opening an earlier version's review file, and saves that meet a power cut, a full disk or another editor. Passives are a guess from word lists, so some are missed and some adjectives are marked. test/session.py types into the built program, with texts of up to 200,000 words.
 
 ## The code
 
