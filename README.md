@@ -44,7 +44,7 @@ Some of the editor's rules are proved, which means that the compiler has checked
 - The warnings are up to date after every edit.
 - A decimal point or a listed abbreviation's last stop never splits a sentence.
 - Where the house style's phrases overlap, the longest is marked.
-- A sentence that you cut and paste keeps its reasons.
+- If you cut and paste what the editor sees as a whole sentence, the same flagged words keep their reasons.
 - A save never alters a first draft that has any text.
 
 Other jobs are only tested, on examples and on generated texts. They include spotting passives, finding most quotations, keeping reasons through an edit in another program, the report and the screen. [What's proved](#whats-proved) says where each proof stops, and [Limits that you could meet](#limits-that-you-could-meet) lists what's known to go wrong.
